@@ -1,0 +1,45 @@
+// relay --listen HOST:PORT --policy FILE [--data DIR], with the callers' tokens in TOKENS
+//
+// Passes a retailer's requests to outside workers, with stand-ins for the customers' details.
+import cli
+import net
+import system
+import tasks
+import server/config
+import server/listener
+import server/saved_state
+import server/saved_state_disk
+import ./policy
+import ./state { database }
+import ./talk
+
+data Options is cli.Cli {
+  listen: net.Address,  // where clients, workers and officers connect
+  policy: cli.File,     // the officers' policy, in JSON
+  data: cli.File?,      // the folder for the relay's records (data by default)
+}
+
+// The exit code is 2 for a bad setting, 3 if the data is in use, 4 if it's damaged, and 1 for any
+// other failure.
+fn main() {
+  system.private_file_modes()  // so that this machine's other users can't read what it saves
+  options = cli.read<Options>("relay")
+  tokens = config.tokens_from_env("TOKENS")
+  rules = policy.load(options.policy.path(), tokens.names())
+  data: Path = options.data?.path() else "data"
+  with saved_state.Store = saved_state_disk.open_in(database, data) {
+    database.upkeep().run(() => serve(options.listen, rules, tokens))
+  }
+}
+
+fn serve(address: net.Address, rules: policy.Policy, tokens: config.Tokens) {
+  has_listened = listener.serve(
+    address.host,
+    address.port,
+    talk.options,
+    port => Console.line("listening on {address.line_with_port(port)}"),
+    connection => talk.handle_connection(edit connection, rules, tokens),
+    talk.send_goodbye,
+  )
+  if not has_listened { tasks.quit(1) }
+}
