@@ -3,20 +3,13 @@ import server/scenarios { checkpoint, send_sigterm, start, write_bytes }
 
 with scenarios
 
-const policy_json = """
-  \{
-    "callers": \{
-      "shop": "client",
-      "olga": "officer",
-      "sortly": \{"worker": \{"firm": "sortly", "purpose": "complaints"}}
-    }
-  }
-  """
+const policy_json: Str = embed "../policy.example.json"
+const callers = ["shop", "olga", "sortly_1", "sortly_2", "triage_1", "vanco_1"]
 
 fn token_of(caller: Str) -> Text { "{caller}-0123456789abcdef" }
 
 fn with_server(scenario: fn()) {
-  tokens = ["shop", "olga", "sortly"].map(name => "{name}:{token_of(name)}").join(",")
+  tokens = callers.map(name => "{name}:{token_of(name)}").join(",")
   scenarios.run(
     main,
     settings: ["--listen", "127.0.0.1:8090", "--policy", "policy.json", "TOKENS={tokens}"],

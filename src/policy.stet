@@ -1,7 +1,8 @@
-// The officers' policy, which says who may connect and in what role.
+// The officers' policy, which says who may connect, and what each purpose may learn.
 import io
 import json { Json }
 import server/config
+import ./coarsening { Coarsening }
 
 const name_bytes = ascii_set("abcdefghijklmnopqrstuvwxyz0123456789_")
 
@@ -15,7 +16,24 @@ pub data Service { firm: Name, purpose: Name }
 
 pub type Role = client | officer | worker(Service)
 
-pub data Policy { callers: Map<Text, Role> }
+// What happens to a field on its way to a worker.
+pub type Treatment =
+  | keep       // It's passed on, apart from any replaced values in it.
+  | free_text  // It's passed on, apart from any replaced, coarsened or removed values.
+  | coarsen(Coarsening)
+  | remove
+  | replace        // It becomes a stand-in.
+  | replace_words  // The same, and each of its words is hidden too, as suits a name.
+
+pub fn Treatment.replaces(self) -> Bool { self is :replace | :replace_words }
+
+// A field that a purpose doesn't list is removed.
+pub type Purpose = Map<Name, Treatment>
+
+// The stand-in for a customer's id has this label, so no field can.
+pub const customer_label = "customer"
+
+pub data Policy { callers: Map<Text, Role>, purposes: Map<Name, Purpose> }
 pub Policy is Json
 
 // Reads the policy, which has to give a role to each of `token_owners`.
@@ -24,11 +42,32 @@ pub fn load(file: Path, token_owners: [Text]) -> Policy {
     fail config.exit_error(2, "can't use the policy: {e}")
   }
 
+  if policy.fault(token_owners) is some(fault) { fail config.exit_error(2, fault) }
+  policy
+}
+
+fn Policy.fault(self, token_owners: [Text]) -> LogLine? {
   for name in token_owners {
-    if not policy.callers.has(name) {
-      fail config.exit_error(2, "{name} has a token, but isn't among the policy's callers")
+    if not @callers.has(name) {
+      return "{name} has a token, but isn't among the policy's callers"
     }
   }
 
-  policy
+  for name, role in @callers {
+    if role is :worker(service) and not @purposes.has(service.purpose) {
+      return "the purpose of {name} isn't among the policy's purposes"
+    }
+  }
+
+  for name, purpose in @purposes {
+    if purpose.has(customer_label) { return "the purpose {name} can't list the customer's id" }
+  }
+
+  none
+}
+
+// Returns none if the policy has no worker for that service.
+pub fn Policy.purpose_of(self, service: Service) -> Purpose? {
+  if not @callers.any((_, role) => role == :worker(service)) { return none }
+  @purposes.get(service.purpose)
 }

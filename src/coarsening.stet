@@ -1,0 +1,55 @@
+// Ways to make a value less exact.
+import json { Json }
+
+pub type Length = Int where 1 <= it
+pub type BandWidth = Int where 2 <= it
+
+pub type Coarsening =
+  | first(Length)    // Keeps that many characters, such as a postcode's area or a date's year.
+  | band(BandWidth)  // Puts a whole number in a band that wide, so 34 may become "30..39".
+
+pub Coarsening is Json
+
+// Returns none if the value isn't of the kind that this coarsening needs. A blank stays blank.
+pub fn Coarsening.apply(self, value: Str) -> Text? {
+  trimmed = value.trim()
+  if trimmed.is_empty() { return "" }
+  match self {
+    :first(length) => first_chars(trimmed, length)
+    :band(width) => {
+      (low, high) = band_of(try trimmed.to_int(), width)
+      "{low}..{high}"
+    }
+  }
+}
+
+fn first_chars(text: Str, length: Length) -> Text {
+  var kept = ""
+  for char in text.char_list().first_items(length) { kept.push_char(char) }
+  kept
+}
+
+// Both ends are included. They're i128s because a band can reach past the end of an Int.
+fn band_of(number: Int, width: BandWidth) -> (i128, i128) {
+  // A band is true, and is as wide as the policy says.
+  claim result.0 <= number <= result.1 and result.1 - result.0 + 1 == width
+
+  // Bands start at fixed places, so they don't give away where the number is in its band.
+  claim result.0 % width == 0
+
+  low = i128(number) - number.floor_mod(width)
+  (low, low + width - 1)
+}
+
+expect Coarsening.first(4).apply(" 1990-04-12") == "1990"
+expect Coarsening.first(2).apply("Åland") == "Ål"
+expect Coarsening.first(9).apply("N1") == "N1"
+expect Coarsening.band(10).apply("34") == "30..39"
+expect Coarsening.band(10).apply("40") == "40..49"
+expect Coarsening.band(10).apply("-1") == "-10..-1"
+
+expect Coarsening.band(10).apply("9223372036854775807")
+  == "9223372036854775800..9223372036854775809"
+
+expect Coarsening.band(10).apply("") == ""
+expect Coarsening.band(10).apply("34.5") is none

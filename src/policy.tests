@@ -1,0 +1,22 @@
+const example: Str = embed "../policy.example.json"
+
+fn parse(text: Str) -> Policy { json.decode_strict<Policy>(text) }
+
+test "a service needs a worker with that firm and that purpose" {
+  policy = parse(example)
+  expect policy.fault(["shop", "vanco_1"]) is none
+
+  deliveries = policy.purpose_of(Service { firm: "vanco", purpose: "deliveries" })
+  expect deliveries is some(purpose) and purpose.get("postcode") == :coarsen(:first(3))
+  expect policy.purpose_of(Service { firm: "vanco", purpose: "complaints" }) is none
+}
+
+test "a policy with a slip in it is refused" {
+  expect parse(example.replace(`"replace"`, `"replaced"`)) fails json.Error { .. }
+  expect parse(example.replace(`"band": 10`, `"band": 1`)) fails json.Error { .. }
+  expect parse(example.replace(`"note"`, `"Note"`)) fails json.Error { .. }
+  expect parse(example.replace(`"parcels"`, `"address"`)) fails json.Error { .. }
+
+  expect parse(example.replace(`"deliveries":`, `"delivery":`)).fault([]) is not none
+  expect parse(example.replace(`"note"`, `"customer"`)).fault([]) is not none
+}
