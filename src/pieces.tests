@@ -1,0 +1,20 @@
+// Returns the text with its hidden pieces in angle brackets.
+fn marked(text: Str, values: List<Text>, also_hidden: List<Span> = []) -> Text {
+  split(text, values, also_hidden)
+    .map(piece => {
+      part = text[piece.start..piece.end]
+      if piece.is_hidden { "<{part}>" } else { "{part}" }
+    })
+    .join("")
+}
+
+expect marked("Ann met Ann", ["Ann"]) == "<Ann> met <Ann>"
+expect marked("Zoë!", ["Zoë"]) == "<Zoë>!"
+expect marked("", ["Ann"]) == ""
+expect marked("nothing", ["", "nothing at all"]) == "nothing"
+
+test "values that overlap are hidden together" {
+  expect marked("to Ann Lee Road", ["Ann Lee", "Lee Road"]) == "to <Ann Lee Road>"
+  expect marked("1212121", ["1212"]) == "<121212>1"
+  expect marked("+44 77 x", ["+44 77"], [Span { start: 4, end: 8 }]) == "<+44 77 x>"
+}
