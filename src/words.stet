@@ -1,0 +1,123 @@
+// Finds a value in a text however it's written there: in another case, without its accents, or
+// with other spaces and punctuation. What it finds is always whole words, because the rest of a
+// word would give away the part that was hidden.
+import text_search
+import unicode
+import ./pieces { Span }
+
+// A match of this many bytes of letters is taken to be no accident, wherever it starts and ends.
+const telling_size = 6
+
+// `source` is the word's place in the text, and `folded` is its place in `Words.letters`.
+data Word { source: Span, folded: Span }
+
+// A text's letters and digits, folded to one spelling, and the words that they came from.
+pub type Words {
+  pub readonly letters: Text = "",
+  words: List<Word> = [],
+  word_of_byte: List<Size> = [],  // For each byte of `letters`, an index into `words`.
+}
+
+// Where a short value counts as found.
+pub type Reach = whole_words | inside_words
+
+// A word is a run of letters or a run of digits. A `single` is a word by itself.
+type CharKind = letter | digit | single | mark | gap
+
+fn kind_of(char: Char) -> CharKind {
+  if unicode.is_default_ignorable(char) { return :gap }
+  if unicode.is_digit(char) { return :digit }
+  if unicode.is_letter(char) {
+    return if runs_words_together(char) { :single } else { :letter }
+  }
+
+  if unicode.category(char) is :nonspacing_mark | :spacing_mark | :enclosing_mark { return :mark }
+  if fold(char).is_empty() { :gap } else { :single }  // A sign may stand for a letter, as Ⓐ does.
+}
+
+fn runs_words_together(char: Char) -> Bool {
+  unicode.script(char) is :han | :hiragana | :katakana | :hangul | :thai | :lao | :khmer | :myanmar
+}
+
+// Returns the plain lower-case letters and digits that a character stands for, if any.
+fn fold(char: Char) -> Text {
+  if char is 'a'..='z' | 'A'..='Z' | '0'..='9' { return "{char.lower_ascii()}" }
+  var folded = ""
+  if Int(char) < 128 { return folded }
+  for part in text_search.fold(unicode.fold_full(unicode.nfkd("{char}"))).chars {
+    if unicode.digit_value(part) is some(digit) {
+      folded.add_int(digit)
+    } else if unicode.is_letter(part) {
+      folded.push_char(part)
+    }
+  }
+
+  folded
+}
+
+pub fn Words.new(text: Str) -> Words {
+  var found = Words {}, previous = CharKind.gap
+  for (at, char) in unicode.char_indices(text) {
+    kind = kind_of(char)
+    match kind {
+      :letter | :digit | :single => {
+        if kind != previous or kind is :single { found.begin_word(at) }
+        found.extend_word(at + char.utf8_size(), fold(char))
+        previous = kind
+      }
+      :mark => if previous is not :gap { found.extend_word(at + char.utf8_size(), "") }
+      :gap => previous = :gap
+    }
+  }
+
+  found
+}
+
+fn Words.begin_word(edit self, at: Size) {
+  @words.push(Word {
+    source: Span { start: at, end: at },
+    folded: Span { start: @letters.size, end: @letters.size },
+  })
+}
+
+fn Words.extend_word(edit self, source_end: Size, letters: Str) {
+  last = @words.size - 1
+  @letters.add(letters)
+  @word_of_byte.grow_to(@letters.size, last)
+  @words[last].source.end = source_end
+  @words[last].folded.end = @letters.size
+}
+
+// Returns the folded letters of each word.
+pub fn Words.each_word(self) -> List<Text> {
+  @words.map(word => copy @letters[word.folded.start..word.folded.end])
+}
+
+// Returns where the text has `sought`, which is the `letters` of a value. Matches that overlap or
+// touch make one span.
+pub fn Words.find(self, sought: Str, reach: Reach) -> List<Span> {
+  var spans = List<Span>(), from = 0
+  if sought.is_empty() { return spans }
+  while @letters.bytes[from..].find_bytes(sought) is some(offset) {
+    start = from + offset
+    from = start + 1
+    span = @span_of_match(start, start + sought.size, reach) else continue
+    if edit spans.last() is some(last) and last.end >= span.start {
+      last.end = span.end
+    } else {
+      spans.push(span)
+    }
+  }
+
+  spans
+}
+
+// Returns none if the match looks like an accident, as "ed" does in "the door".
+fn Words.span_of_match(self, start: Size, end: Size, reach: Reach) -> Span? {
+  first = @words[@word_of_byte[start]]
+  last = @words[@word_of_byte[end - 1]]
+  counts = end - start >= telling_size
+    or (first.folded.start == start and last.folded.end == end)
+    or (reach is :inside_words and first == last)
+  if counts { Span { start: first.source.start, end: last.source.end } } else { none }
+}

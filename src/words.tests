@@ -1,0 +1,47 @@
+fn found(text: Str, value: Str, reach: Reach = :whole_words) -> List<Text> {
+  Words(text).find(Words(value).letters, reach).map(span => copy text[span.start..span.end])
+}
+
+test "case, accents and the form of a character don't matter" {
+  expect found("ANN LEE, or ann lee?", "Ann Lee") == ["ANN LEE", "ann lee"]
+  expect found("Zoe and Zoe\u{308}.", "Zoë") == ["Zoe", "Zoe\u{308}"]
+  expect found("STRASSE 5", "Straße 5") == ["STRASSE 5"]
+  expect found("Soren, Lukasz", "Søren Łukasz") == ["Soren, Lukasz"]
+  expect found("IŞIK", "Işık") == ["IŞIK"]
+  expect found("Ａｎｎ or ⒶⓃⓃ", "Ann") == ["Ａｎｎ", "ⒶⓃⓃ"]
+  expect found("٠٧٧", "077") == ["٠٧٧"]
+}
+
+test "spaces, punctuation and invisible characters don't matter" {
+  expect found("tel07700-900-123.", "07700 900123") == ["07700-900-123"]
+  expect found("ann\n  lee, annlee99", "Ann Lee") == ["ann\n  lee", "annlee"]
+  expect found("A\u{ad}nn met\u{200b}Ann's", "Ann") == ["A\u{ad}nn", "Ann"]
+}
+
+test "a match inside a word takes the whole word" {
+  expect found("as planned", "Ann", :inside_words) == ["planned"]
+  expect found("the Robinsons", "Robinson") == ["Robinsons"]
+}
+
+test "a short match isn't taken where it's an accident" {
+  expect found("as planned", "Ann") == []
+  expect found("the door", "Ed", :inside_words) == []
+  expect found("a - b", "-", :inside_words) == []
+}
+
+test "a script without spaces loses only the value" {
+  expect found("私は山田太郎です", "山田 太郎") == ["山田太郎"]
+}
+
+test "any value that has a letter is found between two spaces" (
+  before: Text,
+  value: Text,
+  after: Text,
+) {
+  text = "{before} {value} {after}"
+  letters = Words(value).letters
+  if letters.is_empty() { return }
+
+  spans = Words(text).find(letters, :whole_words)
+  expect spans.any(span => Words(text[span.start..span.end]).letters.contains(letters))
+}
