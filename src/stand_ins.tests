@@ -1,0 +1,35 @@
+const ann = "[name:bbbbbbbbbbbbbbbb]"
+const bo = "[name:cccccccccccccccc]"
+
+fn restored(text: Str) -> Text { restore(text, Map.of_pairs([(ann, "Ann Lee")]), 100) }
+
+test "each of the request's stand-ins is restored, wherever it is" {
+  expect restored("Dear {ann}, é{ann}{ann}") == "Dear Ann Lee, éAnn LeeAnn Lee"
+  expect restored("[[{ann}]] [") == "[[Ann Lee]] ["
+  expect restored("") == ""
+}
+
+test "any other stand-in is left as it is" {
+  for other in [bo, "[email:bbbbbbbbbbbbbbbb]", ann.upper_ascii(), ann.trim_suffix("]")] {
+    expect restored("{other} and {ann}") == "{other} and Ann Lee"
+  }
+}
+
+test "an original isn't restored again" {
+  expect restore(ann, Map.of_pairs([(ann, bo), (bo, "Bo")]), 100) == bo
+}
+
+test "an answer's fields share one limit on their restored size" {
+  originals: Originals = Map.of_pairs([(ann, "x".repeat(max_restored_size / 2))])
+  var answer: Fields = Map.of_pairs([("first", ann), ("second", ann)])
+  expect restore_fields(answer, originals).size == 2
+
+  answer["third"] = "!"
+  expect restore_fields(answer, originals) fails TooLarge {}
+}
+
+test "a tag is recognized, even with letters around it" {
+  tag = random_tag()
+  expect may_hold_tag(tag) and may_hold_tag("é{tag}a")
+  expect not may_hold_tag("é{tag[1..]}a") and not may_hold_tag("strengths")
+}
