@@ -93,6 +93,11 @@ pub fn Words.each_word(self) -> List<Text> {
   @words.map(word => copy @letters[word.folded.start..word.folded.end])
 }
 
+// Returns where the text has a word whose folded letters pass the test.
+pub fn Words.find_words(self, test: fn(Str) -> Bool) -> List<Span> {
+  @words.filter(word => test(@letters[word.folded.start..word.folded.end])).map(word => word.source)
+}
+
 // Returns where the text has `sought`, which is the `letters` of a value. Matches that overlap or
 // touch make one span.
 pub fn Words.find(self, sought: Str, reach: Reach) -> List<Span> {

@@ -1,0 +1,103 @@
+// Takes a request's secrets out of a text, and puts one customer's stand-ins in their place.
+import ./pieces
+import ./stand_ins { Originals, Tag }
+import ./words { Reach, Words }
+
+// Values to look for in a text, however they're written there. The keys are their folded letters.
+pub type Spellings { reach_of: Map<Text, Reach> = Map() }
+
+pub fn Spellings.add(edit self, value: Str, reach: Reach) {
+  edit known = @reach_of.get_or_insert(Words(value).letters, reach)
+  if reach is :inside_words { known = reach }
+}
+
+pub fn Spellings.add_words_of(edit self, value: Str) {
+  for word in telling_words(value) { _ = @reach_of.get_or_insert(word, :whole_words) }
+}
+
+// An initial says little, and hiding one would hide each "a" or "I".
+fn telling_words(value: Str) -> List<Text> {
+  Words(value).each_word().filter(word => word.size > 1)
+}
+
+// A tag that's already in a text may be another firm's, so it's found too.
+fn Spellings.find_in(self, text: Str) -> List<pieces.Span> {
+  words = Words(text)
+  var spans = words.find_words(stand_ins.may_hold_tag)
+  for letters, reach in @reach_of { spans.append(words.find(letters, reach)) }
+  spans
+}
+
+// Makes the stand-ins in one customer's record. They all have that customer's tag, even where they
+// hide someone else's details, so a record never says anything of another customer.
+pub type Namer {
+  tag: Tag,
+  pub readonly originals: Originals = Map(),
+  stand_in_of: Map<Text, Text> = Map(),
+  label_of_letters: Map<Text, Text> = Map(),
+}
+
+pub fn Namer.new(tag: Tag) -> Namer { Namer { tag } }
+
+// Gives a replaced field its stand-in, such as [name:…]. Call this before scrubbing any text.
+pub fn Namer.add_field(edit self, label: Str, value: Str) {
+  stand_in = stand_ins.stand_in(label, @tag)
+  @originals[stand_in] = value
+  _ = @stand_in_of.get_or_insert(value, stand_in)
+  for letters in [Words(value).letters] + telling_words(value) {
+    _ = @label_of_letters.get_or_insert(letters, label)
+  }
+}
+
+// What isn't exactly a field's value gets a numbered stand-in, so that it's restored as it was
+// written. That's [name-4:…] for a part or another spelling of the name, and otherwise
+// [hidden-4:…].
+fn Namer.stand_in_for(edit self, original: Str) -> Text {
+  if @stand_in_of.get(original) is some(known) { return known }
+  label = @label_of_letters.get(Words(original).letters) else "hidden"
+  stand_in = stand_ins.stand_in("{label}-{@originals.size}", @tag)
+  @originals[stand_in] = original
+  @stand_in_of[original] = stand_in
+  stand_in
+}
+
+// A field as a worker sees it is a list of these.
+pub type Part = plain(Text) | stand_in(Text)
+
+pub fn join(parts: [Part]) -> Text {
+  parts
+    .map(part => match part {
+      :plain(text) | :stand_in(text) => text
+    })
+    .join("")
+}
+
+// Whether none of the values is in the text between the stand-ins.
+pub spec fn is_free_of(parts: [Part], values: [Text]) -> Bool {
+  every part in parts {
+    if part is :plain(text) {
+      every value in values { value.is_empty() or not text.contains(value) }
+    }
+  }
+}
+
+// Hides each of `values` wherever its exact bytes are, and whatever `spellings` finds.
+pub fn scrub(text: Str, values: [Text], spellings: Spellings, edit namer: Namer) -> List<Part> {
+  claim is_free_of(result, values)
+
+  var parts = List<Part>()
+  for piece in pieces.split(text, values, spellings.find_in(text)) {
+    invariant is_free_of(parts, values)
+
+    part = text[piece.start..piece.end]
+    prove every value in values {
+      if not piece.is_hidden and not value.is_empty() { not part.contains(value) }
+    } by {
+      pieces.found_in_slice(text.bytes, piece.start, piece.end, value.bytes)
+    }
+
+    parts.push(if piece.is_hidden { :stand_in(namer.stand_in_for(part)) } else { :plain(part) })
+  }
+
+  parts
+}
