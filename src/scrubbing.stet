@@ -6,6 +6,8 @@ import ./words { Reach, Words }
 // Values to look for in a text, however they're written there. The keys are their folded letters.
 pub type Spellings { reach_of: Map<Text, Reach> = Map() }
 
+pub fn Spellings.new() -> Spellings { Spellings {} }
+
 pub fn Spellings.add(edit self, value: Str, reach: Reach) {
   edit known = @reach_of.get_or_insert(Words(value).letters, reach)
   if reach is :inside_words { known = reach }

@@ -1,0 +1,118 @@
+import json
+
+const tags: List<Tag> = ["bbbbbbbbbbbbbbbb", "cccccccccccccccc"]
+
+fn purpose() -> Purpose {
+  Map.of_pairs([
+    ("name", :replace_words),
+    ("address", :replace),
+    ("age", :coarsen(:band(10))),
+    ("city", :coarsen(:first(5))),
+    ("card", :remove),
+    ("parcels", :keep),
+    ("note", :free_text),
+  ])
+}
+
+// Its name and address are blank, unless `fields` has them.
+fn record(customer: Str, fields: [(Str, Str)]) -> Record {
+  var all: Fields = Map.of_pairs([("name", ""), ("address", "")])
+  for (field, value) in fields { all[field] = value }
+  Record { customer, fields: all }
+}
+
+fn masked(records: [Record]) -> Masked { mask(records, tags[..records.size], purpose()) }
+
+// Returns what a worker sees of each record, with the tags shortened to B and C.
+fn seen(records: [Record]) -> List<Text> {
+  masked(records).records
+    .map(it => json.encode(it.fields).replace(tags[0], "B").replace(tags[1], "C"))
+}
+
+const blanks = `{"name":"[name:B]","address":"[address:B]",`
+
+test "each field is kept, coarsened, removed or replaced, and one that isn't listed is removed" {
+  ann = record("C-1", [
+    ("parcels", "2"),
+    ("age", "34"),
+    ("card", "4111"),
+    ("name", "Ann Lee"),
+    ("Shoe Size", "5"),
+  ])
+  expect seen([ann]) == [blanks + `"age":"30..39","parcels":"2"}`]
+  expect masked([ann]).records[0].customer == "[customer:{tags[0]}]"
+}
+
+test "free text loses the id, and the replaced, coarsened and removed values" {
+  ann = record("C-1", [
+    ("name", "Ann Lee"),
+    ("address", "2 The Mews"),
+    ("age", "34"),
+    ("card", "4111 2222"),
+    ("phone", "07700 900123"),
+    ("note", "C-1: Ms Lee, 34, of 2 The Mews. The card 41112222, 07700-900123"),
+  ])
+  note = "[customer:B]: Ms [name-3:B], [hidden-4:B], of [address:B]. The card [hidden-5:B], "
+    + "[hidden-6:B]"
+  expect seen([ann]) == [blanks + "\"age\":\"30..39\",\"note\":\"{note}\"}"]
+}
+
+test "a kept or coarsened field loses replaced values, but not one that happens to be removed" {
+  ann = record("C-1", [
+    ("name", "Leeds"),
+    ("city", "Leeds"),
+    ("floor", "2"),
+    ("parcels", "2 leeds"),
+  ])
+  expect seen([ann]) == [blanks + `"city":"[name:B]","parcels":"2 [name-3:B]"}`]
+}
+
+test "another record's details are hidden, without saying whose they are" {
+  ann = record("C-1", [("name", "Ann Lee"), ("note", "or leave with Bo Chan")])
+  bo = record("C-2", [("name", "Bo Chan")])
+  expect seen([ann, bo]) == [
+    blanks + `"note":"or leave with [hidden-3:B]"}`,
+    `{"name":"[name:C]","address":"[address:C]"}`,
+  ]
+}
+
+test "a value with no letters, or with spaces around it, is hidden too" {
+  ann = record("C-1", [("name", " Ann "), ("address", "🏠"), ("note", "Ann's 🏠")])
+  expect seen([ann]) == [blanks + `"note":"[name-3:B]'s [address:B]"}`]
+}
+
+test "a request that can't be masked is refused" {
+  expect masked([record("C-1", []), record("C-1", [])]) fails :repeated_customer
+  expect masked([record("C-1", [("age", "old")])]) fails :cannot_coarsen("age")
+  expect masked([Record { customer: "C-1", fields: Map() }]) fails :missing_field("name")
+}
+
+// Few scraps, so that values often overlap, recur and look like stand-ins. None is a letter that a
+// stand-in has, so a search of the whole field can't find a value in one by chance.
+type Scrap = Int where 0 <= it < 12
+const scraps = ["x", "X", "y", " ", ".", "\u{308}", "ÿ", "田", "\"", "\u{200b}", "xy x", "ǅ"]
+
+fn text_of(picks: [Scrap]) -> Text { picks.map(pick => scraps[pick]).join("") }
+
+test "no replaced value reaches a worker, and what's hidden is restored exactly" (
+  name: List<Scrap>,
+  address: List<Scrap>,
+  between: List<Scrap>,
+  has_stand_in: Bool,
+) {
+  values = [text_of(name), text_of(address)]
+  filler = text_of(between)
+  text = [filler, values[0], values[1], filler, values[0]].join("")
+    + if has_stand_in { "[name:{tags[1]}]" } else { "" }
+  result = masked([
+    record("1001", [("name", values[0]), ("note", text)]),
+    record("1002", [("address", values[1]), ("parcels", text)]),
+  ])
+
+  for (i, field) in [(0, "note"), (1, "parcels")] {
+    shown = result.records[i].fields.get(field) else panic("the field was dropped")
+    for value in values { expect value.is_blank() or not shown.contains(value) }
+    expect not shown.contains(tags[1 - i])
+    expect stand_ins.restore(shown, result.originals, 1 << 20) == text
+  }
+}
