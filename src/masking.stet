@@ -33,8 +33,59 @@ pub fn mask(records: [Record], tags: [Tag], purpose: Purpose) -> Masked fails Fa
   masked
 }
 
+// Whether `values` has the record's id, and each of its values that the purpose replaces.
+spec fn has_replaced_values(values: [Text], record: Record, purpose: Purpose) -> Bool {
+  (any value in values { value == record.customer.trim() })
+    and every field, original in record.fields {
+      if purpose.get(field) is some(:replace | :replace_words) {
+        any value in values { value == original.trim() }
+      }
+    }
+}
+
+// Whether a value is nowhere in the draft's fields, outside their stand-ins.
+spec fn Draft.lacks(self, value: Str) -> Bool {
+  every _, parts in @fields {
+    every part in parts {
+      if part is :plain(text) { value.is_empty() or not text.contains(value) }
+    }
+  }
+}
+
+// Whether a draft's field is as its treatment says. One that isn't listed or is removed is absent,
+// one that's replaced is only a stand-in, and any other is there if the record has it.
+spec fn is_as_allowed(parts: List<Part>?, treatment: Treatment?, is_in_record: Bool) -> Bool {
+  match treatment {
+    none | some(:remove) => parts is none
+    some(:replace | :replace_words) => parts is some([:stand_in(_)])
+    some(:keep | :free_text | :coarsen(_)) => (parts is not none) == is_in_record
+  }
+}
+
+spec fn Draft.follows(self, purpose: Purpose, record: Record) -> Bool {
+  every field: Text {
+    is_as_allowed(@fields.get(field), purpose.get(field), record.fields.has(field))
+  }
+}
+
 fn draft_all(records: [Record], tags: [Tag], purpose: Purpose) -> List<Draft> fails Fault {
   require tags.size == records.size
+
+  // **No leak.** No field of any record has a replaced value of any record in it, or an id.
+  claim if succeeds {
+    every draft in result {
+      every record in records {
+        draft.lacks(record.customer.trim()) and every field, value in record.fields {
+          if purpose.get(field) is some(:replace | :replace_words) { draft.lacks(value.trim()) }
+        }
+      }
+    }
+  }
+
+  // **Purpose.** A worker gets the fields that its purpose allows, and no others.
+  claim if succeeds {
+    result.size == records.size and every i, draft in result { draft.follows(purpose, records[i]) }
+  }
 
   // Two records for one customer would give one stand-in two meanings.
   if Set.of(records.map(record => copy record.customer)).size < records.size {
@@ -47,28 +98,25 @@ fn draft_all(records: [Record], tags: [Tag], purpose: Purpose) -> List<Draft> fa
   drafts
 }
 
-fn treatment_of(purpose: Purpose, field: Str) -> Treatment {
-  purpose.get(Name.of(field) else return :remove) else :remove
-}
-
 fn secrets_of(records: [Record], purpose: Purpose) -> Secrets {
-  var replaced = List<Text>(), in_any_field = Spellings()
-  for record in records {
-    replaced.push(record.customer.trim())
-    for field, value in record.fields {
-      treatment = treatment_of(purpose, field)
-      if treatment.replaces() { replaced.push(value.trim()) }
-      if treatment is :replace_words { in_any_field.add_words_of(value) }
-    }
+  claim every record in records { has_replaced_values(result.replaced, record, purpose) }
+
+  replaced = replaced_values(records, purpose)
+  var in_any_field = Spellings(), in_free_text = Spellings()
+  for value in replaced {
+    in_any_field.add(value, :inside_words)
+    in_free_text.add(value, :inside_words)
   }
 
-  for value in replaced { in_any_field.add(value, :inside_words) }
-
-  var in_free_text = copy in_any_field
   for record in records {
     for field, value in record.fields {
-      if treatment_of(purpose, field) is :remove | :coarsen(_) {
-        in_free_text.add(value, :whole_words)
+      match purpose.get(field) else :remove {
+        :replace_words => {
+          in_any_field.add_words_of(value)
+          in_free_text.add_words_of(value)
+        }
+        :coarsen(_) | :remove => in_free_text.add(value, :whole_words)
+        :keep | :free_text | :replace => {}
       }
     }
   }
@@ -76,11 +124,37 @@ fn secrets_of(records: [Record], purpose: Purpose) -> Secrets {
   Secrets { replaced, in_any_field, in_free_text }
 }
 
+fn replaced_values(records: [Record], purpose: Purpose) -> List<Text> {
+  claim every record in records { has_replaced_values(result, record, purpose) }
+
+  var values = List<Text>()
+  for record in records {
+    values.push(record.customer.trim())
+    for field, value in record.fields {
+      if purpose.get(field) is some(treatment) and treatment.replaces() {
+        values.push(value.trim())
+      }
+    }
+  }
+
+  values
+}
+
 // The fields come out in the purpose's order, so the request's order tells a worker nothing.
 fn draft_one(record: Record, tag: Tag, purpose: Purpose, secrets: Secrets) -> Draft fails Fault {
+  claim if succeeds {
+    every _, parts in result.fields { is_free_of(parts, secrets.replaced) }
+  }
+
+  claim if succeeds { result.follows(purpose, record) }
+
   var namer = Namer(tag)
   namer.add_field(customer_label, record.customer)
   for field, treatment in purpose {
+    invariant every name, listed in purpose {
+      if listed.replaces() and not _rest.has(name) { record.fields.has(name) }
+    }
+
     if not treatment.replaces() { continue }
 
     // The relay can't find a name in free text unless it's told the name.
@@ -89,6 +163,14 @@ fn draft_one(record: Record, tag: Tag, purpose: Purpose, secrets: Secrets) -> Dr
 
   var fields = Map<Text, List<Part>>()
   for field, treatment in purpose {
+    invariant every name: Text {
+      if _rest.has(name) {
+        not fields.has(name)
+      } else {
+        is_as_allowed(fields.get(name), purpose.get(name), record.fields.has(name))
+      }
+    }
+
     value = record.fields.get(field) else continue
     fields[field] = treat(field, value, treatment, tag, secrets, edit namer) else continue
   }
@@ -105,6 +187,10 @@ fn treat(
   secrets: Secrets,
   edit namer: Namer,
 ) -> List<Part>? fails Fault {
+  claim if succeeds and result is some(parts) { is_free_of(parts, secrets.replaced) }
+  claim if succeeds { (result is none) == (treatment is :remove) }
+  claim if succeeds and treatment.replaces() { result is some([:stand_in(_)]) }
+
   match treatment {
     :remove => none
     :replace | :replace_words => some([:stand_in(stand_ins.stand_in(field, tag))])
