@@ -2,6 +2,7 @@
 //
 // A stand-in is a label and a tag, as in [email:kxtrbwmqzdhpvcns]. The tag is random, and is the
 // same in all of one customer's stand-ins at one service.
+import clock { random_id }
 import ./record { Fields }
 
 // With no vowels or digits, a tag doesn't spell a name or a number by chance.
@@ -17,7 +18,7 @@ pub type Tag = Text where it.size == tag_size and it.bytes.all(byte => tag_bytes
 pub fn random_tag() -> Tag {
   var tag = ""
   for _ in 0..tag_size {
-    tag.push_char(Char(tag_letters[Random.below(tag_letters.size)]))
+    tag.push_char(Char(tag_letters[random_id(tag_letters.size)]))
   }
 
   tag

@@ -1,9 +1,22 @@
-// The saved data, and the rules that every change to it has to follow.
+// The saved data, and the rules that every change to it has to follow. Apart from customers' ids,
+// it holds only what workers were given.
 import json { Json }
 import server/saved_state
 import server/store
-import ./policy { Name }
+import ./policy { Name, Service }
 import ./record { CustomerId, MaskedRecord }
+import ./stand_ins { Tag }
+
+// Who a tag stands for, and to whom.
+pub data Owner { firm: Name, purpose: Name, customer: CustomerId }
+
+fn Owner.key(self) -> (Name, Name, CustomerId) { (@firm, @purpose, @customer) }
+
+data OwnerIndexes { owner: store.Index<(Name, Name, CustomerId)> }
+
+OwnerIndexes is store.Indexes<Tag, Owner> {
+  fn add_keys(edit self, _tag: Tag, owner: Owner) { @owner.add_unique(owner.key()) }
+}
 
 // One record that was handed to a worker.
 pub data Disclosure {
@@ -17,8 +30,11 @@ pub data Disclosure {
 
 pub Disclosure is Json  // Officers see all of it.
 
-// A customer's disclosures are numbered from 0, in the order that they were made.
 pub type State {
+  // The tag is the key, so no tag can have two owners.
+  owners: store.Table<Tag, Owner, store.InMemory, OwnerIndexes> = store.Table(),
+
+  // A customer's disclosures are numbered from 0, in the order that they were made.
   disclosures: store.Table<(CustomerId, Int), Disclosure, store.OnDisk> = store.Table(),
 }
 
@@ -28,9 +44,56 @@ pub const database = saved_state.Database<State>.new()
 
 pub State is saved_state.Stored {
   fn rules(before: State, after: State, edit tx: saved_state.Tx) {
-    is_fixed = after.disclosures.all_old_rows(before.disclosures, _ => false)
-    tx.guard_rule("a disclosure is never changed or removed", is_fixed)
+    owners_are_fixed = after.owners.all_old_rows(before.owners, _ => false)
+    kept_owners = tx.keeps_rule("a tag never changes its owner", owners_are_fixed)
+    proved require kept_owners
+
+    disclosures_are_fixed = after.disclosures.all_old_rows(before.disclosures, _ => false)
+    kept_disclosures = tx.keeps_rule("a disclosure is never changed", disclosures_are_fixed)
+    proved require kept_disclosures
+
+    // A record is saved before it's sent, so this stops one that has another firm's tag.
+    has_own_tags = after.disclosures.all_changes(
+      before.disclosures,
+      (key, _, row) => row is none or (row is some(added) and after.has_own_tag(key.0, added)),
+    )
+    tx.guard_rule("a firm only gets its own stand-in for a customer", has_own_tags)
   }
+}
+
+fn State.has_own_tag(self, customer: CustomerId, disclosure: Disclosure) -> Bool {
+  owner = Owner { firm: disclosure.firm, purpose: disclosure.purpose, customer }
+  (tag, _) = @owners.find(it => it.owner, owner.key()) else return false
+  disclosure.received.customer == stand_ins.stand_in(policy.customer_label, tag)
+}
+
+// ## Tags
+
+// Returns the customer's tag at a service, and makes one the first time.
+pub fn State.tag_for(edit self, service: Service, customer: CustomerId) -> Tag {
+  // **Unlinkable.** The tag belongs to this firm, purpose and customer, and never was another's.
+  spec wanted = Owner { firm: service.firm, purpose: service.purpose, customer }
+  claim @owners.row(result) == wanted
+  claim (old @owners).row(result) is none or (old @owners).row(result) == wanted
+
+  owner = Owner { firm: service.firm, purpose: service.purpose, customer }
+  if @owners.find(it => it.owner, owner.key()) is some((known, _)) { return known }
+
+  var tag = stand_ins.random_tag()
+  while @owners.has(tag) { tag = stand_ins.random_tag() }
+  @owners.insert(tag, owner)
+  tag
+}
+
+// ## Disclosures
+
+pub fn State.add_disclosure(edit self, customer: CustomerId, disclosure: Disclosure) {
+  @disclosures.insert((customer, @next_disclosure_number(customer)), disclosure)
+}
+
+fn State.next_disclosure_number(self, customer: CustomerId) -> Int {
+  latest = @disclosures.all().under(customer).reversed().limit(1).keys()
+  if latest.first() is some((_, number)) { number + 1 } else { 0 }
 }
 
 // Returns up to `count` of a customer's disclosures, starting with number `first`.
