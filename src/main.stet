@@ -1,6 +1,7 @@
-// relay --listen HOST:PORT --policy FILE [--data DIR], with the callers' tokens in TOKENS
+// relay --listen HOST:PORT --policy FILE [--data DIR] [--timeout 60s]
 //
 // Passes a retailer's requests to outside workers, with stand-ins for the customers' details.
+// The callers' tokens are in TOKENS.
 import cli
 import net
 import system
@@ -9,14 +10,16 @@ import server/config
 import server/listener
 import server/saved_state
 import server/saved_state_disk
+import ./board { Jobs }
 import ./policy
 import ./state { database }
 import ./talk
 
 data Options is cli.Cli {
-  listen: net.Address,  // where clients, workers and officers connect
-  policy: cli.File,     // the officers' policy, in JSON
-  data: cli.File?,      // the folder for the relay's records (data by default)
+  listen: net.Address,      // where clients, workers and officers connect
+  policy: cli.File,         // the officers' policy, in JSON
+  data: cli.File?,          // the folder for the relay's records (data by default)
+  timeout: Duration = 60s,  // how long a request waits for its answer
 }
 
 // The exit code is 2 for a bad setting, 3 if the data is in use, 4 if it's damaged, and 1 for any
@@ -27,18 +30,19 @@ fn main() {
   tokens = config.tokens_from_env("TOKENS")
   rules = policy.load(options.policy.path(), tokens.names())
   data: Path = options.data?.path() else "data"
-  with saved_state.Store = saved_state_disk.open_in(database, data) {
-    database.upkeep().run(() => serve(options.listen, rules, tokens))
+  with saved_state.Store = saved_state_disk.open_in(database, data), Jobs = board.new() {
+    database.upkeep().run(() => serve(options, rules, tokens))
   }
 }
 
-fn serve(address: net.Address, rules: policy.Policy, tokens: config.Tokens) {
+fn serve(options: Options, rules: policy.Policy, tokens: config.Tokens) {
+  address = options.listen
   has_listened = listener.serve(
     address.host,
     address.port,
     talk.options,
     port => Console.line("listening on {address.line_with_port(port)}"),
-    connection => talk.handle_connection(edit connection, rules, tokens),
+    connection => talk.handle_connection(edit connection, rules, tokens, options.timeout),
     talk.send_goodbye,
   )
   if not has_listened { tasks.quit(1) }

@@ -1,4 +1,5 @@
 // These tests run the real main on a simulated network, disk and clock.
+import json
 import server/scenarios { checkpoint, send_sigterm, start, write_bytes }
 
 with scenarios
@@ -38,6 +39,78 @@ fn expect_bad_message(connection: Str, line: Str) {
 }
 
 const list_ann = `{"type":"list","customer":"C-1001"}`
+
+const next = `{"type":"next"}`
+const accepted = `{"type":"accepted"}`
+
+const ann = `{"customer":"C-1001","fields":{"name":"Ann Lee","email":"ann@example.com","age":"34",`
+  + `"address":"2 The Mews","postcode":"SW1A 1AA","message":"Ann Lee here. It's broken."}}`
+
+fn receive(connection: Str) -> Text {
+  write_bytes(connection, "", 1s).bytes().utf8_lossy().trim_end()
+}
+
+fn ask(firm: Str, records: Str = ann) -> Text {
+  purpose = if firm == "vanco" { "deliveries" } else { "complaints" }
+  "\{\"type\":\"ask\",\"firm\":\"{firm}\",\"purpose\":\"{purpose}\",\"records\":[{records}]}"
+}
+
+// A worker's answer, which is also the line that the client gets.
+fn answer(job: Str, text: Str) -> Text {
+  json.object()
+    .put("type", "answer")
+    .put("job", job)
+    .object("fields", json.object().put("reply", text))
+    .finish()
+}
+
+// What a worker was sent. `tag` is its first record's.
+data Taken { line: Text, id: Text, tag: Text }
+
+fn parse_job(line: Str) -> Taken {
+  job = json.parse(line)
+  customer = job.at("records").item(0).at("customer").text()
+  tag = customer.trim_prefix("[customer:").trim_suffix("]")
+  Taken { line, id: job.at("job").text(), tag }
+}
+
+// Has a client ask the worker's firm, and the worker take the job. Both have to be signed in.
+fn relay(client: Str, worker: Str, records: Str = ann) -> Taken {
+  expect send(client, ask(worker.cut('_').0, records)) == ""
+  parse_job(send(worker, next))
+}
+
+fn sign_in_all() {
+  for caller in callers { sign_in(caller) }
+}
+
+// ## Relaying
+
+test "a worker sees stand-ins, the client gets them restored, and an officer sees what was sent" {
+  with_server(() => {
+    sign_in_all()
+    job = relay("shop", "sortly_1")
+    record = `{"customer":"[customer:T]","fields":{"name":"[name:T]","email":"[email:T]",`
+      + `"age":"30..39","message":"[name:T] here. It's broken."}}`
+    expect job.line.replace(job.tag, "T").replace(job.id, "J")
+      == `{"type":"job","job":"J","records":[` + record + "]}"
+
+    expect send("sortly_1", answer(job.id, "Sorry, [name:{job.tag}]")) == accepted
+    expect receive("shop") == answer(job.id, "Sorry, Ann Lee")
+
+    [disclosure, end] = send("olga", list_ann).lines() else panic("expected one disclosure")
+    expect disclosure.starts_with(`{"type":"disclosure","at":"2027-03-01T09:00:`)
+    expect disclosure
+      .replace(job.tag, "T")
+      .replace(job.id, "J")
+      .ends_with(
+        `"firm":"sortly","purpose":"complaints","worker":"sortly_1","job":"J","received":`
+          + record
+          + "}"
+      )
+    expect end == `{"type":"end","count":1}`
+  })
+}
 
 // ## Signing in
 

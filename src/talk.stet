@@ -4,9 +4,11 @@ import tasks
 import server/auth_throttle
 import server/config
 import server/listener
+import ./clients
 import ./officers
 import ./policy { Policy }
 import ./wire
+import ./workers
 
 pub const options: listener.Options = listener.Options {
   idle_timeout: 5m,
@@ -21,6 +23,7 @@ pub fn handle_connection(
   edit connection: listener.Connection,
   policy: Policy,
   tokens: config.Tokens,
+  timeout: Duration,
 ) {
   :hello(hello) = wire.receive<wire.Greeting>(edit connection) else return
   name = match auth_throttle.verify_token_text(connection.socket, hello.token, tokens) {
@@ -33,7 +36,8 @@ pub fn handle_connection(
   wire.send(edit connection, :welcome)
   match role {
     :officer => officers.serve(edit connection)
-    :client | :worker(_) => {}
+    :client => clients.serve(edit connection, policy, timeout)
+    :worker(service) => workers.serve(edit connection, name, service, timeout)
   }
 }
 

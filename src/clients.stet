@@ -1,0 +1,97 @@
+// A client's connection, which masks each request, waits for its answer and restores it. The
+// customers' details never leave this connection's task.
+import codec
+import cores
+import server/listener
+import server/rules
+import ./board { Entry, Job, JobId, Jobs, Outcome }
+import ./masking
+import ./policy { Policy, Service }
+import ./stand_ins { Originals }
+import ./state { database }
+import ./wire { Reply }
+
+// A shutdown doesn't end a wait, so a waiting client looks for one this often.
+const shutdown_check_interval = 1s
+
+pub fn serve(edit connection: listener.Connection, policy: Policy, timeout: Duration) {
+  loop {
+    :ask(request) = wire.receive<wire.ClientCommand>(edit connection) else return
+    reply = relay(edit connection, request, policy, timeout)
+    wire.send(edit connection, reply)
+  }
+}
+
+// However a request ends, even in a panic, its job comes off the board.
+unique type Posting { id: JobId } cleanup Jobs.withdraw(id)
+
+fn relay(
+  edit connection: listener.Connection,
+  request: wire.Request,
+  policy: Policy,
+  timeout: Duration,
+) -> Reply {
+  service = Service { firm: request.firm, purpose: request.purpose }
+  purpose = policy.purpose_of(service) else return wire.refusal(:no_such_service)
+  records = request.records
+  tags = database.change(
+    rules.no_caller(),
+    (state, _) => records.map(record => state.tag_for(service, record.customer)),
+  ) catch e {
+    Log.line("can't save the tags: {e}")
+    return wire.refusal(:unavailable)
+  }
+
+  computed = cores.compute(() => masking.mask(records, tags, purpose)) catch fault {
+    return refusal_for(fault)
+  }
+
+  masked = computed else return wire.refusal(:unavailable)
+  entries = List.filled_by(records.size, i => Entry {
+    customer: records[i].customer,
+    masked: masked.records[i],
+  })
+
+  posting = Posting { id: codec.hex(Random.bytes(16)) }
+  Jobs.post(Job { id: posting.id, service, entries })
+  wait_until_settled(edit connection, posting.id, timeout)
+  reply_for(posting.id, Jobs.withdraw(posting.id), masked.originals)
+}
+
+fn refusal_for(fault: masking.Fault) -> Reply {
+  match fault {
+    :repeated_customer => wire.refusal(:repeated_customer)
+    :missing_field(field) => wire.refusal(:missing_field, field)
+    :cannot_coarsen(field) => wire.refusal(:cannot_coarsen, field)
+  }
+}
+
+// This also returns at the timeout or a shutdown, and fails if the client leaves.
+fn wait_until_settled(edit connection: listener.Connection, id: Str, timeout: Duration) {
+  connection.flush()
+  deadline = Clock.monotonic() + timeout
+  while not listener.is_draining() and Clock.monotonic() < deadline {
+    pause = min(deadline - Clock.monotonic(), shutdown_check_interval)
+    match connection.wait_for(board.settled_signal(id), pause, () => Jobs.is_settled(id)) {
+      :condition_met => return
+      :peer_closed => fail listener.EndReason.closed
+      :timed_out => {}
+    }
+  }
+}
+
+fn reply_for(id: Str, outcome: Outcome?, originals: Originals) -> Reply {
+  match outcome {
+    some(:answered(answer)) => {
+      fields = stand_ins.restore_fields(answer, originals) catch _ {
+        return wire.refusal(:answer_too_large)
+      }
+
+      :answer(wire.Answer { job: id, fields })
+    }
+    some(:not_recorded) => wire.refusal(:unavailable)
+    _ if listener.is_draining() => wire.refusal(:unavailable)
+    some(:abandoned) => wire.refusal(:abandoned)
+    none => wire.refusal(:timed_out)
+  }
+}

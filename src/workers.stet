@@ -1,0 +1,97 @@
+// A worker's connection, which takes one job at a time and answers it.
+import server/listener
+import server/rules
+import server/waiters
+import ./board { Job, JobId, Jobs }
+import ./policy { Service }
+import ./state { database, Disclosure }
+import ./wire
+
+// How long `next` waits for a job.
+const poll_time = 30s
+
+// However a worker lets go of a job that it hasn't answered, the client is told. The job isn't
+// given to another worker, so the client decides whether the details go out again.
+unique type Held { id: JobId } cleanup Jobs.settle(id, :abandoned)
+
+pub fn serve(
+  edit connection: listener.Connection,
+  worker: Str,
+  service: Service,
+  timeout: Duration,
+) {
+  // A worker may be silent for as long as its client waits.
+  connection.idle_timeout = max(connection.idle_timeout, timeout)
+
+  var held: Held? = none
+  loop {
+    match wire.receive<wire.WorkerCommand>(edit connection) else return {
+      :next => {
+        held = none
+        held = hand_out_next(edit connection, worker, service)
+      }
+      :answer(answer) => {
+        reply: wire.Reply = if held?.id != answer.job {
+          wire.refusal(:not_your_job)
+        } else {
+          is_in_time = Jobs.settle(answer.job, :answered(answer.fields))
+          held = none
+          if is_in_time { :accepted } else { wire.refusal(:too_late) }
+        }
+
+        wire.send(edit connection, reply)
+      }
+    }
+  }
+}
+
+fn hand_out_next(edit connection: listener.Connection, worker: Str, service: Service) -> Held? {
+  job = wait_for_job(edit connection, service) else {
+    wire.send(edit connection, :no_job)
+    return none
+  }
+
+  held = Held { id: job.id }
+  record_disclosures(job, worker) catch e {
+    Log.line("can't save a disclosure: {e}")
+    _ = Jobs.settle(job.id, :not_recorded)
+    wire.send(edit connection, wire.refusal(:unavailable))
+    return none
+  }
+
+  send_job(edit connection, job)
+  held
+}
+
+fn wait_for_job(edit connection: listener.Connection, service: Service) -> Job? {
+  connection.flush()
+  waiters.wait_in_queue(
+    edit connection,
+    [board.line_name(service)],
+    poll_time,
+    waiters.WaitOptions {},
+    query => Jobs.answer_waiter(service, query),
+    _ => Jobs.take_next(service),
+  )
+}
+
+// Returns once the job's records are safely on disk.
+fn record_disclosures(job: Job, worker: Str) {
+  database.change(rules.no_caller(), (state, tx) => {
+    for entry in job.entries {
+      state.add_disclosure(entry.customer, Disclosure {
+        at: tx.now,
+        firm: job.service.firm,
+        purpose: job.service.purpose,
+        worker,
+        job: job.id,
+        received: entry.masked,
+      })
+    }
+  })
+}
+
+fn send_job(edit connection: listener.Connection, job: Job) {
+  records = job.entries.map(entry => copy entry.masked)
+  wire.send(edit connection, :job(wire.Assignment { job: job.id, records }))
+}
