@@ -1,6 +1,9 @@
 // These tests run the real main on a simulated network, disk and clock.
 import json
-import server/scenarios { checkpoint, send_sigterm, start, write_bytes }
+import tasks
+import server/scenarios {
+  checkpoint, count_writes_containing, power_loss, send_sigterm, start, wait, write_bytes,
+}
 
 with scenarios
 
@@ -109,6 +112,147 @@ test "a worker sees stand-ins, the client gets them restored, and an officer see
           + "}"
       )
     expect end == `{"type":"end","count":1}`
+  })
+}
+
+fn customer(id: Str, name: Str) -> Text { ann.replace("C-1001", id).replace("Ann Lee", name) }
+
+test "each firm has its own stand-in for a customer, which outlasts a power failure" {
+  with_server(() => {
+    workers = ["sortly_1", "triage_1", "vanco_1", "sortly_2"]
+    var rounds = List<List<Text>>()
+    for round in 0..2 {
+      rounds.push(workers.map(worker => {
+        for caller in ["shop/{round}{worker}", "{worker}/{round}"] { sign_in(caller) }
+        relay("shop/{round}{worker}", "{worker}/{round}").tag
+      }))
+
+      power_loss()
+      start([])
+    }
+
+    tags = rounds[0]
+    expect Set.of(tags).size == 3 and tags[3] == tags[0]
+    expect rounds[1] == tags
+  })
+}
+
+test "one firm's stand-in doesn't reach another by being pasted into a request" {
+  with_server(() => {
+    for caller in ["shop/1", "shop/2", "sortly_1", "triage_1"] { sign_in(caller) }
+    first = relay("shop/1", "sortly_1")
+    second = relay("shop/2", "triage_1", ann.replace("broken", "as [name:{first.tag}] said"))
+    expect not second.line.contains(first.tag)
+  })
+}
+
+test "a stand-in from an earlier request, or from one that's still open, isn't restored" {
+  with_server(() => {
+    for caller in ["shop/1", "shop/2", "sortly_1", "sortly_2"] { sign_in(caller) }
+    earlier = relay("shop/1", "sortly_1")
+    expect send("sortly_1", answer(earlier.id, "ok")) == accepted
+    expect receive("shop/1") == answer(earlier.id, "ok")
+
+    open = relay("shop/2", "sortly_2", customer("C-1002", "Bo Chan"))
+    own = relay("shop/1", "sortly_1", customer("C-1003", "Cy Diaz"))
+    others = "[name:{earlier.tag}] [name:{open.tag}] [address:{own.tag}]"
+    expect send("sortly_1", answer(own.id, "{others} [name:{own.tag}]")) == accepted
+    expect receive("shop/1") == answer(own.id, "{others} Cy Diaz")
+  })
+}
+
+test "a request can be about several customers, and each one's list has only their own record" {
+  with_server(() => {
+    sign_in_all()
+    job = relay("shop", "vanco_1", "{ann},{customer("C-1002", "Bo Chan")}")
+    bo = json.parse(job.line).at("records").item(1).at("fields").at("name").text()
+    expect send("vanco_1", answer(job.id, "{bo}, then [address:{job.tag}]")) == accepted
+    expect receive("shop") == answer(job.id, "Bo Chan, then 2 The Mews")
+
+    listing = send("olga", list_ann.replace("1001", "1002"))
+    expect listing.contains(bo) and not listing.contains(job.tag)
+  })
+}
+
+test "a long list has every disclosure, in order" {
+  with_server(() => {
+    sign_in_all()
+    ids = List.filled_by(33, i => {
+      worker = if i % 2 == 0 { "sortly_1" } else { "vanco_1" }
+      job = relay("shop", worker)
+      expect send(worker, answer(job.id, "")) == accepted and receive("shop") == answer(job.id, "")
+      job.id
+    })
+
+    listing = send("olga", list_ann)
+    expect listing.lines()[..33].map(line => json.parse(line).at("job").text()) == ids
+    expect listing.lines()[33] == `{"type":"end","count":33}`
+  })
+}
+
+test "no detail is logged or saved, apart from the id and what a worker saw" {
+  with_server(() => {
+    since = checkpoint()
+    sign_in_all()
+    job = relay("shop", "sortly_1")
+    expect send("sortly_1", answer(job.id, "[name:{job.tag}]")) == accepted
+    expect receive("shop") == answer(job.id, "Ann Lee")
+    expect_bad_message("shop", ask("sortly").replace(`"34"`, "34"))
+
+    expect count_writes_containing("It's broken") > 0
+    for detail in ["Ann Lee", "ann@example.com", "The Mews", "SW1A"] {
+      expect count_writes_containing(detail) == 0 and not since.was_logged(detail)
+    }
+  })
+}
+
+test "a request that's refused says why, and reaches no worker" {
+  with_server(() => {
+    sign_in_all()
+    expect send("shop", ask("nobody")) == refusal("no_such_service")
+    expect send("shop", ask("vanco").replace("deliveries", "complaints"))
+      == refusal("no_such_service")
+    expect send("shop", ask("sortly", "{ann},{ann}")) == refusal("repeated_customer")
+    expect send("shop", ask("sortly").replace(`"name"`, `"Name"`))
+      == `{"type":"error","code":"missing_field","detail":"name"}`
+    expect send("shop", ask("sortly").replace("34", "old"))
+      == `{"type":"error","code":"cannot_coarsen","detail":"age"}`
+    expect_bad_message("shop", ask("sortly", ""))
+
+    expect send("sortly_1", next) == ""
+    wait(30s)
+    expect receive("sortly_1") == `{"type":"no_job"}`
+  })
+}
+
+// ## Who may do what
+
+test "no role can use another's commands" {
+  with_server(() => {
+    commands = [("shop", ask("sortly")), ("olga", list_ann), ("sortly_1", next)]
+    for (caller, _) in commands {
+      for (owner, command) in commands {
+        if caller == owner { continue }
+        sign_in("{caller}/{owner}")
+        expect_bad_message("{caller}/{owner}", command)
+      }
+    }
+  })
+}
+
+test "a worker can't take another firm's job, or answer one that it doesn't hold" {
+  with_server(() => {
+    sign_in_all()
+    expect send("triage_1", next) == ""
+    job = relay("shop", "sortly_1")
+    expect receive("triage_1") == ""
+    expect send("sortly_2", answer(job.id, "no")) == refusal("not_your_job")
+    expect send("vanco_1", answer(job.id, "no")) == refusal("not_your_job")
+    expect send("sortly_1", answer("another", "no")) == refusal("not_your_job")
+
+    expect send("sortly_1", answer(job.id, "yes")) == accepted
+    expect send("sortly_1", answer(job.id, "again")) == refusal("not_your_job")
+    expect receive("shop") == answer(job.id, "yes")
   })
 }
 
