@@ -2,7 +2,8 @@
 import json
 import tasks
 import server/scenarios {
-  checkpoint, count_writes_containing, power_loss, send_sigterm, start, wait, write_bytes,
+  checkpoint, close, count_writes_containing, power_loss, send_sigterm, set_disk_fault, start, wait,
+  write_bytes,
 }
 
 with scenarios
@@ -287,5 +288,128 @@ test "the relay doesn't start if a token's owner has no role" {
     since = checkpoint()
     start(["TOKENS=eve:{token_of("eve")}"])
     expect since.exit_codes() == [2]
+  })
+}
+
+// ## Races and failures
+
+test "requests that arrive at once share a customer's stand-in, and each gets its own answer" {
+  with_server(() => {
+    for i in 0..3 {
+      for caller in ["shop/{i}", "sortly_1/{i}"] { sign_in(caller) }
+    }
+
+    names: List<Text> = ["Ann Lee", "Ann Chan", "Ann Diaz"]
+    (replies, tags) = simulate(
+      only: [],
+      () => tasks.all(
+        () => tasks.map_index(
+          3,
+          i => send("shop/{i}", ask("sortly", customer("C-1001", names[i]))),
+        ),
+        () => tasks.map_index(3, i => {
+          job = parse_job(send("sortly_1/{i}", next))
+          expect send("sortly_1/{i}", answer(job.id, "[name:{job.tag}]")) == accepted
+          job.tag
+        }),
+      ),
+    )
+
+    expect replies.map(reply => json.parse(reply).at("fields").at("reply").text()) == names
+    expect Set.of(tags).size == 1
+    sign_in("olga")
+    expect send("olga", list_ann).ends_with(`{"type":"end","count":3}`)
+  })
+}
+
+test "a job that its worker drops isn't given to another" {
+  with_server(() => {
+    sign_in_all()
+    _ = relay("shop", "sortly_1")
+    expect send("sortly_2", next) == ""
+    if each(true, false) { close("sortly_1") } else { expect send("sortly_1", next) == "" }
+    expect receive("shop") == refusal("abandoned")
+    expect receive("sortly_2") == ""
+  })
+}
+
+test "a request that times out, or whose client leaves, is never sent" {
+  with_server(() => {
+    sign_in_all()
+    expect send("shop", ask("sortly")) == ""
+    if each(true, false) {
+      close("shop")
+      wait(1s)
+    } else {
+      wait(57s)
+      expect receive("shop") == ""
+      wait(2s)
+      expect receive("shop") == refusal("timed_out")
+    }
+
+    expect send("sortly_1", next) == ""
+    expect send("olga", list_ann) == `{"type":"end","count":0}`
+  })
+}
+
+test "a late answer isn't taken for the answer to the client's next request" {
+  with_server(() => {
+    sign_in_all()
+    job = relay("shop", "sortly_1")
+    wait(60s)
+    expect receive("shop") == refusal("timed_out")
+    expect send("shop", ask("sortly")) == ""
+    expect send("sortly_1", answer(job.id, "late")) == refusal("too_late")
+    expect receive("shop") == ""
+  })
+}
+
+test "an answer that would be too large is refused, and its worker isn't told" {
+  with_server(() => {
+    sign_in_all()
+    job = relay("shop", "sortly_1", ann.replace("ann@example.com", "x".repeat(5_000)))
+    expect send("sortly_1", answer(job.id, "[email:{job.tag}]".repeat(1_000))) == accepted
+    expect receive("shop") == refusal("answer_too_large")
+  })
+}
+
+test "a job whose disclosure can't be saved isn't sent" {
+  with_server(() => {
+    sign_in_all()
+    expect send("shop", ask("sortly")) == ""
+    set_disk_fault(:full)
+    expect send("sortly_1", next) == refusal("unavailable")
+    expect receive("shop") == refusal("unavailable")
+    expect send("shop", ask("triage")) == refusal("unavailable")
+  })
+}
+
+test "whatever fails, what a worker received is on the list, and its stand-in is kept" {
+  with_server(() => {
+    sign_in_all()
+    line = simulate(() => {
+      _ = send("shop", ask("sortly"))
+      send("sortly_1", next)
+    })
+
+    if not line.starts_with(`{"type":"job"`) { return }
+
+    job = parse_job(line.lines()[0])  // After a shutdown, the relay's goodbye follows it.
+    power_loss()
+    start([])
+    for caller in ["olga/2", "shop/2", "sortly_2/2"] { sign_in(caller) }
+    expect send("olga/2", list_ann).contains(job.id)
+    expect relay("shop/2", "sortly_2/2").tag == job.tag
+  })
+}
+
+test "a shutdown tells a waiting client, and doesn't wait for the timeout" {
+  with_server(() => {
+    sign_in_all()
+    expect send("shop", ask("sortly")) == "" and send("vanco_1", next) == ""
+    since = checkpoint()
+    send_sigterm()
+    expect since.exit_codes() == [0] and checkpoint().at - since.at < 2_000
+    expect receive("shop").lines()[0] == refusal("unavailable")
   })
 }
