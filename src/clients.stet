@@ -36,7 +36,7 @@ fn relay(
   records = request.records
   tags = database.change(
     rules.no_caller(),
-    (state, _) => records.map(record => state.tag_for(service, record.customer)),
+    (state, _) => state.tags_for(service, records),
   ) catch e {
     Log.line("can't save the tags: {e}")
     return wire.refusal(:unavailable)

@@ -3,8 +3,9 @@
 import json { Json }
 import server/saved_state
 import server/store
+import ./board { Job }
 import ./policy { Name, Service }
-import ./record { CustomerId, MaskedRecord }
+import ./record { CustomerId, MaskedRecord, Record }
 import ./stand_ins { Tag }
 
 // Who a tag stands for, and to whom.
@@ -67,14 +68,39 @@ fn State.has_own_tag(self, customer: CustomerId, disclosure: Disclosure) -> Bool
   disclosure.received.customer == stand_ins.stand_in(policy.customer_label, tag)
 }
 
+// Whether every row of the earlier state is still there, unchanged.
+pub spec fn State.keeps_rows_of(self, earlier: State) -> Bool {
+  (every tag: Tag {
+    if earlier.owners.row(tag) is not none { identical(@owners.row(tag), earlier.owners.row(tag)) }
+  })
+    and every key: (CustomerId, Int) {
+      if earlier.disclosures.row(key) is not none {
+        identical(@disclosures.row(key), earlier.disclosures.row(key))
+      }
+    }
+}
+
 // ## Tags
 
+pub fn State.tags_for(edit self, service: Service, records: [Record]) -> List<Tag> {
+  claim @keeps_rows_of(old self)
+
+  var tags = List<Tag>()
+  for record in records {
+    invariant @keeps_rows_of(old self)
+
+    tags.push(@tag_for(service, record.customer))
+  }
+
+  tags
+}
+
 // Returns the customer's tag at a service, and makes one the first time.
-pub fn State.tag_for(edit self, service: Service, customer: CustomerId) -> Tag {
-  // **Unlinkable.** The tag belongs to this firm, purpose and customer, and never was another's.
+fn State.tag_for(edit self, service: Service, customer: CustomerId) -> Tag {
+  // **Unlinkable.** The tag belongs to this firm, purpose and customer, and no tag changes hands.
   spec wanted = Owner { firm: service.firm, purpose: service.purpose, customer }
   claim @owners.row(result) == wanted
-  claim (old @owners).row(result) is none or (old @owners).row(result) == wanted
+  claim @keeps_rows_of(old self)
 
   owner = Owner { firm: service.firm, purpose: service.purpose, customer }
   if @owners.find(it => it.owner, owner.key()) is some((known, _)) { return known }
@@ -87,7 +113,26 @@ pub fn State.tag_for(edit self, service: Service, customer: CustomerId) -> Tag {
 
 // ## Disclosures
 
-pub fn State.add_disclosure(edit self, customer: CustomerId, disclosure: Disclosure) {
+pub fn State.add_disclosures(edit self, job: Job, worker: Str, at: Moment) {
+  claim @keeps_rows_of(old self)
+
+  for entry in job.entries {
+    invariant @keeps_rows_of(old self)
+
+    @add_disclosure(entry.customer, Disclosure {
+      at,
+      firm: job.service.firm,
+      purpose: job.service.purpose,
+      worker,
+      job: job.id,
+      received: entry.masked,
+    })
+  }
+}
+
+fn State.add_disclosure(edit self, customer: CustomerId, disclosure: Disclosure) {
+  claim @keeps_rows_of(old self)
+
   @disclosures.insert((customer, @next_disclosure_number(customer)), disclosure)
 }
 

@@ -1,10 +1,11 @@
 // A worker's connection, which takes one job at a time and answers it.
 import server/listener
 import server/rules
+import server/saved_state
 import server/waiters
 import ./board { Job, JobId, Jobs }
 import ./policy { Service }
-import ./state { database, Disclosure }
+import ./state { database }
 import ./wire
 
 // How long `next` waits for a job.
@@ -46,6 +47,9 @@ pub fn serve(
 }
 
 fn hand_out_next(edit connection: listener.Connection, worker: Str, service: Service) -> Held? {
+  // **On the list first.** A job is only sent once its disclosures have been saved.
+  claim before send_job(_, sent) { record_disclosures(job: sent) returned _ }
+
   job = wait_for_job(edit connection, service) else {
     wire.send(edit connection, :no_job)
     return none
@@ -77,18 +81,9 @@ fn wait_for_job(edit connection: listener.Connection, service: Service) -> Job? 
 
 // Returns once the job's records are safely on disk.
 fn record_disclosures(job: Job, worker: Str) {
-  database.change(rules.no_caller(), (state, tx) => {
-    for entry in job.entries {
-      state.add_disclosure(entry.customer, Disclosure {
-        at: tx.now,
-        firm: job.service.firm,
-        purpose: job.service.purpose,
-        worker,
-        job: job.id,
-        received: entry.masked,
-      })
-    }
-  })
+  claim if succeeds { saved_state.Database.change returned _ }
+
+  database.change(rules.no_caller(), (state, tx) => state.add_disclosures(job, worker, tx.now))
 }
 
 fn send_job(edit connection: listener.Connection, job: Job) {
