@@ -1,0 +1,190 @@
+#!/usr/bin/env python3
+"""Runs the built relay on real sockets, with the largest messages, many callers and a kill.
+
+The test runner starts this in an empty folder, and sets PROGRAM and PORT.
+"""
+import itertools
+import json
+import os
+import socket
+import string
+import subprocess
+import time
+from concurrent.futures import ThreadPoolExecutor
+
+PORT = int(os.environ["PORT"])
+MAX_LINE_SIZE = 64 << 10
+MAX_RESTORED_SIZE = 4 << 20
+POLICY = {
+    "callers": {
+        "shop": "client",
+        "olga": "officer",
+        "worker": {"worker": {"firm": "f", "purpose": "p"}},
+    },
+    "purposes": {"p": {"name": "replace_words", "note": "free_text"}},
+}
+
+
+def token_of(caller):
+    return f"{caller}-0123456789abcdef"
+
+
+def start_relay():
+    tokens = ",".join(f"{caller}:{token_of(caller)}" for caller in POLICY["callers"])
+    relay = subprocess.Popen(
+        [os.environ["PROGRAM"], "--listen", f"127.0.0.1:{PORT}", "--policy", "policy.json"],
+        env={**os.environ, "TOKENS": tokens},
+        stdout=subprocess.PIPE,
+    )
+    assert relay.stdout.readline().startswith(b"listening"), "the relay didn't start"
+    return relay
+
+
+def encode(message):
+    return json.dumps(message, ensure_ascii=False, separators=(",", ":")).encode()
+
+
+class Caller:
+    def __init__(self, name):
+        self.socket = socket.create_connection(("127.0.0.1", PORT), timeout=60)
+        self.lines = self.socket.makefile("rb")
+        assert self.call({"type": "hello", "token": token_of(name)}) == {"type": "welcome"}
+
+    def send(self, message):
+        self.socket.sendall(encode(message) + b"\n")
+
+    def receive(self):
+        return json.loads(self.lines.readline())
+
+    def call(self, message):
+        self.send(message)
+        return self.receive()
+
+    def answer_next(self, fields_for):
+        job = self.call({"type": "next"})
+        answer = {"type": "answer", "job": job["job"], "fields": fields_for(job["records"])}
+        assert self.call(answer) == {"type": "accepted"}
+        return job
+
+
+def record(customer, name, note):
+    return {"customer": customer, "fields": {"name": name, "note": note}}
+
+
+def ask(records):
+    return {"type": "ask", "firm": "f", "purpose": "p", "records": records}
+
+
+def largest(records_for):
+    """Returns the records for the largest n whose request fits in a line."""
+    low, high = 1, MAX_LINE_SIZE
+    while low < high:
+        middle = (low + high + 1) // 2
+        if len(encode(ask(records_for(middle)))) <= MAX_LINE_SIZE:
+            low = middle
+        else:
+            high = middle - 1
+    return records_for(low)
+
+
+def words(count):
+    letters = itertools.product(string.ascii_lowercase, repeat=4)
+    return " ".join("x" + "".join(word) for word in itertools.islice(letters, count))
+
+
+# U+FDFA is three bytes that fold to fifteen letters.
+LARGE_REQUESTS = {
+    "long text": lambda n: [record("C-0", "Ann Lee", "Ann Lee" + "." * n)],
+    "many mentions": lambda n: [record("C-0", "Xy", "Xy " * n)],
+    "many records": lambda n: [record(f"C-{i}", f"Xy{i}", f"Xy{i + 1}") for i in range(n)],
+    "many words": lambda n: [record("C-0", words(n), words(n).upper())],
+    "overlapping": lambda n: [record("C-0", "x" * n, "x" * 2 * n)],
+    "overlapping, folded": lambda n: [record("C-0", "\ufdfa" * n, "\ufdfa" * 2 * n)],
+    "nested values": lambda n: [record(f"C-{i}", "x" * (i + 1), "x" * 2 * n) for i in range(n)],
+}
+
+
+def check_large_requests():
+    shop, worker = Caller("shop"), Caller("worker")
+    for title, records_for in LARGE_REQUESTS.items():
+        records = largest(records_for)
+        name = records[0]["fields"]["name"]
+        began = time.monotonic()
+        shop.send(ask(records))
+        job = worker.answer_next(lambda seen: {"name": seen[0]["fields"]["name"]})
+        assert shop.receive()["fields"] == {"name": name}, title
+        print(f"{title}: {time.monotonic() - began:.2f} s")
+
+        assert len(job["records"]) == len(records), title
+        for seen in job["records"]:
+            outside_tags = seen["fields"]["note"].replace(seen["customer"][-17:], "]")
+            assert name.lower() not in outside_tags.lower(), title
+
+
+def check_largest_answer():
+    shop, worker = Caller("shop"), Caller("worker")
+    name = "\x01" * 4096  # JSON needs six bytes for each of these.
+    repeats = MAX_RESTORED_SIZE // len(name)
+    shop.send(ask([record("C-large", name, "")]))
+    worker.answer_next(lambda seen: {"name": seen[0]["fields"]["name"] * repeats})
+    assert shop.receive()["fields"] == {"name": name * repeats}
+
+
+def check_many_callers(clients=50, workers=10, requests_each=20):
+    def run_client(i):
+        shop = Caller("shop")
+        for n in range(requests_each):
+            note = f"It's Ann{i}x{n}, about order {n}"
+            reply = shop.call(ask([record("busy", f"Ann{i}x{n}", note)]))
+            assert reply["fields"] == {"note": note}, reply
+
+    def run_worker():
+        worker = Caller("worker")
+        for _ in range(clients * requests_each // workers):
+            job = worker.answer_next(lambda seen: {"note": seen[0]["fields"]["note"]})
+            assert "Ann" not in json.dumps(job), job
+
+    began = time.monotonic()
+    with ThreadPoolExecutor(clients + workers) as pool:
+        runs = [pool.submit(run_client, i) for i in range(clients)]
+        runs += [pool.submit(run_worker) for _ in range(workers)]
+        for run in runs:
+            run.result()
+    print(f"{clients * requests_each} requests: {time.monotonic() - began:.2f} s")
+    return clients * requests_each
+
+
+def disclosures_about(customer):
+    officer = Caller("olga")
+    lines = [officer.call({"type": "list", "customer": customer})]
+    while lines[-1]["type"] == "disclosure":
+        lines.append(officer.receive())
+    assert lines.pop() == {"type": "end", "count": len(lines)}
+    return lines
+
+
+def main():
+    with open("policy.json", "w") as file:
+        json.dump(POLICY, file)
+
+    relay = start_relay()
+    try:
+        check_large_requests()
+        check_largest_answer()
+        request_count = check_many_callers()
+
+        relay.kill()
+        relay.wait()
+        relay = start_relay()
+        assert len(disclosures_about("C-0")) == len(LARGE_REQUESTS)
+        busy = disclosures_about("busy")
+        assert len({line["job"] for line in busy}) == request_count
+        assert len({line["received"]["customer"] for line in busy}) == 1
+
+        relay.terminate()
+        assert relay.wait(10) == 0, "the relay didn't stop cleanly"
+    finally:
+        relay.kill()
+
+
+main()
