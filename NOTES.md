@@ -14,3 +14,20 @@
 4. A stand-in is restored only if it belonged to the request being answered.
 5. Whatever a firm received about a customer is on the officers' list, even after a crash.
 6. Only the retailer's clients send requests, only officers read the list, and a worker gets only the requests for its own firm and purpose.
+
+## Other rules
+- A firm that works for two purposes gets different stand-ins for each, so it can't join what they tell it.
+- A field's stand-in stays the same when its value changes, and is restored to the value in the request being answered.
+- Each record has to include every field that its purpose replaces, even if it's blank, since the relay can't hide a name that it wasn't given.
+- A request can have one record for each customer. An id is 1 to 256 bytes, and ids are compared exactly.
+- A value from one record is hidden in all the request's records. A record's stand-ins all have its own customer's tag, so the list for a customer shows just that customer's records.
+- A part or another spelling of a value gets a numbered stand-in, which is restored as it was written. The numbers start again in each record.
+- A coarsened or removed value, or one word of a name, is only hidden as whole words if it's under six bytes long. A word of one ASCII letter or digit in a name isn't hidden by itself. A coarsened or removed value with no letters or digits isn't looked for.
+- A word in a request that could be a tag, with 16 consonants in a row, is hidden.
+- A stand-in may have a value in it by chance, as `[name:…]` has "name" or "a". It's made without looking at the value, so that gives nothing away.
+- A stand-in that isn't the request's own, or that the worker has altered, reaches the client as it is. The names of an answer's fields aren't restored.
+- An answer can be up to 4 MiB once it's restored. Only the client hears that it was too large, since the size would tell the worker how long a value is.
+- A job goes to one worker at most. If that worker leaves or asks for the next job, the client gets `abandoned`, and may ask again.
+- A request is withdrawn when it times out, when its client closes the connection or just its sending side, and when the relay stops. Requests aren't saved.
+- The list may show a job that never arrived, if the relay or the connection failed just as it was being sent.
+- A connection that's silent for five minutes between commands is closed. A worker gets as long as `--timeout`, if that's longer.
