@@ -21,6 +21,8 @@ pub fn serve(
   service: Service,
   timeout: Duration,
 ) {
+  claim never uses send_job except [hand_out_next]
+
   // A worker may be silent for as long as its client waits.
   connection.idle_timeout = max(connection.idle_timeout, timeout)
 
