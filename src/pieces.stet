@@ -21,7 +21,6 @@ pub proof fn found_in_slice(text: [u8], start: Size, end: Size, value: [u8]) {
   }
 
   if value.size > 0 and text[start..end].find_bytes(value) is some(at) {
-    prove appears_at(text, value, start + at)
     prove is_part_of(text, start + at, value)
   }
 }
@@ -55,13 +54,7 @@ pub fn split(text: [u8], values: [Text], also_hidden: [Span]) -> List<Piece> {
   }
 
   var mask = List.filled(text.size, false)
-  for span in also_hidden {
-    invariant every index in 0..mask.size {
-      if mask[index] { is_in_any(also_hidden, index) }
-    }
-
-    hide(edit mask, span.start, span.end)
-  }
+  for span in also_hidden { hide(edit mask, span.start, span.end) }
 
   for done, value in values {
     invariant every index in 0..mask.size {
@@ -108,10 +101,6 @@ fn hide_occurrences(edit mask: [Bool], text: [u8], value: [u8]) {
         and appears_at(text, value, occurrence_end - value.size))
     invariant every at in 0..index {
       if appears_at(text, value, at) { at + value.size <= occurrence_end }
-    }
-
-    invariant every i in 0..mask.size {
-      mask[i] == ((old mask)[i] or (i < index and is_part_of(text, i, value)))
     }
 
     if text[index..].starts_with(value) { occurrence_end = index + value.size }

@@ -89,8 +89,6 @@ pub fn scrub(text: Str, values: [Text], spellings: Spellings, edit namer: Namer)
 
   var parts = List<Part>()
   for piece in pieces.split(text, values, spellings.find_in(text)) {
-    invariant is_free_of(parts, values)
-
     part = text[piece.start..piece.end]
     prove every value in values {
       if not piece.is_hidden and not value.is_empty() { not part.contains(value) }

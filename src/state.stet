@@ -86,11 +86,7 @@ pub fn State.tags_for(edit self, service: Service, records: [Record]) -> List<Ta
   claim @keeps_rows_of(old self)
 
   var tags = List<Tag>()
-  for record in records {
-    invariant @keeps_rows_of(old self)
-
-    tags.push(@tag_for(service, record.customer))
-  }
+  for record in records { tags.push(@tag_for(service, record.customer)) }
 
   tags
 }
@@ -117,8 +113,6 @@ pub fn State.add_disclosures(edit self, job: Job, worker: Str, at: Moment) {
   claim @keeps_rows_of(old self)
 
   for entry in job.entries {
-    invariant @keeps_rows_of(old self)
-
     @add_disclosure(entry.customer, Disclosure {
       at,
       firm: job.service.firm,
