@@ -77,14 +77,19 @@ def ask(records):
 
 def largest(records_for):
     """Returns the records for the largest n whose request fits in a line."""
-    low, high = 1, MAX_LINE_SIZE
-    while low < high:
-        middle = (low + high + 1) // 2
-        if len(encode(ask(records_for(middle)))) <= MAX_LINE_SIZE:
-            low = middle
-        else:
-            high = middle - 1
-    return records_for(low)
+
+    def fits(n):
+        return len(encode(ask(records_for(n)))) <= MAX_LINE_SIZE
+
+    n = 1
+    while fits(2 * n):
+        n *= 2
+    step = n // 2
+    while step > 0:
+        if fits(n + step):
+            n += step
+        step //= 2
+    return records_for(n)
 
 
 def words(count):
