@@ -21,7 +21,7 @@
 - Each record has to include every field that its purpose replaces, even if it's blank, since the relay can't hide a name that it wasn't given.
 - A request can have one record for each customer. An id is 1 to 256 bytes, and ids are compared exactly.
 - A value from one record is hidden in all the request's records. A record's stand-ins all have its own customer's tag, so the list for a customer shows just that customer's records.
-- A part or another spelling of a value gets a numbered stand-in, which is restored as it was written. The numbers start again in each record.
+- A part or another spelling of a value gets a numbered stand-in, which is restored as it was written. The numbers start again in each record, and the stand-in has a random tag for its request too, so it means nothing in the answer to any other.
 - A coarsened or removed value, or one word of a name, is only hidden as whole words if it's under six bytes long. A word of one ASCII letter or digit in a name isn't hidden by itself. A coarsened or removed value with no letters or digits isn't looked for.
 - A word in a request that could be a tag, with 16 consonants in a row, is hidden.
 - A stand-in may have a value in it by chance, as `[name:…]` has "name" or "a". It's made without looking at the value, so that gives nothing away.

@@ -24,10 +24,10 @@ This plays all three roles, in bash:
     hear 3
     echo '{"type":"list","customer":"C-1001"}' >&5; hear 5; hear 5
 
-The client's answer says `Sorry, Ann Lee`. The worker saw this, where TAG is 16 random letters:
+The client's answer says `Sorry, Ann Lee`. The worker saw this, where TAG is 16 random letters for the customer, and REQ is 16 more for this request:
 
     {"customer":"[customer:TAG]","fields":{"name":"[name:TAG]","email":"[email:TAG]","age":"30..39",
-     "message":"[name:TAG] here. It broke! Ring [hidden-3:TAG], ask for [name-4:TAG]."}}
+     "message":"[name:TAG] here. It broke! Ring [hidden-3-REQ:TAG], ask for [name-4-REQ:TAG]."}}
 
 ## The policy
 [policy.example.json](policy.example.json) gives each caller a role, and each worker one firm and one purpose. A purpose gives each field a treatment:

@@ -42,7 +42,8 @@ fn relay(
     return wire.refusal(:unavailable)
   }
 
-  computed = cores.compute(() => masking.mask(records, tags, purpose)) catch fault {
+  request_tag = stand_ins.random_tag()
+  computed = cores.compute(() => masking.mask(records, tags, request_tag, purpose)) catch fault {
     return refusal_for(fault)
   }
 

@@ -162,6 +162,62 @@ test "a stand-in from an earlier request, or from one that's still open, isn't r
   })
 }
 
+// Ann's record, with a message and one more field, which the purpose doesn't list.
+fn ann_with(message: Str, field: Str, value: Str) -> Text {
+  ann.replace("Ann Lee here. It's broken.", "{message}\",\"{field}\":\"{value}")
+}
+
+// Returns a field of the first record that a worker was sent.
+fn Taken.field(self, name: Str) -> Text {
+  json.parse(@line).at("records").item(0).at("fields").at(name).text()
+}
+
+test "a numbered stand-in from the same customer's other request isn't restored" {
+  with_server(() => {
+    for caller in ["shop/1", "sortly_1"] { sign_in(caller) }
+    first = relay("shop/1", "sortly_1", ann_with("Ring 07700 900123", "phone", "07700 900123"))
+    quoted = first.field("message")
+    if each(true, false) {
+      expect send("sortly_1", answer(first.id, quoted)) == accepted
+      expect receive("shop/1") == answer(first.id, "Ring 07700 900123")
+    }
+
+    if each(true, false) {
+      power_loss()
+      start([])
+    }
+
+    for caller in ["shop/2", "sortly_2"] { sign_in(caller) }
+    second = relay("shop/2", "sortly_2", ann_with("I'm at LS6 2AB", "moved_to", "LS6 2AB"))
+    expect second.tag == first.tag
+    expect send("sortly_2", answer(second.id, "{quoted}. {second.field("message")}")) == accepted
+    expect receive("shop/2") == answer(second.id, "{quoted}. I'm at LS6 2AB")
+  })
+}
+
+test "a field's stand-in is restored to its value in the request being answered" {
+  with_server(() => {
+    for caller in ["shop/1", "shop/2", "sortly_1", "sortly_2"] { sign_in(caller) }
+    name = relay("shop/1", "sortly_1").field("name")
+    renamed = relay("shop/2", "sortly_2", customer("C-1001", "Ann Chan"))
+    expect send("sortly_2", answer(renamed.id, name)) == accepted
+    expect receive("shop/2") == answer(renamed.id, "Ann Chan")
+  })
+}
+
+test "no part of a numbered stand-in links two firms, even if it's pasted into a request" {
+  with_server(() => {
+    for caller in ["shop/1", "shop/2", "sortly_1", "triage_1"] { sign_in(caller) }
+    first = relay("shop/1", "sortly_1", ann_with("07700 900123", "phone", "07700 900123"))
+    pasted = first.field("message")
+    request_tag = pasted.trim_prefix("[hidden-3-").trim_suffix(":{first.tag}]")
+    expect request_tag.size == 16
+
+    second = relay("shop/2", "triage_1", ann_with("{pasted} 07700 900123", "phone", "07700 900123"))
+    expect not second.line.contains(request_tag) and not second.line.contains(first.tag)
+  })
+}
+
 test "a request can be about several customers, and each one's list has only their own record" {
   with_server(() => {
     sign_in_all()

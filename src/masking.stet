@@ -20,10 +20,11 @@ pub data Draft { customer: Text, fields: Map<Text, List<Part>>, originals: Origi
 // `records` is for the worker, and `originals` is for restoring its answer.
 pub data Masked { records: List<MaskedRecord>, originals: Originals }
 
-// `tags` has the tag of each record's customer.
-pub fn mask(records: [Record], tags: [Tag], purpose: Purpose) -> Masked fails Fault {
+// `tags` has the tag of each record's customer, and `request_tag` is new for each request.
+pub fn mask(records: [Record], tags: [Tag], request_tag: Tag, purpose: Purpose) -> Masked
+    fails Fault {
   var masked = Masked { records: [], originals: Map() }
-  for draft in draft_all(records, tags, purpose) {
+  for draft in draft_all(records, tags, request_tag, purpose) {
     var fields = Fields()
     for name, parts in draft.fields { fields[name] = scrubbing.join(parts) }
     masked.records.push(MaskedRecord { customer: draft.customer, fields })
@@ -68,7 +69,8 @@ spec fn Draft.follows(self, purpose: Purpose, record: Record) -> Bool {
   }
 }
 
-fn draft_all(records: [Record], tags: [Tag], purpose: Purpose) -> List<Draft> fails Fault {
+fn draft_all(records: [Record], tags: [Tag], request_tag: Tag, purpose: Purpose) -> List<Draft>
+    fails Fault {
   require tags.size == records.size
 
   // **No leak.** No field of any record has a replaced value of any record in it, or an id.
@@ -94,7 +96,10 @@ fn draft_all(records: [Record], tags: [Tag], purpose: Purpose) -> List<Draft> fa
 
   secrets = secrets_of(records, purpose)
   var drafts = List<Draft>()
-  for i, record in records { drafts.push(draft_one(record, tags[i], purpose, secrets)) }
+  for i, record in records {
+    drafts.push(draft_one(record, tags[i], request_tag, purpose, secrets))
+  }
+
   drafts
 }
 
@@ -141,14 +146,20 @@ fn replaced_values(records: [Record], purpose: Purpose) -> List<Text> {
 }
 
 // The fields come out in the purpose's order, so the request's order tells a worker nothing.
-fn draft_one(record: Record, tag: Tag, purpose: Purpose, secrets: Secrets) -> Draft fails Fault {
+fn draft_one(
+  record: Record,
+  tag: Tag,
+  request_tag: Tag,
+  purpose: Purpose,
+  secrets: Secrets,
+) -> Draft fails Fault {
   claim if succeeds {
     every _, parts in result.fields { is_free_of(parts, secrets.replaced) }
   }
 
   claim if succeeds { result.follows(purpose, record) }
 
-  var namer = Namer(tag)
+  var namer = Namer(tag, request_tag)
   namer.add_field(customer_label, record.customer)
   for field, treatment in purpose {
     invariant every name, listed in purpose {

@@ -1,6 +1,7 @@
 import json
 
 const tags: List<Tag> = ["bbbbbbbbbbbbbbbb", "cccccccccccccccc"]
+const request_tag: Tag = "rrrrrrrrrrrrrrrr"
 
 fn purpose() -> Purpose {
   Map.of_pairs([
@@ -21,12 +22,18 @@ fn record(customer: Str, fields: [(Str, Str)]) -> Record {
   Record { customer, fields: all }
 }
 
-fn masked(records: [Record]) -> Masked { mask(records, tags[..records.size], purpose()) }
+fn masked(records: [Record]) -> Masked {
+  mask(records, tags[..records.size], request_tag, purpose())
+}
 
-// Returns what a worker sees of each record, with the tags shortened to B and C.
+// Returns what a worker sees of each record, with the tags shortened to B, C and R.
 fn seen(records: [Record]) -> List<Text> {
-  masked(records).records
-    .map(it => json.encode(it.fields).replace(tags[0], "B").replace(tags[1], "C"))
+  masked(records).records.map(
+    it => json.encode(it.fields)
+      .replace(tags[0], "B")
+      .replace(tags[1], "C")
+      .replace(request_tag, "R")
+  )
 }
 
 const blanks = `{"name":"[name:B]","address":"[address:B]",`
@@ -52,8 +59,8 @@ test "free text loses the id, and the replaced, coarsened and removed values" {
     ("phone", "07700 900123"),
     ("note", "C-1: Ms Lee, 34, of 2 The Mews. The card 41112222, 07700-900123"),
   ])
-  note = "[customer:B]: Ms [name-3:B], [hidden-4:B], of [address:B]. The card [hidden-5:B], "
-    + "[hidden-6:B]"
+  note = "[customer:B]: Ms [name-3-R:B], [hidden-4-R:B], of [address:B]. The card [hidden-5-R:B], "
+    + "[hidden-6-R:B]"
   expect seen([ann]) == [blanks + "\"age\":\"30..39\",\"note\":\"{note}\"}"]
 }
 
@@ -64,21 +71,21 @@ test "a kept or coarsened field loses replaced values, but not one that happens 
     ("floor", "2"),
     ("parcels", "2 leeds"),
   ])
-  expect seen([ann]) == [blanks + `"city":"[name:B]","parcels":"2 [name-3:B]"}`]
+  expect seen([ann]) == [blanks + `"city":"[name:B]","parcels":"2 [name-3-R:B]"}`]
 }
 
 test "another record's details are hidden, without saying whose they are" {
   ann = record("C-1", [("name", "Ann Lee"), ("note", "or leave with Bo Chan")])
   bo = record("C-2", [("name", "Bo Chan")])
   expect seen([ann, bo]) == [
-    blanks + `"note":"or leave with [hidden-3:B]"}`,
+    blanks + `"note":"or leave with [hidden-3-R:B]"}`,
     `{"name":"[name:C]","address":"[address:C]"}`,
   ]
 }
 
 test "a value with no letters, or with spaces around it, is hidden too" {
   ann = record("C-1", [("name", " Ann "), ("address", "🏠"), ("note", "Ann's 🏠")])
-  expect seen([ann]) == [blanks + `"note":"[name-3:B]'s [address:B]"}`]
+  expect seen([ann]) == [blanks + `"note":"[name-3-R:B]'s [address:B]"}`]
 }
 
 test "a request that can't be masked is refused" {

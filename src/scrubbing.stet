@@ -34,12 +34,13 @@ fn Spellings.find_in(self, text: Str) -> List<pieces.Span> {
 // hide someone else's details, so a record never says anything of another customer.
 pub type Namer {
   tag: Tag,
+  request_tag: Tag,
   pub readonly originals: Originals = Map(),
   stand_in_of: Map<Text, Text> = Map(),
   label_of_letters: Map<Text, Text> = Map(),
 }
 
-pub fn Namer.new(tag: Tag) -> Namer { Namer { tag } }
+pub fn Namer.new(tag: Tag, request_tag: Tag) -> Namer { Namer { tag, request_tag } }
 
 // Gives a replaced field its stand-in, such as [name:…]. Call this before scrubbing any text.
 pub fn Namer.add_field(edit self, label: Str, value: Str) {
@@ -52,12 +53,12 @@ pub fn Namer.add_field(edit self, label: Str, value: Str) {
 }
 
 // What isn't exactly a field's value gets a numbered stand-in, so that it's restored as it was
-// written. That's [name-4:…] for a part or another spelling of the name, and otherwise
-// [hidden-4:…].
+// written. That's [name-4-…] for a part or another spelling of the name, and otherwise
+// [hidden-4-…].
 fn Namer.stand_in_for(edit self, original: Str) -> Text {
   if @stand_in_of.get(original) is some(known) { return known }
   label = @label_of_letters.get(Words(original).letters) else "hidden"
-  stand_in = stand_ins.stand_in("{label}-{@originals.size}", @tag)
+  stand_in = stand_ins.numbered(label, @originals.size, @request_tag, @tag)
   @originals[stand_in] = original
   @stand_in_of[original] = stand_in
   stand_in

@@ -1,15 +1,16 @@
 const tag = "bbbbbbbbbbbbbbbb"
+const request_tag = "rrrrrrrrrrrrrrrr"
 
 // Scrubs Ann Lee's name from a text, checks that it can be restored, and leaves out the tags.
 fn scrubbed(text: Str) -> Text {
-  var spellings = Spellings {}, namer = Namer(tag)
+  var spellings = Spellings {}, namer = Namer(tag, request_tag)
   spellings.add("Ann J Lee", :inside_words)
   spellings.add_words_of("Ann J Lee")
   namer.add_field("name", "Ann J Lee")
 
   seen = join(scrub(text, ["Ann J Lee"], spellings, edit namer))
   expect stand_ins.restore(seen, namer.originals, 1_000) == text
-  seen.replace(":{tag}", "")
+  seen.replace("-{request_tag}:", ":").replace(":{tag}", "")
 }
 
 test "the value gets its field's stand-in, and each other spelling gets its own" {

@@ -1,7 +1,8 @@
 // What a stand-in looks like, and how it's turned back into what it stood for.
 //
 // A stand-in is a label and a tag, as in [email:kxtrbwmqzdhpvcns]. The tag is random, and is the
-// same in all of one customer's stand-ins at one service.
+// same in all of one customer's stand-ins at one service. A numbered stand-in has its request's
+// tag too, as in [hidden-3-wzpfdmkcgtrsbvhn:kxtrbwmqzdhpvcns].
 import clock { random_id }
 import ./record { Fields }
 
@@ -30,6 +31,13 @@ pub fn may_hold_tag(word: Str) -> Bool {
 }
 
 pub fn stand_in(label: Str, tag: Tag) -> Text { "[{label}:{tag}]" }
+
+// The numbers start again in each request, so without `request_tag` an answer that quoted an
+// earlier request's stand-in would get one of this request's values. It's a whole Tag so that
+// `may_hold_tag` finds it, or it could link two firms' records by being pasted into a request.
+pub fn numbered(label: Str, number: Size, request_tag: Tag, tag: Tag) -> Text {
+  stand_in("{label}-{number}-{request_tag}", tag)
+}
 
 // What each of one request's stand-ins stands for. It stays with the connection that sent the
 // request, and is never shared or saved.
