@@ -263,6 +263,31 @@ test "no detail is logged or saved, apart from the id and what a worker saw" {
   })
 }
 
+// Returns all that a worker hears in one job about Ann, without the random id and request's tag.
+// Its answer repeats her email address, which is too much to restore if that's a long one.
+fn heard_about(name: Str, email: Str, address: Str) -> List<Text> {
+  records = ann_with("{name} here, at {address}", "phone", address.upper_ascii())
+    .replace("Ann Lee", name)
+    .replace("ann@example.com", email)
+    .replace("2 The Mews", address)
+  job = relay("shop", "sortly_1", records)
+  request_tag = job.field("message").trim_suffix(":{job.tag}]").last_bytes(16)
+  verdict = send("sortly_1", answer(job.id, job.field("email").repeat(1_000)))
+  again = send("sortly_1", answer(job.id, ""))
+  expect receive("shop") != ""
+  [job.line.replace(job.id, "J").replace(request_tag, "R"), verdict, again, receive("sortly_1")]
+}
+
+test "what a worker hears stays the same when only replaced and removed values change" {
+  with_server(() => {
+    sign_in_all()
+    heard = heard_about("Ann Lee", "ann@example.com", "2 The Mews")
+    expect heard[0].contains("here, at [hidden-3-R:") and heard[1] == accepted
+    expect heard_about("Zoë van der Berg", "", "Flat 9, Mill Lane") == heard
+    expect heard_about("山田", "x".repeat(5_000), "7") == heard
+  })
+}
+
 test "a request that's refused says why, and reaches no worker" {
   with_server(() => {
     sign_in_all()

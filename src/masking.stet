@@ -209,7 +209,11 @@ fn treat(
     :free_text => scrubbing.scrub(value, secrets.replaced, secrets.in_free_text, edit namer)
     :coarsen(coarsening) => {
       coarse = coarsening.apply(value) else fail Fault.cannot_coarsen(field)
-      scrubbing.scrub(coarse, secrets.replaced, secrets.in_any_field, edit namer)
+      match coarsening {
+        :first(_) => scrubbing.scrub(coarse, secrets.replaced, secrets.in_any_field, edit namer)
+        :band(_) =>
+          scrubbing.scrub_whole(coarse, secrets.replaced, secrets.in_any_field, edit namer)
+      }
     }
   }
 }

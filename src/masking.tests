@@ -123,3 +123,76 @@ test "no replaced value reaches a worker, and what's hidden is restored exactly"
     expect stand_ins.restore(shown, result.originals, 1 << 20) == text
   }
 }
+
+// ## What a worker sees doesn't depend on what's hidden from it
+
+// No letter or sign of a secret is in the texts that are shown, so a secret only recurs where a
+// test mentions it.
+const secret_scraps = ["q", "Q", "w", " ", "!", "ŵ", "7", "山", "🏠", "qq ww", "@", "\n"]
+
+fn secret_of(picks: [Scrap]) -> Text { picks.map(pick => secret_scraps[pick]).join("") }
+
+// One choice of the values that are replaced or removed. `phone` isn't listed in the purpose.
+data World { name: List<Scrap>, address: List<Scrap>, card: List<Scrap>?, phone: List<Scrap>? }
+
+// Ann's text is in a kept field and a free one, with something of Bo's that's hidden in each world.
+fn seen_in(world: World, text: Str) -> List<Text> {
+  var ann = record("C-1", [
+    ("name", secret_of(world.name)),
+    ("address", secret_of(world.address)),
+    ("age", "34"),
+    ("city", "Leeds"),
+    ("parcels", "{text} ⌂"),
+    ("note", "{text} Bo ⌂"),
+  ])
+  if world.card is some(card) { ann.fields["card"] = secret_of(card) }
+  if world.phone is some(phone) { ann.fields["phone"] = secret_of(phone) }
+  seen([ann, record("C-2", [("name", "Bo Chan"), ("address", "⌂")])])
+}
+
+test "a value that doesn't recur makes no difference" (
+  one: World,
+  other: World,
+  text: List<Scrap>,
+) {
+  expect seen_in(one, text_of(text)) == seen_in(other, text_of(text))
+}
+
+// Each value has a letter of its own at each end, so that no two are the same.
+fn seen_with_mentions(world: World, text: Str) -> List<Text> {
+  name = "n{secret_of(world.name)}n"
+  address = "d{secret_of(world.address)}d"
+  card = "k{secret_of(world.card else [])}k"
+  seen([
+    record("C-1", [
+      ("name", name),
+      ("address", address),
+      ("card", card),
+      ("parcels", "{address}, {text}, {name}"),
+      ("note", "{card}, {text}, {name.upper_ascii()}, {address}, {card}"),
+    ]),
+    record("C-2", [("note", "{text}, {name}, {card}")]),
+  ])
+}
+
+test "a value that changes wherever it's mentioned makes no difference" (
+  one: World,
+  other: World,
+  text: List<Scrap>,
+) {
+  expect seen_with_mentions(one, text_of(text)) == seen_with_mentions(other, text_of(text))
+}
+
+test "the label of a stand-in doesn't show that another value is blank" {
+  ann = record("C-1", [("name", each("", "-", "Ann")), ("note", "⌂")])
+  bo = record("C-2", [("address", "⌂")])
+  expect seen([ann, bo])[0] == blanks + `"note":"[hidden-3-R:B]"}`
+}
+
+test "the rest of a band doesn't give away a replaced value that's in it" {
+  for number in 0..100 {
+    ann = record("C-1", [("address", "{number}"), ("age", "34")])
+    age = if "30..39".contains("{number}") { "[hidden-3-R:B]" } else { "30..39" }
+    expect seen([ann]) == [blanks + "\"age\":\"{age}\"}"]
+  }
+}

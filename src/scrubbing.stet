@@ -48,7 +48,8 @@ pub fn Namer.add_field(edit self, label: Str, value: Str) {
   @originals[stand_in] = value
   _ = @stand_in_of.get_or_insert(value, stand_in)
   for letters in [Words(value).letters] + telling_words(value) {
-    _ = @label_of_letters.get_or_insert(letters, label)
+    // A blank value would lend its label to anything without letters, and so show that it's blank.
+    if not letters.is_empty() { _ = @label_of_letters.get_or_insert(letters, label) }
   }
 }
 
@@ -101,4 +102,26 @@ pub fn scrub(text: Str, values: [Text], spellings: Spellings, edit namer: Namer)
   }
 
   parts
+}
+
+// Hides all of the text if `scrub` would hide any of it. That suits a text whose parts can be
+// worked out from each other, as "[…]..39" would give away a 30.
+pub fn scrub_whole(
+  text: Str,
+  values: [Text],
+  spellings: Spellings,
+  edit namer: Namer,
+) -> List<Part> {
+  claim is_free_of(result, values)
+
+  if has_secret(text, values, spellings) {
+    [:stand_in(namer.stand_in_for(text))]
+  } else {
+    [:plain(text)]
+  }
+}
+
+fn has_secret(text: Str, values: [Text], spellings: Spellings) -> Bool {
+  values.any(value => not value.is_empty() and text.contains(value))
+    or not spellings.find_in(text).is_empty()
 }
