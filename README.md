@@ -67,7 +67,7 @@ Any command may get `{"type":"error","code":…}` instead, and `RefusalCode` in 
 
 The proofs about saved data take the store's library on trust.
 
-One more rule is checked each time that a job is listed, and the job isn't sent if it's broken: each record's `customer` stand-in is the receiving firm's own.
+One more rule is checked each time that a job is listed, and the job isn't sent if it's broken: every stand-in in each record, in its fields too, has the tag of that customer at the receiving firm and purpose.
 
 The rest is only tested. That includes signing in and roles, hiding another firm's stand-in that was pasted into a request, timeouts, races, crashes and a full disk.
 

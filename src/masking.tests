@@ -120,6 +120,7 @@ test "no replaced value reaches a worker, and what's hidden is restored exactly"
     shown = result.records[i].fields.get(field) else panic("the field was dropped")
     for value in values { expect value.is_blank() or not shown.contains(value) }
     expect not shown.contains(tags[1 - i])
+    expect not stand_ins.has_other_tag(shown, tags[i])  // or the record couldn't be saved
     expect stand_ins.restore(shown, result.originals, 1 << 20) == text
   }
 }

@@ -30,6 +30,16 @@ pub fn may_hold_tag(word: Str) -> Bool {
   word.bytes.split_where(byte => not tag_bytes.has(byte)).any(run => run.size >= tag_size)
 }
 
+// Whether a text has a stand-in, or the end of one, for any tag but `own`.
+pub fn has_other_tag(text: Str, own: Tag) -> Bool {
+  text.bytes.split(']').any(part => {
+    part.size > tag_size
+      and part.last_items(tag_size + 1).strip_prefix(":") is some(tag)
+      and tag != own.bytes
+      and tag.all(byte => tag_bytes.has(byte))
+  })
+}
+
 pub fn stand_in(label: Str, tag: Tag) -> Text { "[{label}:{tag}]" }
 
 // The numbers start again in each request, so without `request_tag` an answer that quoted an

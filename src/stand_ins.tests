@@ -33,3 +33,19 @@ test "a tag is recognized, even with letters around it" {
   expect may_hold_tag(tag) and may_hold_tag("é{tag}a")
   expect not may_hold_tag("é{tag[1..]}a") and not may_hold_tag("strengths")
 }
+
+test "a stand-in for another tag is found, and a label or a request's tag isn't taken for one" {
+  (own, other) = ("b".repeat(16), "c".repeat(16))
+  for text in [bo, "é{ann}{bo}.", "[[name-3-{own}:{other}]]"] { expect has_other_tag(text, own) }
+
+  for text in [
+    "",
+    "]:]",
+    ann,
+    "[{other}:{own}]",
+    "[name-3-{other}:{own}]",
+    "[a:responsibilities]",
+  ] {
+    expect not has_other_tag(text, own)
+  }
+}

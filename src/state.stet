@@ -53,7 +53,7 @@ pub State is saved_state.Stored {
     kept_disclosures = tx.keeps_rule("a disclosure is never changed", disclosures_are_fixed)
     proved require kept_disclosures
 
-    // A record is saved before it's sent, so this stops one that has another firm's tag.
+    // A record is saved before it's sent, so this stops one that has another firm's tag anywhere.
     has_own_tags = after.disclosures.all_changes(
       before.disclosures,
       (key, _, row) => row is none or (row is some(added) and after.has_own_tag(key.0, added)),
@@ -66,6 +66,7 @@ fn State.has_own_tag(self, customer: CustomerId, disclosure: Disclosure) -> Bool
   owner = Owner { firm: disclosure.firm, purpose: disclosure.purpose, customer }
   (tag, _) = @owners.find(it => it.owner, owner.key()) else return false
   disclosure.received.customer == stand_ins.stand_in(policy.customer_label, tag)
+    and not disclosure.received.fields.any((_, text) => stand_ins.has_other_tag(text, tag))
 }
 
 // Whether every row of the earlier state is still there, unchanged.

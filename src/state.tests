@@ -51,6 +51,26 @@ test "a tag can't be disclosed to another firm, or for another customer" {
   expect not is_allowed((state, tag) => state.add_disclosure("C-2", disclosure(sortly, tag)))
 }
 
+test "a record's fields can't have another firm's or customer's tag, or one that nobody owns" {
+  whose = each("own", "firm", "customer", "nobody")
+  allowed = is_allowed((state, own) => {
+    tag: Tag = match whose {
+      "own" => own
+      "firm" => state.tag_for(triage, "C-1")
+      "customer" => state.tag_for(sortly, "C-2")
+      else => "bbbbbbbbbbbbbbbb"
+    }
+
+    stand_in = each(stand_ins.stand_in("name", tag), stand_ins.numbered("name", 3, own, tag))
+    var told = disclosure(sortly, own)
+    told.received.fields["name"] = "[name:{own}]"
+    told.received.fields["note"] = "[name:{own}], or {stand_in}, at 10:30]"
+    state.add_disclosure("C-1", told)
+  })
+
+  expect allowed == (whose == "own")
+}
+
 test "neither a tag nor a disclosure can be removed" {
   expect not is_allowed((state, tag) => state.owners.remove(tag))
   expect not is_allowed((state, _) => state.disclosures.remove(("C-1", 0)))
