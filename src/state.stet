@@ -53,6 +53,14 @@ pub State is saved_state.Stored {
     kept_disclosures = tx.keeps_rule("a disclosure is never changed", disclosures_are_fixed)
     proved require kept_disclosures
 
+    // A list is read by counting up from 0, so a row after a gap would never be shown.
+    has_no_gaps = after.disclosures.all_changes(
+      before.disclosures,
+      (key, _, row) => row is none or key.1 == 0 or after.disclosures.has((key.0, key.1 - 1)),
+    )
+    kept_numbers = tx.keeps_rule("a customer's disclosures are numbered without gaps", has_no_gaps)
+    proved require kept_numbers
+
     // A record is saved before it's sent, so this stops one that has another firm's tag anywhere.
     has_own_tags = after.disclosures.all_changes(
       before.disclosures,
@@ -83,7 +91,15 @@ pub spec fn State.keeps_rows_of(self, earlier: State) -> Bool {
 
 // ## Tags
 
+// Whether the tag stands for this customer, to this firm and purpose.
+pub spec fn State.is_tag_of(self, tag: Tag, service: Service, customer: CustomerId) -> Bool {
+  @owners.row(tag) == Owner { firm: service.firm, purpose: service.purpose, customer }
+}
+
 pub fn State.tags_for(edit self, service: Service, records: [Record]) -> List<Tag> {
+  // Each record gets its customer's tag at this service, and no tag changes hands.
+  claim result.size == records.size
+  claim every i, tag in result { @is_tag_of(tag, service, records[i].customer) }
   claim @keeps_rows_of(old self)
 
   var tags = List<Tag>()
@@ -94,9 +110,7 @@ pub fn State.tags_for(edit self, service: Service, records: [Record]) -> List<Ta
 
 // Returns the customer's tag at a service, and makes one the first time.
 fn State.tag_for(edit self, service: Service, customer: CustomerId) -> Tag {
-  // **Unlinkable.** The tag belongs to this firm, purpose and customer, and no tag changes hands.
-  spec wanted = Owner { firm: service.firm, purpose: service.purpose, customer }
-  claim @owners.row(result) == wanted
+  claim @is_tag_of(result, service, customer)
   claim @keeps_rows_of(old self)
 
   owner = Owner { firm: service.firm, purpose: service.purpose, customer }
@@ -108,9 +122,73 @@ fn State.tag_for(edit self, service: Service, customer: CustomerId) -> Tag {
   tag
 }
 
+// **Unlinkable.** Two requests share no tag unless they're for the same firm, purpose and
+// customer, whatever has been saved between them. Nothing calls this.
+pub fn shares_no_tag(
+  edit state: State,
+  first: (Service, List<Record>),
+  edit later: State,
+  second: (Service, List<Record>),
+) -> ProofOnly<Bool> {
+  claim result
+
+  first_tags = state.tags_for(first.0, first.1)
+  spec is_later = later.keeps_rows_of(state)
+  second_tags = later.tags_for(second.0, second.1)
+  proof_only(
+    every i,
+    one in first_tags {
+      every j, other in second_tags {
+        if is_later and one == other {
+          first.0 == second.0 and first.1[i].customer == second.1[j].customer
+        }
+      }
+    },
+  )
+}
+
 // ## Disclosures
 
+// Whether a row of the list says that the worker was given this record of the job at that time.
+spec fn Disclosure.tells_of(self, masked: MaskedRecord, job: Job, worker: Str, at: Moment) -> Bool {
+  identical(@received, masked)
+    and @firm == job.service.firm
+    and @purpose == job.service.purpose
+    and @job == job.id
+    and @worker == worker
+    and @at == at
+}
+
+// The row that has been added under a key since the earlier state, if any.
+spec fn State.new_row(self, earlier: State, key: (CustomerId, Int)) -> Disclosure? {
+  if earlier.disclosures.row(key) is none { @disclosures.row(key) } else { none }
+}
+
 pub fn State.add_disclosures(edit self, job: Job, worker: Str, at: Moment) {
+  // **All of it.** Each of the job's records is added to its customer's list, exactly as it is.
+  claim every entry in job.entries {
+    any number: Int {
+      @new_row(old self, (entry.customer, number)) is some(row)
+        and row.tells_of(entry.masked, job, worker, at)
+    }
+  }
+
+  // Nothing else is added, to that customer's list or another's.
+  claim every key: (CustomerId, Int) {
+    if @new_row(old self, key) is some(row) {
+      any entry in job.entries {
+        entry.customer == key.0 and row.tells_of(entry.masked, job, worker, at)
+      }
+    }
+  }
+
+  // Each new row comes straight after another, or is its customer's first.
+  claim every key: (CustomerId, Int) {
+    if @new_row(old self, key) is not none and key.1 != 0 {
+      key.1 > Int.min_value() and @disclosures.row((key.0, key.1 - 1)) is not none
+    }
+  }
+
   claim @keeps_rows_of(old self)
 
   for entry in job.entries {
@@ -126,8 +204,6 @@ pub fn State.add_disclosures(edit self, job: Job, worker: Str, at: Moment) {
 }
 
 fn State.add_disclosure(edit self, customer: CustomerId, disclosure: Disclosure) {
-  claim @keeps_rows_of(old self)
-
   @disclosures.insert((customer, @next_disclosure_number(customer)), disclosure)
 }
 
@@ -143,5 +219,18 @@ pub fn State.disclosures_from(
   first: Int,
   count: Size,
 ) -> List<Disclosure> {
-  @disclosures.all().under(customer).from((customer, first)).limit(count).values()
+  // They're that customer's rows in order, and it only stops early at the end of the list.
+  claim every i, listed in result {
+    @disclosures.row((customer, first + i)) is some(row) and identical(listed, row)
+  }
+
+  claim result.size <= count
+  claim result.size == count or @disclosures.row((customer, first + result.size)) is none
+
+  var found = List<Disclosure>()
+  while found.size < count {
+    found.push(@disclosures.get((customer, first + found.size)) else break)
+  }
+
+  found
 }

@@ -71,6 +71,12 @@ test "a record's fields can't have another firm's or customer's tag, or one that
   expect allowed == (whose == "own")
 }
 
+test "a disclosure can't be put where the list wouldn't reach it" {
+  number = each(-1, 1, 2)
+  expect is_allowed((state, tag) => state.disclosures.put(("C-1", number), disclosure(sortly, tag)))
+    == (number == 1)
+}
+
 test "neither a tag nor a disclosure can be removed" {
   expect not is_allowed((state, tag) => state.owners.remove(tag))
   expect not is_allowed((state, _) => state.disclosures.remove(("C-1", 0)))
