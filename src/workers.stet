@@ -5,7 +5,7 @@ import server/saved_state
 import server/waiters
 import ./board { Job, JobId, Jobs }
 import ./policy { Service }
-import ./state { database }
+import ./state { database, State }
 import ./wire
 
 // How long `next` waits for a job.
@@ -21,6 +21,26 @@ pub fn serve(
   service: Service,
   timeout: Duration,
 ) {
+  // **On the list first.** The records that a worker is sent are exactly those of a job that has
+  // been saved on the list under its name. No other message that it gets can hold a record.
+  claim before wire.send(_, reply) {
+    match reply {
+      :job(sent) => any record_disclosures(job, name) returned _ {
+        name == worker and is_assignment_for(sent, job)
+      }
+      :no_job | :accepted => true
+      :error(refusal) => refusal.detail is none or refusal.code is :bad_message
+      :welcome | :answer(_) | :disclosure(_) | :end(_) => false
+    }
+  }
+
+  // That job is one that the board gave out for the worker's own firm and purpose.
+  claim before Jobs.take_next(wanted) { wanted == service }
+  claim before record_disclosures(job, _) {
+    any Jobs.take_next(_) returned taken { taken is some(given) and identical(given, job) }
+  }
+
+  claim never uses listener.Connection.send except [wire.send]
   claim never uses send_job except [hand_out_next]
 
   // A worker may be silent for as long as its client waits.
@@ -48,8 +68,14 @@ pub fn serve(
   }
 }
 
+spec fn is_assignment_for(sent: wire.Assignment, job: Job) -> Bool {
+  sent.job == job.id
+    and sent.records.size == job.entries.size
+    and every i, record in sent.records { identical(record, job.entries[i].masked) }
+}
+
 fn hand_out_next(edit connection: listener.Connection, worker: Str, service: Service) -> Held? {
-  // **On the list first.** A job is only sent once its disclosures have been saved.
+  // A job is only sent once its disclosures have been saved.
   claim before send_job(_, sent) { record_disclosures(job: sent) returned _ }
 
   job = wait_for_job(edit connection, service) else {
@@ -84,6 +110,7 @@ fn wait_for_job(edit connection: listener.Connection, service: Service) -> Job? 
 // Returns once the job's records are safely on disk.
 fn record_disclosures(job: Job, worker: Str) {
   claim if succeeds { saved_state.Database.change returned _ }
+  claim if succeeds { State.add_disclosures(job: job, worker: worker) returned _ }
 
   database.change(rules.no_caller(), (state, tx) => state.add_disclosures(job, worker, tx.now))
 }
