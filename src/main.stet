@@ -11,9 +11,22 @@ import server/listener
 import server/saved_state
 import server/saved_state_disk
 import ./board { Jobs }
+import ./clients
+import ./officers
 import ./policy
-import ./state { database }
+import ./state { database, State }
 import ./talk
+import ./workers
+
+// Only clients post jobs, only workers take them and only officers read the list.
+claim never uses Jobs.post except [clients.serve]
+claim never uses Jobs.take_next except [workers.serve]
+claim never uses State.disclosures_from except [officers.serve]
+
+// The only way into a role is to sign in.
+claim never uses clients.serve except [talk.handle_connection]
+claim never uses workers.serve except [talk.handle_connection]
+claim never uses officers.serve except [talk.handle_connection]
 
 data Options is cli.Cli {
   listen: net.Address,      // where clients, workers and officers connect

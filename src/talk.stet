@@ -6,7 +6,7 @@ import server/config
 import server/listener
 import ./clients
 import ./officers
-import ./policy { Policy }
+import ./policy { Policy, Role }
 import ./wire
 import ./workers
 
@@ -25,6 +25,15 @@ pub fn handle_connection(
   tokens: config.Tokens,
   timeout: Duration,
 ) {
+  // **Roles.** A connection is served in the role that the policy gives to its token's owner.
+  claim before officers.serve(_) { has_signed_in_as(:officer, policy) }
+  claim before clients.serve(_, _, _) { has_signed_in_as(:client, policy) }
+  claim before workers.serve(_, name, service, _) {
+    policy.callers.get(name) == :worker(service)
+      and last auth_throttle.verify_token_text returned :valid(owner)
+      and owner == name
+  }
+
   :hello(hello) = wire.receive<wire.Greeting>(edit connection) else return
   name = match auth_throttle.verify_token_text(connection.socket, hello.token, tokens) {
     :valid(owner) => owner
@@ -39,6 +48,10 @@ pub fn handle_connection(
     :client => clients.serve(edit connection, policy, timeout)
     :worker(service) => workers.serve(edit connection, name, service, timeout)
   }
+}
+
+spec fn has_signed_in_as(role: Role, policy: Policy) -> Bool {
+  last auth_throttle.verify_token_text returned :valid(owner) and policy.callers.get(owner) == role
 }
 
 // The listener calls this whenever a connection ends, unless handle_connection returned normally.
