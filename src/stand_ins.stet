@@ -3,6 +3,8 @@
 // A stand-in is a label and a tag, as in [email:kxtrbwmqzdhpvcns]. The tag is random, and is the
 // same in all of one customer's stand-ins at one service. A numbered stand-in has its request's
 // tag too, as in [hidden-3-wzpfdmkcgtrsbvhn:kxtrbwmqzdhpvcns].
+part proofs/restoring
+
 import clock { random_id }
 import ./record { Fields }
 
@@ -40,22 +42,60 @@ pub fn has_other_tag(text: Str, own: Tag) -> Bool {
   })
 }
 
-pub fn stand_in(label: Str, tag: Tag) -> Text { "[{label}:{tag}]" }
+// Its only brackets are at its ends, so two stand-ins can't overlap in a text.
+pub type StandIn = Text where is_bracketed(it)
+
+fn is_bracketed(text: [u8]) -> Bool {
+  text.size >= 2
+    and text[0] == '['
+    and text[text.size - 1] == ']'
+    and every i in 1..text.size - 1 { text[i] != '[' and text[i] != ']' }
+}
+
+pub fn stand_in(label: Str, tag: Tag) -> StandIn { "[{label}:{tag}]" }
 
 // The numbers start again in each request, so without `request_tag` an answer that quoted an
 // earlier request's stand-in would get one of this request's values. It's a whole Tag so that
 // `may_hold_tag` finds it, or it could link two firms' records by being pasted into a request.
-pub fn numbered(label: Str, number: Size, request_tag: Tag, tag: Tag) -> Text {
+pub fn numbered(label: Str, number: Size, request_tag: Tag, tag: Tag) -> StandIn {
   stand_in("{label}-{number}-{request_tag}", tag)
 }
 
 // What each of one request's stand-ins stands for. It stays with the connection that sent the
 // request, and is never shared or saved.
-pub type Originals = Map<Text, Text>
+pub type Originals = Map<StandIn, Text>
 
 pub data TooLarge {}
 
+// What restoring means. Each stand-in of the request's own gives way to its original, and every
+// other byte is copied.
+pub spec fn restoration(text: [u8], originals: Originals) -> [u8] {
+  decreases text.size
+
+  if text.is_empty() { return [] }
+  if originals.entry_list().first_where(own => text.starts_with(own.key)) is some(own) {
+    own.value.bytes + restoration(text[own.key.size..], originals)
+  } else {
+    [text[0]] + restoration(text[1..], originals)
+  }
+}
+
 pub fn restore_fields(answer: Fields, originals: Originals) -> Fields fails TooLarge {
+  // The client gets the answer's fields, each restored, and no others.
+  claim if succeeds {
+    every name: Text {
+      match answer.get(name) {
+        some(text) =>
+          result.get(name) is some(value) and value.bytes == restoration(text, originals)
+        none => not result.has(name)
+      }
+    }
+  }
+
+  claim if fails {
+    answer.entry_list().sum(field => restoration(field.value, originals).size) > max_restored_size
+  }
+
   var restored = Fields(), room = max_restored_size
   for name, text in answer {
     value = restore(text, originals, room)
@@ -68,15 +108,25 @@ pub fn restore_fields(answer: Fields, originals: Originals) -> Fields fails TooL
 
 // This makes one pass, so an original that looks like a stand-in isn't restored in its turn.
 pub fn restore(text: Str, originals: Originals, max_size: Int) -> Text fails TooLarge {
+  // **Only its own, and all of them,** however they're mixed with others.
+  claim if succeeds { result.bytes == restoration(text, originals) }
+  claim if fails { restoration(text, originals).size > max_size }
+
   // An answer that has none of this request's stand-ins gains nothing, whatever others it has.
   claim if succeeds and (every known, _ in originals { not text.contains(known) }) {
     result == text
+  } by {
+    leaves_others(text, originals)
   }
 
   var restored = "", start = 0
   while start < text.size {
+    invariant restored.bytes + restoration(text.bytes[start..], originals)
+      == restoration(text, originals)
+
     end = start + 1 + text.bytes[start + 1..].find_or_end('[')
     restored.add(restore_start(text[start..end], originals))
+    proof restores_in_parts(text.bytes[start..], end - start, originals)
     if restored.size > max_size { fail TooLarge {} }
     start = end
   }
@@ -86,9 +136,21 @@ pub fn restore(text: Str, originals: Originals, max_size: Int) -> Text fails Too
 
 // Restores the stand-in that `part` begins with, if it's one of this request's.
 fn restore_start(part: Str, originals: Originals) -> Text {
-  // **Only its own.** Any change puts one of this request's originals in place of its stand-in.
+  // Any change puts one of this request's originals in place of its stand-in.
   claim result == part or any known, original in originals {
     part.starts_with(known) and result.bytes == original.bytes + part.bytes[known.size..]
+  }
+
+  claim if part.size > 0 and not part.bytes[1..].has('[') {
+    result.bytes == restoration(part, originals)
+  } by {
+    prove every at in 1..=part.size {
+      if not part.bytes[at..].has('[') {
+        restoration(part.bytes[at..], originals) == part.bytes[at..]
+      }
+    } by {
+      needs_a_bracket(part.bytes[at..], originals)
+    }
   }
 
   end = 1 + (part.find(']') else return part)
