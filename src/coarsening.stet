@@ -10,8 +10,31 @@ pub type Coarsening =
 
 pub Coarsening is Json
 
+pub spec fn Coarsening.refuses(self, value: Str) -> Bool {
+  self is :band(_) and not value.trim().is_empty() and value.trim().to_int() is none
+}
+
+// The text of a band, counting from the one that starts at 0. It isn't given the number itself.
+spec fn band_text(index: Int, width: Int) -> [u8] {
+  signed_decimal(index * width) + "..".bytes + signed_decimal((index + 1) * width - 1)
+}
+
 // Returns none if the value isn't of the kind that this coarsening needs. A blank stays blank.
 pub fn Coarsening.apply(self, value: Str) -> Text? {
+  // Only a band refuses a value, and only one that isn't blank or a whole number.
+  claim (result is none) == @refuses(value)
+
+  // It gives just the first characters, or just the band, and nothing more of the value.
+  claim if result is some(coarse) {
+    match self {
+      :first(length) => utf8_chars(coarse) == utf8_chars(value.trim()).first_items(length)
+      :band(width) => match value.trim().to_int() {
+        some(number) => coarse.bytes == band_text(number.floor_div(width), width)
+        none => coarse.is_empty()
+      }
+    }
+  }
+
   trimmed = value.trim()
   if trimmed.is_empty() { return "" }
   match self {
@@ -24,8 +47,17 @@ pub fn Coarsening.apply(self, value: Str) -> Text? {
 }
 
 fn first_chars(text: Str, length: Length) -> Text {
+  claim utf8_chars(result) == utf8_chars(text).first_items(length)
+
   var kept = ""
-  for char in text.char_list().first_items(length) { kept.push_char(char) }
+  for done, char in text.char_list().first_items(length) {
+    invariant utf8_chars(kept) == utf8_chars(text)[..done]
+
+    spec before = kept
+    kept.push_char(char)
+    proof utf8_chars_join(before.bytes, kept.bytes[before.size..])
+  }
+
   kept
 }
 
