@@ -1,4 +1,5 @@
 // Turns a request's records into what a worker with some purpose may see of them.
+import ./naming { Naming }
 import ./policy { customer_label, Name, Purpose, Treatment }
 import ./record { Fields, MaskedRecord, Record }
 import ./scrubbing { is_free_of, Namer, Part, Spellings }
@@ -159,7 +160,7 @@ fn draft_one(
 
   claim if succeeds { result.follows(purpose, record) }
 
-  var namer = Namer(tag, request_tag)
+  var namer = Namer(Naming { tag, request_tag, purpose: proof_only(purpose) })
   namer.add_field(customer_label, record.customer)
   for field, treatment in purpose {
     invariant every name, listed in purpose {

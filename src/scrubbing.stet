@@ -1,6 +1,7 @@
 // Takes a request's secrets out of a text, and puts one customer's stand-ins in their place.
+import ./naming { Naming, other_label }
 import ./pieces
-import ./stand_ins { Originals, Tag }
+import ./stand_ins { Originals }
 import ./words { Reach, Words }
 
 // Values to look for in a text, however they're written there. The keys are their folded letters.
@@ -33,18 +34,23 @@ fn Spellings.find_in(self, text: Str) -> List<pieces.Span> {
 // Makes the stand-ins in one customer's record. They all have that customer's tag, even where they
 // hide someone else's details, so a record never says anything of another customer.
 pub type Namer {
-  tag: Tag,
-  request_tag: Tag,
+  pub readonly naming: Naming,
   pub readonly originals: Originals = Map(),
   stand_in_of: Map<Text, Text> = Map(),
   label_of_letters: Map<Text, Text> = Map(),
 }
+  claim every stand_in, _ in @originals { @naming.has(stand_in) }
+  claim every _, stand_in in @stand_in_of { @naming.has(stand_in) }
+  claim every _, label in @label_of_letters { @naming.has_field(label) }
 
-pub fn Namer.new(tag: Tag, request_tag: Tag) -> Namer { Namer { tag, request_tag } }
+pub fn Namer.new(naming: Naming) -> Namer { Namer { naming } }
 
 // Gives a replaced field its stand-in, such as [name:…]. Call this before scrubbing any text.
-pub fn Namer.add_field(edit self, label: Str, value: Str) {
-  stand_in = stand_ins.stand_in(label, @tag)
+pub fn Namer.add_field(edit self, label: Text, value: Str) {
+  proved require @naming.has_field(label)
+
+  stand_in = stand_ins.stand_in(label, @naming.tag)
+  prove stand_in.bytes == @naming.field_stand_in(label)
   @originals[stand_in] = value
   _ = @stand_in_of.get_or_insert(value, stand_in)
   for letters in [Words(value).letters] + telling_words(value) {
@@ -57,9 +63,12 @@ pub fn Namer.add_field(edit self, label: Str, value: Str) {
 // written. That's [name-4-…] for a part or another spelling of the name, and otherwise
 // [hidden-4-…].
 fn Namer.stand_in_for(edit self, original: Str) -> Text {
+  claim @naming.has(result)
+
   if @stand_in_of.get(original) is some(known) { return known }
-  label = @label_of_letters.get(Words(original).letters) else "hidden"
-  stand_in = stand_ins.numbered(label, @originals.size, @request_tag, @tag)
+  label = @label_of_letters.get(Words(original).letters) else other_label
+  stand_in = stand_ins.numbered(label, @originals.size, @naming.request_tag, @naming.tag)
+  prove stand_in.bytes == @naming.numbered_stand_in(label, @originals.size)
   @originals[stand_in] = original
   @stand_in_of[original] = stand_in
   stand_in

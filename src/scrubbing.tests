@@ -3,7 +3,13 @@ const request_tag = "rrrrrrrrrrrrrrrr"
 
 // Scrubs Ann Lee's name from a text, checks that it can be restored, and leaves out the tags.
 fn scrubbed(text: Str) -> Text {
-  var spellings = Spellings {}, namer = Namer(tag, request_tag)
+  naming = Naming {
+    tag,
+    request_tag,
+    purpose: proof_only(Map.of_pairs([("name", :replace_words)])),
+  }
+
+  var spellings = Spellings {}, namer = Namer(naming)
   spellings.add("Ann J Lee", :inside_words)
   spellings.add_words_of("Ann J Lee")
   namer.add_field("name", "Ann J Lee")
