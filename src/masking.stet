@@ -2,7 +2,7 @@
 import ./naming { Naming }
 import ./policy { customer_label, Name, Purpose, Treatment }
 import ./record { Fields, MaskedRecord, Record }
-import ./scrubbing { is_free_of, Namer, Part, Spellings }
+import ./scrubbing { is_scrubbed, Namer, Spellings }
 import ./stand_ins { Originals, Tag }
 
 // Why a request can't be masked.
@@ -15,24 +15,53 @@ data Secrets {
   in_free_text: Spellings,  // Those, and the ones that are coarsened or removed.
 }
 
-// A masked record whose fields haven't been joined yet, so that claims can tell the parts apart.
-pub data Draft { customer: Text, fields: Map<Text, List<Part>>, originals: Originals }
-
 // `records` is for the worker, and `originals` is for restoring its answer.
 pub data Masked { records: List<MaskedRecord>, originals: Originals }
 
 // `tags` has the tag of each record's customer, and `request_tag` is new for each request.
 pub fn mask(records: [Record], tags: [Tag], request_tag: Tag, purpose: Purpose) -> Masked
     fails Fault {
+  require tags.size == records.size
+
+  // **No leak, and no more than the purpose allows.** Each record is made from its own customer's
+  // fields and stand-ins, without the id or the replaced values of any record.
+  spec values = secrets_of(records, purpose).replaced
+  claim if succeeds {
+    result.records.size == records.size
+      and (every record in records { has_replaced_values(values, record, purpose) })
+      and every i, masked in result.records {
+        is_masking_of(masked, records[i], values, naming_of(tags[i], request_tag, purpose))
+      }
+  }
+
+  // Only this request's stand-ins can be restored.
+  claim if succeeds {
+    every stand_in, _ in result.originals {
+      any tag in tags { naming_of(tag, request_tag, purpose).has(stand_in) }
+    }
+  }
+
+  // A request is refused for just these reasons.
+  claim fails == (has_repeats(records) or any record in records { is_unfit(record, purpose) })
+
+  // Two records for one customer would give one stand-in two meanings.
+  if repeats_a_customer(records) { fail Fault.repeated_customer }
+
+  secrets = secrets_of(records, purpose)
   var masked = Masked { records: [], originals: Map() }
-  for draft in draft_all(records, tags, request_tag, purpose) {
-    var fields = Fields()
-    for name, parts in draft.fields { fields[name] = scrubbing.join(parts) }
-    masked.records.push(MaskedRecord { customer: draft.customer, fields })
-    for stand_in, original in draft.originals { masked.originals[stand_in] = original }
+  for i, record in records {
+    invariant every done in 0..i { not is_unfit(records[done], purpose) }
+
+    var namer = Namer(naming_of(tags[i], request_tag, purpose))
+    masked.records.push(mask_record(record, purpose, secrets, edit namer))
+    for stand_in, original in namer.originals { masked.originals[stand_in] = original }
   }
 
   masked
+}
+
+fn naming_of(tag: Tag, request_tag: Tag, purpose: Purpose) -> Naming {
+  Naming { tag, request_tag, purpose: proof_only(purpose) }
 }
 
 // Whether `values` has the record's id, and each of its values that the purpose replaces.
@@ -45,63 +74,72 @@ spec fn has_replaced_values(values: [Text], record: Record, purpose: Purpose) ->
     }
 }
 
-// Whether a value is nowhere in the draft's fields, outside their stand-ins.
-spec fn Draft.lacks(self, value: Str) -> Bool {
-  every _, parts in @fields {
-    every part in parts {
-      if part is :plain(text) { value.is_empty() or not text.contains(value) }
-    }
+spec fn is_masking_of(
+  masked: MaskedRecord,
+  record: Record,
+  values: [Text],
+  naming: Naming,
+) -> Bool {
+  masked.customer.bytes == naming.field_stand_in(customer_label) and every field: Text {
+    is_as_allowed(masked.fields.get(field), field, record.fields.get(field), values, naming)
   }
 }
 
-// Whether a draft's field is as its treatment says. One that isn't listed or is removed is absent,
-// one that's replaced is only a stand-in, and any other is there if the record has it.
-spec fn is_as_allowed(parts: List<Part>?, treatment: Treatment?, is_in_record: Bool) -> Bool {
+// Whether what's shown of a field is as its treatment says.
+spec fn is_as_allowed(
+  shown: Text?,
+  field: Text,
+  given: Text?,
+  values: [Text],
+  naming: Naming,
+) -> Bool {
+  value = given else return shown is none
+  treatment = naming.purpose.get(field) else :remove
+  text = shown else return treatment is :remove
   match treatment {
-    none | some(:remove) => parts is none
-    some(:replace | :replace_words) => parts is some([:stand_in(_)])
-    some(:keep | :free_text | :coarsen(_)) => (parts is not none) == is_in_record
-  }
-}
-
-spec fn Draft.follows(self, purpose: Purpose, record: Record) -> Bool {
-  every field: Text {
-    is_as_allowed(@fields.get(field), purpose.get(field), record.fields.has(field))
-  }
-}
-
-fn draft_all(records: [Record], tags: [Tag], request_tag: Tag, purpose: Purpose) -> List<Draft>
-    fails Fault {
-  require tags.size == records.size
-
-  // **No leak.** No field of any record has a replaced value of any record in it, or an id.
-  claim if succeeds {
-    every draft in result {
-      every record in records {
-        draft.lacks(record.customer.trim()) and every field, value in record.fields {
-          if purpose.get(field) is some(:replace | :replace_words) { draft.lacks(value.trim()) }
-        }
-      }
+    :remove => false
+    :replace | :replace_words => text.bytes == naming.field_stand_in(field)
+    :keep | :free_text => is_scrubbed(text, value, values, naming)
+    :coarsen(coarsening) => coarsening.apply(value) is some(coarse) and match coarsening {
+      :first(_) => is_scrubbed(text, coarse, values, naming)
+      :band(_) => scrubbing.is_whole_or_hidden(text, coarse, values, naming)
     }
   }
+}
 
-  // **Purpose.** A worker gets the fields that its purpose allows, and no others.
-  claim if succeeds {
-    result.size == records.size and every i, draft in result { draft.follows(purpose, records[i]) }
+spec fn has_repeats(records: [Record]) -> Bool {
+  any j in 0..records.size {
+    any i in 0..j { records[i].customer == records[j].customer }
+  }
+}
+
+// Whether the record lacks a field that's replaced, or has one that can't be coarsened.
+spec fn is_unfit(record: Record, purpose: Purpose) -> Bool {
+  any field, treatment in purpose {
+    match record.fields.get(field) {
+      none => treatment is :replace | :replace_words
+      some(value) => treatment is :coarsen(coarsening) and coarsening.refuses(value)
+    }
+  }
+}
+
+fn repeats_a_customer(records: [Record]) -> Bool {
+  claim result == has_repeats(records)
+
+  var customers = Set<Text>()
+  for done, record in records {
+    invariant every id: Text {
+      customers.has(id) == any i in 0..done { records[i].customer == id }
+    }
+
+    invariant every j in 0..done {
+      every i in 0..j { records[i].customer != records[j].customer }
+    }
+
+    if not customers.add(record.customer) { return true }
   }
 
-  // Two records for one customer would give one stand-in two meanings.
-  if Set.of(records.map(record => copy record.customer)).size < records.size {
-    fail Fault.repeated_customer
-  }
-
-  secrets = secrets_of(records, purpose)
-  var drafts = List<Draft>()
-  for i, record in records {
-    drafts.push(draft_one(record, tags[i], request_tag, purpose, secrets))
-  }
-
-  drafts
+  false
 }
 
 fn secrets_of(records: [Record], purpose: Purpose) -> Secrets {
@@ -147,22 +185,23 @@ fn replaced_values(records: [Record], purpose: Purpose) -> List<Text> {
 }
 
 // The fields come out in the purpose's order, so the request's order tells a worker nothing.
-fn draft_one(
+fn mask_record(
   record: Record,
-  tag: Tag,
-  request_tag: Tag,
   purpose: Purpose,
   secrets: Secrets,
-) -> Draft fails Fault {
+  edit namer: Namer,
+) -> MaskedRecord fails Fault {
+  proved require identical(namer.naming.purpose, purpose)
   claim if succeeds {
-    every _, parts in result.fields { is_free_of(parts, secrets.replaced) }
+    is_masking_of(result, record, secrets.replaced, namer.naming)
   }
 
-  claim if succeeds { result.follows(purpose, record) }
+  claim fails == is_unfit(record, purpose)
+  claim identical(namer.naming, old namer.naming)
 
-  var namer = Namer(Naming { tag, request_tag, purpose: proof_only(purpose) })
   namer.add_field(customer_label, record.customer)
   for field, treatment in purpose {
+    invariant identical(namer.naming, old namer.naming)
     invariant every name, listed in purpose {
       if listed.replaces() and not _rest.has(name) { record.fields.has(name) }
     }
@@ -173,39 +212,49 @@ fn draft_one(
     namer.add_field(field, record.fields.get(field) else fail Fault.missing_field(field))
   }
 
-  var fields = Map<Text, List<Part>>()
+  var fields = Fields()
   for field, treatment in purpose {
+    invariant identical(namer.naming, old namer.naming)
     invariant every name: Text {
       if _rest.has(name) {
         not fields.has(name)
       } else {
-        is_as_allowed(fields.get(name), purpose.get(name), record.fields.has(name))
+        is_as_allowed(
+          fields.get(name),
+          name,
+          record.fields.get(name),
+          secrets.replaced,
+          namer.naming,
+        )
       }
     }
 
     value = record.fields.get(field) else continue
-    fields[field] = treat(field, value, treatment, tag, secrets, edit namer) else continue
+    fields[field] = treat(field, value, treatment, secrets, edit namer) else continue
   }
 
-  Draft { customer: stand_ins.stand_in(customer_label, tag), fields, originals: namer.originals }
+  MaskedRecord { customer: stand_ins.stand_in(customer_label, namer.naming.tag), fields }
 }
 
 // Returns none if the field is removed.
 fn treat(
   field: Name,
-  value: Str,
+  value: Text,
   treatment: Treatment,
-  tag: Tag,
   secrets: Secrets,
   edit namer: Namer,
-) -> List<Part>? fails Fault {
-  claim if succeeds and result is some(parts) { is_free_of(parts, secrets.replaced) }
-  claim if succeeds { (result is none) == (treatment is :remove) }
-  claim if succeeds and treatment.replaces() { result is some([:stand_in(_)]) }
+) -> Text? fails Fault {
+  proved require namer.naming.purpose.get(field) == treatment
+  claim if succeeds {
+    is_as_allowed(result, field, value, secrets.replaced, namer.naming)
+  }
+
+  claim fails == (treatment is :coarsen(coarsening) and coarsening.refuses(value))
+  claim identical(namer.naming, old namer.naming)
 
   match treatment {
     :remove => none
-    :replace | :replace_words => some([:stand_in(stand_ins.stand_in(field, tag))])
+    :replace | :replace_words => stand_ins.stand_in(field, namer.naming.tag)
     :keep => scrubbing.scrub(value, secrets.replaced, secrets.in_any_field, edit namer)
     :free_text => scrubbing.scrub(value, secrets.replaced, secrets.in_free_text, edit namer)
     :coarsen(coarsening) => {

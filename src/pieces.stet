@@ -13,18 +13,6 @@ pub spec fn is_part_of_any(text: [u8], index: Int, values: [Text]) -> Bool {
   any value in values { is_part_of(text, index, value.bytes) }
 }
 
-// If a slice of the text contains the value, one of its bytes is part of an occurrence.
-pub proof fn found_in_slice(text: [u8], start: Size, end: Size, value: [u8]) {
-  require start <= end <= text.size
-  claim if value.size > 0 and text[start..end].contains(value) {
-    any index in start..end { is_part_of(text, index, value) }
-  }
-
-  if value.size > 0 and text[start..end].find_bytes(value) is some(at) {
-    prove is_part_of(text, start + at, value)
-  }
-}
-
 spec fn is_in_any(spans: [Span], index: Int) -> Bool {
   any span in spans { span.start <= index < span.end }
 }

@@ -1,6 +1,6 @@
 // Takes a request's secrets out of a text, and puts one customer's stand-ins in their place.
 import ./naming { Naming, other_label }
-import ./pieces
+import ./pieces { Piece }
 import ./stand_ins { Originals }
 import ./words { Reach, Words }
 
@@ -74,60 +74,59 @@ fn Namer.stand_in_for(edit self, original: Str) -> Text {
   stand_in
 }
 
-// A field as a worker sees it is a list of these.
-pub type Part = plain(Text) | stand_in(Text)
-
-pub fn join(parts: [Part]) -> Text {
-  parts
-    .map(part => match part {
-      :plain(text) | :stand_in(text) => text
-    })
-    .join("")
-}
-
-// Whether none of the values is in the text between the stand-ins.
-pub spec fn is_free_of(parts: [Part], values: [Text]) -> Bool {
-  every part in parts {
-    if part is :plain(text) {
-      every value in values { value.is_empty() or not text.contains(value) }
+// Whether `shown` is `text` with stand-ins in place of some pieces, and those pieces cover every
+// byte of every occurrence of the values.
+pub spec fn is_scrubbed(shown: [u8], text: [u8], values: [Text], naming: Naming) -> Bool {
+  opaque
+  any cut: List<Piece> {
+    any parts: List<Text> {
+      pieces.tiles(cut, text.size)
+        and parts.size == cut.size
+        and shown == parts.join("").bytes
+        and every i, piece in cut { shows(parts[i], piece, text, values, naming) }
     }
   }
+}
+
+spec fn shows(part: [u8], piece: Piece, text: [u8], values: [Text], naming: Naming) -> Bool {
+  if piece.is_hidden { return naming.has(part) }
+  piece.start <= piece.end <= text.size
+    and part == text[piece.start..piece.end]
+    and every index in piece.start..piece.end { not pieces.is_part_of_any(text, index, values) }
 }
 
 // Hides each of `values` wherever its exact bytes are, and whatever `spellings` finds.
-pub fn scrub(text: Str, values: [Text], spellings: Spellings, edit namer: Namer) -> List<Part> {
-  claim is_free_of(result, values)
+pub fn scrub(text: Str, values: [Text], spellings: Spellings, edit namer: Namer) -> Text {
+  claim is_scrubbed(result, text, values, namer.naming)
+  claim identical(namer.naming, old namer.naming)
 
-  var parts = List<Part>()
-  for piece in pieces.split(text, values, spellings.find_in(text)) {
+  cut = pieces.split(text, values, spellings.find_in(text))
+  var parts = List<Text>()
+  for done, piece in cut {
+    invariant parts.size == done
+    invariant identical(namer.naming, old namer.naming)
+    invariant every i in 0..done { shows(parts[i], cut[i], text, values, namer.naming) }
+
     part = text[piece.start..piece.end]
-    prove every value in values {
-      if not piece.is_hidden and not value.is_empty() { not part.contains(value) }
-    } by {
-      pieces.found_in_slice(text.bytes, piece.start, piece.end, value.bytes)
-    }
-
-    parts.push(if piece.is_hidden { :stand_in(namer.stand_in_for(part)) } else { :plain(part) })
+    parts.push(if piece.is_hidden { namer.stand_in_for(part) } else { part })
   }
 
-  parts
+  parts.join("")
+}
+
+// Whether `shown` is one stand-in, or else is the text, which has none of the values in it.
+pub spec fn is_whole_or_hidden(shown: [u8], text: [u8], values: [Text], naming: Naming) -> Bool {
+  naming.has(shown)
+    or (shown == text and every value in values { value.is_empty() or not text.contains(value) })
 }
 
 // Hides all of the text if `scrub` would hide any of it. That suits a text whose parts can be
 // worked out from each other, as "[…]..39" would give away a 30.
-pub fn scrub_whole(
-  text: Str,
-  values: [Text],
-  spellings: Spellings,
-  edit namer: Namer,
-) -> List<Part> {
-  claim is_free_of(result, values)
+pub fn scrub_whole(text: Str, values: [Text], spellings: Spellings, edit namer: Namer) -> Text {
+  claim is_whole_or_hidden(result, text, values, namer.naming)
+  claim identical(namer.naming, old namer.naming)
 
-  if has_secret(text, values, spellings) {
-    [:stand_in(namer.stand_in_for(text))]
-  } else {
-    [:plain(text)]
-  }
+  if has_secret(text, values, spellings) { namer.stand_in_for(text) } else { text }
 }
 
 fn has_secret(text: Str, values: [Text], spellings: Spellings) -> Bool {
