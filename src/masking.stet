@@ -1,4 +1,6 @@
 // Turns a request's records into what a worker with some purpose may see of them.
+part proofs/secrecy
+
 import ./naming { Naming }
 import ./policy { customer_label, Name, Purpose, Treatment }
 import ./record { Fields, MaskedRecord, Record }
@@ -25,13 +27,20 @@ pub fn mask(records: [Record], tags: [Tag], request_tag: Tag, purpose: Purpose) 
 
   // **No leak, and no more than the purpose allows.** Each record is made from its own customer's
   // fields and stand-ins, without the id or the replaced values of any record.
-  spec values = secrets_of(records, purpose).replaced
+  spec found = secrets_of(records, purpose)
+  spec values = found.replaced
   claim if succeeds {
     result.records.size == records.size
       and (every record in records { has_replaced_values(values, record, purpose) })
       and every i, masked in result.records {
         is_masking_of(masked, records[i], values, naming_of(tags[i], request_tag, purpose))
       }
+  }
+
+  // A text that has no secret in it is passed on as it is, and the fields are in the purpose's
+  // order.
+  claim if succeeds {
+    every i, masked in result.records { passes_on(masked, records[i], found, purpose) }
   }
 
   // Only this request's stand-ins can be restored.
@@ -41,8 +50,7 @@ pub fn mask(records: [Record], tags: [Tag], request_tag: Tag, purpose: Purpose) 
     }
   }
 
-  // A request is refused for just these reasons.
-  claim fails == (has_repeats(records) or any record in records { is_unfit(record, purpose) })
+  claim fails == is_refused(records, purpose)
 
   // Two records for one customer would give one stand-in two meanings.
   if repeats_a_customer(records) { fail Fault.repeated_customer }
@@ -105,6 +113,48 @@ spec fn is_as_allowed(
       :band(_) => scrubbing.is_whole_or_hidden(text, coarse, values, naming)
     }
   }
+}
+
+// What the purpose lets a worker read of a field, before any secrets in it are hidden.
+spec fn readable(record: Record, field: Text, purpose: Purpose) -> Text? {
+  value = try record.fields.get(field)
+  match try purpose.get(field) {
+    :keep | :free_text => value
+    :coarsen(coarsening) => coarsening.apply(value)
+    :remove | :replace | :replace_words => none
+  }
+}
+
+spec fn Secrets.are_absent(self, text: Str, treatment: Treatment?) -> Bool {
+  if treatment is some(:free_text) {
+    scrubbing.is_clean(text, @replaced, @in_free_text)
+  } else {
+    scrubbing.is_clean(text, @replaced, @in_any_field)
+  }
+}
+
+spec fn passes_on(
+  masked: MaskedRecord,
+  record: Record,
+  secrets: Secrets,
+  purpose: Purpose,
+) -> Bool {
+  masked.fields.keys() == purpose.keys().filter(field => is_sent(record, field, purpose))
+    and every field: Text {
+      if readable(record, field, purpose) is some(text)
+          and secrets.are_absent(text, purpose.get(field)) {
+        masked.fields.get(field) == text
+      }
+    }
+}
+
+spec fn is_sent(record: Record, field: Text, purpose: Purpose) -> Bool {
+  record.fields.has(field) and purpose.get(field) is some(treatment) and treatment is not :remove
+}
+
+// A request is refused for just these reasons.
+spec fn is_refused(records: [Record], purpose: Purpose) -> Bool {
+  has_repeats(records) or any record in records { is_unfit(record, purpose) }
 }
 
 spec fn has_repeats(records: [Record]) -> Bool {
@@ -196,6 +246,7 @@ fn mask_record(
     is_masking_of(result, record, secrets.replaced, namer.naming)
   }
 
+  claim if succeeds { passes_on(result, record, secrets, purpose) }
   claim fails == is_unfit(record, purpose)
   claim identical(namer.naming, old namer.naming)
 
@@ -229,6 +280,16 @@ fn mask_record(
       }
     }
 
+    invariant fields.keys() == purpose.keys()[..purpose.size - _rest.size()]
+      .filter(name => is_sent(record, name, purpose))
+    invariant every name: Text {
+      if not _rest.has(name)
+          and readable(record, name, purpose) is some(text)
+          and secrets.are_absent(text, purpose.get(name)) {
+        fields.get(name) == text
+      }
+    }
+
     value = record.fields.get(field) else continue
     fields[field] = treat(field, value, treatment, secrets, edit namer) else continue
   }
@@ -247,6 +308,17 @@ fn treat(
   proved require namer.naming.purpose.get(field) == treatment
   claim if succeeds {
     is_as_allowed(result, field, value, secrets.replaced, namer.naming)
+  }
+
+  claim if succeeds and treatment is :keep | :free_text and secrets.are_absent(value, treatment) {
+    result == value
+  }
+
+  claim if succeeds
+      and treatment is :coarsen(coarsening)
+      and coarsening.apply(value) is some(coarse)
+      and secrets.are_absent(coarse, treatment) {
+    result == coarse
   }
 
   claim fails == (treatment is :coarsen(coarsening) and coarsening.refuses(value))

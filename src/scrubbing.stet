@@ -95,9 +95,19 @@ spec fn shows(part: [u8], piece: Piece, text: [u8], values: [Text], naming: Nami
     and every index in piece.start..piece.end { not pieces.is_part_of_any(text, index, values) }
 }
 
+// Whether the text has none of the values, and the search for other spellings finds nothing.
+pub spec fn is_clean(text: Str, values: [Text], spellings: Spellings) -> Bool {
+  (every value in values { value.is_empty() or not text.contains(value) })
+    and spellings.count_in(text) == 0
+}
+
+// This is optional so that a claim can use it without knowing that the search returns.
+fn Spellings.count_in(self, text: Str) -> Size? { @find_in(text).size }
+
 // Hides each of `values` wherever its exact bytes are, and whatever `spellings` finds.
 pub fn scrub(text: Str, values: [Text], spellings: Spellings, edit namer: Namer) -> Text {
   claim is_scrubbed(result, text, values, namer.naming)
+  claim if is_clean(text, values, spellings) { result == text }
   claim identical(namer.naming, old namer.naming)
 
   cut = pieces.split(text, values, spellings.find_in(text))
@@ -106,7 +116,15 @@ pub fn scrub(text: Str, values: [Text], spellings: Spellings, edit namer: Namer)
     invariant parts.size == done
     invariant identical(namer.naming, old namer.naming)
     invariant every i in 0..done { shows(parts[i], cut[i], text, values, namer.naming) }
+    invariant if is_clean(text, values, spellings) {
+      parts.join("").bytes == text.bytes[..if done == 0 { 0 } else { cut[done - 1].end }]
+    }
 
+    prove if is_clean(text, values, spellings) {
+      not pieces.is_part_of_any(text, piece.start, values)
+    }
+
+    prove if is_clean(text, values, spellings) { not piece.is_hidden }
     part = text[piece.start..piece.end]
     parts.push(if piece.is_hidden { namer.stand_in_for(part) } else { part })
   }
@@ -124,6 +142,7 @@ pub spec fn is_whole_or_hidden(shown: [u8], text: [u8], values: [Text], naming: 
 // worked out from each other, as "[…]..39" would give away a 30.
 pub fn scrub_whole(text: Str, values: [Text], spellings: Spellings, edit namer: Namer) -> Text {
   claim is_whole_or_hidden(result, text, values, namer.naming)
+  claim if is_clean(text, values, spellings) { result == text }
   claim identical(namer.naming, old namer.naming)
 
   if has_secret(text, values, spellings) { namer.stand_in_for(text) } else { text }
