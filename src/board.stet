@@ -57,6 +57,16 @@ pub fn Board.take_next(edit self, service: Service) -> Job? {
 
 // Returns false if the job has an outcome already, or its client has stopped waiting.
 pub fn Board.settle(edit self, id: Str, take outcome: Outcome) -> Bool {
+  // An outcome is kept under its own job's id, and doesn't replace an earlier one.
+  claim result == ((old @taken).get(id) is some(none))
+  claim if result {
+    @taken.get(id) is some(some(kept)) and identical(kept, old outcome)
+  }
+
+  claim every other: JobId {
+    (result and other == id) or identical(@taken.get(other), (old @taken).get(other))
+  }
+
   edit slot = @taken.get(id) else return false
   if slot is not none { return false }
   slot = outcome
@@ -68,6 +78,9 @@ pub fn Board.is_settled(self, id: Str) -> Bool { @taken.get(id) is some(some(_))
 
 // Takes a job off the board, and returns its outcome if it has one. It's safe to repeat.
 pub fn Board.withdraw(edit self, id: Str) -> Outcome? {
+  claim identical(result, (old @taken).get(id) else none)
+  claim not @taken.has(id) and every job in @waiting { job.id != id }
+
   @waiting.retain(job => job.id != id)
   try @taken.swap_remove(id)
 }

@@ -7,14 +7,18 @@ import server/rules
 import ./board { Entry, Job, JobId, Jobs, Outcome }
 import ./masking
 import ./policy { Policy, Service }
+import ./record { Record }
 import ./stand_ins { Originals }
-import ./state { database }
+import ./state { database, State }
 import ./wire { Reply }
 
 // A shutdown doesn't end a wait, so a waiting client looks for one this often.
 const shutdown_check_interval = 1s
 
 pub fn serve(edit connection: listener.Connection, policy: Policy, timeout: Duration) {
+  claim never uses Jobs.post except [relay]
+  claim never uses stand_ins.restore except [relay]
+
   loop {
     :ask(request) = wire.receive<wire.ClientCommand>(edit connection) else return
     reply = relay(edit connection, request, policy, timeout)
@@ -31,6 +35,38 @@ fn relay(
   policy: Policy,
   timeout: Duration,
 ) -> Reply {
+  // The request is masked for its purpose, with the tags that were saved for its firm and a new
+  // one of its own.
+  spec wanted = Service { firm: request.firm, purpose: request.purpose }
+  claim before masking.mask(given, its_tags, its_tag, treatments) {
+    identical(given, request.records)
+      and (policy.purposes.get(request.purpose) is some(listed) and identical(listed, treatments))
+      and (any stand_ins.random_tag() returned fresh { fresh == its_tag })
+      and any State.tags_for(_, owner, tagged) returned saved {
+        owner == wanted and identical(tagged, given) and saved == its_tags
+      }
+  }
+
+  // Only what was masked is posted, for that firm, with each record under its own customer's id.
+  claim before Jobs.post(job) {
+    job.service == wanted
+      and any masking.mask(_, _, _, _) returned made { is_job_for(job, request.records, made) }
+  }
+
+  // **The right request.** What's restored is this job's answer, with this request's stand-ins.
+  claim before stand_ins.restore_fields(answer, originals) {
+    (any masking.mask(_, _, _, _) returned made { identical(made.originals, originals) })
+      and any Jobs.post(job) returned _ {
+        any Jobs.withdraw(id) returned outcome {
+          id == job.id and outcome is some(:answered(heard)) and identical(heard, answer)
+        }
+      }
+  }
+
+  claim if succeeds and result is :answer(answer) {
+    last stand_ins.restore_fields returned restored and identical(restored, answer.fields)
+  }
+
   service = Service { firm: request.firm, purpose: request.purpose }
   purpose = policy.purpose_of(service) else return wire.refusal(:no_such_service)
   records = request.records
@@ -57,6 +93,14 @@ fn relay(
   Jobs.post(Job { id: posting.id, service, entries })
   wait_until_settled(edit connection, posting.id, timeout)
   reply_for(posting.id, Jobs.withdraw(posting.id), masked.originals)
+}
+
+spec fn is_job_for(job: Job, records: [Record], masked: masking.Masked) -> Bool {
+  job.entries.size == records.size
+    and masked.records.size == records.size
+    and every i, entry in job.entries {
+      entry.customer == records[i].customer and identical(entry.masked, masked.records[i])
+    }
 }
 
 fn refusal_for(fault: masking.Fault) -> Reply {
