@@ -6,6 +6,7 @@ The test runner starts this in an empty folder, and sets PROGRAM and PORT.
 import itertools
 import json
 import os
+import re
 import socket
 import string
 import subprocess
@@ -15,13 +16,18 @@ from concurrent.futures import ThreadPoolExecutor
 PORT = int(os.environ["PORT"])
 MAX_LINE_SIZE = 64 << 10
 MAX_RESTORED_SIZE = 4 << 20
+LONGEST_FIELD_NAME = "n" * 64
 POLICY = {
     "callers": {
         "shop": "client",
         "olga": "officer",
         "worker": {"worker": {"firm": "f", "purpose": "p"}},
+        "wordy": {"worker": {"firm": "f", "purpose": "q"}},
     },
-    "purposes": {"p": {"name": "replace_words", "note": "free_text"}},
+    "purposes": {
+        "p": {"name": "replace_words", "note": "free_text"},
+        "q": {LONGEST_FIELD_NAME: "replace", "note": "free_text"},
+    },
 }
 
 
@@ -121,9 +127,28 @@ def check_large_requests():
         print(f"{title}: {time.monotonic() - began:.2f} s")
 
         assert len(job["records"]) == len(records), title
+
+        # A tag is random, so it may have a short name in it by chance.
+        request_tags = set(re.findall(r"-\d+-([a-z]{16}):", json.dumps(job)))
+        assert len(request_tags) <= 1, title
         for seen in job["records"]:
             outside_tags = seen["fields"]["note"].replace(seen["customer"][-17:], "]")
+            for request_tag in request_tags:
+                outside_tags = outside_tags.replace(f"-{request_tag}:", ":")
             assert name.lower() not in outside_tags.lower(), title
+
+
+def check_largest_job():
+    """Every other byte becomes the longest kind of stand-in, and the list has all of it."""
+    shop, worker = Caller("shop"), Caller("wordy")
+    records = largest(
+        lambda n: [{"customer": "C-wordy", "fields": {LONGEST_FIELD_NAME: "x", "note": "X " * n}}]
+    )
+    shop.send({**ask(records), "purpose": "q"})
+    job = worker.answer_next(lambda seen: {"note": seen[0]["fields"]["note"].split()[0]})
+    assert shop.receive()["fields"] == {"note": "X"}
+    assert len(encode(job)) > 3 << 20
+    assert [line["received"] for line in disclosures_about("C-wordy")] == job["records"]
 
 
 def check_largest_answer():
@@ -175,6 +200,7 @@ def main():
     relay = start_relay()
     try:
         check_large_requests()
+        check_largest_job()
         check_largest_answer()
         request_count = check_many_callers()
 
