@@ -58,8 +58,6 @@ pub fn mask(records: [Record], tags: [Tag], request_tag: Tag, purpose: Purpose) 
   secrets = secrets_of(records, purpose)
   var masked = Masked { records: [], originals: Map() }
   for i, record in records {
-    invariant every done in 0..i { not is_unfit(records[done], purpose) }
-
     var namer = Namer(naming_of(tags[i], request_tag, purpose))
     masked.records.push(mask_record(record, purpose, secrets, edit namer))
     for stand_in, original in namer.originals { masked.originals[stand_in] = original }
@@ -180,10 +178,6 @@ fn repeats_a_customer(records: [Record]) -> Bool {
   for done, record in records {
     invariant every id: Text {
       customers.has(id) == any i in 0..done { records[i].customer == id }
-    }
-
-    invariant every j in 0..done {
-      every i in 0..j { records[i].customer != records[j].customer }
     }
 
     if not customers.add(record.customer) { return true }

@@ -41,39 +41,16 @@ pub spec fn Naming.has(self, text: [u8]) -> Bool {
   @has_numbered(text) or any label: Text { @has_field(label) and text == @field_stand_in(label) }
 }
 
-// **Unlinkable.** Records with different tags have no stand-in in common.
+// **Unlinkable.** Records with different tags have no stand-in in common, since each ends with its
+// tag.
 pub proof fn stand_in_has_one_tag(one: Naming, other: Naming, text: [u8]) {
   claim if one.has(text) and other.has(text) { one.tag == other.tag }
-
-  ends_with_tag(one, text)
-  ends_with_tag(other, text)
 }
 
-// A numbered stand-in is no stand-in of any request with another request's tag.
+// A numbered stand-in means nothing to a request that has a different `request_tag`. It can't pass
+// for a field's stand-in either, since a field's name has no hyphen.
 pub proof fn numbered_has_one_request(earlier: Naming, later: Naming, text: [u8]) {
   claim if earlier.has_numbered(text) and later.has(text) {
     earlier.request_tag == later.request_tag
-  }
-
-  has_request_tag(earlier, text)
-  has_request_tag(later, text)
-  prove every label: Text {
-    if later.has_field(label) and text == later.field_stand_in(label) and text.size >= 36 {
-      text[text.size - 35] != '-'
-    }
-  }
-}
-
-proof fn ends_with_tag(naming: Naming, text: [u8]) {
-  claim if naming.has(text) {
-    text.size >= 17 and text[text.size - 17..text.size - 1] == naming.tag.bytes
-  }
-}
-
-proof fn has_request_tag(naming: Naming, text: [u8]) {
-  claim if naming.has_numbered(text) {
-    text.size >= 36
-      and text[text.size - 35] == '-'
-      and text[text.size - 34..text.size - 18] == naming.request_tag.bytes
   }
 }

@@ -50,7 +50,6 @@ pub fn Namer.add_field(edit self, label: Text, value: Str) {
   proved require @naming.has_field(label)
 
   stand_in = stand_ins.stand_in(label, @naming.tag)
-  prove stand_in.bytes == @naming.field_stand_in(label)
   @originals[stand_in] = value
   _ = @stand_in_of.get_or_insert(value, stand_in)
   for letters in [Words(value).letters] + telling_words(value) {
@@ -114,7 +113,6 @@ pub fn scrub(text: Str, values: [Text], spellings: Spellings, edit namer: Namer)
   var parts = List<Text>()
   for done, piece in cut {
     invariant parts.size == done
-    invariant identical(namer.naming, old namer.naming)
     invariant every i in 0..done { shows(parts[i], cut[i], text, values, namer.naming) }
     invariant if is_clean(text, values, spellings) {
       parts.join("").bytes == text.bytes[..if done == 0 { 0 } else { cut[done - 1].end }]

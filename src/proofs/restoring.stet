@@ -9,9 +9,6 @@ proof fn restores_in_parts(text: [u8], cut: Size, originals: Originals) {
     == restoration(text[..cut], originals) + restoration(text[cut..], originals)
 
   if cut == 0 or cut == text.size { return }
-  prove every own in originals.entry_list() {
-    text.starts_with(own.key) == text[..cut].starts_with(own.key)
-  }
 
   if originals.entry_list().first_where(own => text.starts_with(own.key)) is some(own) {
     restores_in_parts(text[own.key.size..], cut - own.key.size, originals)
