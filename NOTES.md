@@ -4,7 +4,8 @@
 - **How long does a stand-in last?** SPEC.md doesn't say. A customer keeps one for good with each firm and purpose, so a firm can tell that a complaint is a repeat. New ones for each request would tell it less.
 - **What about details that aren't in the request?** The relay keeps no list of customers, so it can only hide the values that come with the request. A neighbour's name in a complaint gets through, and so does a misspelled or an old address.
 - **Can firms link their records by other fields?** If two purposes keep the same order number, or the same free text, they can. The relay leaves that to the officers' policy.
-- **Is a value hidden inside a longer word?** A replaced one is, since SPEC.md says "never". The whole word goes, because "pl[…]ed" would give away "Ann". So a very short name or customer id also hides innocent words and numbers.
+- **Is a value hidden inside a longer word?** A replaced one is, since SPEC.md says "never". The whole word goes, because "pl[…]ed" would give away "Ann". So a very short name or customer id also hides innocent words and numbers, and a worker that can guess one of those learns something of the value.
+- **May a field's first characters have the start of a replaced value in them?** They may. The field is cut before it's searched, so that a policy can replace a date of birth and still give its year. So a name that the cut goes through isn't found.
 - **How long is the record of what firms received kept?** For good. Nothing erases it.
 
 ## Rules that must always hold

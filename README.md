@@ -58,20 +58,21 @@ Each message is one line of JSON, and a caller's can be up to 64 KiB. Every fiel
 Any command may get `{"type":"error","code":…}` instead, and `RefusalCode` in [src/wire.stet](src/wire.stet) explains each code. The connection ends after `bad_message`, `too_long` and `bad_token`.
 
 ## What's proved
-- **No replaced value gets through.** In a masked request, the text between a field's stand-ins never contains a replaced value or a customer's id from any of its records, exactly as it was given, unless that's blank. Finding other spellings, hiding coarsened and removed values, making the stand-ins and joining the parts into the line that's sent are only tested.
-- **A worker gets just the fields that its purpose allows.** One that's removed or isn't listed is absent, a replaced one is a single stand-in, and the rest are there. A band contains its number and is as wide as the policy says. That a coarsened field is sent in its coarse form is only tested.
-- **No two firms share a stand-in's tag.** The tag that's looked up for a firm, a purpose and a customer belongs to just those three, and no saved tag ever changes hands.
-- **Only a request's own stand-ins are restored.** Given one request's stand-ins, a text that has none of them comes back unchanged, and each step of restoring puts one of their originals in place of its stand-in or changes nothing. That each answer is restored with the right request's stand-ins, and that none is missed, are only tested.
-- **The officers' list comes first.** A worker's job is sent only after the change that lists it has been saved, and no entry is ever changed or removed. What the entries say, and reading them back, are only tested.
-- **The next job for a firm and a purpose is one that was posted for them.**
+- **No replaced value gets through.** Wherever a field that's passed on has a replaced value or a customer's id from any record of the request, exactly as it was given, a stand-in takes the place of all of it, unless it's blank. A stand-in is made only from a label that the policy or the relay gives, a number and tags. Finding other spellings, and hiding coarsened and removed values in free text, are only tested.
+- **A worker gets just the fields that its purpose allows, in no more detail.** One that's removed or isn't listed is absent, and a replaced one is just its stand-in. The rest are the record's own text, its first characters or its band, with stand-ins in place of what's hidden. A band is sent whole or hidden whole. Masking refuses only a repeated customer, a missing field that's replaced, or a band's value that isn't a whole number.
+- **What's hidden makes no difference to a worker.** Take two requests for the same customers that differ only in replaced or removed values, or in detail that coarsening drops. If one can be masked, the other isn't refused. If the search finds nothing to hide in the texts of either, a worker gets the same records for both. It's only tested that the search finds nothing where no value recurs, that the stand-ins are the same where one does, and that a worker's other replies stay the same. How long a reply takes isn't checked at all.
+- **No two firms share a stand-in.** Every stand-in that's made for a record has the tag that's saved for that firm, purpose and customer. No tag has two owners or ever changes hands, and stand-ins with different tags are different. Hiding another firm's stand-in that was pasted into a request is only tested.
+- **Only a request's own stand-ins are restored, and all of them are.** A client gets the answer that the board holds for its own job. Each of that request's stand-ins gives way to its original, and every other byte is copied, however they're mixed with other stand-ins. A numbered stand-in means nothing to a request with another tag. A request's tag is drawn at random and isn't checked against earlier ones, so two match once in 20^16 times. That each stand-in's original is the text that it hid is only tested.
+- **The officers' list comes first, and has what was sent.** A job is sent only after the change that lists it has been saved. That change adds each of the job's records, exactly as it's sent, to its own customer's list with the firm, purpose, worker and job, and adds nothing that isn't one of them. No entry is ever changed or removed, a customer's entries are numbered without gaps, and each batch that's read has the next ones in order. Sending all the batches to the officer is only tested.
+- **Each caller keeps to its role.** A connection is served only in the role that the policy gives its token's owner. Only clients post jobs, only officers read the list, and a worker only takes jobs that were posted for its own firm and purpose. That it can answer only the job that it holds is only tested.
 
-The proofs about saved data take the store's library on trust.
+The proofs stop at the messages' values: reading and writing JSON, loading the policy and checking a token are only tested. They take the store's library on trust, and say nothing of a request that panics.
 
 One more rule is checked each time that a job is listed, and the job isn't sent if it's broken: every stand-in in each record, in its fields too, has the tag of that customer at the receiving firm and purpose.
 
-The rest is only tested. That includes signing in and roles, hiding another firm's stand-in that was pasted into a request, timeouts, races, crashes and a full disk.
+The rest is only tested. That includes a good request getting its answer, timeouts, races, crashes and a full disk.
 
 ## The code
-- **masking.stet** applies a purpose to a request. It uses **scrubbing.stet** for texts, which has **words.stet** find other spellings and **pieces.stet** cut out exact values. **stand_ins.stet** restores an answer.
+- **masking.stet** applies a purpose to a request. It uses **scrubbing.stet** for texts, which has **words.stet** find other spellings and **pieces.stet** cut out exact values. **naming.stet** says which stand-ins a record may have, and **stand_ins.stet** restores an answer. **src/proofs/** has the proof about hidden values, and the lemmas for restoring.
 - **talk.stet** signs a connection in, and **clients.stet**, **workers.stet** and **officers.stet** serve the roles. Clients and workers meet in **board.stet**, which holds only masked jobs.
 - **state.stet** saves the tags and the officers' list. They hold customers' ids and what workers saw, and no other details.

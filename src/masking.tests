@@ -197,3 +197,8 @@ test "the rest of a band doesn't give away a replaced value that's in it" {
     expect seen([ann]) == [blanks + "\"age\":\"{age}\"}"]
   }
 }
+
+test "a field is cut to its first characters before it's searched" {
+  ann = record("C-1", [("address", "Leeds Road"), ("city", "Leeds Road")])
+  expect seen([ann]) == [blanks + `"city":"Leeds"}`]
+}
