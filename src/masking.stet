@@ -58,7 +58,7 @@ pub fn mask(records: [Record], tags: [Tag], request_tag: Tag, purpose: Purpose) 
   secrets = secrets_of(records, purpose)
   var masked = Masked { records: [], originals: Map() }
   for i, record in records {
-    var namer = Namer(naming_of(tags[i], request_tag, purpose))
+    var namer = Namer(Naming { tag: tags[i], request_tag, purpose: proof_only(purpose) })
     masked.records.push(mask_record(record, purpose, secrets, edit namer))
     for stand_in, original in namer.originals { masked.originals[stand_in] = original }
   }
@@ -66,7 +66,7 @@ pub fn mask(records: [Record], tags: [Tag], request_tag: Tag, purpose: Purpose) 
   masked
 }
 
-fn naming_of(tag: Tag, request_tag: Tag, purpose: Purpose) -> Naming {
+spec fn naming_of(tag: Tag, request_tag: Tag, purpose: Purpose) -> Naming {
   Naming { tag, request_tag, purpose: proof_only(purpose) }
 }
 
