@@ -494,3 +494,16 @@ test "a shutdown tells a waiting client, and doesn't wait for the timeout" {
     expect receive("shop").lines()[0] == refusal("unavailable")
   })
 }
+
+test "a timeout that's longer than the idle limit lets a slow worker answer" {
+  with_server(() => {
+    send_sigterm()
+    start(["--listen", "127.0.0.1:8090", "--policy", "policy.json", "--timeout", "20m"])
+    sign_in_all()
+    job = relay("shop", "sortly_1")
+    wait(19m)
+    expect send("sortly_1", answer(job.id, "[name:{job.tag}]")) == accepted
+    expect receive("shop") == answer(job.id, "Ann Lee")
+    expect send("shop", ask("sortly")) == ""
+  })
+}
