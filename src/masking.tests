@@ -88,6 +88,11 @@ test "a value with no letters, or with spaces around it, is hidden too" {
   expect seen([ann]) == [blanks + `"note":"[name-3-R:B]'s [address:B]"}`]
 }
 
+test "a short id with two parts is hidden inside a longer word, and so is the rest of that word" {
+  ann = record("C-1001", [("note", each("acc-1001", "custC1001", "c-10012", "ABC-10012"))])
+  expect seen([ann]) == [blanks + `"note":"[hidden-3-R:B]"}`]
+}
+
 test "a request that can't be masked is refused" {
   expect masked([record("C-1", []), record("C-1", [])]) fails :repeated_customer
   expect masked([record("C-1", [("age", "old")])]) fails :cannot_coarsen("age")
