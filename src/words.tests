@@ -23,6 +23,24 @@ test "a match inside a word takes the whole word" {
   expect found("the Robinsons", "Robinson") == ["Robinsons"]
 }
 
+type Part = Int where 0 <= it < 5
+const value_parts = ["a", "bc", "é", "7", "42"]
+
+// Returns something that carries on the same word.
+fn more_of(part: Str) -> Text {
+  if part[0].is_digit() { "9" } else { "x" }
+}
+
+test "any value is found inside a longer word, however its parts are joined, and the word goes" (
+  first: Part,
+  others: List<Part>,
+) {
+  parts = ([first] + others).map(pick => copy value_parts[pick])
+  mention = parts.join(each("-", "", " ", "_")).upper_ascii()
+  longer = more_of(parts[0]) + mention + more_of(parts[parts.size - 1])
+  expect found("see {longer} now", parts.join("-"), :inside_words) == [longer]
+}
+
 test "a short match isn't taken where it's an accident" {
   expect found("as planned", "Ann") == []
   expect found("the door", "Ed", :inside_words) == []
