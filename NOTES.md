@@ -4,7 +4,7 @@
 - **How long does a stand-in last?** SPEC.md doesn't say. A customer keeps one for good with each firm and purpose, so a firm can tell that a complaint is a repeat. New ones for each request would tell it less.
 - **What about details that aren't in the request?** The relay keeps no list of customers, so it can only hide the values that come with the request. A neighbour's name in a complaint gets through, and so does a misspelled or an old address.
 - **Can firms link their records by other fields?** If two purposes keep the same order number, or the same free text, they can. The relay leaves that to the officers' policy.
-- **Is a value hidden inside a longer word?** A replaced one is, since SPEC.md says "never". The whole word goes, because "pl[…]ed" would give away "Ann". So a very short name or customer id also hides innocent words and numbers, and a worker that can guess one of those learns something of the value.
+- **Is a value hidden inside a longer word?** A replaced one is, since SPEC.md says "never". The whole word goes, because "pl[…]ed" would give away "Ann". So a very short name or customer id also hides innocent words and numbers, as a placeholder of "N/A" hides "final" and "in a", and a worker that can guess one of those learns something of the value.
 - **May a field's first characters have the start of a replaced value in them?** They may. The field is cut before it's searched, so that a policy can replace a date of birth and still give its year. So a name that the cut goes through isn't found.
 - **How long is the record of what firms received kept?** For good. Nothing erases it.
 
@@ -24,6 +24,7 @@
 - A value from one record is hidden in all the request's records. A record's stand-ins all have its own customer's tag, so the list for a customer shows just that customer's records.
 - A part or another spelling of a value gets a numbered stand-in, which is restored as it was written. The numbers start again in each record, and the stand-in has a random tag for its request too, so it means nothing in the answer to any other.
 - A coarsened or removed value, or one word of a name, is only hidden as whole words if it's under six bytes long. A word of one ASCII letter or digit in a name isn't hidden by itself. A coarsened or removed value with no letters or digits isn't looked for.
+- A replaced value that's under six bytes long is only found across words that it fills, or that are divided where it is. So "C-1" is found in "acc-12", and "Ed" isn't in "the door".
 - A band that has a replaced value in it, as `30..39` has an id of 9, gets one stand-in for all of it, since either end would give away the other.
 - A word in a request that could be a tag, with 16 consonants in a row, is hidden.
 - A stand-in may have a value in it by chance, as `[name:…]` has "name" or "a". It's made without looking at the value, so that gives nothing away.

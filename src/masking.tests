@@ -167,7 +167,7 @@ test "a value that doesn't recur makes no difference" (
 // Each value has a letter of its own at each end, so that no two are the same.
 fn seen_with_mentions(world: World, text: Str) -> List<Text> {
   name = "n{secret_of(world.name)}n"
-  address = "d{secret_of(world.address)}d"
+  address = "h{secret_of(world.address)}h"
   card = "k{secret_of(world.card else [])}k"
   seen([
     record("C-1", [

@@ -2,20 +2,17 @@
 import ./naming { Naming, other_label }
 import ./pieces { Piece }
 import ./stand_ins { Originals }
-import ./words { Reach, Words }
+import ./words { Reach, Sought, Words }
 
-// Values to look for in a text, however they're written there. The keys are their folded letters.
-pub type Spellings { reach_of: Map<Text, Reach> = Map() }
+// Values to look for in a text, however they're written there.
+pub type Spellings { sought: Set<Sought> = Set() }
 
 pub fn Spellings.new() -> Spellings { Spellings {} }
 
-pub fn Spellings.add(edit self, value: Str, reach: Reach) {
-  edit known = @reach_of.get_or_insert(Words(value).letters, reach)
-  if reach is :inside_words { known = reach }
-}
+pub fn Spellings.add(edit self, value: Str, reach: Reach) { @sought.add(Sought(value, reach)) }
 
 pub fn Spellings.add_words_of(edit self, value: Str) {
-  for word in telling_words(value) { _ = @reach_of.get_or_insert(word, :whole_words) }
+  for word in telling_words(value) { @add(word, :whole_words) }
 }
 
 // An initial says little, and hiding one would hide each "a" or "I".
@@ -27,7 +24,7 @@ fn telling_words(value: Str) -> List<Text> {
 fn Spellings.find_in(self, text: Str) -> List<pieces.Span> {
   words = Words(text)
   var spans = words.find_words(stand_ins.may_hold_tag)
-  for letters, reach in @reach_of { spans.append(words.find(letters, reach)) }
+  for value in @sought { spans.append(words.find(value)) }
   spans
 }
 

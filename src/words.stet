@@ -21,6 +21,14 @@ pub type Words {
 // Where a short value counts as found.
 pub type Reach = whole_words | inside_words
 
+// A value to look for. `breaks` has each place in its folded letters where a new word begins.
+pub data Sought { letters: Text, breaks: List<Size>, reach: Reach }
+
+pub fn Sought.new(value: Str, reach: Reach) -> Sought {
+  found = Words(value)
+  Sought { letters: found.letters, breaks: found.words.map(word => word.folded.start), reach }
+}
+
 // A word is a run of letters or a run of digits. A `single` is a word by itself.
 type CharKind = letter | digit | single | mark | gap
 
@@ -98,15 +106,14 @@ pub fn Words.find_words(self, test: fn(Str) -> Bool) -> List<Span> {
   @words.filter(word => test(@letters[word.folded.start..word.folded.end])).map(word => word.source)
 }
 
-// Returns where the text has `sought`, which is the `letters` of a value. Matches that overlap or
-// touch make one span.
-pub fn Words.find(self, sought: Str, reach: Reach) -> List<Span> {
+// Returns where the text has a value. Matches that overlap or touch make one span.
+pub fn Words.find(self, sought: Sought) -> List<Span> {
   var spans = List<Span>(), from = 0
-  if sought.is_empty() { return spans }
-  while @letters.bytes[from..].find_bytes(sought) is some(offset) {
+  if sought.letters.is_empty() { return spans }
+  while @letters.bytes[from..].find_bytes(sought.letters) is some(offset) {
     start = from + offset
     from = start + 1
-    span = @span_of_match(start, start + sought.size, reach) else continue
+    span = @span_of_match(start, sought) else continue
     if edit spans.last() is some(last) and last.end >= span.start {
       last.end = span.end
     } else {
@@ -118,11 +125,22 @@ pub fn Words.find(self, sought: Str, reach: Reach) -> List<Span> {
 }
 
 // Returns none if the match looks like an accident, as "ed" does in "the door".
-fn Words.span_of_match(self, start: Size, end: Size, reach: Reach) -> Span? {
+fn Words.span_of_match(self, start: Size, sought: Sought) -> Span? {
+  end = start + sought.letters.size
   first = @words[@word_of_byte[start]]
   last = @words[@word_of_byte[end - 1]]
   counts = end - start >= telling_size
     or (first.folded.start == start and last.folded.end == end)
-    or (reach is :inside_words and first == last)
+    or (sought.reach is :inside_words and @breaks_like(start, sought))
   if counts { Span { start: first.source.start, end: last.source.end } } else { none }
+}
+
+// Whether a match only goes on to another word where the value does, as "c-1" does in "acc-12".
+fn Words.breaks_like(self, start: Size, sought: Sought) -> Bool {
+  for at in 1..sought.letters.size {
+    is_break = @word_of_byte[start + at] != @word_of_byte[start + at - 1]
+    if is_break and not sought.breaks.has(at) { return false }
+  }
+
+  true
 }

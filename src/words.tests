@@ -1,5 +1,5 @@
 fn found(text: Str, value: Str, reach: Reach = :whole_words) -> List<Text> {
-  Words(text).find(Words(value).letters, reach).map(span => copy text[span.start..span.end])
+  Words(text).find(Sought(value, reach)).map(span => copy text[span.start..span.end])
 }
 
 test "case, accents and the form of a character don't matter" {
@@ -38,12 +38,13 @@ test "any value is found inside a longer word, however its parts are joined, and
   parts = ([first] + others).map(pick => copy value_parts[pick])
   mention = parts.join(each("-", "", " ", "_")).upper_ascii()
   longer = more_of(parts[0]) + mention + more_of(parts[parts.size - 1])
-  expect found("see {longer} now", parts.join("-"), :inside_words) == [longer]
+  expect found("go {longer} now", parts.join("-"), :inside_words) == [longer]
 }
 
 test "a short match isn't taken where it's an accident" {
   expect found("as planned", "Ann") == []
   expect found("the door", "Ed", :inside_words) == []
+  expect found("a major lie, or Raj Oliver", "Jo Li", :inside_words) == []
   expect found("a - b", "-", :inside_words) == []
 }
 
@@ -60,6 +61,6 @@ test "any value that has a letter is found between two spaces" (
   letters = Words(value).letters
   if letters.is_empty() { return }
 
-  spans = Words(text).find(letters, :whole_words)
+  spans = Words(text).find(Sought(value, :whole_words))
   expect spans.any(span => Words(text[span.start..span.end]).letters.contains(letters))
 }
