@@ -203,6 +203,11 @@ test "the rest of a band doesn't give away a replaced value that's in it" {
   }
 }
 
+test "a replaced value that the cut goes through is hidden" {
+  ann = record("C-1", [("name", "Ann Lee"), ("address", "Mews"), ("city", "a Mews")])
+  expect seen([ann]) == [blanks + `"city":"a [hidden-3-R:B]"}`]
+}
+
 test "a field is cut to its first characters before it's searched" {
   ann = record("C-1", [("address", "Leeds Road"), ("city", "Leeds Road")])
   expect seen([ann]) == [blanks + `"city":"Leeds"}`]
