@@ -105,12 +105,18 @@ spec fn is_as_allowed(
   match treatment {
     :remove => false
     :replace | :replace_words => text.bytes == naming.field_stand_in(field)
-    :keep | :free_text => is_scrubbed(text, value, values, naming)
+    :keep | :free_text => is_scrubbed(text, value, value.size, values, naming)
     :coarsen(coarsening) => coarsening.apply(value) is some(coarse) and match coarsening {
-      :first(_) => is_scrubbed(text, coarse, values, naming)
+      :first(_) => is_scrubbed(text, searched(value, coarse, values), coarse.size, values, naming)
       :band(_) => scrubbing.is_whole_or_hidden(text, coarse, values, naming)
     }
   }
+}
+
+// What's searched for secrets when a field is cut to `start`. A field that's just a replaced value
+// is there to give the start of it, such as the year of a date of birth.
+spec fn searched(value: Text, start: Text, values: [Text]) -> Text {
+  if values.has(value.trim()) { start } else { value.trim() }
 }
 
 // What the purpose lets a worker read of a field, before any secrets in it are hidden.

@@ -208,7 +208,16 @@ test "a replaced value that the cut goes through is hidden" {
   expect seen([ann]) == [blanks + `"city":"a [hidden-3-R:B]"}`]
 }
 
-test "a field is cut to its first characters before it's searched" {
+test "wherever a field is cut, nothing of a mention or a pasted tag is left" (picks: List<Scrap>) {
+  address = "q{secret_of(picks)}w"
+  mention = each(address, address.upper_ascii(), "ROBINSON", tags[1])
+  before = ".".repeat(each(0..5))
+  ann = record("C-1", [("address", address), ("city", "{before}{mention}.....")])
+  shown = masked([ann, record("C-2", [("name", "Bo Robinson")])]).records[0].fields.get("city")
+  expect shown is some(text) and text.starts_with("{before}[")
+}
+
+test "a field that's just a replaced value still gives its first characters" {
   ann = record("C-1", [("address", "Leeds Road"), ("city", "Leeds Road")])
   expect seen([ann]) == [blanks + `"city":"Leeds"}`]
 }

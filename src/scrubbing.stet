@@ -70,13 +70,13 @@ fn Namer.stand_in_for(edit self, original: Str) -> Text {
   stand_in
 }
 
-// Whether `shown` is `text` with stand-ins in place of some pieces, and those pieces cover every
-// byte of every occurrence of the values.
-pub spec fn is_scrubbed(shown: [u8], text: [u8], values: [Text], naming: Naming) -> Bool {
+// Whether `shown` is the first `size` bytes of `text` with stand-ins in place of some pieces, and
+// no other piece has a byte of an occurrence of the values, even one that runs on past `size`.
+pub spec fn is_scrubbed(shown: [u8], text: [u8], size: Size, values: [Text], naming: Naming) -> Bool {
   opaque
   any cut: List<Piece> {
     any parts: List<Text> {
-      pieces.tiles(cut, text.size)
+      pieces.tiles(cut, size)
         and parts.size == cut.size
         and shown == parts.join("").bytes
         and every i, piece in cut { shows(parts[i], piece, text, values, naming) }
@@ -102,7 +102,7 @@ fn Spellings.count_in(self, text: Str) -> Size? { @find_in(text).size }
 
 // Hides each of `values` wherever its exact bytes are, and whatever `spellings` finds.
 pub fn scrub(text: Str, values: [Text], spellings: Spellings, edit namer: Namer) -> Text {
-  claim is_scrubbed(result, text, values, namer.naming)
+  claim is_scrubbed(result, text, text.size, values, namer.naming)
   claim if is_clean(text, values, spellings) { result == text }
   claim identical(namer.naming, old namer.naming)
 
