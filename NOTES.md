@@ -5,7 +5,7 @@
 - **What about details that aren't in the request?** The relay keeps no list of customers, so it can only hide the values that come with the request. A neighbour's name in a complaint gets through, and so does a misspelled or an old address.
 - **Can firms link their records by other fields?** If two purposes keep the same order number, or the same free text, they can. The relay leaves that to the officers' policy.
 - **Is a value hidden inside a longer word?** A replaced one is, since SPEC.md says "never". The whole word goes, because "pl[…]ed" would give away "Ann". So a very short name or customer id also hides innocent words and numbers, as a placeholder of "N/A" hides "final" and "in a", and a worker that can guess one of those learns something of the value.
-- **May a field's first characters have the start of a replaced value in them?** They may. The field is cut before it's searched, so that a policy can replace a date of birth and still give its year. So a name that the cut goes through isn't found.
+- **May a field's first characters be the start of a replaced value?** Only if the field is exactly that value, so that a policy can replace a date of birth and still give its year. A long cut then gives most of the value. Anywhere else, a value that the cut goes through is hidden, even in a field that's the same date written another way.
 - **How long is the record of what firms received kept?** For good. Nothing erases it.
 
 ## Rules that must always hold

@@ -1,5 +1,6 @@
 // Ways to make a value less exact.
 import json { Json }
+import unicode
 
 pub type Length = Int where 1 <= it
 pub type BandWidth = Int where 2 <= it
@@ -35,6 +36,8 @@ pub fn Coarsening.apply(self, value: Str) -> Text? {
     }
   }
 
+  claim if self is :first(_) and result is some(coarse) { value.trim().starts_with(coarse) }
+
   trimmed = value.trim()
   if trimmed.is_empty() { return "" }
   match self {
@@ -48,6 +51,7 @@ pub fn Coarsening.apply(self, value: Str) -> Text? {
 
 fn first_chars(text: Str, length: Length) -> Text {
   claim utf8_chars(result) == utf8_chars(text).first_items(length)
+  claim text.starts_with(result)
 
   var kept = ""
   for done, char in text.char_list().first_items(length) {
@@ -58,7 +62,20 @@ fn first_chars(text: Str, length: Length) -> Text {
     proof utf8_chars_join(before.bytes, kept.bytes[before.size..])
   }
 
+  proof first_chars_are_first_bytes(text, kept, utf8_chars(kept).size)
   kept
+}
+
+proof fn first_chars_are_first_bytes(text: Str, start: Str, count: Size) {
+  require count <= utf8_chars(text).size, utf8_chars(start) == utf8_chars(text)[..count]
+  claim text.starts_with(start)
+
+  rest = utf8_chars(text)[count..]
+  unicode.utf8_decodes_to_scalars(text)
+  unicode.utf8_round_trips_chars(rest)
+  utf8_chars_join(start, unicode.utf8_of_chars(rest))
+  utf8_join(start, unicode.utf8_of_chars(rest))
+  utf8_back(text, start.bytes + unicode.utf8_of_chars(rest))
 }
 
 // Both ends are included. They're i128s because a band can reach past the end of an Int.

@@ -129,11 +129,13 @@ spec fn readable(record: Record, field: Text, purpose: Purpose) -> Text? {
   }
 }
 
-spec fn Secrets.are_absent(self, text: Str, treatment: Treatment?) -> Bool {
-  if treatment is some(:free_text) {
-    scrubbing.is_clean(text, @replaced, @in_free_text)
-  } else {
-    scrubbing.is_clean(text, @replaced, @in_any_field)
+// Whether no secret is found in `text`, which is what's readable of a field's `value`.
+spec fn Secrets.are_absent(self, text: Text, value: Text, treatment: Treatment?) -> Bool {
+  match treatment {
+    some(:free_text) => scrubbing.is_clean(text, text.size, @replaced, @in_free_text)
+    some(:coarsen(:first(_))) =>
+      scrubbing.is_clean(searched(value, text, @replaced), text.size, @replaced, @in_any_field)
+    else => scrubbing.is_clean(text, text.size, @replaced, @in_any_field)
   }
 }
 
@@ -146,7 +148,8 @@ spec fn passes_on(
   masked.fields.keys() == purpose.keys().filter(field => is_sent(record, field, purpose))
     and every field: Text {
       if readable(record, field, purpose) is some(text)
-          and secrets.are_absent(text, purpose.get(field)) {
+          and record.fields.get(field) is some(value)
+          and secrets.are_absent(text, value, purpose.get(field)) {
         masked.fields.get(field) == text
       }
     }
@@ -285,7 +288,8 @@ fn mask_record(
     invariant every name: Text {
       if not _rest.has(name)
           and readable(record, name, purpose) is some(text)
-          and secrets.are_absent(text, purpose.get(name)) {
+          and record.fields.get(name) is some(given)
+          and secrets.are_absent(text, given, purpose.get(name)) {
         fields.get(name) == text
       }
     }
@@ -310,14 +314,16 @@ fn treat(
     is_as_allowed(result, field, value, secrets.replaced, namer.naming)
   }
 
-  claim if succeeds and treatment is :keep | :free_text and secrets.are_absent(value, treatment) {
+  claim if succeeds
+      and treatment is :keep | :free_text
+      and secrets.are_absent(value, value, treatment) {
     result == value
   }
 
   claim if succeeds
       and treatment is :coarsen(coarsening)
       and coarsening.apply(value) is some(coarse)
-      and secrets.are_absent(coarse, treatment) {
+      and secrets.are_absent(coarse, value, treatment) {
     result == coarse
   }
 
@@ -327,12 +333,16 @@ fn treat(
   match treatment {
     :remove => none
     :replace | :replace_words => stand_ins.stand_in(field, namer.naming.tag)
-    :keep => scrubbing.scrub(value, secrets.replaced, secrets.in_any_field, edit namer)
-    :free_text => scrubbing.scrub(value, secrets.replaced, secrets.in_free_text, edit namer)
+    :keep => scrubbing.scrub(value, value.size, secrets.replaced, secrets.in_any_field, edit namer)
+    :free_text =>
+      scrubbing.scrub(value, value.size, secrets.replaced, secrets.in_free_text, edit namer)
     :coarsen(coarsening) => {
       coarse = coarsening.apply(value) else fail Fault.cannot_coarsen(field)
       match coarsening {
-        :first(_) => scrubbing.scrub(coarse, secrets.replaced, secrets.in_any_field, edit namer)
+        :first(_) => {
+          whole: Str = if secrets.replaced.has(value.trim()) { coarse } else { value.trim() }
+          scrubbing.scrub(whole, coarse.size, secrets.replaced, secrets.in_any_field, edit namer)
+        }
         :band(_) =>
           scrubbing.scrub_whole(coarse, secrets.replaced, secrets.in_any_field, edit namer)
       }

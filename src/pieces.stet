@@ -17,13 +17,15 @@ spec fn is_in_any(spans: [Span], index: Int) -> Bool {
   any span in spans { span.start <= index < span.end }
 }
 
-// Hides each occurrence of the values, even where they overlap, and each of `also_hidden`. Those
-// spans can only add to what's hidden, so the code that finds them needs no proof.
-pub fn split(text: [u8], values: [Text], also_hidden: [Span]) -> List<Piece> {
+// Divides the first `size` bytes of the text. It hides each occurrence of the values, even where
+// they overlap or run on past `size`, and each of `also_hidden`. Those spans can only add to what's
+// hidden, so the code that finds them needs no proof.
+pub fn split(text: [u8], size: Size, values: [Text], also_hidden: [Span]) -> List<Piece> {
+  require size <= text.size
   require every span in also_hidden { span.end <= text.size }
 
-  // The pieces are the whole text, in order.
-  claim tiles(result, text.size)
+  // The pieces are all of those bytes, in order.
+  claim tiles(result, size)
 
   // **No leak.** Not one byte of a value is in a piece that a worker sees.
   claim every piece in result {
@@ -60,7 +62,7 @@ pub fn split(text: [u8], values: [Text], also_hidden: [Span]) -> List<Piece> {
     hide_occurrences(edit mask, text, value.bytes)
   }
 
-  runs_of(mask)
+  runs_of(mask[..size])
 }
 
 pub spec fn tiles(pieces: [Piece], size: Int) -> Bool {

@@ -1,6 +1,6 @@
 // Returns the text with its hidden pieces in angle brackets.
 fn marked(text: Str, values: List<Text>, also_hidden: List<Span> = []) -> Text {
-  split(text, values, also_hidden)
+  split(text, text.size, values, also_hidden)
     .map(piece => {
       part = text[piece.start..piece.end]
       if piece.is_hidden { "<{part}>" } else { "{part}" }

@@ -28,6 +28,16 @@ fn Spellings.find_in(self, text: Str) -> List<pieces.Span> {
   spans
 }
 
+// Returns what's found in the first `size` bytes, and what starts there and runs on past them.
+fn Spellings.find_before(self, text: Str, size: Size) -> List<pieces.Span> {
+  var spans = @find_in(text[..size])
+  if size < text.size {
+    spans.append(@find_in(text).filter(span => span.start < size))
+  }
+
+  spans
+}
+
 // Makes the stand-ins in one customer's record. They all have that customer's tag, even where they
 // hide someone else's details, so a record never says anything of another customer.
 pub type Namer {
@@ -72,7 +82,13 @@ fn Namer.stand_in_for(edit self, original: Str) -> Text {
 
 // Whether `shown` is the first `size` bytes of `text` with stand-ins in place of some pieces, and
 // no other piece has a byte of an occurrence of the values, even one that runs on past `size`.
-pub spec fn is_scrubbed(shown: [u8], text: [u8], size: Size, values: [Text], naming: Naming) -> Bool {
+pub spec fn is_scrubbed(
+  shown: [u8],
+  text: [u8],
+  size: Size,
+  values: [Text],
+  naming: Naming,
+) -> Bool {
   opaque
   any cut: List<Piece> {
     any parts: List<Text> {
@@ -91,35 +107,44 @@ spec fn shows(part: [u8], piece: Piece, text: [u8], values: [Text], naming: Nami
     and every index in piece.start..piece.end { not pieces.is_part_of_any(text, index, values) }
 }
 
-// Whether the text has none of the values, and the search for other spellings finds nothing.
-pub spec fn is_clean(text: Str, values: [Text], spellings: Spellings) -> Bool {
-  (every value in values { value.is_empty() or not text.contains(value) })
-    and spellings.count_in(text) == 0
+// Whether none of the text's first `size` bytes is part of a value, and the search for other
+// spellings finds nothing there.
+pub spec fn is_clean(text: Str, size: Size, values: [Text], spellings: Spellings) -> Bool {
+  (every index in 0..size { not pieces.is_part_of_any(text, index, values) })
+    and spellings.count_before(text, size) == 0
 }
 
 // This is optional so that a claim can use it without knowing that the search returns.
-fn Spellings.count_in(self, text: Str) -> Size? { @find_in(text).size }
+fn Spellings.count_before(self, text: Str, size: Size) -> Size? { @find_before(text, size).size }
 
-// Hides each of `values` wherever its exact bytes are, and whatever `spellings` finds.
-pub fn scrub(text: Str, values: [Text], spellings: Spellings, edit namer: Namer) -> Text {
-  claim is_scrubbed(result, text, text.size, values, namer.naming)
-  claim if is_clean(text, values, spellings) { result == text }
+// Returns the first `size` bytes of the text. It hides each of `values` wherever its exact bytes
+// are, and whatever `spellings` finds.
+pub fn scrub(
+  text: Str,
+  size: Size,
+  values: [Text],
+  spellings: Spellings,
+  edit namer: Namer,
+) -> Text {
+  require size <= text.size
+  claim is_scrubbed(result, text, size, values, namer.naming)
+  claim if is_clean(text, size, values, spellings) { result.bytes == text.bytes[..size] }
   claim identical(namer.naming, old namer.naming)
 
-  cut = pieces.split(text, values, spellings.find_in(text))
+  cut = pieces.split(text, size, values, spellings.find_before(text, size))
   var parts = List<Text>()
   for done, piece in cut {
     invariant parts.size == done
     invariant every i in 0..done { shows(parts[i], cut[i], text, values, namer.naming) }
-    invariant if is_clean(text, values, spellings) {
+    invariant if is_clean(text, size, values, spellings) {
       parts.join("").bytes == text.bytes[..if done == 0 { 0 } else { cut[done - 1].end }]
     }
 
-    prove if is_clean(text, values, spellings) {
+    prove if is_clean(text, size, values, spellings) {
       not pieces.is_part_of_any(text, piece.start, values)
     }
 
-    prove if is_clean(text, values, spellings) { not piece.is_hidden }
+    prove if is_clean(text, size, values, spellings) { not piece.is_hidden }
     part = text[piece.start..piece.end]
     parts.push(if piece.is_hidden { namer.stand_in_for(part) } else { part })
   }
@@ -137,7 +162,7 @@ pub spec fn is_whole_or_hidden(shown: [u8], text: [u8], values: [Text], naming: 
 // worked out from each other, as "[…]..39" would give away a 30.
 pub fn scrub_whole(text: Str, values: [Text], spellings: Spellings, edit namer: Namer) -> Text {
   claim is_whole_or_hidden(result, text, values, namer.naming)
-  claim if is_clean(text, values, spellings) { result == text }
+  claim if is_clean(text, text.size, values, spellings) { result == text }
   claim identical(namer.naming, old namer.naming)
 
   if has_secret(text, values, spellings) { namer.stand_in_for(text) } else { text }
@@ -145,5 +170,5 @@ pub fn scrub_whole(text: Str, values: [Text], spellings: Spellings, edit namer: 
 
 fn has_secret(text: Str, values: [Text], spellings: Spellings) -> Bool {
   values.any(value => not value.is_empty() and text.contains(value))
-    or not spellings.find_in(text).is_empty()
+    or not spellings.find_before(text, text.size).is_empty()
 }

@@ -14,7 +14,7 @@ fn scrubbed(text: Str) -> Text {
   spellings.add_words_of("Ann J Lee")
   namer.add_field("name", "Ann J Lee")
 
-  seen = scrub(text, ["Ann J Lee"], spellings, edit namer)
+  seen = scrub(text, text.size, ["Ann J Lee"], spellings, edit namer)
   expect stand_ins.restore(seen, namer.originals, 1_000) == text
   seen.replace("-{request_tag}:", ":").replace(":{tag}", "")
 }
