@@ -93,6 +93,11 @@ test "a short id with two parts is hidden inside a longer word, and so is the re
   expect seen([ann]) == [blanks + `"note":"[hidden-3-R:B]"}`]
 }
 
+test "a word of a name is hidden without its apostrophe or hyphen" {
+  ann = record("C-1", [("name", "Anne-Marie O'Brien"), ("note", "Annemarie here. OBrien")])
+  expect seen([ann]) == [blanks + `"note":"[name-3-R:B] here. [name-4-R:B]"}`]
+}
+
 test "a request that can't be masked is refused" {
   expect masked([record("C-1", []), record("C-1", [])]) fails :repeated_customer
   expect masked([record("C-1", [("age", "old")])]) fails :cannot_coarsen("age")
