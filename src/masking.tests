@@ -226,3 +226,19 @@ test "a field that's just a replaced value still gives its first characters" {
   ann = record("C-1", [("address", "Leeds Road"), ("city", "Leeds Road")])
   expect seen([ann]) == [blanks + `"city":"Leeds"}`]
 }
+
+// ## The words of a name
+
+type Syllable = Int where 0 <= it < 5
+const syllables = ["o", "li", "ann", "neil", "жу"]
+
+test "each word of a name is hidden whole, however it's punctuated there and in the text" (
+  picks: List<Syllable>,
+) {
+  parts = picks.map(pick => copy syllables[pick]) + ["da"]
+  name = "Bo {parts.join(each("-", "'", ""))} Chan"
+  mention = parts.join(each("", "-", "’", "ʼ", " "))
+  ann = record("C-1", [("name", name), ("note", "Ms {mention}.")])
+  shown = masked([ann]).records[0].fields.get("note")
+  expect shown == "Ms [name-3-{request_tag}:{tags[0]}]."
+}
