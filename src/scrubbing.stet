@@ -12,12 +12,7 @@ pub fn Spellings.new() -> Spellings { Spellings {} }
 pub fn Spellings.add(edit self, value: Str, reach: Reach) { @sought.add(Sought(value, reach)) }
 
 pub fn Spellings.add_words_of(edit self, value: Str) {
-  for word in telling_words(value) { @add(word, :whole_words) }
-}
-
-// An initial says little, and hiding one would hide each "a" or "I".
-fn telling_words(value: Str) -> List<Text> {
-  Words(value).each_word().filter(word => word.size > 1)
+  for word in words.parts_of_name(value) { @add(word, :whole_words) }
 }
 
 // A tag that's already in a text may be another firm's, so it's found too.
@@ -59,7 +54,7 @@ pub fn Namer.add_field(edit self, label: Text, value: Str) {
   stand_in = stand_ins.stand_in(label, @naming.tag)
   @originals[stand_in] = value
   _ = @stand_in_of.get_or_insert(value, stand_in)
-  for letters in [Words(value).letters] + telling_words(value) {
+  for letters in [Words(value).letters] + words.parts_of_name(value) {
     // A blank value would lend its label to anything without letters, and so show that it's blank.
     if not letters.is_empty() { _ = @label_of_letters.get_or_insert(letters, label) }
   }

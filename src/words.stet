@@ -97,7 +97,7 @@ fn Words.extend_word(edit self, source_end: Size, letters: Str) {
 }
 
 // Returns the folded letters of each word.
-pub fn Words.each_word(self) -> List<Text> {
+fn Words.each_word(self) -> List<Text> {
   @words.map(word => copy @letters[word.folded.start..word.folded.end])
 }
 
@@ -144,3 +144,22 @@ fn Words.breaks_like(self, start: Size, sought: Sought) -> Bool {
 
   true
 }
+
+// ## Names
+
+// Returns the folded letters of each part of a name that's hidden by itself. A word such as
+// "Anne-Marie" is one part, and so is each half of it.
+pub fn parts_of_name(name: Str) -> List<Text> {
+  var parts = List<Text>()
+  for spaced in unicode.words(name) {
+    found = Words(spaced)
+    telling = found.each_word().filter(word => not is_initial(word))
+    if not telling.is_empty() { parts.push(found.letters) }
+    parts.append(telling)
+  }
+
+  parts
+}
+
+// An initial says little, and hiding one would hide each "a" or "I".
+fn is_initial(word: Str) -> Bool { word.size <= 1 }

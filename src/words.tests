@@ -48,6 +48,11 @@ test "a short match isn't taken where it's an accident" {
   expect found("a - b", "-", :inside_words) == []
 }
 
+test "a name's parts are its words and their halves, but not its initials" {
+  expect Set.of(parts_of_name("A.N. Li-Mei O'Neil"))
+    == Set.of(["limei", "li", "mei", "oneil", "neil"])
+}
+
 test "a script without spaces loses only the value" {
   expect found("私は山田太郎です", "山田 太郎") == ["山田太郎"]
 }
