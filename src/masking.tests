@@ -242,3 +242,14 @@ test "each word of a name is hidden whole, however it's punctuated there and in 
   shown = masked([ann]).records[0].fields.get("note")
   expect shown == "Ms [name-3-{request_tag}:{tags[0]}]."
 }
+
+test "a text isn't cut up because it has some of a name's letters" {
+  (name, note) = each(
+    ("สมชาย ใจดี", "สินค้ามาถึงช้ามาก และกล่องเสียหาย"),
+    ("たなか さくら", "まだとどかないので、しらべてください。"),
+    ("マリー・スミス", "スマートフォンのスクリーン"),
+    ("Иванов И. В.", "в коробке чашка и ложка"),
+  )
+  expect masked([record("C-1", [("name", name), ("note", note)])]).records[0].fields.get("note")
+    == note
+}
