@@ -69,3 +69,26 @@ test "any value that has a letter is found between two spaces" (
   spans = Words(text).find(Sought(value, :whole_words))
   expect spans.any(span => Words(text[span.start..span.end]).letters.contains(letters))
 }
+
+fn has_part_of(name: Str, text: Str) -> Bool {
+  parts_of_name(name).any(part => not found(text, part).is_empty())
+}
+
+// A Chinese character or a Korean syllable may be a whole surname, so those are left out.
+test "in any alphabet, a name's word is found, and one of its letters or an initial isn't" {
+  size = each(2, 3, 5)
+  var tried = 0
+  for code in 0..0x2_0000 {
+    char = Char.of(u32(code)) else continue
+    if not unicode.is_letter(char) or unicode.script(char) is :han | :hangul { continue }
+    if Words("{char}").letters.char_count() != 1 { continue }
+
+    word = "{char}".repeat(size)
+    expect has_part_of("Lee {word}", "({word})")
+    expect not has_part_of("Lee {word}", "({char})")
+    if unicode.is_upper(char) { expect not has_part_of("Lee {char}.", "({char})") }
+    tried += 1
+  }
+
+  expect tried > 10_000
+}
