@@ -23,8 +23,9 @@
 - A request can have one record for each customer. An id is 1 to 256 bytes, and ids are compared exactly.
 - A value from one record is hidden in all the request's records. A record's stand-ins all have its own customer's tag, so the list for a customer shows just that customer's records.
 - A part or another spelling of a value gets a numbered stand-in, which is restored as it was written. The numbers start again in each record, and the stand-in has a random tag for its request too, so it means nothing in the answer to any other.
-- A coarsened or removed value, or one word of a name, is only hidden as whole words if it's under six bytes long. A word of one ASCII letter or digit in a name isn't hidden by itself. A coarsened or removed value with no letters or digits isn't looked for.
+- A coarsened or removed value, or one word of a name, is only hidden as whole words if it's under six bytes long. An initial or a single digit in a name isn't hidden by itself. A coarsened or removed value with no letters or digits isn't looked for.
 - A replaced value that's under six bytes long is only found across words that it fills, or that are divided where it is. So "C-1" is found in "acc-12", and "Ed" isn't in "the door".
+- A name's words are hidden whole and in their punctuated parts, as "OBrien" and "Brien" are for O'Brien. In Thai, Lao, Khmer, Burmese and Japanese kana, which have no spaces, any three letters in a row from a name's word are hidden too.
 - A band that has a replaced value in it, as `30..39` has an id of 9, gets one stand-in for all of it, since either end would give away the other.
 - A word in a request that could be a tag, with 16 consonants in a row, is hidden.
 - A stand-in may have a value in it by chance, as `[name:…]` has "name" or "a". It's made without looking at the value, so that gives nothing away.

@@ -44,7 +44,13 @@ fn kind_of(char: Char) -> CharKind {
 }
 
 fn runs_words_together(char: Char) -> Bool {
-  unicode.script(char) is :han | :hiragana | :katakana | :hangul | :thai | :lao | :khmer | :myanmar
+  is_unspaced_letter(char) or unicode.script(char) is :han | :hangul
+}
+
+// Whether this is from a script without spaces, in which one character is a sound and not a word.
+fn is_unspaced_letter(char: Char) -> Bool {
+  unicode.script(char) is :hiragana | :katakana | :thai | :lao | :khmer | :myanmar
+    or char == 'ー'  // Both kinds of kana use this for a long vowel.
 }
 
 // Returns the plain lower-case letters and digits that a character stands for, if any.
@@ -147,19 +153,47 @@ fn Words.breaks_like(self, start: Size, sought: Sought) -> Bool {
 
 // ## Names
 
+// Where there are no spaces to divide a name, any this many letters of it may be a first name.
+const stretch_size = 3
+
 // Returns the folded letters of each part of a name that's hidden by itself. A word such as
 // "Anne-Marie" is one part, and so is each half of it.
 pub fn parts_of_name(name: Str) -> List<Text> {
   var parts = List<Text>()
   for spaced in unicode.words(name) {
-    found = Words(spaced)
-    telling = found.each_word().filter(word => not is_initial(word))
-    if not telling.is_empty() { parts.push(found.letters) }
-    parts.append(telling)
+    inner = unicode.split_where(spaced, char => kind_of(char) is :gap).flat_map(parts_of_word)
+    if not inner.is_empty() { parts.push(Words(spaced).letters) }
+    parts.append(inner)
   }
 
   parts
 }
 
-// An initial says little, and hiding one would hide each "a" or "I".
-fn is_initial(word: Str) -> Bool { word.size <= 1 }
+// `word` has no spaces or punctuation.
+fn parts_of_word(word: Str) -> List<Text> {
+  found = Words(word)
+  found.each_word().filter(letters => not says_little(letters))
+    + unicode
+      .split_where(found.letters, char => not is_unspaced_letter(char))
+      .flat_map(stretches_of)
+}
+
+// Hiding an initial or one sound would hide it all through the text, and so show what it is.
+fn says_little(letters: Str) -> Bool {
+  match letters.char_list() {
+    [] => true
+    [char] => char.is_digit()
+      or unicode.is_lower(char)
+      or unicode.is_upper(char)
+      or is_unspaced_letter(char)
+    else => false
+  }
+}
+
+// Returns each stretch of a run of unspaced letters, or all of a short run.
+fn stretches_of(run: Str) -> List<Text> {
+  if says_little(run) { return [] }
+  letters = run.char_list().map(char => "{char}")
+  size = min(stretch_size, letters.size)
+  List.filled_by(letters.size - size + 1, at => letters[at..at + size].join(""))
+}

@@ -70,6 +70,13 @@ test "any value that has a letter is found between two spaces" (
   expect spans.any(span => Words(text[span.start..span.end]).letters.contains(letters))
 }
 
+test "a first name or a surname is found where the name has no spaces" {
+  expect has_part_of("タナカタロウ", "タナカです") and has_part_of("ﾀﾅｶﾀﾛｳ", "タロウです")
+  expect has_part_of("田中さくら", "田中です") and has_part_of("田中さくら", "さくらです")
+  expect has_part_of("リー・アン", "アンです") and has_part_of("สมชายใจดี", "ผมสมชายครับ")
+  expect has_part_of("王小明", "王先生") and has_part_of("이수진", "수진입니다")
+}
+
 fn has_part_of(name: Str, text: Str) -> Bool {
   parts_of_name(name).any(part => not found(text, part).is_empty())
 }
