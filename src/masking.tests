@@ -200,6 +200,15 @@ test "the label of a stand-in doesn't show that another value is blank" {
   expect seen([ann, bo])[0] == blanks + `"note":"[hidden-3-R:B]"}`
 }
 
+test "the label of a stand-in doesn't show that a house number is the customer's age" {
+  ann = record("C-1", [
+    ("address", each("72 The Mews", "34 The Mews")),
+    ("age", "34"),
+    ("note", "I'm 34"),
+  ])
+  expect seen([ann]) == [blanks + `"age":"30..39","note":"I'm [hidden-3-R:B]"}`]
+}
+
 test "the rest of a band doesn't give away a replaced value that's in it" {
   for number in 0..100 {
     ann = record("C-1", [("address", "{number}"), ("age", "34")])
