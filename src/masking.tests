@@ -194,6 +194,19 @@ test "a value that changes wherever it's mentioned makes no difference" (
   expect seen_with_mentions(one, text_of(text)) == seen_with_mentions(other, text_of(text))
 }
 
+fn seen_with_card(customer: Str, address: Str, card: Str) -> List<Text> {
+  seen([record(customer, [("address", address), ("card", card), ("note", card)])])
+}
+
+test "a value that doesn't recur makes no difference, even if it has one that does in it" (
+  picks: List<Scrap>,
+) {
+  word = "k{secret_of(picks)}k"
+  plain = seen_with_card("C-1", "h h", word)
+  expect seen_with_card("C-1", "h {word} h", word) == plain
+  expect seen_with_card("C-{word.first_bytes(250)}-1", "h h", word) == plain
+}
+
 test "the label of a stand-in doesn't show that another value is blank" {
   ann = record("C-1", [("name", each("", "-", "Ann")), ("note", "⌂")])
   bo = record("C-2", [("address", "⌂")])
