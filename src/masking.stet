@@ -263,7 +263,9 @@ fn mask_record(
     if not treatment.replaces() { continue }
 
     // The relay can't find a name in free text unless it's told the name.
-    namer.add_field(field, record.fields.get(field) else fail Fault.missing_field(field))
+    value = record.fields.get(field) else fail Fault.missing_field(field)
+    namer.add_field(field, value)
+    if treatment is :replace_words { namer.add_words_of(field, value) }
   }
 
   var fields = Fields()

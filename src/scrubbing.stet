@@ -54,10 +54,18 @@ pub fn Namer.add_field(edit self, label: Text, value: Str) {
   stand_in = stand_ins.stand_in(label, @naming.tag)
   @originals[stand_in] = value
   _ = @stand_in_of.get_or_insert(value, stand_in)
-  for letters in [Words(value).letters] + words.parts_of_name(value) {
-    // A blank value would lend its label to anything without letters, and so show that it's blank.
-    if not letters.is_empty() { _ = @label_of_letters.get_or_insert(letters, label) }
-  }
+
+  // A blank value would lend its label to anything without letters, and so show that it's blank.
+  letters = Words(value).letters
+  if not letters.is_empty() { _ = @label_of_letters.get_or_insert(letters, label) }
+}
+
+// Lends a field's label to each word of its value. That's only for words that are looked for, or
+// the label would show that the value has a word that was hidden for some other reason.
+pub fn Namer.add_words_of(edit self, label: Text, value: Str) {
+  proved require @naming.has_field(label)
+
+  for part in words.parts_of_name(value) { _ = @label_of_letters.get_or_insert(part, label) }
 }
 
 // What isn't exactly a field's value gets a numbered stand-in, so that it's restored as it was

@@ -13,6 +13,7 @@ fn scrubbed(text: Str) -> Text {
   spellings.add("Ann J Lee", :inside_words)
   spellings.add_words_of("Ann J Lee")
   namer.add_field("name", "Ann J Lee")
+  namer.add_words_of("name", "Ann J Lee")
 
   seen = scrub(text, text.size, ["Ann J Lee"], spellings, edit namer)
   expect stand_ins.restore(seen, namer.originals, 1_000) == text
