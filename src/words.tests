@@ -5,6 +5,7 @@ fn found(text: Str, value: Str, reach: Reach = :whole_words) -> List<Text> {
 test "case, accents and the form of a character don't matter" {
   expect found("ANN LEE, or ann lee?", "Ann Lee") == ["ANN LEE", "ann lee"]
   expect found("Zoe and Zoe\u{308}.", "Zoë") == ["Zoe", "Zoe\u{308}"]
+  expect found("Андреи\u{306}", "Андрей") == ["Андреи\u{306}"]
   expect found("STRASSE 5", "Straße 5") == ["STRASSE 5"]
   expect found("Soren, Lukasz", "Søren Łukasz") == ["Soren, Lukasz"]
   expect found("IŞIK", "Işık") == ["IŞIK"]
