@@ -13,6 +13,17 @@ test "case, accents and the form of a character don't matter" {
   expect found("٠٧٧", "077") == ["٠٧٧"]
 }
 
+test "every letter is the same in each of its forms and cases" {
+  for code in 0..0x2_0000 {
+    char = Char.of(u32(code)) else continue
+    if not unicode.is_letter(char) { continue }
+    word = "a{char}a"
+    for other in [unicode.nfd(word), unicode.nfc(word), unicode.upper(word), unicode.lower(word)] {
+      expect (word, Words(other).letters) == (word, Words(word).letters)
+    }
+  }
+}
+
 test "spaces, punctuation and invisible characters don't matter" {
   expect found("tel07700-900-123.", "07700 900123") == ["07700-900-123"]
   expect found("ann\n  lee, annlee99", "Ann Lee") == ["ann\n  lee", "annlee"]
