@@ -39,8 +39,12 @@ fn kind_of(char: Char) -> CharKind {
     return if runs_words_together(char) { :single } else { :letter }
   }
 
-  if unicode.category(char) is :nonspacing_mark | :spacing_mark | :enclosing_mark { return :mark }
+  if is_mark(char) { return :mark }
   if fold(char).is_empty() { :gap } else { :single }  // A sign may stand for a letter, as Ⓐ does.
+}
+
+fn is_mark(char: Char) -> Bool {
+  unicode.category(char) is :nonspacing_mark | :spacing_mark | :enclosing_mark
 }
 
 fn runs_words_together(char: Char) -> Bool {
@@ -58,7 +62,10 @@ fn fold(char: Char) -> Text {
   if char is 'a'..='z' | 'A'..='Z' | '0'..='9' { return "{char.lower_ascii()}" }
   var folded = ""
   if Int(char) < 128 { return folded }
-  for part in text_search.fold(unicode.fold_full(unicode.nfkd("{char}"))).chars {
+
+  // The marks go first, as they do when they're written apart, or `text_search` would keep й's.
+  bare = unicode.fold_full(unicode.nfkd("{char}")).chars.filter(part => not is_mark(part))
+  for part in text_search.fold(bare.map(part => "{part}").join("")).chars {
     if unicode.digit_value(part) is some(digit) {
       folded.add_int(digit)
     } else if unicode.is_letter(part) {
@@ -79,7 +86,8 @@ pub fn Words.new(text: Str) -> Words {
         found.extend_word(at + char.utf8_size(), fold(char))
         previous = kind
       }
-      :mark => if previous is not :gap { found.extend_word(at + char.utf8_size(), "") }
+      // A mark folds to nothing, apart from the Greek one that's a letter in capitals.
+      :mark => if previous is not :gap { found.extend_word(at + char.utf8_size(), fold(char)) }
       :gap => previous = :gap
     }
   }
