@@ -103,12 +103,19 @@ def words(count):
     return " ".join("x" + "".join(word) for word in itertools.islice(letters, count))
 
 
+def kana(count):
+    """Returns a word in which few stretches of three letters are the same."""
+    pairs = itertools.product(map(chr, range(0x30A1, 0x30F7)), repeat=2)
+    return "".join(itertools.islice(itertools.chain.from_iterable(pairs), count))
+
+
 # U+FDFA is three bytes that fold to fifteen letters.
 LARGE_REQUESTS = {
     "long text": lambda n: [record("C-0", "Ann Lee", "Ann Lee" + "." * n)],
     "many mentions": lambda n: [record("C-0", "Xy", "Xy " * n)],
     "many records": lambda n: [record(f"C-{i}", f"Xy{i}", f"Xy{i + 1}") for i in range(n)],
     "many words": lambda n: [record("C-0", words(n), words(n).upper())],
+    "name without spaces": lambda n: [record("C-0", kana(n), kana(n)[::-1])],
     "overlapping": lambda n: [record("C-0", "x" * n, "x" * 2 * n)],
     "overlapping, folded": lambda n: [record("C-0", "\ufdfa" * n, "\ufdfa" * 2 * n)],
     "nested values": lambda n: [record(f"C-{i}", "x" * (i + 1), "x" * 2 * n) for i in range(n)],
