@@ -1,10 +1,13 @@
 # Notes
 
 ## Open questions
-- **How long does a stand-in last?** SPEC.md doesn't say. A customer keeps one for good with each firm and purpose, so a firm can tell that a complaint is a repeat. New ones for each request would tell it less.
+- **How long does a stand-in last?** SPEC.md doesn't say. A customer keeps one for good with each firm and purpose, so a firm can tell that a complaint is a repeat. New ones for each request would tell it less. They'd also stop an answer that quotes an earlier request's `[address:…]` from being restored to the address in this one, which may be new.
 - **What about details that aren't in the request?** The relay keeps no list of customers, so it can only hide the values that come with the request. A neighbour's name in a complaint gets through, and so does a misspelled or an old address.
-- **Can firms link their records by other fields?** If two purposes keep the same order number, or the same free text, they can. The relay leaves that to the officers' policy.
+- **Can firms link their records by other fields?** If two purposes keep the same order number, or the same free text, they can. The relay leaves that to the officers' policy. They also can if one firm's stand-in is pasted into a request for another with its tag broken up, as by a line break.
 - **Is a value hidden inside a longer word?** A replaced one is, since SPEC.md says "never". The whole word goes, because "pl[…]ed" would give away "Ann". So a very short name or customer id also hides innocent words and numbers, as a placeholder of "N/A" hides "final" and "in a", and a worker that can guess one of those learns something of the value.
+- **Should a short word of a name be hidden inside a longer word?** It isn't, so John Smith's surname gets through in "the Smiths" and "jsmith". Hiding it would have the cost above for every Ann, Lee or Ed.
+- **How much innocent text may be hidden outside the Latin alphabet?** Each Chinese character or Korean syllable of a name is hidden wherever it is, since one may be a whole surname. That takes everyday words too, such as the 이 and 수 of 이수진, and a reader can guess them. And six bytes are only three Cyrillic letters or two Hindi ones, so Яна hides "меня на". Hiding less would let more names through.
+- **Should every removed value be hidden in free text?** It is, even in a field that the purpose doesn't list. So `"gift":"no"` turns "there was no box" into "there was […] box", which spoils the complaint and shows the value. The policy has no way to say that a field is harmless.
 - **May a field's first characters be the start of a replaced value?** Only if the field is exactly that value, so that a policy can replace a date of birth and still give its year. A long cut then gives most of the value. Anywhere else, a value that the cut goes through is hidden, even in a field that's the same date written another way.
 - **How long is the record of what firms received kept?** For good. Nothing erases it.
 
