@@ -36,6 +36,7 @@ pub fn Coarsening.apply(self, value: Str) -> Text? {
     }
   }
 
+  // Those characters are the value's own first bytes, so a place in one is a place in the other.
   claim if self is :first(_) and result is some(coarse) { value.trim().starts_with(coarse) }
 
   trimmed = value.trim()
@@ -73,8 +74,6 @@ proof fn first_chars_are_first_bytes(text: Str, start: Str, count: Size) {
   rest = utf8_chars(text)[count..]
   unicode.utf8_decodes_to_scalars(text)
   unicode.utf8_round_trips_chars(rest)
-  utf8_chars_join(start, unicode.utf8_of_chars(rest))
-  utf8_join(start, unicode.utf8_of_chars(rest))
   utf8_back(text, start.bytes + unicode.utf8_of_chars(rest))
 }
 
