@@ -129,7 +129,7 @@ pub fn scrub(
   spellings: Spellings,
   edit namer: Namer,
 ) -> Text {
-  require size <= text.size
+  require size <= text.size, text.is_boundary(size)
   claim is_scrubbed(result, text, size, values, namer.naming)
   claim if is_clean(text, size, values, spellings) { result.bytes == text.bytes[..size] }
   claim identical(namer.naming, old namer.naming)
