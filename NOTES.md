@@ -1,15 +1,9 @@
 # Notes
 
 ## Open questions
-- **How long does a stand-in last?** SPEC.md doesn't say. A customer keeps one for good with each firm and purpose, so a firm can tell that a complaint is a repeat. New ones for each request would tell it less. They'd also stop an answer that quotes an earlier request's `[address:…]` from being restored to the address in this one, which may be new.
-- **What about details that aren't in the request?** The relay keeps no list of customers, so it can only hide the values that come with the request. A neighbour's name in a complaint gets through, and so does a misspelled or an old address.
-- **Can firms link their records by other fields?** If two purposes keep the same order number, or the same free text, they can. The relay leaves that to the officers' policy. They also can if one firm's stand-in is pasted into a request for another with its tag broken up, as by a line break.
-- **Is a value hidden inside a longer word?** A replaced one is, since SPEC.md says "never". The whole word goes, because "pl[…]ed" would give away "Ann". So a very short name or customer id also hides innocent words and numbers, as a placeholder of "N/A" hides "final" and "in a", and a worker that can guess one of those learns something of the value.
+- **Can firms link their records by a stand-in?** They can if one firm's stand-in is pasted into a request for another with its tag broken up, as by a line break.
 - **Should a short word of a name be hidden inside a longer word?** It isn't, so John Smith's surname gets through in "the Smiths" and "jsmith". Hiding it would have the cost above for every Ann, Lee or Ed.
-- **How much innocent text may be hidden outside the Latin alphabet?** Each Chinese character or Korean syllable of a name is hidden wherever it is, since one may be a whole surname. That takes everyday words too, such as the 이 and 수 of 이수진, and a reader can guess them. And six bytes are only three Cyrillic letters or two Hindi ones, so Яна hides "меня на". Hiding less would let more names through.
-- **Should every removed value be hidden in free text?** It is, even in a field that the purpose doesn't list. So `"gift":"no"` turns "there was no box" into "there was […] box", which spoils the complaint and shows the value. The policy has no way to say that a field is harmless.
 - **May a field's first characters be the start of a replaced value?** Only if the field is exactly that value, so that a policy can replace a date of birth and still give its year. A long cut then gives most of the value. Anywhere else, a value that the cut goes through is hidden, even in a field that's the same date written another way.
-- **How long is the record of what firms received kept?** For good. Nothing erases it.
 
 ## Rules that must always hold
 1. A value that's marked for replacement never reaches a worker, even inside free text.
@@ -18,17 +12,24 @@
 4. A stand-in is restored only if it belonged to the request being answered.
 5. Whatever a firm received about a customer is on the officers' list, even after a crash.
 6. Only the retailer's clients send requests, only officers read the list, and a worker gets only the requests for its own firm and purpose.
+7. What's in an ignored field makes no difference to a worker.
 
 ## Other rules
+- A customer's stand-in lasts for good with each firm and purpose, so a firm can tell that a complaint is a repeat.
 - A firm that works for two purposes gets different stand-ins for each, so it can't join what they tell it.
-- A field's stand-in stays the same when its value changes, and is restored to the value in the request being answered.
+- A field's stand-in stays the same when its value changes. If this request has it too, it belongs to this request, wherever the worker first saw it, and is restored to the value in this request.
+- Only values that come with the request are looked for. A neighbour's name in a complaint gets through, and so does an old address.
+- If two purposes keep the same order number, or the same free text, their firms can link their records by it. That's a matter for the officers' policy.
+- An ignored field isn't sent and needn't be present. Its value is only hidden in a text if it would be without that field. A removed or unlisted field's value is always hidden in free text.
 - Each record has to include every field that its purpose replaces, even if it's blank, since the relay can't hide a name that it wasn't given.
 - A request can have one record for each customer. An id is 1 to 256 bytes, and ids are compared exactly.
 - A value from one record is hidden in all the request's records. A record's stand-ins all have its own customer's tag, so the list for a customer shows just that customer's records.
 - A part or another spelling of a value gets a numbered stand-in, which is restored as it was written. The numbers start again in each record, and the stand-in has a random tag for its request too, so it means nothing in the answer to any other.
 - A coarsened or removed value, or one word of a name, is only hidden as whole words if it's under six bytes long. An initial or a single digit in a name isn't hidden by itself. A coarsened or removed value with no letters or digits isn't looked for.
+- A replaced value is hidden inside longer words, however short it is. The whole word goes, because "pl[…]ed" would give away "Ann".
 - A replaced value that's under six bytes long is only found across words that it fills, or that are divided where it is. So "C-1" is found in "acc-12", and "Ed" isn't in "the door".
 - A name's words are hidden whole and in their punctuated parts, as "OBrien" and "Brien" are for O'Brien. In Thai, Lao, Khmer, Burmese and Japanese kana, which have no spaces, any three letters in a row from a name's word are hidden too.
+- Each Chinese character or Korean syllable of a name is hidden wherever it is, since one may be a whole surname. Six bytes are only three Cyrillic letters or two Hindi ones, so Яна hides "меня на". That takes everyday words too, but names outside the Latin alphabet are to be hidden no less than this.
 - A band that has a replaced value in it, as `30..39` has an id of 9, gets one stand-in for all of it, since either end would give away the other.
 - A word in a request that could be a tag, with 16 consonants in a row, is hidden.
 - A stand-in may have a value in it by chance, as `[name:…]` has "name" or "a". It's made without looking at the value, so that gives nothing away.
@@ -36,5 +37,6 @@
 - An answer can be up to 4 MiB once it's restored. Only the client hears that it was too large, since the size would tell the worker how long a value is.
 - A job goes to one worker at most. If that worker leaves or asks for the next job, the client gets `abandoned`, and may ask again.
 - A request is withdrawn when it times out, when its client closes the connection or just its sending side, and when the relay stops. Requests aren't saved.
+- Nothing leaves the officers' list by itself.
 - The list may show a job that never arrived, if the relay or the connection failed just as it was being sent.
 - A connection that's silent for five minutes between commands is closed. A worker gets as long as `--timeout`, if that's longer.

@@ -44,6 +44,8 @@ The client's answer says `Sorry, Ann Lee`. The worker saw this, where TAG is 16 
 
 A value is found in a text whatever its case, accents, spaces and punctuation. It isn't found if it's misspelled, encoded or put another way, as `+44 7700` is for `07700`. NOTES.md has the finer rules.
 
+**Use long ids, and leave an unknown value blank.** A replaced value is hidden however short it is, even inside longer words. So an id of `7` spoils "iPhone 7", a placeholder of `N/A` spoils "final" and "in a", and a worker that guesses the missing words learns the value.
+
 ## The protocol
 Each message is one line of JSON, and a caller's can be up to 64 KiB. Every field's value is a string. Each command gets its reply before the next is read.
 
