@@ -13,12 +13,14 @@ const callers = ["shop", "olga", "sortly_1", "sortly_2", "triage_1", "vanco_1"]
 
 fn token_of(caller: Str) -> Text { "{caller}-0123456789abcdef" }
 
-fn with_server(scenario: fn()) {
+fn with_server(scenario: fn()) { with_policy(policy_json, scenario) }
+
+fn with_policy(policy_text: Str, scenario: fn()) {
   tokens = callers.map(name => "{name}:{token_of(name)}").join(",")
   scenarios.run(
     main,
     settings: ["--listen", "127.0.0.1:8090", "--policy", "policy.json", "TOKENS={tokens}"],
-    files: [("policy.json", policy_json)],
+    files: [("policy.json", policy_text)],
     scenario,
   )
 }
@@ -304,6 +306,67 @@ test "a request that's refused says why, and reaches no worker" {
     expect send("sortly_1", next) == ""
     wait(30s)
     expect receive("sortly_1") == `{"type":"no_job"}`
+  })
+}
+
+// ## John Smith's complaints
+
+const smith_purpose = `"name":"replace_words","email":"replace","address":"replace",`
+  + `"born":"replace","subject":{"coarsen":{"first":30}},"year":{"coarsen":{"first":4}},`
+  + `"message":"free_text"`
+
+// Signs everyone in, under the example's policy with these treatments for complaints.
+fn with_treatments(treatments: Str, scenario: fn()) {
+  example = json.parse(policy_json)
+  purposes = "\{\"complaints\":\{{treatments}\},\"deliveries\":\{\}\}"
+  with_policy("\{\"callers\":{example.at("callers").json()},\"purposes\":{purposes}\}", () => {
+    sign_in_all()
+    scenario()
+  })
+}
+
+const smith_address = "12 Acacia Avenue, Leeds LS6 2AB"
+
+// John Smith's record, with some fields added or changed.
+fn smith(changes: [(Str, Str)]) -> Text {
+  var fields: Map<Text, Text> = Map.of_pairs([
+    ("name", "John Smith"),
+    ("email", "js85@example.com"),
+    ("address", smith_address),
+    ("born", "1985-04-12"),
+  ])
+  for (field, value) in changes { fields[field] = value }
+  "\{\"customer\":\"C-1001\",\"fields\":{json.encode(fields)}\}"
+}
+
+// Returns a field of the first record, with • for each of its customer's stand-ins.
+fn Taken.dotted(self, name: Str) -> Text {
+  var text = "", rest = @field(name)
+  while rest.cut_text(":{@tag}]") is (before, some(after)) {
+    text.add("{before.cut_last('[').0}•")
+    rest = copy after
+  }
+
+  text + rest
+}
+
+// Has sortly's worker quote a field in its answer, and checks what the client gets for it.
+fn Taken.expect_restored(self, name: Str, original: Str) {
+  expect send("sortly_1", answer(@id, @field(name))) == accepted
+  expect receive("shop") == answer(@id, original)
+}
+
+test "a long cut of a replaced value gives a stand-in, and a date of birth still gives its year" {
+  with_treatments(smith_purpose, () => {
+    job = relay("shop", "sortly_1", smith([("subject", smith_address), ("year", "1985-04-12")]))
+    expect job.dotted("subject") == "•" and job.dotted("year") == "1985"
+    job.expect_restored("subject", "12 Acacia Avenue, Leeds LS6 2A")
+  })
+}
+
+test "a date of birth doesn't give five characters" {
+  with_treatments(smith_purpose.replace(`"first":4`, `"first":5`), () => {
+    expect relay("shop", "sortly_1", smith([("year", "1985-04-12")])).dotted("year") == "•"
   })
 }
 
