@@ -1,5 +1,5 @@
 // Turns a request's records into what a worker with some purpose may see of them.
-part proofs/secrecy
+part proofs/cutting, proofs/secrecy
 
 import ./naming { Naming }
 import ./policy { customer_label, Name, Purpose, Treatment }
