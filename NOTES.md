@@ -3,7 +3,6 @@
 ## Open questions
 - **Can firms link their records by a stand-in?** They can if one firm's stand-in is pasted into a request for another with its tag broken up, as by a line break.
 - **Should a short word of a name be hidden inside a longer word?** It isn't, so John Smith's surname gets through in "the Smiths" and "jsmith". Hiding it would have the cost above for every Ann, Lee or Ed.
-- **May a field's first characters be the start of a replaced value?** Only if the field is exactly that value, so that a policy can replace a date of birth and still give its year. A long cut then gives most of the value. Anywhere else, a value that the cut goes through is hidden, even in a field that's the same date written another way.
 
 ## Rules that must always hold
 1. A value that's marked for replacement never reaches a worker, even inside free text.
@@ -13,6 +12,7 @@
 5. Whatever a firm received about a customer is on the officers' list, even after a crash.
 6. Only the retailer's clients send requests, only officers read the list, and a worker gets only the requests for its own firm and purpose.
 7. What's in an ignored field makes no difference to a worker.
+8. Cutting a field never shows more than four characters of a replaced value in it.
 
 ## Other rules
 - A customer's stand-in lasts for good with each firm and purpose, so a firm can tell that a complaint is a repeat.
@@ -30,6 +30,7 @@
 - A replaced value that's under six bytes long is only found across words that it fills, or that are divided where it is. So "C-1" is found in "acc-12", and "Ed" isn't in "the door".
 - A name's words are hidden whole and in their punctuated parts, as "OBrien" and "Brien" are for O'Brien. In Thai, Lao, Khmer, Burmese and Japanese kana, which have no spaces, any three letters in a row from a name's word are hidden too.
 - Each Chinese character or Korean syllable of a name is hidden wherever it is, since one may be a whole surname. Six bytes are only three Cyrillic letters or two Hindi ones, so Яна hides "меня на". That takes everyday words too, but names outside the Latin alphabet are to be hidden no less than this.
+- A field that's exactly a replaced value gives its start only if the policy asks for four characters or fewer, which allows a year of birth. Anywhere else, a value that a cut goes through is hidden, even in a field that's the same date written another way. The stand-in is restored to the part before the cut.
 - A band that has a replaced value in it, as `30..39` has an id of 9, gets one stand-in for all of it, since either end would give away the other.
 - A word in a request that could be a tag, with 16 consonants in a row, is hidden.
 - A stand-in may have a value in it by chance, as `[name:…]` has "name" or "a". It's made without looking at the value, so that gives nothing away.

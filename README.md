@@ -60,7 +60,7 @@ Each message is one line of JSON, and a caller's can be up to 64 KiB. Every fiel
 Any command may get `{"type":"error","code":…}` instead, and `RefusalCode` in [src/wire.stet](src/wire.stet) explains each code. The connection ends after `bad_message`, `too_long` and `bad_token`.
 
 ## What's proved
-- **No replaced value gets through.** Wherever a field that's passed on has a replaced value or a customer's id from any record of the request, exactly as it was given, a stand-in takes the place of all of it, even if the field is cut partway through it. There are two exceptions: a blank value isn't hidden, and a field that's exactly a replaced value still gives its first characters if the policy asks for them. A stand-in is made only from a label that the policy or the relay gives, a number and tags. Finding other spellings, and hiding coarsened and removed values in free text, are only tested.
+- **No replaced value gets through.** Wherever a field that's passed on has a replaced value or a customer's id from any record of the request, exactly as it was given, a stand-in takes the place of all of it, even if the field is cut partway through it. There are two exceptions: a blank value isn't hidden, and a field that's exactly a replaced value still gives its first characters if the policy asks for four or fewer. A stand-in is made only from a label that the policy or the relay gives, a number and tags. Finding other spellings, and hiding coarsened and removed values in free text, are only tested.
 - **A worker gets just the fields that its purpose allows, in no more detail.** One that's removed or isn't listed is absent, and a replaced one is just its stand-in. The rest are the record's own text, its first characters or its band, with stand-ins in place of what's hidden. A band is sent whole or hidden whole. Masking refuses only a repeated customer, a missing field that's replaced, or a band's value that isn't a whole number.
 - **What's hidden makes no difference to a worker.** Take two requests for the same customers that differ only in replaced or removed values, or in detail that coarsening drops. If one can be masked, the other isn't refused. If the search finds nothing to hide in the texts of either, a worker gets the same records for both. It's only tested that the search finds nothing where no value recurs, that the stand-ins are the same where one does, and that a worker's other replies stay the same. How long a reply takes isn't checked at all.
 - **No two firms share a stand-in.** Every stand-in that's made for a record has the tag that's saved for that firm, purpose and customer. No tag has two owners or ever changes hands, and stand-ins with different tags are different. Hiding another firm's stand-in that was pasted into a request is only tested.

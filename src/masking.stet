@@ -10,6 +10,9 @@ import ./stand_ins { Originals, Tag }
 // Why a request can't be masked.
 pub type Fault = repeated_customer | missing_field(Name) | cannot_coarsen(Name)
 
+// The most characters that a field may give if it's just a replaced value. It's enough for a year.
+const max_start_length = 4
+
 // What's hidden wherever it recurs, in any record of the request.
 data Secrets {
   replaced: List<Text>,
@@ -107,16 +110,17 @@ spec fn is_as_allowed(
     :replace | :replace_words => text.bytes == naming.field_stand_in(field)
     :keep | :free_text => is_scrubbed(text, value, value.size, values, naming)
     :coarsen(coarsening) => coarsening.apply(value) is some(coarse) and match coarsening {
-      :first(_) => is_scrubbed(text, searched(value, coarse, values), coarse.size, values, naming)
+      :first(length) =>
+        is_scrubbed(text, searched(value, length, coarse, values), coarse.size, values, naming)
       :band(_) => scrubbing.is_whole_or_hidden(text, coarse, values, naming)
     }
   }
 }
 
-// What's searched for secrets when a field is cut to `start`. A field that's just a replaced value
-// is there to give the start of it, such as the year of a date of birth.
-spec fn searched(value: Text, start: Text, values: [Text]) -> Text {
-  if values.has(value.trim()) { start } else { value.trim() }
+// What's searched for secrets when a field is cut to `start`, its first `length` characters. A
+// field that's just a replaced value may give a short start, such as the year of a date of birth.
+spec fn searched(value: Text, length: Int, start: Text, values: [Text]) -> Text {
+  if length <= max_start_length and values.has(value.trim()) { start } else { value.trim() }
 }
 
 // What the purpose lets a worker read of a field, before any secrets in it are hidden.
@@ -133,8 +137,12 @@ spec fn readable(record: Record, field: Text, purpose: Purpose) -> Text? {
 spec fn Secrets.are_absent(self, text: Text, value: Text, treatment: Treatment?) -> Bool {
   match treatment {
     some(:free_text) => scrubbing.is_clean(text, text.size, @replaced, @in_free_text)
-    some(:coarsen(:first(_))) =>
-      scrubbing.is_clean(searched(value, text, @replaced), text.size, @replaced, @in_any_field)
+    some(:coarsen(:first(length))) => scrubbing.is_clean(
+      searched(value, length, text, @replaced),
+      text.size,
+      @replaced,
+      @in_any_field,
+    )
     else => scrubbing.is_clean(text, text.size, @replaced, @in_any_field)
   }
 }
@@ -341,9 +349,11 @@ fn treat(
     :coarsen(coarsening) => {
       coarse = coarsening.apply(value) else fail Fault.cannot_coarsen(field)
       match coarsening {
-        :first(_) => {
-          // The cut may go through a secret, so all of the field is searched, unless it is one.
-          whole: Str = if secrets.replaced.has(value.trim()) { coarse } else { value.trim() }
+        :first(length) => {
+          // The cut may go through a secret, so all of the field is searched, unless it is one and
+          // may give its start.
+          gives_start = length <= max_start_length and secrets.replaced.has(value.trim())
+          whole: Str = if gives_start { coarse } else { value.trim() }
           scrubbing.scrub(whole, coarse.size, secrets.replaced, secrets.in_any_field, edit namer)
         }
         :band(_) =>

@@ -244,9 +244,17 @@ test "wherever a field is cut, nothing of a mention or a pasted tag is left" (pi
   expect shown is some(text) and text.starts_with("{before}[")
 }
 
-test "a field that's just a replaced value still gives its first characters" {
-  ann = record("C-1", [("address", "Leeds Road"), ("city", "Leeds Road")])
-  expect seen([ann]) == [blanks + `"city":"Leeds"}`]
+test "a field that's just a replaced value gives its start only if that's up to four characters" {
+  length = each(1..20)
+  var cutting = purpose()
+  cutting["city"] = :coarsen(:first(length))
+  ann = record("C-1", [("address", "Åland Road"), ("city", " Åland Road")])
+  shown = mask([ann], tags[..1], request_tag, cutting).records[0].fields.get("city")
+  expect shown == match length {
+    1..=4 => copy ["Å", "Ål", "Åla", "Ålan"][length - 1]
+    5..=9 => "[hidden-3-{request_tag}:{tags[0]}]"
+    else => "[address:{tags[0]}]"
+  }
 }
 
 // ## The words of a name
