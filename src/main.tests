@@ -370,6 +370,24 @@ test "a date of birth doesn't give five characters" {
   })
 }
 
+// Checks what a worker reads of a message, and that it's restored as it was written.
+fn expect_message(name: Str, message: Str, expected: Str) {
+  job = relay("shop", "sortly_1", smith([("name", name), ("message", message)]))
+  expect job.dotted("message") == expected
+  job.expect_restored("message", message)
+}
+
+test "a value in a link is hidden, and is restored as it was written" {
+  with_treatments(smith_purpose, () => {
+    expect_message(
+      "John Smith",
+      "See /stop?to=js85%40example.com&x=1 for 50% off, 100%zz",
+      "See /stop?to=•&x=1 for 50% off, 100%zz",
+    )
+    expect_message("Zoë Hart", "/find?q=Zo%c3%AB%20Hart&p=%FF", "/find?q=•&p=%FF")
+  })
+}
+
 // ## Who may do what
 
 test "no role can use another's commands" {
