@@ -257,6 +257,69 @@ test "a field that's just a replaced value gives its start only if that's up to 
   }
 }
 
+// ## Links
+
+type Writing = plain | lower_hex | upper_hex
+
+// Writes each character in the next of the ways, and starts again when they run out.
+fn in_link(text: Str, ways: [Writing]) -> Text {
+  var link = ""
+  for i, char in text.char_list() {
+    escapes = "{char}".bytes.map(byte => "%{Int(byte).hex(2)}").join("")
+    link.add(match ways[i % ways.size] {
+      :plain => "{char}"
+      :lower_hex => escapes
+      :upper_hex => escapes.upper_ascii()
+    })
+  }
+
+  link
+}
+
+// Whether `shown` is just one of the first customer's stand-ins, between two texts.
+fn is_hidden_between(before: Str, shown: Str, after: Str) -> Bool {
+  middle = shown.strip_prefix("{before}[") else return false
+  label = middle.strip_suffix(":{tags[0]}]{after}") else return false
+  not label.contains("]")
+}
+
+// Escapes that spell a character, and others that are stray, cut short or not UTF-8.
+type Litter = Int where 0 <= it < 10
+const litter = ["%", "%2", "%zz", "%FF", "%C3", "%E2%82", "%ED%A0%80", "%c3%a9", "%25", "é"]
+
+test "whatever is looked for is hidden whichever characters are escaped, and nothing else is" (
+  first: Writing,
+  others: List<Writing>,
+  picks: List<Litter>,
+) {
+  mention =
+    each("C-1001", "+44 (0) 77", "44-0-77", "🏠%🏠", "Zoë 山田 Hart", "ZOE", "4111 2222", tags[1])
+  filler = picks.map(pick => litter[pick]).join("")
+  note = "{filler}={in_link(mention, [first] + others)}&{filler}"
+  result = masked([
+    record("C-1001", [("name", "Zoë 山田 Hart"), ("address", "+44 (0) 77"), ("note", note)]),
+    record("C-1002", [("address", "🏠%🏠"), ("card", "4111 2222")]),
+  ])
+
+  shown = result.records[0].fields.get("note") else panic("the field was dropped")
+  expect is_hidden_between("{filler}=", shown, "&{filler}")
+  expect stand_ins.restore(shown, result.originals, 1 << 20) == note
+}
+
+test "an escaped value is hidden in a kept field, and in one that's cut partway through it" {
+  before = ".".repeat(each(0..5))
+  link = in_link("Mews", each([:lower_hex], [Writing.plain, :upper_hex]))
+  field = each("parcels", "city")
+  ann = record("C-1", [("address", "Mews"), (field, "{before}{link}")])
+  shown = masked([ann]).records[0].fields.get(field) else panic("the field was dropped")
+  expect is_hidden_between(before, shown, "")
+}
+
+test "a value whose start looks like an escape is still found as it's written" {
+  ann = record("C-1", [("name", "Ed Chan"), ("address", "42 Mews"), ("note", "5%42-Mews %Ed%21")])
+  expect seen([ann]) == [blanks + `"note":"5%[address-3-R:B] %[name-4-R:B]%21"}`]
+}
+
 // ## The words of a name
 
 type Syllable = Int where 0 <= it < 5
