@@ -3,6 +3,7 @@
 ## Open questions
 - **Can firms link their records by a stand-in?** They can if one firm's stand-in is pasted into a request for another with its tag broken up, as by a line break.
 - **Should a short word of a name be hidden inside a longer word?** It isn't, so John Smith's surname gets through in "the Smiths" and "jsmith". Hiding it would have the cost above for every Ann, Lee or Ed.
+- **Should one mention be read partly as a link and partly not?** It isn't: the second search undoes every escape. So "12 Acacia" is found in `%12 Acacia` and in `12%20Acacia`, but not in `%12%20Acacia`, where `%12` is read as an escape too. A well-formed link has `%25` there, and is found.
 
 ## Rules that must always hold
 1. A value that's marked for replacement never reaches a worker, even inside free text.
@@ -31,6 +32,7 @@
 - A name's words are hidden whole and in their punctuated parts, as "OBrien" and "Brien" are for O'Brien. In Thai, Lao, Khmer, Burmese and Japanese kana, which have no spaces, any three letters in a row from a name's word are hidden too.
 - Each Chinese character or Korean syllable of a name is hidden wherever it is, since one may be a whole surname. Six bytes are only three Cyrillic letters or two Hindi ones, so Яна hides "меня на". That takes everyday words too, but names outside the Latin alphabet are to be hidden no less than this.
 - A field that's exactly a replaced value gives its start only if the policy asks for four characters or fewer, which allows a year of birth. Anywhere else, a value that a cut goes through is hidden, even in a field that's the same date written another way. The stand-in is restored to the part before the cut.
+- A text is searched as it's written, and again with one layer of a link's escapes undone. A `%` that doesn't begin the escapes of a UTF-8 character is ordinary text. What's hidden is restored with its escapes.
 - A band that has a replaced value in it, as `30..39` has an id of 9, gets one stand-in for all of it, since either end would give away the other.
 - A word in a request that could be a tag, with 16 consonants in a row, is hidden.
 - A stand-in may have a value in it by chance, as `[name:…]` has "name" or "a". It's made without looking at the value, so that gives nothing away.

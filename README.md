@@ -42,7 +42,7 @@ The client's answer says `Sorry, Ann Lee`. The worker saw this, where TAG is 16 
 | `"replace"` | A stand-in. The customer's id is always replaced |
 | `"replace_words"` | A stand-in, and each word of the value is hidden wherever it recurs too. Use it for names |
 
-A value is found in a text whatever its case, accents, spaces and punctuation. It isn't found if it's misspelled, encoded or put another way, as `+44 7700` is for `07700`. NOTES.md has the finer rules.
+A value is found in a text whatever its case, accents, spaces and punctuation, and where any of its characters are escaped as in a link, such as `%40` for `@`. Other encodings aren't found, such as base64, HTML's `&#64;` or a second layer of escapes. Nor is a value that's misspelled or put another way, as `+44 7700` is for `07700`. NOTES.md has the finer rules.
 
 **Use long ids, and leave an unknown value blank.** A replaced value is hidden however short it is, even inside longer words. So an id of `7` spoils "iPhone 7", a placeholder of `N/A` spoils "final" and "in a", and a worker that guesses the missing words learns the value.
 
@@ -75,6 +75,6 @@ One more rule is checked each time that a job is listed, and the job isn't sent 
 The rest is only tested. That includes a good request getting its answer, timeouts, races, crashes and a full disk.
 
 ## The code
-- **masking.stet** applies a purpose to a request. It uses **scrubbing.stet** for texts, which has **words.stet** find other spellings and **pieces.stet** cut out exact values. **naming.stet** says which stand-ins a record may have, and **stand_ins.stet** restores an answer. **src/proofs/** has the proof about hidden values, and the lemmas for restoring.
+- **masking.stet** applies a purpose to a request. It uses **scrubbing.stet** for texts, which has **links.stet** undo escapes, **words.stet** find other spellings and **pieces.stet** cut out exact values. **naming.stet** says which stand-ins a record may have, and **stand_ins.stet** restores an answer. **src/proofs/** has the proof about hidden values, and the lemmas for restoring.
 - **talk.stet** signs a connection in, and **clients.stet**, **workers.stet** and **officers.stet** serve the roles. Clients and workers meet in **board.stet**, which holds only masked jobs.
 - **state.stet** saves the tags and the officers' list. They hold customers' ids and what workers saw, and no other details.

@@ -1,4 +1,5 @@
 // Takes a request's secrets out of a text, and puts one customer's stand-ins in their place.
+import ./links
 import ./naming { Naming, other_label }
 import ./pieces { Piece }
 import ./stand_ins { Originals }
@@ -15,8 +16,20 @@ pub fn Spellings.add_words_of(edit self, value: Str) {
   for word in words.parts_of_name(value) { @add(word, :whole_words) }
 }
 
+// Searches the text as it's written, and again as a link is read. The second search takes in the
+// exact `values` too, since `scrub` only looks for those as they're written.
+fn Spellings.find_in(self, text: Str, values: [Text]) -> List<pieces.Span> {
+  var spans = @find_as_written(text)
+  link = links.unescape(text) else return spans
+  for piece in pieces.split(link.text, link.text.size, values, @find_as_written(link.text)) {
+    if piece.is_hidden { spans.push(link.as_written(piece.start, piece.end)) }
+  }
+
+  spans
+}
+
 // A tag that's already in a text may be another firm's, so it's found too.
-fn Spellings.find_in(self, text: Str) -> List<pieces.Span> {
+fn Spellings.find_as_written(self, text: Str) -> List<pieces.Span> {
   words = Words(text)
   var spans = words.find_words(stand_ins.may_hold_tag)
   for value in @sought { spans.append(words.find(value)) }
@@ -24,10 +37,10 @@ fn Spellings.find_in(self, text: Str) -> List<pieces.Span> {
 }
 
 // Returns what's found in the first `size` bytes, and what starts there and runs on past them.
-fn Spellings.find_before(self, text: Str, size: Size) -> List<pieces.Span> {
-  var spans = @find_in(text[..size])
+fn Spellings.find_before(self, text: Str, size: Size, values: [Text]) -> List<pieces.Span> {
+  var spans = @find_in(text[..size], values)
   if size < text.size {
-    spans.append(@find_in(text).filter(span => span.start < size))
+    spans.append(@find_in(text, values).filter(span => span.start < size))
   }
 
   spans
@@ -114,11 +127,13 @@ spec fn shows(part: [u8], piece: Piece, text: [u8], values: [Text], naming: Nami
 // spellings finds nothing there.
 pub spec fn is_clean(text: Str, size: Size, values: [Text], spellings: Spellings) -> Bool {
   (every index in 0..size { not pieces.is_part_of_any(text, index, values) })
-    and spellings.count_before(text, size) == 0
+    and spellings.count_before(text, size, values) == 0
 }
 
 // This is optional so that a claim can use it without knowing that the search returns.
-fn Spellings.count_before(self, text: Str, size: Size) -> Size? { @find_before(text, size).size }
+fn Spellings.count_before(self, text: Str, size: Size, values: [Text]) -> Size? {
+  @find_before(text, size, values).size
+}
 
 // Returns the first `size` bytes of the text. It hides each of `values` wherever its exact bytes
 // are, and whatever `spellings` finds.
@@ -134,7 +149,7 @@ pub fn scrub(
   claim if is_clean(text, size, values, spellings) { result.bytes == text.bytes[..size] }
   claim identical(namer.naming, old namer.naming)
 
-  cut = pieces.split(text, size, values, spellings.find_before(text, size))
+  cut = pieces.split(text, size, values, spellings.find_before(text, size, values))
   var parts = List<Text>()
   for done, piece in cut {
     invariant parts.size == done
@@ -173,5 +188,5 @@ pub fn scrub_whole(text: Str, values: [Text], spellings: Spellings, edit namer: 
 
 fn has_secret(text: Str, values: [Text], spellings: Spellings) -> Bool {
   values.any(value => not value.is_empty() and text.contains(value))
-    or not spellings.find_before(text, text.size).is_empty()
+    or not spellings.find_before(text, text.size, values).is_empty()
 }

@@ -116,6 +116,10 @@ LARGE_REQUESTS = {
     "many records": lambda n: [record(f"C-{i}", f"Xy{i}", f"Xy{i + 1}") for i in range(n)],
     "many words": lambda n: [record("C-0", words(n), words(n).upper())],
     "name without spaces": lambda n: [record("C-0", kana(n), kana(n)[::-1])],
+    "escaped mentions": lambda n: [record("C-0", "Xy", "X%79 " * n)],
+    "escapes in many records": lambda n: [
+        record(f"C-{i}", f"Xy{i}", f"X%79{i + 1}") for i in range(n)
+    ],
     "overlapping": lambda n: [record("C-0", "x" * n, "x" * 2 * n)],
     "overlapping, folded": lambda n: [record("C-0", "\ufdfa" * n, "\ufdfa" * 2 * n)],
     "nested values": lambda n: [record(f"C-{i}", "x" * (i + 1), "x" * 2 * n) for i in range(n)],
