@@ -388,6 +388,17 @@ test "a value in a link is hidden, and is restored as it was written" {
   })
 }
 
+test "a word of a name is hidden with an s after it or an initial before it" {
+  with_treatments(smith_purpose, () => {
+    expect_message(
+      "John Smith",
+      "The Smiths, login jsmith, a blacksmith",
+      "The •, login •, a blacksmith",
+    )
+    expect_message("Tim Cole", "Not on time, says tcole", "Not on time, says •")
+  })
+}
+
 // ## Who may do what
 
 test "no role can use another's commands" {
