@@ -346,3 +346,75 @@ test "a text isn't cut up because it has some of a name's letters" {
   expect masked([record("C-1", [("name", name), ("note", note)])]).records[0].fields.get("note")
     == note
 }
+
+// Returns what a worker sees of a field in the first record, when the second is Xavier Young's.
+fn shown_for(name: Str, field: Str, text: Str) -> Text {
+  records = [
+    record("C-1", [("name", name), (field, text)]),
+    record("C-2", [("name", "Xavier Young")]),
+  ]
+  masked(records).records[0].fields.get(field) else panic("the field was dropped")
+}
+
+// Each is under six bytes, as a longer one is hidden inside any word.
+table NameWord | written: Str | initial: Str | letter_count: Int {
+  q            | "Q."         | "q"          | 1
+  ed           | "Ed"         | "e"          | 2
+  yan          | "Ян"         | "я"          | 2
+  tim          | "Tim"        | "t"          | 3
+  ela          | "Éla"        | "e"          | 3
+  cole         | "Cole"       | "c"          | 4
+  smith        | "Smith"      | "s"          | 5
+}
+
+type NameWords = List<NameWord> where it.size <= 3
+
+test "a short word of a name is hidden with just an s or another word's initial, and with no more" (
+  others: NameWords,
+  is_first: Bool,
+) {
+  word = each(NameWord.all)
+  parts = if is_first { [word] + others } else { others + [word] }
+  name = "{parts.map(part => copy part.written).join(" ")} Wu"
+  for before in ["", "q", "e", "я", "T", "c", "s", "W", "x", "ww"] {
+    for after in ["", "s", "S", "t", "ss"] {
+      if before == "" and after == "" { continue }
+      initial = before.lower_ascii()
+      is_initial = initial == "w" or others.any(other => other.initial == initial)
+      has_one_letter = if before == "" {
+        after.lower_ascii() == "s"
+      } else {
+        after == "" and is_initial
+      }
+
+      text = "({before}{word.written.trim_suffix(".")}{after})"
+      shown = shown_for(name, "note", text)
+      if word.letter_count >= 3 and has_one_letter {
+        expect is_hidden_between("(", shown, ")")
+      } else {
+        expect shown == text
+      }
+    }
+  }
+}
+
+test "a name with one letter added is hidden in any field, however it's punctuated or escaped" {
+  (name, text) = each(
+    ("John O'Neil", "O'Neils"),
+    ("John O'Neil", "jo'neil"),
+    ("John O'Neil", "JNEIL"),
+    ("Li-Na Wu", "Li-Nas"),
+    ("Anne-Marie Wu", "amarie"),
+    ("Sam Smith", "ssmith"),
+    ("John Smith", "Smi\u{ad}ths"),
+    ("John Smith", "%6Asmith"),
+    ("Ægir Smith", "æsmith"),
+  )
+  expect is_hidden_between("", shown_for(name, each("note", "parcels", "city"), text), "")
+}
+
+test "a letter that's apart from a name's word, or words that spell one by chance, are left" {
+  expect is_hidden_between("J ", shown_for("John Q Smith", "note", "J Smith's"), "'s")
+  expect is_hidden_between("", shown_for("John Smith", "note", "Smith said"), " said")
+  expect shown_for("Ada Hart", "note", "I had a parcel") == "I had a parcel"
+}
