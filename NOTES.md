@@ -2,7 +2,6 @@
 
 ## Open questions
 - **Can firms link their records by a stand-in?** They can if one firm's stand-in is pasted into a request for another with its tag broken up, as by a line break.
-- **Should a short word of a name be hidden inside a longer word?** It isn't, so John Smith's surname gets through in "the Smiths" and "jsmith". Hiding it would have the cost above for every Ann, Lee or Ed.
 - **Should one mention be read partly as a link and partly not?** It isn't: the second search undoes every escape. So "12 Acacia" is found in `%12 Acacia` and in `12%20Acacia`, but not in `%12%20Acacia`, where `%12` is read as an escape too. A well-formed link has `%25` there, and is found.
 
 ## Rules that must always hold
@@ -26,7 +25,7 @@
 - A request can have one record for each customer. An id is 1 to 256 bytes, and ids are compared exactly.
 - A value from one record is hidden in all the request's records. A record's stand-ins all have its own customer's tag, so the list for a customer shows just that customer's records.
 - A part or another spelling of a value gets a numbered stand-in, which is restored as it was written. The numbers start again in each record, and the stand-in has a random tag for its request too, so it means nothing in the answer to any other.
-- A coarsened or removed value, or one word of a name, is only hidden as whole words if it's under six bytes long. An initial or a single digit in a name isn't hidden by itself. A coarsened or removed value with no letters or digits isn't looked for.
+- A coarsened or removed value that's under six bytes long is only hidden as whole words. So is such a word of a name, unless it has three letters or more and just an `s` after it, or just the initial of another of that name's words before it. Then the whole word goes, even if it's punctuated, as "O'Neils" is, but not across a space. An initial or a single digit in a name isn't hidden by itself. A coarsened or removed value with no letters or digits isn't looked for.
 - A replaced value is hidden inside longer words, however short it is. The whole word goes, because "pl[…]ed" would give away "Ann".
 - A replaced value that's under six bytes long is only found across words that it fills, or that are divided where it is. So "C-1" is found in "acc-12", and "Ed" isn't in "the door".
 - A name's words are hidden whole and in their punctuated parts, as "OBrien" and "Brien" are for O'Brien. In Thai, Lao, Khmer, Burmese and Japanese kana, which have no spaces, any three letters in a row from a name's word are hidden too.

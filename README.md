@@ -44,6 +44,8 @@ The client's answer says `Sorry, Ann Lee`. The worker saw this, where TAG is 16 
 
 A value is found in a text whatever its case, accents, spaces and punctuation, and where any of its characters are escaped as in a link, such as `%40` for `@`. Other encodings aren't found, such as base64, HTML's `&#64;` or a second layer of escapes. Nor is a value that's misspelled or put another way, as `+44 7700` is for `07700`. NOTES.md has the finer rules.
 
+A name's word of three letters or more is also hidden with just an `s` after it, or just the initial of another of that name's words before it, as in "the Smiths" and "jsmith". If it's under six bytes long and isn't the whole name, it gets through in any other longer word, such as "blacksmith", "Smithson" or "jsmiths".
+
 **Use long ids, and leave an unknown value blank.** A replaced value is hidden however short it is, even inside longer words. So an id of `7` spoils "iPhone 7", a placeholder of `N/A` spoils "final" and "in a", and a worker that guesses the missing words learns the value.
 
 ## The protocol

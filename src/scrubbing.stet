@@ -3,10 +3,10 @@ import ./links
 import ./naming { Naming, other_label }
 import ./pieces { Piece }
 import ./stand_ins { Originals }
-import ./words { Reach, Sought, Words }
+import ./words { Reach, ShortNames, Sought, Words }
 
 // Values to look for in a text, however they're written there.
-pub type Spellings { sought: Set<Sought> = Set() }
+pub type Spellings { sought: Set<Sought> = Set(), short_names: ShortNames = ShortNames() }
 
 pub fn Spellings.new() -> Spellings { Spellings {} }
 
@@ -14,6 +14,7 @@ pub fn Spellings.add(edit self, value: Str, reach: Reach) { @sought.add(Sought(v
 
 pub fn Spellings.add_words_of(edit self, value: Str) {
   for word in words.parts_of_name(value) { @add(word, :whole_words) }
+  @short_names.add(value)
 }
 
 // Searches the text as it's written, and again as a link is read. The second search takes in the
@@ -33,7 +34,7 @@ fn Spellings.find_as_written(self, text: Str) -> List<pieces.Span> {
   words = Words(text)
   var spans = words.find_words(stand_ins.may_hold_tag)
   for value in @sought { spans.append(words.find(value)) }
-  spans
+  spans + words.find_lengthened(@short_names)
 }
 
 // Returns what's found in the first `size` bytes, and what starts there and runs on past them.

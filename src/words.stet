@@ -9,7 +9,7 @@ import ./pieces { Span }
 const telling_size = 6
 
 // `source` is the word's place in the text, and `folded` is its place in `Words.letters`.
-data Word { source: Span, folded: Span }
+data Word { source: Span, folded: Span, spaces_before: Size }
 
 // A text's letters and digits, folded to one spelling, and the words that they came from.
 pub type Words {
@@ -77,12 +77,13 @@ fn fold(char: Char) -> Text {
 }
 
 pub fn Words.new(text: Str) -> Words {
-  var found = Words {}, previous = CharKind.gap
+  var found = Words {}, previous = CharKind.gap, spaces = 0
   for (at, char) in unicode.char_indices(text) {
+    if char.is_space() { spaces += 1 }
     kind = kind_of(char)
     match kind {
       :letter | :digit | :single => {
-        if kind != previous or kind is :single { found.begin_word(at) }
+        if kind != previous or kind is :single { found.begin_word(at, spaces) }
         found.extend_word(at + char.utf8_size(), fold(char))
         previous = kind
       }
@@ -95,10 +96,11 @@ pub fn Words.new(text: Str) -> Words {
   found
 }
 
-fn Words.begin_word(edit self, at: Size) {
+fn Words.begin_word(edit self, at: Size, spaces_before: Size) {
   @words.push(Word {
     source: Span { start: at, end: at },
     folded: Span { start: @letters.size, end: @letters.size },
+    spaces_before,
   })
 }
 
@@ -120,33 +122,37 @@ pub fn Words.find_words(self, test: fn(Str) -> Bool) -> List<Span> {
   @words.filter(word => test(@letters[word.folded.start..word.folded.end])).map(word => word.source)
 }
 
-// Returns where the text has a value. Matches that overlap or touch make one span.
-pub fn Words.find(self, sought: Sought) -> List<Span> {
+// Where some letters were found in `Words.letters`, and the words that they begin and end in.
+data Match { start: Size, end: Size, first: Word, last: Word }
+
+// Returns the words of each match that passes the test. Those that overlap or touch make one span.
+fn Words.find_matches(self, letters: Str, test: fn(Match) -> Bool) -> List<Span> {
   var spans = List<Span>(), from = 0
-  if sought.letters.is_empty() { return spans }
-  while @letters.bytes[from..].find_bytes(sought.letters) is some(offset) {
+  if letters.is_empty() { return spans }
+  while @letters.bytes[from..].find_bytes(letters) is some(offset) {
     start = from + offset
+    end = start + letters.size
     from = start + 1
-    span = @span_of_match(start, sought) else continue
-    if edit spans.last() is some(last) and last.end >= span.start {
-      last.end = span.end
+    first = @words[@word_of_byte[start]]
+    last = @words[@word_of_byte[end - 1]]
+    if not test(Match { start, end, first, last }) { continue }
+    if edit spans.last() is some(previous) and previous.end >= first.source.start {
+      previous.end = last.source.end
     } else {
-      spans.push(span)
+      spans.push(Span { start: first.source.start, end: last.source.end })
     }
   }
 
   spans
 }
 
-// Returns none if the match looks like an accident, as "ed" does in "the door".
-fn Words.span_of_match(self, start: Size, sought: Sought) -> Span? {
-  end = start + sought.letters.size
-  first = @words[@word_of_byte[start]]
-  last = @words[@word_of_byte[end - 1]]
-  counts = end - start >= telling_size
-    or (first.folded.start == start and last.folded.end == end)
-    or (sought.reach is :inside_words and @breaks_like(start, sought))
-  if counts { Span { start: first.source.start, end: last.source.end } } else { none }
+// Returns where the text has a value, unless it looks like an accident, as "ed" does in "the door".
+pub fn Words.find(self, sought: Sought) -> List<Span> {
+  @find_matches(sought.letters, found => {
+    sought.letters.size >= telling_size
+      or (found.first.folded.start == found.start and found.last.folded.end == found.end)
+      or (sought.reach is :inside_words and @breaks_like(found.start, sought))
+  })
 }
 
 // Whether a match only goes on to another word where the value does, as "c-1" does in "acc-12".
@@ -204,4 +210,60 @@ fn stretches_of(run: Str) -> List<Text> {
   letters = run.char_list().map(char => "{char}")
   size = min(stretch_size, letters.size)
   List.filled_by(letters.size - size + 1, at => letters[at..at + size].join(""))
+}
+
+// A shorter word of a name would make too many others with a letter added, as Al does in "pal".
+const min_lengthened_letters = 3
+
+// How many of one name's words have each initial.
+type Initials = Map<Text, Int>
+
+// The words of some names that are too short to be found inside just any word. Each has the
+// initials of every name that it's in, which are shared because a name may have thousands of words.
+pub type ShortNames { initials_by_word: Map<Text, List<Frozen<Initials>>> = Map() }
+
+pub fn ShortNames.new() -> ShortNames { ShortNames {} }
+
+pub fn ShortNames.add(edit self, name: Str) {
+  initials = Frozen.of(initials_of(name))
+  for word in Set.of(parts_of_name(name)) {
+    if word.char_count() >= min_lengthened_letters and word.size < telling_size {
+      @initials_by_word.get_or_insert(word, []).push(initials)
+    }
+  }
+}
+
+// An initial that folds to several letters, as Æ does, may also be written as the first of them.
+fn initials_of(name: Str) -> Initials {
+  var initials = Initials()
+  for word in Words(name).words {
+    var initial = ""
+    for letter in fold(name[word.source.start..word.source.end].char_list()[0]).chars {
+      initial.push_char(letter)
+      initials.increment(initial)
+    }
+  }
+
+  initials
+}
+
+// Returns where a word of a name has just an s after it, as in "Smiths", or just the initial of
+// another of that name's words before it, as in "jsmith".
+pub fn Words.find_lengthened(self, names: ShortNames) -> List<Span> {
+  var spans = List<Span>()
+  for word, namesakes in names.initials_by_word {
+    spans.append(@find_matches(word, found => {
+      // Across a space it's an accident, as "had a" is for Ada Hart.
+      if found.first.spaces_before != found.last.spaces_before { return false }
+
+      before = @letters[found.first.folded.start..found.start]
+      after = @letters[found.end..found.last.folded.end]
+      if before.is_empty() { return after == "s" }
+
+      own_count = if word.starts_with(before) { 1 } else { 0 }
+      after.is_empty() and namesakes.any(initials => (initials.get(before) else 0) > own_count)
+    }))
+  }
+
+  spans
 }

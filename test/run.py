@@ -109,6 +109,10 @@ def kana(count):
     return "".join(itertools.islice(itertools.chain.from_iterable(pairs), count))
 
 
+def hanzi(count):
+    return map(chr, range(0x4E00, 0x4E00 + count))
+
+
 # U+FDFA is three bytes that fold to fifteen letters.
 LARGE_REQUESTS = {
     "long text": lambda n: [record("C-0", "Ann Lee", "Ann Lee" + "." * n)],
@@ -116,6 +120,8 @@ LARGE_REQUESTS = {
     "many records": lambda n: [record(f"C-{i}", f"Xy{i}", f"Xy{i + 1}") for i in range(n)],
     "many words": lambda n: [record("C-0", words(n), words(n).upper())],
     "name without spaces": lambda n: [record("C-0", kana(n), kana(n)[::-1])],
+    "many initials": lambda n: [record("C-0", f"{words(n)} {' '.join(hanzi(n))}", "xxaaaa " * n)],
+    "many namesakes": lambda n: [record(f"C-{i}", "Xyz Wu", "qxyz " * 12) for i in range(n)],
     "escaped mentions": lambda n: [record("C-0", "Xy", "X%79 " * n)],
     "escapes in many records": lambda n: [
         record(f"C-{i}", f"Xy{i}", f"X%79{i + 1}") for i in range(n)
