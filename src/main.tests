@@ -399,6 +399,17 @@ test "a word of a name is hidden with an s after it or an initial before it" {
   })
 }
 
+test "one firm's stand-in doesn't reach another in wrapped mail" {
+  with_treatments(smith_purpose, () => {
+    sign_in("shop/2")
+    tag = relay("shop", "sortly_1", smith([])).tag
+    message = "You wrote [customer:{tag[..8]}{each("\n", "=\r\n", "\n> ")}{tag[8..]}] to me"
+    second = relay("shop/2", "triage_1", smith([("message", message)]))
+    expect not second.field("message").contains(tag[..8])
+    expect not second.field("message").contains(tag[8..])
+  })
+}
+
 // ## Who may do what
 
 test "no role can use another's commands" {
