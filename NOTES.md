@@ -1,7 +1,6 @@
 # Notes
 
 ## Open questions
-- **Can firms link their records by a stand-in?** They can if one firm's stand-in is pasted into a request for another with its tag broken up, as by a line break.
 - **Should one mention be read partly as a link and partly not?** It isn't: the second search undoes every escape. So "12 Acacia" is found in `%12 Acacia` and in `12%20Acacia`, but not in `%12%20Acacia`, where `%12` is read as an escape too. A well-formed link has `%25` there, and is found.
 
 ## Rules that must always hold
@@ -33,7 +32,7 @@
 - A field that's exactly a replaced value gives its start only if the policy asks for four characters or fewer, which allows a year of birth. Anywhere else, a value that a cut goes through is hidden, even in a field that's the same date written another way. The stand-in is restored to the part before the cut.
 - A text is searched as it's written, and again with one layer of a link's escapes undone. A `%` that doesn't begin the escapes of a UTF-8 character is ordinary text. What's hidden is restored with its escapes.
 - A band that has a replaced value in it, as `30..39` has an id of 9, gets one stand-in for all of it, since either end would give away the other.
-- A word in a request that could be a tag, with 16 consonants in a row, is hidden.
+- A word in a request that could be a tag, with 16 consonants in a row, is hidden. So are two words that have 16 across the break between them, even if one is a hidden value, so a worker may learn that a value begins or ends with many consonants. A word that's next to a whole tag is left, unless it's all consonants.
 - A stand-in may have a value in it by chance, as `[name:…]` has "name" or "a". It's made without looking at the value, so that gives nothing away.
 - A stand-in that isn't the request's own, or that the worker has altered, reaches the client as it is. The names of an answer's fields aren't restored.
 - An answer can be up to 4 MiB once it's restored. Only the client hears that it was too large, since the size would tell the worker how long a value is.

@@ -46,6 +46,8 @@ A value is found in a text whatever its case, accents, spaces and punctuation, a
 
 A name's word of three letters or more is also hidden with just an `s` after it, or just the initial of another of that name's words before it, as in "the Smiths" and "jsmith". If it's under six bytes long and isn't the whole name, it gets through in any other longer word, such as "blacksmith", "Smithson" or "jsmiths".
 
+A stand-in that's pasted into a request has its tag hidden, so that it can't reach another firm. Both parts are hidden if the tag is broken in one place, by anything but letters and digits, as in wrapped mail. It isn't found if it's broken in two places, or by a letter or a digit.
+
 **Use long ids, and leave an unknown value blank.** A replaced value is hidden however short it is, even inside longer words. So an id of `7` spoils "iPhone 7", a placeholder of `N/A` spoils "final" and "in a", and a worker that guesses the missing words learns the value.
 
 ## The protocol

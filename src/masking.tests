@@ -169,11 +169,12 @@ test "a value that doesn't recur makes no difference" (
   expect seen_in(one, text_of(text)) == seen_in(other, text_of(text))
 }
 
-// Each value has a letter of its own at each end, so that no two are the same.
+// Each value has a letter of its own at each end, so that no two are the same. The vowel beside it
+// keeps the rest of the value from making a broken tag with the text's next word.
 fn seen_with_mentions(world: World, text: Str) -> List<Text> {
-  name = "n{secret_of(world.name)}n"
-  address = "h{secret_of(world.address)}h"
-  card = "k{secret_of(world.card else [])}k"
+  name = "na{secret_of(world.name)}an"
+  address = "ha{secret_of(world.address)}ah"
+  card = "ka{secret_of(world.card else [])}ak"
   seen([
     record("C-1", [
       ("name", name),
@@ -192,6 +193,14 @@ test "a value that changes wherever it's mentioned makes no difference" (
   text: List<Scrap>,
 ) {
   expect seen_with_mentions(one, text_of(text)) == seen_with_mentions(other, text_of(text))
+}
+
+test "both parts of what could be a broken tag are hidden, even if one is a replaced value" {
+  (long, short) = ("hqqqqqqqqqqqqqh", "x")
+  ann = record("C-1", [("address", long), ("note", "{long}, {short}")])
+  expect seen([ann]) == [blanks + `"note":"[address:B], [hidden-3-R:B]"}`]
+  expect seen([record("C-1", [("address", short), ("note", "{long}, {short}")])])
+    == [blanks + `"note":"[hidden-3-R:B], [address:B]"}`]
 }
 
 fn seen_with_card(customer: Str, address: Str, card: Str) -> List<Text> {
@@ -295,14 +304,14 @@ test "whatever is looked for is hidden whichever characters are escaped, and not
   mention =
     each("C-1001", "+44 (0) 77", "44-0-77", "🏠%🏠", "Zoë 山田 Hart", "ZOE", "4111 2222", tags[1])
   filler = picks.map(pick => litter[pick]).join("")
-  note = "{filler}={in_link(mention, [first] + others)}&{filler}"
+  note = "{filler}?to={in_link(mention, [first] + others)}&at={filler}"
   result = masked([
     record("C-1001", [("name", "Zoë 山田 Hart"), ("address", "+44 (0) 77"), ("note", note)]),
     record("C-1002", [("address", "🏠%🏠"), ("card", "4111 2222")]),
   ])
 
   shown = result.records[0].fields.get("note") else panic("the field was dropped")
-  expect is_hidden_between("{filler}=", shown, "&{filler}")
+  expect is_hidden_between("{filler}?to=", shown, "&at={filler}")
   expect stand_ins.restore(shown, result.originals, 1 << 20) == note
 }
 

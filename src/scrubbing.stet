@@ -32,7 +32,8 @@ fn Spellings.find_in(self, text: Str, values: [Text]) -> List<pieces.Span> {
 // A tag that's already in a text may be another firm's, so it's found too.
 fn Spellings.find_as_written(self, text: Str) -> List<pieces.Span> {
   words = Words(text)
-  var spans = words.find_words(stand_ins.may_hold_tag)
+  var spans =
+    words.find_words(stand_ins.may_hold_tag) + words.find_pairs(stand_ins.may_hold_broken_tag)
   for value in @sought { spans.append(words.find(value)) }
   spans + words.find_lengthened(@short_names)
 }

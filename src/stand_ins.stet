@@ -32,6 +32,19 @@ pub fn may_hold_tag(word: Str) -> Bool {
   word.bytes.split_where(byte => not tag_bytes.has(byte)).any(run => run.size >= tag_size)
 }
 
+// Whether a tag could be broken across the end of one word and the start of the next. If either has
+// a whole tag's letters there, the other only counts if it has nothing else, or a pasted stand-in
+// would take the words around it.
+pub fn may_hold_broken_tag(first: Str, second: Str) -> Bool {
+  before = first.size - 1 - (first.bytes.find_last_where(byte => not tag_bytes.has(byte)) else -1)
+  after = second.bytes.skip(0, tag_bytes)
+  before > 0
+    and after > 0
+    and before + after >= tag_size
+    and (before < tag_size or after == second.size)
+    and (after < tag_size or before == first.size)
+}
+
 // Whether a text has a stand-in, or the end of one, for any tag but `own`.
 pub fn has_other_tag(text: Str, own: Tag) -> Bool {
   text.bytes.split(']').any(part => {

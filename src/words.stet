@@ -9,7 +9,7 @@ import ./pieces { Span }
 const telling_size = 6
 
 // `source` is the word's place in the text, and `folded` is its place in `Words.letters`.
-data Word { source: Span, folded: Span, spaces_before: Size }
+data Word { source: Span, folded: Span, spaces_before: Size, is_sign: Bool }
 
 // A text's letters and digits, folded to one spelling, and the words that they came from.
 pub type Words {
@@ -29,8 +29,9 @@ pub fn Sought.new(value: Str, reach: Reach) -> Sought {
   Sought { letters: found.letters, breaks: found.words.map(word => word.folded.start), reach }
 }
 
-// A word is a run of letters or a run of digits. A `single` is a word by itself.
-type CharKind = letter | digit | single | mark | gap
+// A word is a run of letters or a run of digits. A `single` is a word by itself, and so is a
+// `sign` that stands for letters or digits, as Ⓐ and ™ do.
+type CharKind = letter | digit | single | sign | mark | gap
 
 fn kind_of(char: Char) -> CharKind {
   if unicode.is_default_ignorable(char) { return :gap }
@@ -40,7 +41,7 @@ fn kind_of(char: Char) -> CharKind {
   }
 
   if is_mark(char) { return :mark }
-  if fold(char).is_empty() { :gap } else { :single }  // A sign may stand for a letter, as Ⓐ does.
+  if fold(char).is_empty() { :gap } else { :sign }
 }
 
 fn is_mark(char: Char) -> Bool {
@@ -82,8 +83,8 @@ pub fn Words.new(text: Str) -> Words {
     if char.is_space() { spaces += 1 }
     kind = kind_of(char)
     match kind {
-      :letter | :digit | :single => {
-        if kind != previous or kind is :single { found.begin_word(at, spaces) }
+      :letter | :digit | :single | :sign => {
+        if kind != previous or kind is :single | :sign { found.begin_word(at, kind, spaces) }
         found.extend_word(at + char.utf8_size(), fold(char))
         previous = kind
       }
@@ -96,11 +97,12 @@ pub fn Words.new(text: Str) -> Words {
   found
 }
 
-fn Words.begin_word(edit self, at: Size, spaces_before: Size) {
+fn Words.begin_word(edit self, at: Size, kind: CharKind, spaces_before: Size) {
   @words.push(Word {
     source: Span { start: at, end: at },
     folded: Span { start: @letters.size, end: @letters.size },
     spaces_before,
+    is_sign: kind is :sign,
   })
 }
 
@@ -112,14 +114,26 @@ fn Words.extend_word(edit self, source_end: Size, letters: Str) {
   @words[last].folded.end = @letters.size
 }
 
+fn Words.letters_of(self, word: Word) -> Str { @letters[word.folded.start..word.folded.end] }
+
 // Returns the folded letters of each word.
-fn Words.each_word(self) -> List<Text> {
-  @words.map(word => copy @letters[word.folded.start..word.folded.end])
-}
+fn Words.each_word(self) -> List<Text> { @words.map(word => copy @letters_of(word)) }
 
 // Returns where the text has a word whose folded letters pass the test.
 pub fn Words.find_words(self, test: fn(Str) -> Bool) -> List<Span> {
-  @words.filter(word => test(@letters[word.folded.start..word.folded.end])).map(word => word.source)
+  @words.filter(word => test(@letters_of(word))).map(word => word.source)
+}
+
+// Returns both words of each pair that passes the test, and has no letter or digit between them.
+pub fn Words.find_pairs(self, test: fn(Str, Str) -> Bool) -> List<Span> {
+  words = @words.filter(word => not word.is_sign)
+  var spans = List<Span>()
+  for i in 1..words.size {
+    (first, second) = (words[i - 1], words[i])
+    if test(@letters_of(first), @letters_of(second)) { spans.extend([first.source, second.source]) }
+  }
+
+  spans
 }
 
 // Where some letters were found in `Words.letters`, and the words that they begin and end in.

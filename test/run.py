@@ -122,6 +122,7 @@ LARGE_REQUESTS = {
     "name without spaces": lambda n: [record("C-0", kana(n), kana(n)[::-1])],
     "many initials": lambda n: [record("C-0", f"{words(n)} {' '.join(hanzi(n))}", "xxaaaa " * n)],
     "many namesakes": lambda n: [record(f"C-{i}", "Xyz Wu", "qxyz " * 12) for i in range(n)],
+    "broken tags": lambda n: [record("C-0", "Xy", "bcdfghjk\n" * n)],
     "escaped mentions": lambda n: [record("C-0", "Xy", "X%79 " * n)],
     "escapes in many records": lambda n: [
         record(f"C-{i}", f"Xy{i}", f"X%79{i + 1}") for i in range(n)
