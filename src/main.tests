@@ -410,6 +410,47 @@ test "one firm's stand-in doesn't reach another in wrapped mail" {
   })
 }
 
+// An answer with these names and values, which is also the line that the client gets.
+fn answer_with(job: Str, fields: [(Text, Text)]) -> Text {
+  json.object().put("type", "answer").put("job", job).put("fields", Map.of_pairs(fields)).finish()
+}
+
+// Asks about two customers who are both John Smith, and returns the job and the second one's tag.
+fn relay_two_smiths() -> (Taken, Text) {
+  job = relay("shop", "sortly_1", "{smith([])},{smith([]).replace("C-1001", "C-1002")}")
+  second = json.parse(job.line).at("records").item(1).at("customer").text()
+  (job, second.trim_prefix("[customer:").trim_suffix("]"))
+}
+
+test "an answer's field names are restored, if their stand-ins are the request's own" {
+  with_treatments(smith_purpose, () => {
+    for caller in ["shop/2", "sortly_2/2"] { sign_in(caller) }
+    other = relay("shop/2", "sortly_2/2", smith([]).replace("C-1001", "C-1003"))
+    (job, second_tag) = relay_two_smiths()
+    expect send("sortly_1", answer_with(job.id, [
+      ("[customer:{job.tag}]", "stop 2"),
+      ("[customer:{second_tag}]", "stop 1"),
+      ("[customer:{other.tag}]", "stop 3"),
+    ])) == accepted
+    expect receive("shop") == answer_with(job.id, [
+      ("C-1001", "stop 2"),
+      ("C-1002", "stop 1"),
+      ("[customer:{other.tag}]", "stop 3"),
+    ])
+  })
+}
+
+test "two field names that come out the same are an error for the client, and not for the worker" {
+  with_treatments(smith_purpose, () => {
+    (job, second_tag) = relay_two_smiths()
+    fields: List<(Text, Text)> = [("[name:{job.tag}]", "stop 2"), ("[name:{second_tag}]", "stop 1")]
+    expect send("sortly_1", answer_with(job.id, fields)) == accepted
+    expect receive("shop") == refusal("repeated_field")
+
+    relay("shop", "sortly_1", smith([])).expect_restored("name", "John Smith")
+  })
+}
+
 // ## Who may do what
 
 test "no role can use another's commands" {
