@@ -94,14 +94,11 @@ pub spec fn restoration(text: [u8], originals: Originals) -> [u8] {
 }
 
 pub fn restore_fields(answer: Fields, originals: Originals) -> Fields fails TooLarge {
-  // The client gets the answer's fields, each restored, and no others.
+  // The client gets all of the answer's fields and no others, with each name and value restored.
   claim if succeeds {
-    every name: Text {
-      match answer.get(name) {
-        some(text) =>
-          result.get(name) is some(value) and value.bytes == restoration(text, originals)
-        none => not result.has(name)
-      }
+    result.size == answer.size and every i, field in result.entry_list() {
+      field.key.bytes == restoration(answer.entry_list()[i].key, originals)
+        and field.value.bytes == restoration(answer.entry_list()[i].value, originals)
     }
   }
 
