@@ -7,7 +7,7 @@
 1. A value that's marked for replacement never reaches a worker, even inside free text.
 2. A worker gets only the fields that its purpose allows, in no more detail than it allows.
 3. Different firms never get the same stand-in for one customer.
-4. A stand-in is restored only if it belonged to the request being answered.
+4. A stand-in is restored only if it belonged to the request being answered, in a field's name as in its value.
 5. Whatever a firm received about a customer is on the officers' list, even after a crash.
 6. Only the retailer's clients send requests, only officers read the list, and a worker gets only the requests for its own firm and purpose.
 7. What's in an ignored field makes no difference to a worker.
@@ -34,8 +34,8 @@
 - A band that has a replaced value in it, as `30..39` has an id of 9, gets one stand-in for all of it, since either end would give away the other.
 - A word in a request that could be a tag, with 16 consonants in a row, is hidden. So are two words that have 16 across the break between them, even if one is a hidden value, so a worker may learn that a value begins or ends with many consonants. A word that's next to a whole tag is left, unless it's all consonants.
 - A stand-in may have a value in it by chance, as `[name:…]` has "name" or "a". It's made without looking at the value, so that gives nothing away.
-- A stand-in that isn't the request's own, or that the worker has altered, reaches the client as it is. The names of an answer's fields aren't restored.
-- An answer can be up to 4 MiB once it's restored. Only the client hears that it was too large, since the size would tell the worker how long a value is.
+- A stand-in that isn't the request's own, or that the worker has altered, reaches the client as it is.
+- An answer's names and values can be up to 4 MiB in all, once they're restored. If two names come out the same, the client gets `repeated_field` in place of the answer, unless it's also too large. Only the client hears of either, since they'd tell the worker how long a value is, or that two are the same.
 - A job goes to one worker at most. If that worker leaves or asks for the next job, the client gets `abandoned`, and may ask again.
 - A request is withdrawn when it times out, when its client closes the connection or just its sending side, and when the relay stops. Requests aren't saved.
 - Nothing leaves the officers' list by itself.

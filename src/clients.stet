@@ -128,8 +128,11 @@ fn wait_until_settled(edit connection: listener.Connection, id: Str, timeout: Du
 fn reply_for(id: Str, outcome: Outcome?, originals: Originals) -> Reply {
   match outcome {
     some(:answered(answer)) => {
-      fields = stand_ins.restore_fields(answer, originals) catch _ {
-        return wire.refusal(:answer_too_large)
+      fields = stand_ins.restore_fields(answer, originals) catch fault {
+        return wire.refusal(match fault {
+          stand_ins.TooLarge(_) => :answer_too_large
+          stand_ins.RepeatedField(_) => :repeated_field
+        })
       }
 
       :answer(wire.Answer { job: id, fields })

@@ -79,6 +79,7 @@ pub fn numbered(label: Str, number: Size, request_tag: Tag, tag: Tag) -> StandIn
 pub type Originals = Map<StandIn, Text>
 
 pub data TooLarge {}
+pub data RepeatedField {}
 
 // What restoring means. Each stand-in of the request's own gives way to its original, and every
 // other byte is copied.
@@ -93,26 +94,68 @@ pub spec fn restoration(text: [u8], originals: Originals) -> [u8] {
   }
 }
 
-pub fn restore_fields(answer: Fields, originals: Originals) -> Fields fails TooLarge {
-  // The client gets all of the answer's fields and no others, with each name and value restored.
-  claim if succeeds {
-    result.size == answer.size and every i, field in result.entry_list() {
-      field.key.bytes == restoration(answer.entry_list()[i].key, originals)
-        and field.value.bytes == restoration(answer.entry_list()[i].value, originals)
+spec fn is_restoration_of(
+  restored: [MapEntry<Text, Text>],
+  fields: [MapEntry<Text, Text>],
+  originals: Originals,
+) -> Bool {
+  restored.size == fields.size and every i, field in restored {
+    field.key.bytes == restoration(fields[i].key, originals)
+      and field.value.bytes == restoration(fields[i].value, originals)
+  }
+}
+
+spec fn restored_size(fields: [MapEntry<Text, Text>], originals: Originals) -> Int {
+  fields.sum(
+    field => restoration(field.key, originals).size + restoration(field.value, originals).size
+  )
+}
+
+spec fn repeats_a_name(fields: [MapEntry<Text, Text>], originals: Originals) -> Bool {
+  any j in 0..fields.size {
+    any i in 0..j {
+      restoration(fields[i].key, originals) == restoration(fields[j].key, originals)
     }
   }
+}
 
-  claim if fails {
-    answer.entry_list().sum(field => restoration(field.value, originals).size) > max_restored_size
+pub fn restore_fields(answer: Fields, originals: Originals) -> Fields
+    fails TooLarge | RepeatedField {
+  // The client gets all of the answer's fields and no others, with each name and value restored.
+  claim if succeeds {
+    is_restoration_of(result.entry_list(), answer.entry_list(), originals)
+  }
+
+  claim if restored_size(answer.entry_list(), originals) > max_restored_size {
+    fails TooLarge
+  } else if repeats_a_name(answer.entry_list(), originals) {
+    fails RepeatedField
+  } else {
+    succeeds
   }
 
   var restored = Fields(), room = max_restored_size
-  for name, text in answer {
-    value = restore(text, originals, room)
+  fields = answer.entry_list()
+  for done, field in fields {
+    invariant room >= 0 and room == max_restored_size - restored_size(fields[..done], originals)
+    invariant restored.size <= done
+    invariant (restored.size < done) == repeats_a_name(fields[..done], originals)
+    invariant restored.size < done
+      or is_restoration_of(restored.entry_list(), fields[..done], originals)
+    invariant every known: Text {
+      restored.has(known)
+        == any i in 0..done { known.bytes == restoration(fields[i].key, originals) }
+    }
+
+    name = restore(field.key, originals, room)
+    room -= name.size
+    value = restore(field.value, originals, room)
     room -= value.size
     restored[name] = value
   }
 
+  // This comes last, since an answer that's also too large is refused for its size.
+  if restored.size < answer.size { fail RepeatedField {} }
   restored
 }
 
@@ -121,6 +164,7 @@ pub fn restore(text: Str, originals: Originals, max_size: Int) -> Text fails Too
   // **Only its own, and all of them,** however they're mixed with others.
   claim if succeeds { result.bytes == restoration(text, originals) }
   claim if fails { restoration(text, originals).size > max_size }
+  claim if succeeds and max_size >= 0 { result.size <= max_size }
 
   // An answer that has none of this request's stand-ins gains nothing, whatever others it has.
   claim if succeeds and (every known, _ in originals { not text.contains(known) }) {

@@ -19,12 +19,21 @@ test "an original isn't restored again" {
   expect restore(ann, Map.of_pairs([(ann, bo), (bo, "Bo")]), 100) == bo
 }
 
-test "an answer's fields share one limit on their restored size" {
+test "an answer's names and values share one limit on their restored size" {
   originals: Originals = Map.of_pairs([(ann, "x".repeat(max_restored_size / 2))])
-  var answer: Fields = Map.of_pairs([("first", ann), ("second", ann)])
+  var answer: Fields = Map.of_pairs([("", ann), (ann, "")])
   expect restore_fields(answer, originals).size == 2
 
-  answer["third"] = "!"
+  if each(true, false) { answer["!"] = "" } else { answer[ann] = "!" }
+  expect restore_fields(answer, originals) fails TooLarge {}
+}
+
+test "two names can't come out the same, and an answer that's also too large is refused for that" {
+  originals: Originals = Map.of_pairs([(ann, "Ann"), (bo, "x".repeat(max_restored_size / 2))])
+  var answer: Fields = Map.of_pairs([("Ann", bo), (ann, "")])
+  expect restore_fields(answer, originals) fails RepeatedField {}
+
+  answer[each(ann, "later")] = bo
   expect restore_fields(answer, originals) fails TooLarge {}
 }
 

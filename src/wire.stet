@@ -55,6 +55,7 @@ pub type RefusalCode =
   | timed_out          // No answer came in time.
   | abandoned          // The worker took the job, and left without answering.
   | answer_too_large   // The answer is over the limit, once it's restored.
+  | repeated_field     // Two of the answer's fields have the same name, once they're restored.
   | not_your_job       // The worker's connection doesn't hold that job.
   | too_late           // The job's client has stopped waiting.
 

@@ -169,13 +169,25 @@ def check_largest_job():
     assert [line["received"] for line in disclosures_about("C-wordy")] == job["records"]
 
 
+def name_in(records):
+    return records[0]["fields"]["name"]
+
+
 def check_largest_answer():
     shop, worker = Caller("shop"), Caller("worker")
     name = "\x01" * 4096  # JSON needs six bytes for each of these.
     repeats = MAX_RESTORED_SIZE // len(name)
     shop.send(ask([record("C-large", name, "")]))
-    worker.answer_next(lambda seen: {"name": seen[0]["fields"]["name"] * repeats})
-    assert shop.receive()["fields"] == {"name": name * repeats}
+    worker.answer_next(lambda seen: {name_in(seen): name_in(seen) * (repeats - 1)})
+    assert shop.receive()["fields"] == {name: name * (repeats - 1)}
+
+    shop.send(ask([record("C-large", name, "")]))
+    worker.answer_next(lambda seen: {name_in(seen) * repeats: ""})
+    assert shop.receive()["fields"] == {name * repeats: ""}
+
+    shop.send(ask([record("C-large", name, "")]))
+    worker.answer_next(lambda seen: {"!": name_in(seen) * repeats})
+    assert shop.receive() == {"type": "error", "code": "answer_too_large"}
 
 
 def check_many_callers(clients=50, workers=10, requests_each=20):
