@@ -13,6 +13,7 @@
       "email": "replace",
       "age": {"coarsen": {"band": 10}},
       "product": "keep",
+      "gift": "ignore",
       "message": "free_text"
     },
     "deliveries": {

@@ -451,6 +451,31 @@ test "two field names that come out the same are an error for the client, and no
   })
 }
 
+const no_box = "It was not delivered and there was no box"
+
+fn relay_no_box() -> Taken {
+  relay("shop", "sortly_1", smith([("gift", "no"), ("status", "delivered"), ("message", no_box)]))
+}
+
+test "an ignored field isn't sent or looked for, and needn't be there" {
+  with_treatments(smith_purpose + `,"gift":"ignore","status":"ignore"`, () => {
+    job = relay_no_box()
+    expect job.field("message") == no_box
+    expect not job.line.contains("gift") and not job.line.contains("status")
+    job.expect_restored("message", no_box)
+
+    email = "js85@example.com"
+    second = relay("shop", "sortly_1", smith([("status", email), ("message", "I'm {email}")]))
+    expect second.dotted("message") == "I'm •"
+  })
+}
+
+test "a removed or unlisted field is looked for, however harmless it is" {
+  with_treatments(smith_purpose + each("", `,"gift":"remove","status":"remove"`), () => {
+    expect relay_no_box().dotted("message") == "It was not • and there was • box"
+  })
+}
+
 // ## Who may do what
 
 test "no role can use another's commands" {

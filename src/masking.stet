@@ -104,9 +104,9 @@ spec fn is_as_allowed(
 ) -> Bool {
   value = given else return shown is none
   treatment = naming.purpose.get(field) else :remove
-  text = shown else return treatment is :remove
+  text = shown else return treatment is :remove | :ignore
   match treatment {
-    :remove => false
+    :remove | :ignore => false
     :replace | :replace_words => text.bytes == naming.field_stand_in(field)
     :keep | :free_text => is_scrubbed(text, value, value.size, values, naming)
     :coarsen(coarsening) => coarsening.apply(value) is some(coarse) and match coarsening {
@@ -129,7 +129,7 @@ spec fn readable(record: Record, field: Text, purpose: Purpose) -> Text? {
   match try purpose.get(field) {
     :keep | :free_text => value
     :coarsen(coarsening) => coarsening.apply(value)
-    :remove | :replace | :replace_words => none
+    :remove | :ignore | :replace | :replace_words => none
   }
 }
 
@@ -164,7 +164,9 @@ spec fn passes_on(
 }
 
 spec fn is_sent(record: Record, field: Text, purpose: Purpose) -> Bool {
-  record.fields.has(field) and purpose.get(field) is some(treatment) and treatment is not :remove
+  record.fields.has(field)
+    and purpose.get(field) is some(treatment)
+    and treatment is not :remove | :ignore
 }
 
 // A request is refused for just these reasons.
@@ -221,7 +223,7 @@ fn secrets_of(records: [Record], purpose: Purpose) -> Secrets {
           in_free_text.add_words_of(value)
         }
         :coarsen(_) | :remove => in_free_text.add(value, :whole_words)
-        :keep | :free_text | :replace => {}
+        :keep | :free_text | :ignore | :replace => {}
       }
     }
   }
@@ -311,7 +313,7 @@ fn mask_record(
   MaskedRecord { customer: stand_ins.stand_in(customer_label, namer.naming.tag), fields }
 }
 
-// Returns none if the field is removed.
+// Returns none if the field isn't sent.
 fn treat(
   field: Name,
   value: Text,
@@ -341,7 +343,7 @@ fn treat(
   claim identical(namer.naming, old namer.naming)
 
   match treatment {
-    :remove => none
+    :remove | :ignore => none
     :replace | :replace_words => stand_ins.stand_in(field, namer.naming.tag)
     :keep => scrubbing.scrub(value, value.size, secrets.replaced, secrets.in_any_field, edit namer)
     :free_text =>

@@ -10,6 +10,7 @@ fn purpose() -> Purpose {
     ("age", :coarsen(:band(10))),
     ("city", :coarsen(:first(5))),
     ("card", :remove),
+    ("gift", :ignore),
     ("parcels", :keep),
     ("note", :free_text),
   ])
@@ -201,6 +202,23 @@ test "both parts of what could be a broken tag are hidden, even if one is a repl
   expect seen([ann]) == [blanks + `"note":"[address:B], [hidden-3-R:B]"}`]
   expect seen([record("C-1", [("address", short), ("note", "{long}, {short}")])])
     == [blanks + `"note":"[hidden-3-R:B], [address:B]"}`]
+}
+
+test "an ignored value makes no difference, even where it recurs or is another field's too" (
+  gift: List<Scrap>,
+  other: List<Scrap>,
+) {
+  value = text_of(gift)
+  text = "{value} {text_of(other)} {value}"
+  field = each("name", "address", "card", "phone", "product")
+  var ann = record("C-1", [("city", value), ("parcels", text), ("note", text)])
+  var bo = record("C-2", [("note", text)])
+  ann.fields[field] = if each(true, false) { value } else { text_of(other) }
+  without = masked([ann, bo])
+
+  ann.fields["gift"] = value
+  bo.fields["gift"] = text
+  expect masked([ann, bo]) == without
 }
 
 fn seen_with_card(customer: Str, address: Str, card: Str) -> List<Text> {

@@ -2,13 +2,13 @@
 // calls this code.
 part of masking
 
-// Whether two records differ at most in values that are replaced or removed, and in the detail that
-// coarsening drops.
+// Whether two records differ at most in values that are replaced, removed or ignored, and in the
+// detail that coarsening drops.
 spec fn look_alike(one: Record, other: Record, purpose: Purpose) -> Bool {
   one.customer == other.customer and every field: Text {
     (first, second) = (one.fields.get(field), other.fields.get(field))
     match purpose.get(field) else :remove {
-      :remove => true
+      :remove | :ignore => true
       :replace | :replace_words => (first is none) == (second is none)
       :keep | :free_text => first == second
       :coarsen(coarsening) => match (first, second) {
