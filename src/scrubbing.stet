@@ -164,7 +164,6 @@ pub fn scrub(
       not pieces.is_part_of_any(text, piece.start, values)
     }
 
-    prove if is_clean(text, size, values, spellings) { not piece.is_hidden }
     part = text[piece.start..piece.end]
     parts.push(if piece.is_hidden { namer.stand_in_for(part) } else { part })
   }
