@@ -1,7 +1,7 @@
 # Notes
 
 ## Open questions
-- **Should one mention be read partly as a link and partly not?** It isn't: the second search undoes every escape. So "12 Acacia" is found in `%12 Acacia` and in `12%20Acacia`, but not in `%12%20Acacia`, where `%12` is read as an escape too. A well-formed link has `%25` there, and is found.
+- **Should `+(44) 7700 900123` and `4111+1111+1111+1111` be hidden?** They aren't. A phone number has to follow its `+` directly, and a `+` isn't read as a space, though a web form's link writes one that way.
 
 ## Rules that must always hold
 1. A value that's marked for replacement never reaches a worker, even inside free text.
@@ -12,12 +12,15 @@
 6. Only the retailer's clients send requests, only officers read the list, and a worker gets only the requests for its own firm and purpose.
 7. What's in an ignored field makes no difference to a worker.
 8. Cutting a field never shows more than four characters of a replaced value in it.
+9. In free text, and in a field that's cut to more than four characters, no part of a detail of a listed kind reaches a worker.
+10. Listing a kind, or changing `"replace"` to `"replace_address"`, never uncovers text that was hidden.
+11. A purpose that lists no kind and has no `"replace_address"` gets nothing hidden or labelled by shape, or for being part of an address.
 
 ## Other rules
 - A customer's stand-in lasts for good with each firm and purpose, so a firm can tell that a complaint is a repeat.
 - A firm that works for two purposes gets different stand-ins for each, so it can't join what they tell it.
 - A field's stand-in stays the same when its value changes. If this request has it too, it belongs to this request, wherever the worker first saw it, and is restored to the value in this request.
-- Only values that come with the request are looked for. A neighbour's name in a complaint gets through, and so does an old address.
+- Apart from details of the listed kinds, only values that come with the request are looked for. A neighbour's name in a complaint gets through, and so does an old address.
 - If two purposes keep the same order number, or the same free text, their firms can link their records by it. That's a matter for the officers' policy.
 - An ignored field isn't sent and needn't be present. Its value is only hidden in a text if it would be without that field. A removed or unlisted field's value is always hidden in free text.
 - Each record has to include every field that its purpose replaces, even if it's blank, since the relay can't hide a name that it wasn't given.
@@ -30,7 +33,13 @@
 - A name's words are hidden whole and in their punctuated parts, as "OBrien" and "Brien" are for O'Brien. In Thai, Lao, Khmer, Burmese and Japanese kana, which have no spaces, any three letters in a row from a name's word are hidden too.
 - Each Chinese character or Korean syllable of a name is hidden wherever it is, since one may be a whole surname. Six bytes are only three Cyrillic letters or two Hindi ones, so Яна hides "меня на". That takes everyday words too, but names outside the Latin alphabet are to be hidden no less than this.
 - A field that's exactly a replaced value gives its start only if the policy asks for four characters or fewer, which allows a year of birth. Anywhere else, a value that a cut goes through is hidden, even in a field that's the same date written another way. The stand-in is restored to the part before the cut.
-- A text is searched as it's written, and again with one layer of a link's escapes undone. A `%` that doesn't begin the escapes of a UTF-8 character is ordinary text. What's hidden is restored with its escapes.
+- A text is searched as it's written, and again with one layer of a link's escapes undone. A `%` that doesn't begin the escapes of a UTF-8 character is ordinary text. What's hidden is restored with its escapes. A mention isn't read partly as a link and partly not, so "12 Acacia" isn't found in `%12%20Acacia`.
+- In a detail, letters and digits may be of any script, though an IBAN's letters are A to Z. Any white space is a space, CR LF is one line break, and any dash may be in a number. A full-width character is read as its plain one, and `’` as `'`. An IBAN's groups may have any amount of white space between them.
+- An opening bracket goes with a phone number only if it's right before the number or its `+`.
+- A cut field is searched whole, and again as it's cut. So the start of a longer number is hidden if the cut makes it fit a kind.
+- Finds that overlap or touch make one stand-in, whose label goes by the text that it's restored to. A replaced value of the record's own, or another spelling of one, has its field's label. Anything else has the first of `phone`, `card`, `iban` and `email` that's listed and covers all of it, even if it's a replaced value that's escaped or cut short. Failing that, a word of the record's own name has that field's label, and the rest, like part of an address, is `hidden`.
+- Within a record, the same text with the same label gets the same stand-in. A kept field isn't searched for shapes, so another customer's email address is `hidden` there and `email` in free text.
+- An address's words are also divided by the commas of other scripts: `，`, `、` and `،`.
 - A band that has a replaced value in it, as `30..39` has an id of 9, gets one stand-in for all of it, since either end would give away the other.
 - A word in a request that could be a tag, with 16 consonants in a row, is hidden. So are two words that have 16 across the break between them, even if one is a hidden value, so a worker may learn that a value begins or ends with many consonants. A word that's next to a whole tag is left, unless it's all consonants.
 - A stand-in may have a value in it by chance, as `[name:…]` has "name" or "a". It's made without looking at the value, so that gives nothing away.
