@@ -2,8 +2,9 @@
 // the request's records.
 import unicode
 import ./pieces { Span }
+import ./words
 
-pub type Kind = phone | card
+pub type Kind = phone | card | iban | email
 
 pub data Detail { kind: Kind, span: Span }
 
@@ -20,6 +21,8 @@ pub fn find(text: Str, kinds: [Kind]) -> List<Detail> {
       found = match kind {
         :phone => phone_at(outline.symbols, at)
         :card => card_at(outline.symbols, at)
+        :iban => iban_at(outline.symbols, at)
+        :email => email_at(outline.symbols, at)
       }
 
       if found is some(span) {
@@ -39,15 +42,25 @@ type Outline {
   written_at: List<Size> = [],  // Where each symbol was written, and then where the text ended.
 }
 
+// Letters are in lower case. These stand for the characters that have no symbol of their own.
+const other_letter: u8 = 'L'
+const other_dash: u8 = '~'
 const other_symbol: u8 = '?'
+
+const punctuation = ascii_set(".()+-_'@")
 const digit_symbols = ascii_set("0123456789")
-const punctuation = ascii_set(".()+-")
+const letter_symbols = ascii_set_where(symbol => symbol.is_letter())
+const word_symbols = ascii_set_where(symbol => is_word_symbol(symbol))
+
+fn is_word_symbol(symbol: u8) -> Bool { symbol.is_letter() or symbol.is_digit() }
 
 fn Outline.new(text: Str) -> Outline {
   var outline = Outline {}
   for (at, char) in unicode.char_indices(text) {
     if char == '\n' and text[..at].ends_with("\r") { continue }  // CR LF is one line break.
-    outline.symbols.push(symbol_of(char))
+    is_accent =
+      words.is_mark(char) and follows(outline.symbols, outline.symbols.size, letter_symbols)
+    outline.symbols.push(if is_accent { other_letter } else { symbol_of(char) })
     outline.written_at.push(at)
   }
 
@@ -62,11 +75,17 @@ fn Outline.as_written(self, span: Span) -> Span {
 fn symbol_of(char: Char) -> u8 {
   if char.is_space() { return ' ' }
   if ascii_of(char) is some(byte) {
-    return if byte.is_digit() or punctuation.has(byte) { byte } else { other_symbol }
+    return if is_word_symbol(byte) or punctuation.has(byte) {
+      byte.lower_ascii()
+    } else {
+      other_symbol
+    }
   }
 
   if unicode.digit_value(char) is some(digit) { return '0' + u8(digit) }
-  if unicode.category(char) is :dash_punctuation or char == '−' { '-' } else { other_symbol }
+  if unicode.is_letter(char) { return other_letter }
+  if unicode.category(char) is :dash_punctuation or char == '−' { return other_dash }
+  if char == '’' { '\'' } else { other_symbol }
 }
 
 // Returns none unless it's an ASCII character, or the full-width form of one.
@@ -82,7 +101,7 @@ fn follows(text: [u8], at: Size, set: AsciiSet) -> Bool { at > 0 and set.has(tex
 
 // ## Numbers
 
-const separators = ascii_set(" -.()")
+const separators = ascii_set_where(symbol => " -.()".has(symbol) or symbol == other_dash)
 const max_separators = 3
 
 // Returns the end of the longest number at `start` that has the right digits.
@@ -138,4 +157,74 @@ fn passes_luhn(digits: [u8]) -> Bool {
   }
 
   total % 10 == 0
+}
+
+// ## IBANs
+
+const min_iban_size = 15
+const max_iban_size = 34
+const group_size = 4
+
+fn iban_at(text: [u8], start: Size) -> Span? {
+  if follows(text, start, word_symbols) { return none }
+
+  var code = List<u8>(), longest: Span? = none, at = start
+  loop {
+    end = text.skip(at, word_symbols)
+    size = end - at
+    is_solid_or_grouped = at == start or size <= group_size
+    if size == 0 or not is_solid_or_grouped or code.size + size > max_iban_size { return longest }
+    code.extend(text[at..end])
+    if is_iban(code) { longest = Span { start, end } }
+
+    if size != group_size { return longest }
+    at = text.skip(end, " ")
+  }
+}
+
+fn is_iban(code: [u8]) -> Bool {
+  code.size >= min_iban_size
+    and code[..2].all(symbol => symbol.is_letter())
+    and code[2..4].all(symbol => symbol.is_digit())
+    and not code.has(other_letter)
+    and remainder_of(concat([code[4..], code[..4]])) == 1
+}
+
+// Reads the code as one number, with 10 for A and 35 for Z, and divides it by 97.
+fn remainder_of(code: [u8]) -> Int {
+  var remainder = 0
+  for symbol in code {
+    value = Int(symbol.to_digit(36) else panic("a code has only letters and digits"))
+    remainder = (remainder * (if value < 10 { 10 } else { 100 }) + value) % 97
+  }
+
+  remainder
+}
+
+// ## Email addresses
+
+const mailbox_symbols = ascii_set_where(symbol => is_word_symbol(symbol) or "._+-'".has(symbol))
+const part_symbols = ascii_set_where(symbol => is_word_symbol(symbol) or symbol == '-')
+
+// The address has its `@` at `at`.
+fn email_at(text: [u8], at: Size) -> Span? {
+  if text[at] != '@' { return none }
+
+  var first = at
+  while follows(text, first, mailbox_symbols) { first -= 1 }
+  start = first + try text[first..at].find_in(word_symbols)
+  Span { start, end: try end_of_domain(text, at + 1) }
+}
+
+// Returns the end of the longest domain at `start`.
+fn end_of_domain(text: [u8], start: Size) -> Size? {
+  var longest: Size? = none, at = start
+  loop {
+    end = text.skip(at, part_symbols)
+    if end == at { return longest }
+    if at != start and text[at].is_letter() { longest = at + text[at..end].trim_chars("-").size }
+
+    if text.get(end) != '.' { return longest }
+    at = end + 1
+  }
 }

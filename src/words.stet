@@ -44,7 +44,7 @@ fn kind_of(char: Char) -> CharKind {
   if fold(char).is_empty() { :gap } else { :sign }
 }
 
-fn is_mark(char: Char) -> Bool {
+pub fn is_mark(char: Char) -> Bool {
   unicode.category(char) is :nonspacing_mark | :spacing_mark | :enclosing_mark
 }
 
