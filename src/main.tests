@@ -3,7 +3,7 @@ import json
 import tasks
 import server/scenarios {
   checkpoint, close, count_writes_containing, power_loss, send_sigterm, set_disk_fault, start, wait,
-  write_bytes,
+  write_bytes, write_file,
 }
 
 with scenarios
@@ -316,13 +316,20 @@ const smith_purpose = `"name":"replace_words","email":"replace","address":"repla
   + `"message":"free_text"`
 
 // Signs everyone in, under the example's policy with these treatments for complaints.
-fn with_treatments(treatments: Str, scenario: fn()) {
-  example = json.parse(policy_json)
-  purposes = "\{\"complaints\":\{{treatments}\},\"deliveries\":\{\}\}"
-  with_policy("\{\"callers\":{example.at("callers").json()},\"purposes\":{purposes}\}", () => {
+fn with_treatments(treatments: Str, scenario: fn()) { with_rules(treatments, "", scenario) }
+
+// The same, with some more members at the end of the policy.
+fn with_rules(treatments: Str, more: Str, scenario: fn()) {
+  with_policy(policy_with(treatments, more), () => {
     sign_in_all()
     scenario()
   })
+}
+
+fn policy_with(treatments: Str, more: Str) -> Text {
+  example = json.parse(policy_json)
+  purposes = "\{\"complaints\":\{{treatments}\},\"deliveries\":\{\}\}"
+  "\{\"callers\":{example.at("callers").json()},\"purposes\":{purposes}{more}\}"
 }
 
 const smith_address = "12 Acacia Avenue, Leeds LS6 2AB"
@@ -473,6 +480,92 @@ test "an ignored field isn't sent or looked for, and needn't be there" {
 test "a removed or unlisted field is looked for, however harmless it is" {
   with_treatments(smith_purpose + each("", `,"gift":"remove","status":"remove"`), () => {
     expect relay_no_box().dotted("message") == "It was not • and there was • box"
+  })
+}
+
+// ## Details that Ann Lee writes in her own way
+
+const lee_purpose = `"name":"replace_words","email":"replace","address":"replace",`
+  + `"order":"keep","town":"keep","subject":{"coarsen":{"first":30}},`
+  + `"postcode":{"coarsen":{"first":3}},"message":"free_text"`
+
+const detect_all = `,"detect":{"complaints":["phone","card","iban","email"]}`
+
+// Ann Lee's record, with some fields added or changed.
+fn lee(changes: [(Str, Str)]) -> Text {
+  own: List<(Str, Str)> = [
+    ("name", "Ann Lee"),
+    ("email", "ann@example.com"),
+    ("address", "12 Acacia Avenue, Milton Keynes MK9 2AB"),
+  ]
+  var fields = Map<Text, Text>()
+  for (field, value) in own + changes { fields[field] = value }
+  "\{\"customer\":\"C-1001\",\"fields\":{json.encode(fields)}\}"
+}
+
+fn relay_message(message: Str) -> Taken { relay("shop", "sortly_1", lee([("message", message)])) }
+
+const ring_me = "Ring +44 (0)7700 900123 or (0113) 496 0000. Card 4111-1111-1111-1111, "
+  + "IBAN gb82 west 1234 5698 7654 32."
+
+test "details are hidden by their shape, restored as written, and listed as they were sent" {
+  with_rules(lee_purpose, detect_all, () => {
+    since = checkpoint()
+    job = relay_message(ring_me)
+    expect job.dotted("message") == "Ring • or •. Card •, IBAN •."
+    job.expect_restored("message", ring_me)
+
+    listed = json.parse(send("olga", list_ann).lines()[0])
+    expect listed.at("received").at("fields").at("message").text() == job.field("message")
+    for detail in ["7700 900123", "496 0000", "4111-1111", "1234 5698"] {
+      expect count_writes_containing(detail) == 0 and not since.was_logged(detail)
+    }
+  })
+}
+
+test "what doesn't fit a kind is left" {
+  with_rules(lee_purpose, detect_all, () => {
+    message = "Order 551234 of 09/01/2027, 2@4.99, card 4111 1111 1111 1112, parcel JD012345678GB"
+    expect relay_message(message).field("message") == message
+  })
+}
+
+// Returns what the worker got for the card in `ring_me`.
+fn Taken.card(self) -> Text { @field("message").split(' ').list()[5].trim_suffix(",") }
+
+test "a detail is restored in its own request only" {
+  with_rules(lee_purpose, detect_all, () => {
+    first = relay_message(ring_me)
+    first.expect_restored("message", ring_me)
+    second = relay_message(ring_me)
+    (earlier, own) = (first.card(), second.card())
+    expect send("sortly_1", answer(second.id, "{earlier} {own}")) == accepted
+    expect receive("shop") == answer(second.id, "{earlier} 4111-1111-1111-1111")
+  })
+}
+
+test "a purpose loses just the kinds that it lists" {
+  with_rules(lee_purpose, `,"detect":{"complaints":["card"],"deliveries":["phone"]}`, () => {
+    expect relay_message(ring_me).dotted("message") == ring_me.replace("4111-1111-1111-1111", "•")
+  })
+}
+
+test "a purpose that lists no kind loses nothing by its shape" {
+  more = each("", `,"detect":{"complaints":[]}`, `,"detect":{"deliveries":["phone"]}`)
+  with_rules(lee_purpose, more, () => { expect relay_message(ring_me).field("message") == ring_me })
+}
+
+test "the relay doesn't start with an unknown kind or purpose to detect, and says why" {
+  (more, reason) = each(
+    (`,"detect":{"complaints":["card","fax"]}`, "must be phone, card, iban or email"),
+    (`,"detect":{"refunds":["card"]}`, "refunds"),
+  )
+  with_server(() => {
+    send_sigterm()
+    write_file("policy.json", policy_with(lee_purpose, more))
+    since = checkpoint()
+    start([])
+    expect since.exit_codes() == [2] and since.was_logged(reason)
   })
 }
 

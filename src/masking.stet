@@ -5,32 +5,44 @@ import ./naming { Naming }
 import ./policy { customer_label, Name, Purpose, Treatment }
 import ./record { Fields, MaskedRecord, Record }
 import ./scrubbing { is_scrubbed, Namer, Spellings }
+import ./shapes { Kind }
 import ./stand_ins { Originals, Tag }
 
 // Why a request can't be masked.
 pub type Fault = repeated_customer | missing_field(Name) | cannot_coarsen(Name)
 
-// The most characters that a field may give if it's just a replaced value. It's enough for a year.
+// The most characters in a short cut. That's enough for a year or a postcode's start, which are
+// given even if the field is just a replaced value, or has a detail's shape.
 const max_start_length = 4
 
 // What's hidden wherever it recurs, in any record of the request.
 data Secrets {
   replaced: List<Text>,
   in_any_field: Spellings,  // The replaced values.
-  in_free_text: Spellings,  // Those, and the ones that are coarsened or removed.
+  in_long_cut: Spellings,   // Those, and the kinds of detail that the purpose detects.
+  in_free_text: Spellings,  // Those, and the values that are coarsened or removed.
+}
+
+fn Secrets.in_cut(self, length: Int) -> read Spellings {
+  if length <= max_start_length { @in_any_field } else { @in_long_cut }
 }
 
 // `records` is for the worker, and `originals` is for restoring its answer.
 pub data Masked { records: List<MaskedRecord>, originals: Originals }
 
 // `tags` has the tag of each record's customer, and `request_tag` is new for each request.
-pub fn mask(records: [Record], tags: [Tag], request_tag: Tag, purpose: Purpose) -> Masked
-    fails Fault {
+pub fn mask(
+  records: [Record],
+  tags: [Tag],
+  request_tag: Tag,
+  purpose: Purpose,
+  kinds: [Kind],
+) -> Masked fails Fault {
   require tags.size == records.size
 
   // **No leak, and no more than the purpose allows.** Each record is made from its own customer's
   // fields and stand-ins, without the id or the replaced values of any record.
-  spec found = secrets_of(records, purpose)
+  spec found = secrets_of(records, purpose, kinds)
   spec values = found.replaced
   claim if succeeds {
     result.records.size == records.size
@@ -58,7 +70,7 @@ pub fn mask(records: [Record], tags: [Tag], request_tag: Tag, purpose: Purpose) 
   // Two records for one customer would give one stand-in two meanings.
   if repeats_a_customer(records) { fail Fault.repeated_customer }
 
-  secrets = secrets_of(records, purpose)
+  secrets = secrets_of(records, purpose, kinds)
   var masked = Masked { records: [], originals: Map() }
   for i, record in records {
     var namer = Namer(Naming { tag: tags[i], request_tag, purpose: proof_only(purpose) })
@@ -141,7 +153,7 @@ spec fn Secrets.are_absent(self, text: Text, value: Text, treatment: Treatment?)
       searched(value, length, text, @replaced),
       text.size,
       @replaced,
-      @in_any_field,
+      @in_cut(length),
     )
     else => scrubbing.is_clean(text, text.size, @replaced, @in_any_field)
   }
@@ -205,30 +217,37 @@ fn repeats_a_customer(records: [Record]) -> Bool {
   false
 }
 
-fn secrets_of(records: [Record], purpose: Purpose) -> Secrets {
+fn secrets_of(records: [Record], purpose: Purpose, kinds: [Kind]) -> Secrets {
   claim every record in records { has_replaced_values(result.replaced, record, purpose) }
 
   replaced = replaced_values(records, purpose)
-  var in_any_field = Spellings(), in_free_text = Spellings()
-  for value in replaced {
-    in_any_field.add(value, :inside_words)
-    in_free_text.add(value, :inside_words)
+  var in_any_field = Spellings()
+  for value in replaced { in_any_field.add(value, :inside_words) }
+  for name in values_treated(records, purpose, treatment => treatment is :replace_words) {
+    in_any_field.add_words_of(name)
   }
 
+  var in_long_cut = in_any_field
+  in_long_cut.kinds = kinds
+
+  var in_free_text = in_long_cut
+  for value in values_treated(records, purpose, treatment => treatment is :coarsen(_) | :remove) {
+    in_free_text.add(value, :whole_words)
+  }
+
+  Secrets { replaced, in_any_field, in_long_cut, in_free_text }
+}
+
+// Returns the value of each field whose treatment passes the test.
+fn values_treated(records: [Record], purpose: Purpose, test: fn(Treatment) -> Bool) -> List<Text> {
+  var values = List<Text>()
   for record in records {
     for field, value in record.fields {
-      match purpose.get(field) else :remove {
-        :replace_words => {
-          in_any_field.add_words_of(value)
-          in_free_text.add_words_of(value)
-        }
-        :coarsen(_) | :remove => in_free_text.add(value, :whole_words)
-        :keep | :free_text | :ignore | :replace => {}
-      }
+      if test(purpose.get(field) else :remove) { values.push(value) }
     }
   }
 
-  Secrets { replaced, in_any_field, in_free_text }
+  values
 }
 
 fn replaced_values(records: [Record], purpose: Purpose) -> List<Text> {
@@ -356,7 +375,7 @@ fn treat(
           // may give its start.
           gives_start = length <= max_start_length and secrets.replaced.has(value.trim())
           whole: Str = if gives_start { coarse } else { value.trim() }
-          scrubbing.scrub(whole, coarse.size, secrets.replaced, secrets.in_any_field, edit namer)
+          scrubbing.scrub(whole, coarse.size, secrets.replaced, secrets.in_cut(length), edit namer)
         }
         :band(_) =>
           scrubbing.scrub_whole(coarse, secrets.replaced, secrets.in_any_field, edit namer)

@@ -24,7 +24,7 @@ fn record(customer: Str, fields: [(Str, Str)]) -> Record {
 }
 
 fn masked(records: [Record]) -> Masked {
-  mask(records, tags[..records.size], request_tag, purpose())
+  mask(records, tags[..records.size], request_tag, purpose(), [])
 }
 
 // Returns what a worker sees of each record, with the tags shortened to B, C and R.
@@ -276,7 +276,7 @@ test "a field that's just a replaced value gives its start only if that's up to 
   var cutting = purpose()
   cutting["city"] = :coarsen(:first(length))
   ann = record("C-1", [("address", "Åland Road"), ("city", " Åland Road")])
-  shown = mask([ann], tags[..1], request_tag, cutting).records[0].fields.get("city")
+  shown = mask([ann], tags[..1], request_tag, cutting, []).records[0].fields.get("city")
   expect shown == match length {
     1..=4 => copy ["Å", "Ål", "Åla", "Ålan"][length - 1]
     5..=9 => "[hidden-3-{request_tag}:{tags[0]}]"

@@ -3,6 +3,7 @@ import io
 import json { Json }
 import server/config
 import ./coarsening { Coarsening }
+import ./shapes { Kind }
 
 const name_bytes = ascii_set("abcdefghijklmnopqrstuvwxyz0123456789_")
 
@@ -34,7 +35,12 @@ pub type Purpose = Map<Name, Treatment>
 // The stand-in for a customer's id has this label, so no field can.
 pub const customer_label = "customer"
 
-pub data Policy { callers: Map<Text, Role>, purposes: Map<Name, Purpose> }
+pub data Policy {
+  callers: Map<Text, Role>,
+  purposes: Map<Name, Purpose>,
+  detect: Map<Name, List<Kind>> = Map(),  // The details that each purpose hides by their shape.
+}
+
 pub Policy is Json
 
 // Reads the policy, which has to give a role to each of `token_owners`.
@@ -62,6 +68,12 @@ fn Policy.fault(self, token_owners: [Text]) -> LogLine? {
 
   for name, purpose in @purposes {
     if purpose.has(customer_label) { return "the purpose {name} can't list the customer's id" }
+  }
+
+  for name, _ in @detect {
+    if not @purposes.has(name) {
+      return "{name} is in detect, but isn't among the policy's purposes"
+    }
   }
 
   none

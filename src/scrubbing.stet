@@ -2,11 +2,16 @@
 import ./links
 import ./naming { Naming, other_label }
 import ./pieces { Piece }
+import ./shapes { Detail, Kind }
 import ./stand_ins { Originals }
 import ./words { Reach, ShortNames, Sought, Words }
 
-// Values to look for in a text, however they're written there.
-pub type Spellings { sought: Set<Sought> = Set(), short_names: ShortNames = ShortNames() }
+// Values and kinds of detail to look for in a text, however they're written there.
+pub type Spellings {
+  sought: Set<Sought> = Set(),
+  short_names: ShortNames = ShortNames(),
+  pub kinds: List<Kind> = [],
+}
 
 pub fn Spellings.new() -> Spellings { Spellings {} }
 
@@ -46,6 +51,26 @@ fn Spellings.find_before(self, text: Str, size: Size, values: [Text]) -> List<pi
   }
 
   spans
+}
+
+// Searches the text as it's written, and again as a link is read.
+fn details_in(text: Str, kinds: [Kind]) -> List<Detail> {
+  if kinds.is_empty() { return [] }
+
+  details = shapes.find(text, kinds)
+  link = links.unescape(text) else return details
+  details + shapes.find(link.text, kinds)
+    .map(detail => Detail { ..detail, span: link.as_written(detail.span.start, detail.span.end) })
+}
+
+// Returns the details in the first `size` bytes, and those that start there and run on past them.
+fn details_before(text: Str, size: Size, kinds: [Kind]) -> List<Detail> {
+  var details = details_in(text[..size], kinds)
+  if size < text.size {
+    details.append(details_in(text, kinds).filter(detail => detail.span.start < size))
+  }
+
+  details
 }
 
 // Makes the stand-ins in one customer's record. They all have that customer's tag, even where they
@@ -125,8 +150,8 @@ spec fn shows(part: [u8], piece: Piece, text: [u8], values: [Text], naming: Nami
     and every index in piece.start..piece.end { not pieces.is_part_of_any(text, index, values) }
 }
 
-// Whether none of the text's first `size` bytes is part of a value, and the search for other
-// spellings finds nothing there.
+// Whether none of the text's first `size` bytes is part of a value, and the searches for other
+// spellings and for shapes find nothing there.
 pub spec fn is_clean(text: Str, size: Size, values: [Text], spellings: Spellings) -> Bool {
   (every index in 0..size { not pieces.is_part_of_any(text, index, values) })
     and spellings.count_before(text, size, values) == 0
@@ -134,7 +159,7 @@ pub spec fn is_clean(text: Str, size: Size, values: [Text], spellings: Spellings
 
 // This is optional so that a claim can use it without knowing that the search returns.
 fn Spellings.count_before(self, text: Str, size: Size, values: [Text]) -> Size? {
-  @find_before(text, size, values).size
+  @find_before(text, size, values).size + details_before(text, size, @kinds).size
 }
 
 // Returns the first `size` bytes of the text. It hides each of `values` wherever its exact bytes
@@ -151,7 +176,9 @@ pub fn scrub(
   claim if is_clean(text, size, values, spellings) { result.bytes == text.bytes[..size] }
   claim identical(namer.naming, old namer.naming)
 
-  cut = pieces.split(text, size, values, spellings.find_before(text, size, values))
+  details = details_before(text, size, spellings.kinds)
+  found = spellings.find_before(text, size, values) + details.map(detail => detail.span)
+  cut = pieces.split(text, size, values, found)
   var parts = List<Text>()
   for done, piece in cut {
     invariant parts.size == done

@@ -1,20 +1,20 @@
 // Finds the details that can be told by their shape, such as a phone number that isn't in any of
 // the request's records.
+import json { Json }
 import unicode
 import ./pieces { Span }
 import ./words
 
 pub type Kind = phone | card | iban | email
+pub Kind is Json
 
 pub data Detail { kind: Kind, span: Span }
 
 // Returns the longest detail of each kind that begins at each place. Any other is inside one of
 // those.
 pub fn find(text: Str, kinds: [Kind]) -> List<Detail> {
-  var details = List<Detail>()
-  if kinds.is_empty() { return details }
-
   outline = Outline(text)
+  var details = List<Detail>()
   for kind in Kind.all {
     if not kinds.has(kind) { continue }
     for at in 0..outline.symbols.size {

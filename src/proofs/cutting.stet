@@ -21,13 +21,14 @@ pub proof fn a_cut_shows_four_characters_at_most(
   tags: [Tag],
   request_tag: Tag,
   purpose: Purpose,
+  kinds: [Kind],
   i: Size,
   field: Text,
 ) {
   require tags.size == records.size, i < records.size
 
-  claim if mask(records, tags, request_tag, purpose) returns masked
-      and secrets_of(records, purpose) returns secrets
+  claim if mask(records, tags, request_tag, purpose, kinds) returns masked
+      and secrets_of(records, purpose, kinds) returns secrets
       and purpose.get(field) is some(:coarsen(coarsening))
       and coarsening is :first(_)
       and records[i].fields.get(field) is some(value)

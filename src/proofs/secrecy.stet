@@ -43,27 +43,28 @@ pub proof fn hidden_values_make_no_difference(
   tags: [Tag],
   request_tag: Tag,
   purpose: Purpose,
+  kinds: [Kind],
 ) {
   require one.size == tags.size and other.size == tags.size
   require every i, record in one { look_alike(record, other[i], purpose) }
 
   // If one request is accepted, the other isn't refused.
-  claim if mask(one, tags, request_tag, purpose) returns _ { not is_refused(other, purpose) }
+  claim if mask(one, tags, request_tag, purpose, kinds) returns _ { not is_refused(other, purpose) }
 
   // A worker is sent the same records for both.
   // - That's only if no secret recurs in a text that's passed on. If one does, the worker sees a
   //   stand-in there, and it's only tested that the stand-in is the same for any value.
-  claim if mask(one, tags, request_tag, purpose) returns first
-      and mask(other, tags, request_tag, purpose) returns second
-      and secrets_of(one, purpose) returns secrets
-      and secrets_of(other, purpose) returns other_secrets
+  claim if mask(one, tags, request_tag, purpose, kinds) returns first
+      and mask(other, tags, request_tag, purpose, kinds) returns second
+      and secrets_of(one, purpose, kinds) returns secrets
+      and secrets_of(other, purpose, kinds) returns other_secrets
       and nothing_recurs(one, secrets, purpose)
       and nothing_recurs(other, other_secrets, purpose) {
     every i in 0..tags.size { read_the_same(first.records[i], second.records[i]) }
   }
 
-  if mask(one, tags, request_tag, purpose) returns first
-      and secrets_of(one, purpose) returns secrets {
+  if mask(one, tags, request_tag, purpose, kinds) returns first
+      and secrets_of(one, purpose, kinds) returns secrets {
     prove not has_repeats(other)
     prove every i in 0..tags.size { not is_unfit(other[i], purpose) } by {
       stays_fit(
@@ -75,8 +76,8 @@ pub proof fn hidden_values_make_no_difference(
       )
     }
 
-    if mask(other, tags, request_tag, purpose) returns second
-        and secrets_of(other, purpose) returns other_secrets
+    if mask(other, tags, request_tag, purpose, kinds) returns second
+        and secrets_of(other, purpose, kinds) returns other_secrets
         and nothing_recurs(one, secrets, purpose)
         and nothing_recurs(other, other_secrets, purpose) {
       prove every i in 0..tags.size { read_the_same(first.records[i], second.records[i]) } by {
