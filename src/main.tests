@@ -505,6 +505,24 @@ fn lee(changes: [(Str, Str)]) -> Text {
 
 fn relay_message(message: Str) -> Taken { relay("shop", "sortly_1", lee([("message", message)])) }
 
+// Returns a field of the first record, with ‹label› for each of its customer's numbered stand-ins.
+fn Taken.labelled(self, name: Str) -> Text {
+  var text = "", rest = @field(name)
+  while rest.cut_text(":{@tag}]") is (before, some(after)) {
+    (shown, some(inside)) = before.cut_last('[') else panic("a stand-in has a bracket")
+    (label, number) = inside.cut('-')
+    text.add(if number is none { "{shown}[{label}:TAG]" } else { "{shown}‹{label}›" })
+    rest = copy after
+  }
+
+  text + rest
+}
+
+// Returns what the worker got between two spaces in the message, without a comma or a full stop.
+fn Taken.word(self, index: Size) -> Text {
+  @field("message").split(' ').list()[index].trim_chars(ascii_set(",."))
+}
+
 const ring_me = "Ring +44 (0)7700 900123 or (0113) 496 0000. Card 4111-1111-1111-1111, "
   + "IBAN gb82 west 1234 5698 7654 32."
 
@@ -512,7 +530,8 @@ test "details are hidden by their shape, restored as written, and listed as they
   with_rules(lee_purpose, detect_all, () => {
     since = checkpoint()
     job = relay_message(ring_me)
-    expect job.dotted("message") == "Ring • or •. Card •, IBAN •."
+    expect job.labelled("message") == "Ring ‹phone› or ‹phone›. Card ‹card›, IBAN ‹iban›."
+    expect job.word(1) != job.word(3)
     job.expect_restored("message", ring_me)
 
     listed = json.parse(send("olga", list_ann).lines()[0])
@@ -530,15 +549,47 @@ test "what doesn't fit a kind is left" {
   })
 }
 
-// Returns what the worker got for the card in `ring_me`.
-fn Taken.card(self) -> Text { @field("message").split(' ').list()[5].trim_suffix(",") }
+test "the customer's own email address keeps its stand-in, and any other is labelled as one" {
+  with_rules(lee_purpose, detect_all, () => {
+    message =
+      "Mail ann@example.com, not lee.family@work.example. See /stop?to=bob%40work.example&x=1"
+    job = relay_message(message)
+    expect job.labelled("message") == "Mail [email:TAG], not ‹email›. See /stop?to=‹email›&x=1"
+    expect send("sortly_1", answer(job.id, job.word(5)[9..].trim_suffix("&x=1"))) == accepted
+    expect receive("shop") == answer(job.id, "bob%40work.example")
+  })
+}
+
+test "a detail that recurs has one stand-in, and details that overlap have no kind" {
+  with_rules(lee_purpose, detect_all, () => {
+    message = "Paid by 4111 1111 1111 1111 2027, yes 4111 1111 1111 1111. "
+      + "Try 07700 900123 0113 496 0000"
+    job = relay_message(message)
+    expect job.labelled("message") == "Paid by ‹card› 2027, yes ‹card›. Try ‹hidden›"
+    expect job.word(2) == job.word(5)
+    job.expect_restored("message", message)
+  })
+}
+
+test "a detail that a cut goes through is hidden, and one in a kept field isn't" {
+  with_rules(lee_purpose, detect_all, () => {
+    job = relay("shop", "sortly_1", lee([
+      ("subject", "Call me back on my mobile 07700 900123"),
+      ("order", "0123456789"),
+      ("message", "About 0123456789"),
+    ]))
+    expect job.labelled("subject") == "Call me back on my mobile ‹phone›"
+    expect job.field("order") == "0123456789" and job.labelled("message") == "About ‹phone›"
+    job.expect_restored("subject", "Call me back on my mobile 0770")
+  })
+}
 
 test "a detail is restored in its own request only" {
   with_rules(lee_purpose, detect_all, () => {
     first = relay_message(ring_me)
     first.expect_restored("message", ring_me)
     second = relay_message(ring_me)
-    (earlier, own) = (first.card(), second.card())
+    (earlier, own) = (first.word(5), second.word(5))
     expect send("sortly_1", answer(second.id, "{earlier} {own}")) == accepted
     expect receive("shop") == answer(second.id, "{earlier} 4111-1111-1111-1111")
   })
@@ -546,7 +597,8 @@ test "a detail is restored in its own request only" {
 
 test "a purpose loses just the kinds that it lists" {
   with_rules(lee_purpose, `,"detect":{"complaints":["card"],"deliveries":["phone"]}`, () => {
-    expect relay_message(ring_me).dotted("message") == ring_me.replace("4111-1111-1111-1111", "•")
+    expect relay_message(ring_me).labelled("message")
+      == ring_me.replace("4111-1111-1111-1111", "‹card›")
   })
 }
 

@@ -48,7 +48,7 @@ pub fn mask(
     result.records.size == records.size
       and (every record in records { has_replaced_values(values, record, purpose) })
       and every i, masked in result.records {
-        is_masking_of(masked, records[i], values, naming_of(tags[i], request_tag, purpose))
+        is_masking_of(masked, records[i], values, naming_of(tags[i], request_tag, purpose, kinds))
       }
   }
 
@@ -61,7 +61,7 @@ pub fn mask(
   // Only this request's stand-ins can be restored.
   claim if succeeds {
     every stand_in, _ in result.originals {
-      any tag in tags { naming_of(tag, request_tag, purpose).has(stand_in) }
+      any tag in tags { naming_of(tag, request_tag, purpose, kinds).has(stand_in) }
     }
   }
 
@@ -73,7 +73,13 @@ pub fn mask(
   secrets = secrets_of(records, purpose, kinds)
   var masked = Masked { records: [], originals: Map() }
   for i, record in records {
-    var namer = Namer(Naming { tag: tags[i], request_tag, purpose: proof_only(purpose) })
+    var namer = Namer(Naming {
+      tag: tags[i],
+      request_tag,
+      purpose: proof_only(purpose),
+      kinds: proof_only(kinds),
+    })
+
     masked.records.push(mask_record(record, purpose, secrets, edit namer))
     for stand_in, original in namer.originals { masked.originals[stand_in] = original }
   }
@@ -81,8 +87,8 @@ pub fn mask(
   masked
 }
 
-spec fn naming_of(tag: Tag, request_tag: Tag, purpose: Purpose) -> Naming {
-  Naming { tag, request_tag, purpose: proof_only(purpose) }
+spec fn naming_of(tag: Tag, request_tag: Tag, purpose: Purpose, kinds: [Kind]) -> Naming {
+  Naming { tag, request_tag, purpose: proof_only(purpose), kinds: proof_only(kinds) }
 }
 
 // Whether `values` has the record's id, and each of its values that the purpose replaces.

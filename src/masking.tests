@@ -1,4 +1,5 @@
 import json
+import ./coarsening { Coarsening }
 
 const tags: List<Tag> = ["bbbbbbbbbbbbbbbb", "cccccccccccccccc"]
 const request_tag: Tag = "rrrrrrrrrrrrrrrr"
@@ -444,4 +445,89 @@ test "a letter that's apart from a name's word, or words that spell one by chanc
   expect is_hidden_between("J ", shown_for("John Q Smith", "note", "J Smith's"), "'s")
   expect is_hidden_between("", shown_for("John Smith", "note", "Smith said"), " said")
   expect shown_for("Ada Hart", "note", "I had a parcel") == "I had a parcel"
+}
+
+// ## Details that are found by their shape
+
+// Returns what a worker sees of the first record, with the tags left out of its stand-ins.
+fn detected(records: [Record], purpose: Purpose = purpose()) -> Fields {
+  var fields = mask(records, tags[..records.size], request_tag, purpose, Kind.all).records[0].fields
+  for _, edit text in fields {
+    text = text.replace("-{request_tag}", "").replace(":{tags[0]}", "")
+  }
+
+  fields
+}
+
+fn detected_in_note(fields: [(Str, Str)], note: Str) -> Text? {
+  detected([record("C-1", fields + [("note", note)])]).get("note")
+}
+
+test "a replaced value has its field's label in any spelling, even if it has a detail's shape" {
+  own: List<(Str, Str)> = [("address", "07700 900123")]
+  expect detected_in_note(own, "07700 900123, (07700) 900-123, +44 7700 900123")
+    == "[address], [address-3], [phone-4]"
+}
+
+test "a detail has its kind's label if it's also a removed value, or just a word of a name" {
+  expect detected_in_note([("card", "4111111111111111")], "4111 1111 1111 1111") == "[card-3]"
+  expect detected_in_note([("name", "Ann bo@a.uk")], "bo@a.uk, Ann") == "[email-3], [name-4]"
+}
+
+test "the label is the first kind that covers all that's hidden" {
+  expect detected_in_note([], "004222222222222") == "[phone-3]"  // It's a card too.
+  expect detected_in_note([], "0004222222222222") == "[card-3]"
+  expect detected_in_note([], "07700900123@sms.example") == "[email-3]"
+  expect detected_in_note([], "GB29 NWBK 6016 1331 9268 19, NL91 ABNA 0417 1643 00")
+    == "[iban-3], [iban-4]"
+  expect detected_in_note([], "+447700900123@sms.example") == "[hidden-3]"
+  expect detected_in_note([("name", "Ann Lee")], "Ann07700900123") == "[hidden-3]"
+}
+
+test "the same text is labelled by what it is in each place" {
+  ann = record("C-1", [
+    ("city", "07700 900123"),
+    ("floor", "07700"),
+    ("parcels", "bo@work.example"),
+    ("note", "bo@work.example; 07700"),
+  ])
+  fields = detected([ann, record("C-2", [("address", "bo@work.example")])])
+  expect fields.get("city") == "[phone-3]" and fields.get("parcels") == "[hidden-4]"
+  expect fields.get("note") == "[email-5]; [hidden-6]"
+}
+
+const details = ["(0113) 496 0000", "4111 1111 1111 1111", "NO93 8601 1117 947", "zoë@work.example"]
+
+test "a detail is hidden wherever a long cut goes through it, whichever characters are escaped" (
+  first: Writing,
+  others: List<Writing>,
+) {
+  kind = each(Kind.all)
+  link = in_link(details[Int(kind)], [first] + others)
+  ann = record("C-1", [("city", "?to={link}&x")])
+  for length in 5..=4 + link.char_count() {
+    var cutting = purpose()
+    cutting["city"] = :coarsen(:first(length))
+    result = mask([ann], tags[..1], request_tag, cutting, [kind])
+    shown = result.records[0].fields.get("city") else panic("the field was dropped")
+    expect shown == "?to=[{kind.name}-3-{request_tag}:{tags[0]}]"
+    expect stand_ins.restore(shown, result.originals, 1 << 20)
+      == Coarsening.first(length).apply("?to={link}")
+  }
+}
+
+test "a cut doesn't make a detail of a longer number's start" {
+  var cutting = purpose()
+  cutting["city"] = :coarsen(:first(16))
+  ann = record("C-1", [("city", "41111111111111111227")])
+  expect detected([ann], cutting).get("city") == "[card-3]"
+}
+
+test "a kept field, a band and a cut to four characters aren't searched for shapes" {
+  var cutting = purpose()
+  cutting["city"] = :coarsen(:first(4))
+  text = details[each(0..4)]
+  ann = record("C-1", [("age", "4222222222222"), ("city", text), ("parcels", text)])
+  expect mask([ann], tags[..1], request_tag, cutting, Kind.all)
+    == mask([ann], tags[..1], request_tag, cutting, [])
 }

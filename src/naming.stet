@@ -1,13 +1,19 @@
 // Which stand-ins one record may have. They're made from the policy's names, a count and random
 // tags, so nothing of a customer's details can be spelled out in one.
 import ./policy { customer_label, Purpose }
+import ./shapes { Kind }
 import ./stand_ins { Tag }
 
-// The label of a numbered stand-in that's no part of the record's own replaced values.
+// The label of a numbered stand-in that has no field's label and no kind's.
 pub const other_label = "hidden"
 
 // `tag` is the customer's.
-pub data Naming { tag: Tag, request_tag: Tag, purpose: ProofOnly<Purpose> }
+pub data Naming {
+  tag: Tag,
+  request_tag: Tag,
+  purpose: ProofOnly<Purpose>,
+  kinds: ProofOnly<List<Kind>>,
+}
 
 // Whether this is the label of the id, or of a field that's replaced.
 pub spec fn Naming.has_field(self, label: Text) -> Bool {
@@ -32,7 +38,7 @@ pub spec fn Naming.numbered_stand_in(self, label: Text, number: Size) -> [u8] {
 
 pub spec fn Naming.has_numbered(self, text: [u8]) -> Bool {
   any label: Text {
-    (label == other_label or @has_field(label))
+    (label == other_label or @has_field(label) or any kind in @kinds { label == kind.name })
       and any number: Size { text == @numbered_stand_in(label, number) }
   }
 }

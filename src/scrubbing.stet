@@ -73,16 +73,27 @@ fn details_before(text: Str, size: Size, kinds: [Kind]) -> List<Detail> {
   details
 }
 
+// Returns the first kind that has a detail that covers a hidden piece. The piece has all of each
+// detail in it, up to the cut, so such a detail starts where the piece does.
+fn kind_covering(piece: Piece, details_by_start: Map<Size, List<Detail>>) -> Kind? {
+  details = try details_by_start.get(piece.start)
+  Kind.all.first_where(kind => details.any(it => it.kind == kind and it.span.end >= piece.end))
+}
+
 // Makes the stand-ins in one customer's record. They all have that customer's tag, even where they
 // hide someone else's details, so a record never says anything of another customer.
 pub type Namer {
   pub readonly naming: Naming,
   pub readonly originals: Originals = Map(),
-  stand_in_of: Map<Text, Text> = Map(),
+  stand_in_of: Map<Text, Text> = Map(),  // By the value of a replaced field.
+  // By the original, and any kind that it's labelled as.
+  numbered: Map<(Text, Kind?), Text> = Map(),
   label_of_letters: Map<Text, Text> = Map(),
+  letters_of_values: Set<Text> = Set(),
 }
   claim every stand_in, _ in @originals { @naming.has(stand_in) }
   claim every _, stand_in in @stand_in_of { @naming.has(stand_in) }
+  claim every _, stand_in in @numbered { @naming.has(stand_in) }
   claim every _, label in @label_of_letters { @naming.has_field(label) }
 
 pub fn Namer.new(naming: Naming) -> Namer { Namer { naming } }
@@ -97,7 +108,9 @@ pub fn Namer.add_field(edit self, label: Text, value: Str) {
 
   // A blank value would lend its label to anything without letters, and so show that it's blank.
   letters = Words(value).letters
-  if not letters.is_empty() { _ = @label_of_letters.get_or_insert(letters, label) }
+  if letters.is_empty() { return }
+  _ = @label_of_letters.get_or_insert(letters, label)
+  @letters_of_values.add(letters)
 }
 
 // Lends a field's label to each word of its value. That's only for words that are looked for, or
@@ -109,17 +122,22 @@ pub fn Namer.add_words_of(edit self, label: Text, value: Str) {
 }
 
 // What isn't exactly a field's value gets a numbered stand-in, so that it's restored as it was
-// written. That's [name-4-…] for a part or another spelling of the name, and otherwise
-// [hidden-4-…].
-fn Namer.stand_in_for(edit self, original: Str) -> Text {
+// written. That's [name-4-…] for another spelling of the name, or else [phone-4-…] if it has a
+// phone number's `shape`, or else [name-4-…] for a part of the name, and otherwise [hidden-4-…].
+fn Namer.stand_in_for(edit self, original: Str, shape: Kind? = none) -> Text {
+  proved require if shape is some(kind) { @naming.kinds.has(kind) }
   claim @naming.has(result)
 
   if @stand_in_of.get(original) is some(known) { return known }
-  label = @label_of_letters.get(Words(original).letters) else other_label
+  kind = if shape is none or @letters_of_values.has(Words(original).letters) { none } else { shape }
+  key = (copy original, kind)
+  if @numbered.get(key) is some(known) { return known }
+
+  label: Str = kind?.name else @label_of_letters.get(Words(original).letters) else other_label
   stand_in = stand_ins.numbered(label, @originals.size, @naming.request_tag, @naming.tag)
   prove stand_in.bytes == @naming.numbered_stand_in(label, @originals.size)
   @originals[stand_in] = original
-  @stand_in_of[original] = stand_in
+  @numbered[key] = stand_in
   stand_in
 }
 
@@ -179,6 +197,7 @@ pub fn scrub(
   details = details_before(text, size, spellings.kinds)
   found = spellings.find_before(text, size, values) + details.map(detail => detail.span)
   cut = pieces.split(text, size, values, found)
+  details_by_start = details.group_by(detail => detail.span.start)
   var parts = List<Text>()
   for done, piece in cut {
     invariant parts.size == done
@@ -192,7 +211,13 @@ pub fn scrub(
     }
 
     part = text[piece.start..piece.end]
-    parts.push(if piece.is_hidden { namer.stand_in_for(part) } else { part })
+    parts.push(
+      if piece.is_hidden {
+        namer.stand_in_for(part, kind_covering(piece, details_by_start))
+      } else {
+        part
+      }
+    )
   }
 
   parts.join("")

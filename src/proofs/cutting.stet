@@ -34,7 +34,7 @@ pub proof fn a_cut_shows_four_characters_at_most(
       and records[i].fields.get(field) is some(value)
       and coarsening.apply(value) is some(start)
       and masked.records[i].fields.get(field) is some(shown) {
-    naming = naming_of(tags[i], request_tag, purpose)
+    naming = naming_of(tags[i], request_tag, purpose, kinds)
     is_safely_cut(shown, value.trim(), start, secrets.replaced, naming)
   }
 }

@@ -72,7 +72,7 @@ pub proof fn hidden_values_make_no_difference(
         other[i],
         first.records[i],
         secrets.replaced,
-        naming_of(tags[i], request_tag, purpose),
+        naming_of(tags[i], request_tag, purpose, kinds),
       )
     }
 
@@ -88,7 +88,7 @@ pub proof fn hidden_values_make_no_difference(
           second.records[i],
           secrets,
           other_secrets,
-          naming_of(tags[i], request_tag, purpose),
+          naming_of(tags[i], request_tag, purpose, kinds),
         )
       }
     }
