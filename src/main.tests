@@ -485,7 +485,7 @@ test "a removed or unlisted field is looked for, however harmless it is" {
 
 // ## Details that Ann Lee writes in her own way
 
-const lee_purpose = `"name":"replace_words","email":"replace","address":"replace",`
+const lee_purpose = `"name":"replace_words","email":"replace","address":"replace_address",`
   + `"order":"keep","town":"keep","subject":{"coarsen":{"first":30}},`
   + `"postcode":{"coarsen":{"first":3}},"message":"free_text"`
 
@@ -581,6 +581,27 @@ test "a detail that a cut goes through is hidden, and one in a kept field isn't"
     expect job.labelled("subject") == "Call me back on my mobile ‹phone›"
     expect job.field("order") == "0123456789" and job.labelled("message") == "About ‹phone›"
     job.expect_restored("subject", "Call me back on my mobile 0770")
+  })
+}
+
+const bob = `{"customer":"C-1002","fields":{"name":"Bob Hart","email":"bob@example.com",`
+  + `"address":"9 Elm Road, Leeds","message":"Try 12 Acacia Ave"}}`
+
+test "two words of an address are hidden in every record, but not in a kept field or a short cut" {
+  with_rules(lee_purpose, each(detect_all, ""), () => {
+    message = "Left at 12 ACACIA AVENUE in the rain. The avenue has 12 houses."
+    own = lee([("town", "Milton Keynes"), ("postcode", "MK9 2AB"), ("message", message)])
+    job = relay("shop", "sortly_1", "{own},{bob}")
+    expect job.field("town") == "Milton Keynes" and job.field("postcode") == "MK9"
+    expect job.dotted("message") == "Left at • in the rain. The avenue has 12 houses."
+
+    second = json.parse(job.line).at("records").item(1).json()
+    bobs = parse_job("\{\"job\":\"{job.id}\",\"records\":[{second}]\}")
+    expect bobs.tag != job.tag and bobs.labelled("message") == "Try ‹hidden› Ave"
+    job.expect_restored("message", message)
+
+    expect send("shop", ask("sortly", bob.replace(`"address"`, `"street"`)))
+      == `{"type":"error","code":"missing_field","detail":"address"}`
   })
 }
 

@@ -7,19 +7,20 @@ import ./record { Fields, MaskedRecord, Record }
 import ./scrubbing { is_scrubbed, Namer, Spellings }
 import ./shapes { Kind }
 import ./stand_ins { Originals, Tag }
+import ./words
 
 // Why a request can't be masked.
 pub type Fault = repeated_customer | missing_field(Name) | cannot_coarsen(Name)
 
 // The most characters in a short cut. That's enough for a year or a postcode's start, which are
-// given even if the field is just a replaced value, or has a detail's shape.
+// given even if the field is just a replaced value, or begins a detail or a part of an address.
 const max_start_length = 4
 
 // What's hidden wherever it recurs, in any record of the request.
 data Secrets {
   replaced: List<Text>,
   in_any_field: Spellings,  // The replaced values.
-  in_long_cut: Spellings,   // Those, and the kinds of detail that the purpose detects.
+  in_long_cut: Spellings,   // Those, parts of addresses, and the kinds of detail that are listed.
   in_free_text: Spellings,  // Those, and the values that are coarsened or removed.
 }
 
@@ -95,7 +96,7 @@ spec fn naming_of(tag: Tag, request_tag: Tag, purpose: Purpose, kinds: [Kind]) -
 spec fn has_replaced_values(values: [Text], record: Record, purpose: Purpose) -> Bool {
   (any value in values { value == record.customer.trim() })
     and every field, original in record.fields {
-      if purpose.get(field) is some(:replace | :replace_words) {
+      if purpose.get(field) is some(:replace | :replace_words | :replace_address) {
         any value in values { value == original.trim() }
       }
     }
@@ -125,7 +126,7 @@ spec fn is_as_allowed(
   text = shown else return treatment is :remove | :ignore
   match treatment {
     :remove | :ignore => false
-    :replace | :replace_words => text.bytes == naming.field_stand_in(field)
+    :replace | :replace_words | :replace_address => text.bytes == naming.field_stand_in(field)
     :keep | :free_text => is_scrubbed(text, value, value.size, values, naming)
     :coarsen(coarsening) => coarsening.apply(value) is some(coarse) and match coarsening {
       :first(length) =>
@@ -147,7 +148,7 @@ spec fn readable(record: Record, field: Text, purpose: Purpose) -> Text? {
   match try purpose.get(field) {
     :keep | :free_text => value
     :coarsen(coarsening) => coarsening.apply(value)
-    :remove | :ignore | :replace | :replace_words => none
+    :remove | :ignore | :replace | :replace_words | :replace_address => none
   }
 }
 
@@ -202,7 +203,7 @@ spec fn has_repeats(records: [Record]) -> Bool {
 spec fn is_unfit(record: Record, purpose: Purpose) -> Bool {
   any field, treatment in purpose {
     match record.fields.get(field) {
-      none => treatment is :replace | :replace_words
+      none => treatment is :replace | :replace_words | :replace_address
       some(value) => treatment is :coarsen(coarsening) and coarsening.refuses(value)
     }
   }
@@ -235,6 +236,9 @@ fn secrets_of(records: [Record], purpose: Purpose, kinds: [Kind]) -> Secrets {
 
   var in_long_cut = in_any_field
   in_long_cut.kinds = kinds
+  for address in values_treated(records, purpose, treatment => treatment is :replace_address) {
+    for pair in words.pairs_of_address(address) { in_long_cut.add(pair, :whole_words) }
+  }
 
   var in_free_text = in_long_cut
   for value in values_treated(records, purpose, treatment => treatment is :coarsen(_) | :remove) {
@@ -369,7 +373,7 @@ fn treat(
 
   match treatment {
     :remove | :ignore => none
-    :replace | :replace_words => stand_ins.stand_in(field, namer.naming.tag)
+    :replace | :replace_words | :replace_address => stand_ins.stand_in(field, namer.naming.tag)
     :keep => scrubbing.scrub(value, value.size, secrets.replaced, secrets.in_any_field, edit namer)
     :free_text =>
       scrubbing.scrub(value, value.size, secrets.replaced, secrets.in_free_text, edit namer)

@@ -531,3 +531,121 @@ test "a kept field, a band and a cut to four characters aren't searched for shap
   expect mask([ann], tags[..1], request_tag, cutting, Kind.all)
     == mask([ann], tags[..1], request_tag, cutting, [])
 }
+
+// ## Parts of an address
+
+fn address_purpose(cut: Int = 30) -> Purpose {
+  var treatments = purpose()
+  treatments["address"] = :replace_address
+  treatments["city"] = :coarsen(:first(cut))
+  treatments
+}
+
+const acacia = "Flat 2, 12 Acacia Avenue, Leeds"
+
+fn near_acacia(field: Str, text: Str, cut: Int = 30) -> Text? {
+  detected([record("C-1", [("address", acacia), (field, text)])], address_purpose(cut)).get(field)
+}
+
+test "a whole address is replaced in any field" {
+  field = each("parcels", "city", "note")
+  expect near_acacia(field, acacia, 40) == "[address]"
+  expect near_acacia(field, acacia.upper_ascii(), 40) == "[address-3]"
+}
+
+test "two neighbouring words are looked for as a removed value is, and one alone isn't" {
+  field = each("city", "note")
+  expect near_acacia(field, "at 12-acacia, Leeds") == "at [hidden-3], Leeds"
+  expect near_acacia(field, "?q=Acacia%20Avenue&r=Avenue") == "?q=[hidden-3]&r=Avenue"
+  expect near_acacia(field, "the acaciaavenues") == "the [hidden-3]"
+  expect near_acacia(field, "flat 2; flat 27; 12 Avenue") == "[hidden-3]; flat 27; 12 Avenue"
+}
+
+test "part of an address is hidden where a cut goes through it, unless the cut is a short one" {
+  cut = each(1..=9)
+  expect near_acacia("city", "12 Acacia Ave", cut)
+    == if cut <= 4 { copy "12 Acacia"[..cut] } else { "[hidden-3]" }
+}
+
+// ## The new searches only add to the old ones
+
+// Returns whether each byte of a field is hidden, up to any cut.
+fn hidden_bytes(result: Masked, field: Str) -> List<Bool> {
+  var hidden = List<Bool>()
+  shown = result.records[0].fields.get(field) else panic("the field was dropped")
+  for i, part in shown.split('[').list() {
+    (inside, after) = part.cut(']')
+    if i > 0 {
+      original = stand_ins.restore("[{inside}]", result.originals, 1 << 20)
+      hidden.grow_by(original.size, true)
+    }
+
+    hidden.grow_by((after else inside).size, false)
+  }
+
+  hidden
+}
+
+type Mention = Int where 0 <= it < 16
+
+const mentions = [
+  " ",
+  "-",
+  "+",
+  "%20",
+  "%40",
+  "@",
+  "a.uk",
+  "Ann",
+  "0113 496",
+  "0000",
+  "4111 1111 1111 1111",
+  " NO93 8601 1117 947 ",
+  "12 Acacia",
+  "Avenue",
+  "bcdfghjk",
+  "é",
+]
+
+fn mentioning(picks: [Mention]) -> Text { picks.map(pick => mentions[pick]).join("") }
+
+test "listing a kind or replacing an address by its parts never uncovers what was hidden" (
+  name: List<Mention>,
+  address: List<Mention>,
+  card: List<Mention>,
+  between: List<Mention>,
+  kinds: List<Kind>,
+  added: Kind,
+  cut: u8,
+) {
+  text = mentioning(name + between + address + between + card)
+  ann = record("C-1", [
+    ("name", mentioning(name)),
+    ("address", mentioning(address)),
+    ("card", mentioning(card)),
+    ("city", text),
+    ("parcels", text),
+    ("note", text),
+  ])
+  by_parts = address_purpose(1 + Int(cut))
+  var whole = by_parts
+  whole["address"] = :replace
+
+  for (earlier, later, later_kinds) in [
+    (whole, whole, kinds + [added]),
+    (by_parts, by_parts, kinds + [added]),
+    (whole, by_parts, kinds),
+  ] {
+    before = mask([ann], tags[..1], request_tag, earlier, kinds)
+    after = mask([ann], tags[..1], request_tag, later, later_kinds)
+    expect hidden_bytes(after, "parcels") == hidden_bytes(before, "parcels")
+    for field in ["city", "note"] {
+      (was_hidden, is_hidden) = (hidden_bytes(before, field), hidden_bytes(after, field))
+      expect was_hidden.size == is_hidden.size
+      for at, was in was_hidden { expect is_hidden[at] or not was }
+    }
+
+    note = after.records[0].fields.get("note") else panic("the field was dropped")
+    expect stand_ins.restore(note, after.originals, 1 << 20) == text
+  }
+}

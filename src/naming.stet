@@ -17,7 +17,8 @@ pub data Naming {
 
 // Whether this is the label of the id, or of a field that's replaced.
 pub spec fn Naming.has_field(self, label: Text) -> Bool {
-  label == customer_label or @purpose.get(label) is some(:replace | :replace_words)
+  label == customer_label
+    or @purpose.get(label) is some(:replace | :replace_words | :replace_address)
 }
 
 pub spec fn Naming.field_stand_in(self, label: Text) -> [u8] {

@@ -22,12 +22,13 @@ pub type Treatment =
   | keep       // It's passed on, apart from any replaced values in it.
   | free_text  // It's passed on, apart from any replaced, coarsened or removed values.
   | coarsen(Coarsening)
-  | remove         // It isn't sent, and its value is hidden in free text.
-  | ignore         // It isn't sent or looked for, as suits a harmless field.
-  | replace        // It becomes a stand-in.
-  | replace_words  // The same, and each of its words is hidden too, as suits a name.
+  | remove           // It isn't sent, and its value is hidden in free text.
+  | ignore           // It isn't sent or looked for, as suits a harmless field.
+  | replace          // It becomes a stand-in.
+  | replace_words    // The same, and each of its words is hidden too, as suits a name.
+  | replace_address  // A stand-in, and any two neighbouring words are hidden where details are.
 
-pub fn Treatment.replaces(self) -> Bool { self is :replace | :replace_words }
+pub fn Treatment.replaces(self) -> Bool { self is :replace | :replace_words | :replace_address }
 
 // A field that a purpose doesn't list is removed.
 pub type Purpose = Map<Name, Treatment>

@@ -281,3 +281,15 @@ pub fn Words.find_lengthened(self, names: ShortNames) -> List<Span> {
 
   spans
 }
+
+// ## Addresses
+
+// Returns each two neighbouring words of an address. One alone, such as "Road", says too little.
+pub fn pairs_of_address(address: Str) -> List<Text> {
+  words = unicode
+    .split_where(address, char => char.is_space() or char is ',' | '，' | '、' | '،')
+    .filter(word => not Words(word).letters.is_empty())
+  var pairs = List<Text>()
+  for i in 1..words.size { pairs.push("{words[i - 1]} {words[i]}") }
+  pairs
+}

@@ -111,3 +111,10 @@ test "in any alphabet, a name's word is found, and one of its letters or an init
 
   expect tried > 10_000
 }
+
+test "white space and commas divide an address, and a word with no letter or digit is skipped" {
+  expect pairs_of_address(" 2/4 St-Anne's Rd,Ely -\r\n, CB7\u{a0}4AA")
+    == ["2/4 St-Anne's", "St-Anne's Rd", "Rd Ely", "Ely CB7", "CB7 4AA"]
+  expect pairs_of_address("北京市，朝阳区、建国路") == ["北京市 朝阳区", "朝阳区 建国路"]
+  expect pairs_of_address(each("", " , -", "Mews", "- Mews,")) == []
+}

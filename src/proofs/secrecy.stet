@@ -9,7 +9,7 @@ spec fn look_alike(one: Record, other: Record, purpose: Purpose) -> Bool {
     (first, second) = (one.fields.get(field), other.fields.get(field))
     match purpose.get(field) else :remove {
       :remove | :ignore => true
-      :replace | :replace_words => (first is none) == (second is none)
+      :replace | :replace_words | :replace_address => (first is none) == (second is none)
       :keep | :free_text => first == second
       :coarsen(coarsening) => match (first, second) {
         (some(a), some(b)) => coarsening.apply(a) == coarsening.apply(b)
