@@ -21,12 +21,19 @@ pub type Words {
 // Where a short value counts as found.
 pub type Reach = whole_words | inside_words
 
-// A value to look for. `breaks` has each place in its folded letters where a new word begins.
+// A value to look for. `breaks` has each place in its folded letters where a new word begins. It's
+// empty if the search doesn't use it, so that values with the same letters are sought just once.
 pub data Sought { letters: Text, breaks: List<Size>, reach: Reach }
 
 pub fn Sought.new(value: Str, reach: Reach) -> Sought {
   found = Words(value)
-  Sought { letters: found.letters, breaks: found.words.map(word => word.folded.start), reach }
+  if reach is :whole_words or found.letters.size >= telling_size {
+    return Sought { letters: found.letters, breaks: [], reach: :whole_words }
+  }
+
+  var breaks = found.words.map(word => word.folded.start)
+  breaks.dedup()
+  Sought { letters: found.letters, breaks, reach }
 }
 
 // A word is a run of letters or a run of digits. A `single` is a word by itself, and so is a
@@ -141,11 +148,11 @@ data Match { start: Size, end: Size, first: Word, last: Word }
 
 // Returns the words of each match that passes the test. Those that overlap or touch make one span.
 fn Words.find_matches(self, letters: Str, test: fn(Match) -> Bool) -> List<Span> {
-  var spans = List<Span>(), from = 0
+  var spans = List<Span>(), from = 0, step = letters.size
   if letters.is_empty() { return spans }
-  while @letters.bytes[from..].find_bytes(letters) is some(offset) {
-    start = from + offset
+  while next_match(@letters, letters, from, step) is some(start) {
     end = start + letters.size
+    if from > 0 { step = start + 1 - from }
     from = start + 1
     first = @words[@word_of_byte[start]]
     last = @words[@word_of_byte[end - 1]]
@@ -158,6 +165,18 @@ fn Words.find_matches(self, letters: Str, test: fn(Match) -> Bool) -> List<Span>
   }
 
   spans
+}
+
+// Returns the first match at or after `from`. The last one began a byte before that, and `step`
+// bytes after the one before it. If those two overlapped by half, the letters repeat at that step
+// and no shorter one, so in a text such as "ababab" there's no need to compare them all again.
+fn next_match(text: [u8], letters: [u8], from: Size, step: Size) -> Size? {
+  if 2 * step <= letters.size
+      and text[from - 1 + letters.size..].starts_with(letters.last_items(step)) {
+    return from - 1 + step
+  }
+
+  from + try text[from..].find_bytes(letters)
 }
 
 // Returns where the text has a value, unless it looks like an accident, as "ed" does in "the door".

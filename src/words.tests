@@ -60,6 +60,27 @@ test "a short match isn't taken where it's an accident" {
   expect found("a - b", "-", :inside_words) == []
 }
 
+test "every match is tried, however the text and the value repeat themselves" (
+  unit: List<Bool>,
+  size: u8,
+  slip: u8,
+) {
+  repeated = "a{unit.first_items(4).map(is_a => if is_a { "a" } else { "b" }).join("")}".repeat(20)
+  letters = repeated[..1 + size % 12]
+  text = repeated[..slip % 20] + repeated + "b" + repeated
+  var tried = List<Size>(), expected = List<Size>()
+  _ = Words(text).find_matches(letters, found => {
+    tried.push(found.start)
+    true
+  })
+
+  for at in 0..text.size {
+    if text[at..].starts_with(letters) { expected.push(at) }
+  }
+
+  expect tried == expected
+}
+
 test "a name's parts are its words and their halves, but not its initials" {
   expect Set.of(parts_of_name("A.N. Li-Mei O'Neil"))
     == Set.of(["limei", "li", "mei", "oneil", "neil"])

@@ -1,11 +1,14 @@
 #!/usr/bin/env python3
 """Runs the built relay on real sockets, with the largest messages, many callers and a kill.
 
-The test runner starts this in an empty folder, and sets PROGRAM and PORT.
+The test runner starts this in an empty folder, and sets PROGRAM and PORT. Its build is many
+times slower than `stet build`'s, so to check the two seconds that masking may take, run this by
+hand on that one, with MAX_MASKING_SECONDS=2.
 """
 import itertools
 import json
 import os
+import random
 import re
 import socket
 import string
@@ -16,6 +19,7 @@ from concurrent.futures import ThreadPoolExecutor
 PORT = int(os.environ["PORT"])
 MAX_LINE_SIZE = 64 << 10
 MAX_RESTORED_SIZE = 4 << 20
+MAX_MASKING_SECONDS = float(os.environ.get("MAX_MASKING_SECONDS", 10))
 LONGEST_FIELD_NAME = "n" * 64
 POLICY = {
     "callers": {
@@ -23,11 +27,19 @@ POLICY = {
         "olga": "officer",
         "worker": {"worker": {"firm": "f", "purpose": "p"}},
         "wordy": {"worker": {"firm": "f", "purpose": "q"}},
+        "wary": {"worker": {"firm": "f", "purpose": "r"}},
     },
     "purposes": {
         "p": {"name": "replace_words", "note": "free_text"},
         "q": {LONGEST_FIELD_NAME: "replace", "note": "free_text"},
+        "r": {
+            "address": "replace_address",
+            "note": "free_text",
+            "subject": {"coarsen": {"first": 9000}},
+            "body": {"coarsen": {"first": 30000}},
+        },
     },
+    "detect": {"r": ["phone", "card", "iban", "email"]},
 }
 
 
@@ -156,6 +168,53 @@ def check_large_requests():
             assert name.lower() not in outside_tags.lower(), title
 
 
+def dotted(count):
+    """Returns words that all have the same letters, with dots in different places."""
+    rng = random.Random(1)
+    return " ".join("".join(rng.choices(["x", "x."], k=7)) for _ in range(count))
+
+
+def growing(letter, count):
+    return " ".join(letter * (i // 2 + 1) for i in range(count))
+
+
+# Each gives an address, and a text in which everything is found.
+LARGE_SEARCHES = {
+    "one long number": lambda n: ("", "0 " * n),
+    "many phone numbers": lambda n: ("", "".join(f"0{i:09}," for i in range(n))),
+    "many IBANs": lambda n: ("", "BE68 5390 0754 7034 " * n),
+    "overlapping emails": lambda n: ("", "x.x@" * n + "x.x"),
+    "many pairs": lambda n: (words(n), " ".join(words(n).split()[1:])),
+    "pairs with the same letters": lambda n: (dotted(n), "x" * 11 * n),
+    "nested pairs": lambda n: (growing("x", n), "x" * (n * n // 3)),
+    "nested pairs, folded": lambda n: (growing("\ufdfa", n), "\ufdfa" * (n * n // 3)),
+}
+
+
+def check_large_searches():
+    """The escape has each text searched twice, and a cut doubles that again."""
+    shop, worker = Caller("shop"), Caller("wary")
+    for (title, search), field in itertools.product(
+        LARGE_SEARCHES.items(), ["note", "subject", "body"]
+    ):
+
+        def records_for(n):
+            address, text = search(n)
+            return [{"customer": "C-wary", "fields": {"address": address, field: f"%21;{text}"}}]
+
+        request = {**ask(largest(records_for)), "purpose": "r"}
+        began = time.monotonic()
+        shop.send(request)
+        job = worker.answer_next(lambda seen: {})
+        seconds = time.monotonic() - began
+        print(f"{title}, in {field}: {seconds:.2f} s")
+        assert seconds < MAX_MASKING_SECONDS, title
+        assert shop.receive()["type"] == "answer", title
+
+        shown = job["records"][0]["fields"][field]
+        assert re.fullmatch(r"%21;(\[[^]]+\][ ,]?)+", shown), title
+
+
 def check_largest_job():
     """Every other byte becomes the longest kind of stand-in, and the list has all of it."""
     shop, worker = Caller("shop"), Caller("wordy")
@@ -230,6 +289,7 @@ def main():
     relay = start_relay()
     try:
         check_large_requests()
+        check_large_searches()
         check_largest_job()
         check_largest_answer()
         request_count = check_many_callers()
