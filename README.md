@@ -27,7 +27,7 @@ This plays all three roles, in bash:
 The client's answer says `Sorry, Ann Lee`. The worker saw this, where TAG is 16 random letters for the customer, and REQ is 16 more for this request:
 
     {"customer":"[customer:TAG]","fields":{"name":"[name:TAG]","email":"[email:TAG]","age":"30..39",
-     "message":"[name:TAG] here. It broke! Ring [hidden-3-REQ:TAG], ask for [name-4-REQ:TAG]."}}
+     "message":"[name:TAG] here. It broke! Ring [phone-3-REQ:TAG], ask for [name-4-REQ:TAG]."}}
 
 ## The policy
 [policy.example.json](policy.example.json) gives each caller a role, and each worker one firm and one purpose. A purpose gives each field a treatment:
@@ -35,21 +35,38 @@ The client's answer says `Sorry, Ann Lee`. The worker saw this, where TAG is 16 
 | Treatment | What the worker gets |
 |-|-|
 | `"keep"` | The value, with stand-ins for any replaced values in it |
-| `"free_text"` | The same, with stand-ins for any coarsened or removed values too |
-| `{"coarsen": {"first": 3}}` | Its first 3 characters, with stand-ins as for `"keep"` |
+| `"free_text"` | The same, with stand-ins for any coarsened or removed values, parts of addresses and detected details too |
+| `{"coarsen": {"first": 3}}` | Its first 3 characters, with stand-ins as for `"keep"`. A cut of over 4 characters also loses parts of addresses and detected details |
 | `{"coarsen": {"band": 10}}` | The band that a whole number is in, such as `30..39` |
 | `"remove"`, or not listed | Nothing |
 | `"ignore"` | Nothing, and the value isn't looked for in other fields. Use it for harmless ones, or `"gift":"no"` would hide every "no" in free text |
 | `"replace"` | A stand-in. The customer's id is always replaced |
 | `"replace_words"` | A stand-in, and each word of the value is hidden wherever it recurs too. Use it for names |
+| `"replace_address"` | A stand-in, and each two neighbouring words of the value are hidden in free text and in cuts of over 4 characters too. So `12 Acacia Avenue, Leeds` hides "12 Acacia" and "Acacia Avenue", but one word alone stays readable |
 
-A value is found in a text whatever its case, accents, spaces and punctuation, and where any of its characters are escaped as in a link, such as `%40` for `@`. Other encodings aren't found, such as base64, HTML's `&#64;` or a second layer of escapes. Nor is a value that's misspelled or put another way, as `+44 7700` is for `07700`. NOTES.md has the finer rules.
+A value is found in a text whatever its case, accents, spaces and punctuation, and where any of its characters are escaped as in a link, such as `%40` for `@`. Other encodings aren't found, such as base64, HTML's `&#64;` or a second layer of escapes. Nor is a value that's misspelled or put another way, as `+44 7700` is for `07700`, unless it's found by its shape. NOTES.md has the finer rules.
 
 A name's word of three letters or more is also hidden with just an `s` after it, or just the initial of another of that name's words before it, as in "the Smiths" and "jsmith". If it's under six bytes long and isn't the whole name, it gets through in any other longer word, such as "blacksmith", "Smithson" or "jsmiths".
 
 A stand-in that's pasted into a request has its tag hidden, so that it can't reach another firm. Both parts are hidden if the tag is broken in one place, by anything but letters and digits, as in wrapped mail. It isn't found if it's broken in two places, or by a letter or a digit.
 
 **Use long ids, and leave an unknown value blank.** A replaced value is hidden however short it is, even inside longer words. So an id of `7` spoils "iPhone 7", a placeholder of `N/A` spoils "final" and "in a", and a worker that guesses the missing words learns the value.
+
+### Details found by their shape
+Customers also give details that aren't in their record. Beside `"purposes"`, the policy may have `"detect": {"complaints": ["phone", "card", "iban", "email"]}`, which gives any purpose any of these kinds. The relay doesn't start if a purpose or a kind is unknown.
+
+| Kind | What's hidden |
+|-|-|
+| `phone` | A number of 10 to 15 digits that begins with `0` or directly follows `+`. The `+` goes with it, and so does an opening bracket that closes inside it |
+| `card` | A number of 13 to 19 digits that passes the Luhn check |
+| `iban` | Two letters, two digits and 11 to 30 more of either, in any case, that pass the mod 97 check. It's solid or spaced in fours, and no letter or digit touches it |
+| `email` | Letters, digits and `._+-'`, then `@`, then two or more parts joined by dots. Parts have letters, digits and hyphens, and the last begins with a letter. The address starts and ends with a letter or digit |
+
+A number is one or more whole runs of digits, with up to three spaces, line breaks, dashes, dots or round brackets between each two. Every stretch that fits a kind is hidden, even through a link's escapes or where a cut goes through it. A detail's stand-in is labelled with its kind, as `[card-4-REQ:TAG]` is, and is restored as it was written. Details that overlap make one stand-in, which is labelled `hidden` if none covers it all.
+
+Details and parts of addresses are looked for in free text, and in fields that are cut to more than four characters. Kept fields, bands and shorter cuts aren't searched for them, so a firm still gets an order number, a town or a postcode's start.
+
+**A shape is only a guess.** A mistyped card or IBAN gets through, and so does a phone number without its `0` or `+`, or one written as `+(44) 7700 900123`. An order number or a dotted date may be hidden by mistake, as `0123456789` and `09.01.2027 14.30` are.
 
 ## The protocol
 Each message is one line of JSON, and a caller's can be up to 64 KiB. Every field's value is a string. Each command gets its reply before the next is read.
@@ -82,6 +99,6 @@ One more rule is checked each time that a job is listed, and the job isn't sent 
 The rest is only tested. That includes a good request getting its answer, timeouts, races, crashes and a full disk.
 
 ## The code
-- **masking.stet** applies a purpose to a request. It uses **scrubbing.stet** for texts, which has **links.stet** undo escapes, **words.stet** find other spellings and **pieces.stet** cut out exact values. **naming.stet** says which stand-ins a record may have, and **stand_ins.stet** restores an answer. **src/proofs/** has the proofs about hidden values and cut fields, and the lemmas for restoring.
+- **masking.stet** applies a purpose to a request. It uses **scrubbing.stet** for texts, which has **links.stet** undo escapes, **words.stet** find other spellings, **shapes.stet** find details by their shape and **pieces.stet** cut out exact values. **naming.stet** says which stand-ins a record may have, and **stand_ins.stet** restores an answer. **src/proofs/** has the proofs about hidden values and cut fields, and the lemmas for restoring.
 - **talk.stet** signs a connection in, and **clients.stet**, **workers.stet** and **officers.stet** serve the roles. Clients and workers meet in **board.stet**, which holds only masked jobs.
 - **state.stet** saves the tags and the officers' list. They hold customers' ids and what workers saw, and no other details.

@@ -18,11 +18,15 @@
     },
     "deliveries": {
       "name": "replace_words",
-      "address": "replace",
+      "address": "replace_address",
       "postcode": {"coarsen": {"first": 3}},
       "email": "remove",
       "parcels": "keep",
       "note": "free_text"
     }
+  },
+  "detect": {
+    "complaints": ["phone", "card", "iban", "email"],
+    "deliveries": ["phone", "card"]
   }
 }

@@ -212,7 +212,7 @@ test "no part of a numbered stand-in links two firms, even if it's pasted into a
     for caller in ["shop/1", "shop/2", "sortly_1", "triage_1"] { sign_in(caller) }
     first = relay("shop/1", "sortly_1", ann_with("07700 900123", "phone", "07700 900123"))
     pasted = first.field("message")
-    request_tag = pasted.trim_prefix("[hidden-3-").trim_suffix(":{first.tag}]")
+    request_tag = pasted.trim_prefix("[phone-3-").trim_suffix(":{first.tag}]")
     expect request_tag.size == 16
 
     second = relay("shop/2", "triage_1", ann_with("{pasted} 07700 900123", "phone", "07700 900123"))

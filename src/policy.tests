@@ -15,8 +15,10 @@ test "a policy with a slip in it is refused" {
   expect parse(example.replace(`"replace"`, `"replaced"`)) fails json.Error { .. }
   expect parse(example.replace(`"band": 10`, `"band": 1`)) fails json.Error { .. }
   expect parse(example.replace(`"note"`, `"Note"`)) fails json.Error { .. }
+  expect parse(example.replace(`"iban"`, `"fax"`)) fails json.Error { .. }
   expect parse(example.replace(`"parcels"`, `"address"`)) fails json.Error { .. }
 
   expect parse(example.replace(`"deliveries":`, `"delivery":`)).fault([]) is not none
+  expect parse(example.replace(`"deliveries": [`, `"refunds": [`)).fault([]) is not none
   expect parse(example.replace(`"note"`, `"customer"`)).fault([]) is not none
 }
