@@ -84,7 +84,8 @@ Stand-ins are restored in the names of an answer's fields, as in their values.
 Any command may get `{"type":"error","code":…}` instead, and `RefusalCode` in [src/wire.stet](src/wire.stet) explains each code. The connection ends after `bad_message`, `too_long` and `bad_token`.
 
 ## What's proved
-- **No replaced value gets through.** Wherever a field that's passed on has a replaced value or a customer's id from any record of the request, exactly as it was given, a stand-in takes the place of all of it, even if the field is cut partway through it. There are two exceptions: a blank value isn't hidden, and a field that's exactly a replaced value still gives its first characters if the policy asks for four or fewer. So a cut never shows more than four characters of a replaced value that's written as it was given. A stand-in is made only from a label that the policy or the relay gives, a number and tags. Finding other spellings, escaped values and a name's words, and hiding coarsened and removed values in free text, are only tested.
+- **No replaced value gets through.** Wherever a field that's passed on has a replaced value or a customer's id from any record of the request, exactly as it was given, a stand-in takes the place of all of it, even if the field is cut partway through it. There are two exceptions: a blank value isn't hidden, and a field that's exactly a replaced value still gives its first characters if the policy asks for four or fewer. So a cut never shows more than four characters of a replaced value that's written as it was given. A stand-in is made only from a label that the policy or the relay gives, a number and tags. Finding other spellings, escaped values, a name's words and parts of an address, and hiding coarsened and removed values in free text, are only tested.
+- **No part of a detail that's found gets through.** In free text, and in a field that's cut to more than four characters, a stand-in takes the place of every byte of each detail that the search finds for the purpose's kinds, even if the cut goes through it. That the search finds every detail that fits a kind, and nothing else, is only tested, against a slow model. So are which label a stand-in gets, and that listing a kind or using `"replace_address"` never uncovers what was hidden.
 - **A worker gets just the fields that its purpose allows, in no more detail.** One that's removed, ignored or not listed is absent, and a replaced one is just its stand-in. The rest are the record's own text, its first characters or its band, with stand-ins in place of what's hidden. A band is sent whole or hidden whole. Masking refuses only a repeated customer, a missing field that's replaced, or a band's value that isn't a whole number.
 - **What's hidden makes no difference to a worker.** Take two requests for the same customers that differ only in replaced, removed or ignored values, or in detail that coarsening drops. If one can be masked, the other isn't refused. If the search finds nothing to hide in the texts of either, a worker gets the same records for both. It's only tested that the search finds nothing where no value recurs, that the stand-ins are the same where one does, that an ignored value makes no difference even where it recurs, and that a worker's other replies stay the same. How long a reply takes isn't checked at all.
 - **No two firms share a stand-in.** Every stand-in that's made for a record has the tag that's saved for that firm, purpose and customer. No tag has two owners or ever changes hands, and stand-ins with different tags are different. Hiding another firm's stand-in that was pasted into a request is only tested.

@@ -24,6 +24,11 @@ data Secrets {
   in_free_text: Spellings,  // Those, and the values that are coarsened or removed.
 }
 
+// Whether these kinds of detail are looked for where they should be, and none is anywhere else.
+spec fn Secrets.detect(self, kinds: [Kind]) -> Bool {
+  @in_any_field.kinds.is_empty() and @in_long_cut.kinds == kinds and @in_free_text.kinds == kinds
+}
+
 fn Secrets.in_cut(self, length: Int) -> read Spellings {
   if length <= max_start_length { @in_any_field } else { @in_long_cut }
 }
@@ -42,7 +47,8 @@ pub fn mask(
   require tags.size == records.size
 
   // **No leak, and no more than the purpose allows.** Each record is made from its own customer's
-  // fields and stand-ins, without the id or the replaced values of any record.
+  // fields and stand-ins, without the id or the replaced values of any record, and without the
+  // details that are found in its free text and long cuts.
   spec found = secrets_of(records, purpose, kinds)
   spec values = found.replaced
   claim if succeeds {
@@ -74,12 +80,8 @@ pub fn mask(
   secrets = secrets_of(records, purpose, kinds)
   var masked = Masked { records: [], originals: Map() }
   for i, record in records {
-    var namer = Namer(Naming {
-      tag: tags[i],
-      request_tag,
-      purpose: proof_only(purpose),
-      kinds: proof_only(kinds),
-    })
+    var namer =
+      Namer(Naming { tag: tags[i], request_tag, purpose: proof_only(purpose), kinds: copy kinds })
 
     masked.records.push(mask_record(record, purpose, secrets, edit namer))
     for stand_in, original in namer.originals { masked.originals[stand_in] = original }
@@ -89,7 +91,7 @@ pub fn mask(
 }
 
 spec fn naming_of(tag: Tag, request_tag: Tag, purpose: Purpose, kinds: [Kind]) -> Naming {
-  Naming { tag, request_tag, purpose: proof_only(purpose), kinds: proof_only(kinds) }
+  Naming { tag, request_tag, purpose: proof_only(purpose), kinds }
 }
 
 // Whether `values` has the record's id, and each of its values that the purpose replaces.
@@ -127,10 +129,13 @@ spec fn is_as_allowed(
   match treatment {
     :remove | :ignore => false
     :replace | :replace_words | :replace_address => text.bytes == naming.field_stand_in(field)
-    :keep | :free_text => is_scrubbed(text, value, value.size, values, naming)
+    :keep => is_scrubbed(text, value, value.size, values, [], naming)
+    :free_text => is_scrubbed(text, value, value.size, values, naming.kinds, naming)
     :coarsen(coarsening) => coarsening.apply(value) is some(coarse) and match coarsening {
+      :first(length) if length > 4 =>
+        is_scrubbed(text, value.trim(), coarse.size, values, naming.kinds, naming)
       :first(length) =>
-        is_scrubbed(text, searched(value, length, coarse, values), coarse.size, values, naming)
+        is_scrubbed(text, searched(value, length, coarse, values), coarse.size, values, [], naming)
       :band(_) => scrubbing.is_whole_or_hidden(text, coarse, values, naming)
     }
   }
@@ -226,6 +231,7 @@ fn repeats_a_customer(records: [Record]) -> Bool {
 
 fn secrets_of(records: [Record], purpose: Purpose, kinds: [Kind]) -> Secrets {
   claim every record in records { has_replaced_values(result.replaced, record, purpose) }
+  claim result.detect(kinds)
 
   replaced = replaced_values(records, purpose)
   var in_any_field = Spellings()
@@ -283,7 +289,7 @@ fn mask_record(
   secrets: Secrets,
   edit namer: Namer,
 ) -> MaskedRecord fails Fault {
-  proved require identical(namer.naming.purpose, purpose)
+  proved require identical(namer.naming.purpose, purpose), secrets.detect(namer.naming.kinds)
   claim if succeeds {
     is_masking_of(result, record, secrets.replaced, namer.naming)
   }
@@ -350,7 +356,7 @@ fn treat(
   secrets: Secrets,
   edit namer: Namer,
 ) -> Text? fails Fault {
-  proved require namer.naming.purpose.get(field) == treatment
+  proved require namer.naming.purpose.get(field) == treatment, secrets.detect(namer.naming.kinds)
   claim if succeeds {
     is_as_allowed(result, field, value, secrets.replaced, namer.naming)
   }

@@ -8,12 +8,7 @@ import ./stand_ins { Tag }
 pub const other_label = "hidden"
 
 // `tag` is the customer's.
-pub data Naming {
-  tag: Tag,
-  request_tag: Tag,
-  purpose: ProofOnly<Purpose>,
-  kinds: ProofOnly<List<Kind>>,
-}
+pub data Naming { tag: Tag, request_tag: Tag, purpose: ProofOnly<Purpose>, kinds: List<Kind> }
 
 // Whether this is the label of the id, or of a field that's replaced.
 pub spec fn Naming.has_field(self, label: Text) -> Bool {

@@ -19,7 +19,7 @@ spec fn is_in_any(spans: [Span], index: Int) -> Bool {
 
 // Divides the first `size` bytes of the text. It hides each occurrence of the values, even where
 // they overlap or run on past `size`, and each of `also_hidden`. Those spans can only add to what's
-// hidden, so the code that finds them needs no proof.
+// hidden, so no slip in the code that finds them can let a value through.
 pub fn split(text: [u8], size: Size, values: [Text], also_hidden: [Span]) -> List<Piece> {
   require size <= text.size
   require every span in also_hidden { span.end <= text.size }
@@ -34,6 +34,13 @@ pub fn split(text: [u8], size: Size, values: [Text], also_hidden: [Span]) -> Lis
     }
   }
 
+  // Nor is a byte of the other spans.
+  claim every piece in result {
+    every index in piece.start..piece.end {
+      if is_in_any(also_hidden, index) { piece.is_hidden }
+    }
+  }
+
   // Nothing else is hidden.
   claim every piece in result {
     every index in piece.start..piece.end {
@@ -44,9 +51,17 @@ pub fn split(text: [u8], size: Size, values: [Text], also_hidden: [Span]) -> Lis
   }
 
   var mask = List.filled(text.size, false)
-  for span in also_hidden { hide(edit mask, span.start, span.end) }
+  for done, span in also_hidden {
+    invariant every index in 0..mask.size { mask[index] == is_in_any(also_hidden[..done], index) }
+
+    hide(edit mask, span.start, span.end)
+  }
 
   for done, value in values {
+    invariant every index in 0..mask.size {
+      if is_in_any(also_hidden, index) { mask[index] }
+    }
+
     invariant every index in 0..mask.size {
       if mask[index] {
         is_part_of_any(text, index, values) or is_in_any(also_hidden, index)

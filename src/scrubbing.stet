@@ -55,6 +55,8 @@ fn Spellings.find_before(self, text: Str, size: Size, values: [Text]) -> List<pi
 
 // Searches the text as it's written, and again as a link is read.
 fn details_in(text: Str, kinds: [Kind]) -> List<Detail> {
+  claim every detail in result { kinds.has(detail.kind) }
+
   if kinds.is_empty() { return [] }
 
   details = shapes.find(text, kinds)
@@ -63,8 +65,21 @@ fn details_in(text: Str, kinds: [Kind]) -> List<Detail> {
     .map(detail => Detail { ..detail, span: link.as_written(detail.span.start, detail.span.end) })
 }
 
+// Whether byte `index` of the text is outside every detail that the search finds.
+spec fn is_outside_details(text: Str, index: Int, kinds: [Kind]) -> Bool {
+  if details_in(text, kinds) returns details {
+    every detail in details { not detail.span.start <= index < detail.span.end }
+  }
+}
+
 // Returns the details in the first `size` bytes, and those that start there and run on past them.
 fn details_before(text: Str, size: Size, kinds: [Kind]) -> List<Detail> {
+  claim every detail in result { kinds.has(detail.kind) }
+  claim every index in 0..size {
+    is_outside_details(text, index, kinds)
+      or any detail in result { detail.span.start <= index < detail.span.end }
+  }
+
   var details = details_in(text[..size], kinds)
   if size < text.size {
     details.append(details_in(text, kinds).filter(detail => detail.span.start < size))
@@ -142,12 +157,14 @@ fn Namer.stand_in_for(edit self, original: Str, shape: Kind? = none) -> Text {
 }
 
 // Whether `shown` is the first `size` bytes of `text` with stand-ins in place of some pieces, and
-// no other piece has a byte of an occurrence of the values, even one that runs on past `size`.
+// no other piece has a byte of an occurrence of the values, or of a detail that's found of one of
+// the kinds, even one that runs on past `size`.
 pub spec fn is_scrubbed(
   shown: [u8],
-  text: [u8],
+  text: Str,
   size: Size,
   values: [Text],
+  kinds: [Kind],
   naming: Naming,
 ) -> Bool {
   opaque
@@ -156,16 +173,25 @@ pub spec fn is_scrubbed(
       pieces.tiles(cut, size)
         and parts.size == cut.size
         and shown == parts.join("").bytes
-        and every i, piece in cut { shows(parts[i], piece, text, values, naming) }
+        and every i, piece in cut { shows(parts[i], piece, text, values, kinds, naming) }
     }
   }
 }
 
-spec fn shows(part: [u8], piece: Piece, text: [u8], values: [Text], naming: Naming) -> Bool {
+spec fn shows(
+  part: [u8],
+  piece: Piece,
+  text: Str,
+  values: [Text],
+  kinds: [Kind],
+  naming: Naming,
+) -> Bool {
   if piece.is_hidden { return naming.has(part) }
   piece.start <= piece.end <= text.size
-    and part == text[piece.start..piece.end]
-    and every index in piece.start..piece.end { not pieces.is_part_of_any(text, index, values) }
+    and part == text.bytes[piece.start..piece.end]
+    and every index in piece.start..piece.end {
+      not pieces.is_part_of_any(text, index, values) and is_outside_details(text, index, kinds)
+    }
 }
 
 // Whether none of the text's first `size` bytes is part of a value, and the searches for other
@@ -190,7 +216,8 @@ pub fn scrub(
   edit namer: Namer,
 ) -> Text {
   require size <= text.size, text.is_boundary(size)
-  claim is_scrubbed(result, text, size, values, namer.naming)
+  proved require every kind in spellings.kinds { namer.naming.kinds.has(kind) }
+  claim is_scrubbed(result, text, size, values, spellings.kinds, namer.naming)
   claim if is_clean(text, size, values, spellings) { result.bytes == text.bytes[..size] }
   claim identical(namer.naming, old namer.naming)
 
@@ -201,7 +228,10 @@ pub fn scrub(
   var parts = List<Text>()
   for done, piece in cut {
     invariant parts.size == done
-    invariant every i in 0..done { shows(parts[i], cut[i], text, values, namer.naming) }
+    invariant every i in 0..done {
+      shows(parts[i], cut[i], text, values, spellings.kinds, namer.naming)
+    }
+
     invariant if is_clean(text, size, values, spellings) {
       parts.join("").bytes == text.bytes[..if done == 0 { 0 } else { cut[done - 1].end }]
     }

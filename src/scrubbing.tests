@@ -9,7 +9,7 @@ fn scrubbed(text: Str) -> Text {
     tag,
     request_tag,
     purpose: proof_only(Map.of_pairs([("name", :replace_words)])),
-    kinds: proof_only([]),
+    kinds: [],
   }
 
   var spellings = Spellings {}, namer = Namer(naming)

@@ -13,6 +13,8 @@ pub data Detail { kind: Kind, span: Span }
 // Returns the longest detail of each kind that begins at each place. Any other is inside one of
 // those.
 pub fn find(text: Str, kinds: [Kind]) -> List<Detail> {
+  claim every detail in result { kinds.has(detail.kind) }
+
   outline = Outline(text)
   var details = List<Detail>()
   for kind in Kind.all {

@@ -10,10 +10,11 @@ spec fn is_safely_cut(
   values: [Text],
   naming: Naming,
 ) -> Bool {
-  is_scrubbed(shown, value, start.size, values, naming)
+  is_scrubbed(shown, value, start.size, values, naming.kinds, naming)
+    or is_scrubbed(shown, value, start.size, values, [], naming)
     or (values.has(value)
       and utf8_chars(start).size <= 4
-      and is_scrubbed(shown, start, start.size, values, naming))
+      and is_scrubbed(shown, start, start.size, values, [], naming))
 }
 
 pub proof fn a_cut_shows_four_characters_at_most(
