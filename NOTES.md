@@ -34,7 +34,7 @@
 - Each Chinese character or Korean syllable of a name is hidden wherever it is, since one may be a whole surname. Six bytes are only three Cyrillic letters or two Hindi ones, so Яна hides "меня на". That takes everyday words too, but names outside the Latin alphabet are to be hidden no less than this.
 - A field that's exactly a replaced value gives its start only if the policy asks for four characters or fewer, which allows a year of birth. Anywhere else, a value that a cut goes through is hidden, even in a field that's the same date written another way. The stand-in is restored to the part before the cut.
 - A text is searched as it's written, and again with one layer of a link's escapes undone. A `%` that doesn't begin the escapes of a UTF-8 character is ordinary text. What's hidden is restored with its escapes. A mention isn't read partly as a link and partly not, so "12 Acacia" isn't found in `%12%20Acacia`.
-- In a detail, letters and digits may be of any script, though an IBAN's letters are A to Z. Any white space is a space, CR LF is one line break, and any dash may be in a number. A full-width character is read as its plain one, and `’` as `'`. An IBAN's groups may have any amount of white space between them.
+- In a detail, letters and digits may be of any script, though an IBAN's letters are A to Z. Any white space is a space, CR LF is one line break, and any dash may be in a number. A full-width character is read as its plain one, and `’` as `'`. An invisible character, such as a zero-width space, breaks a detail. An IBAN's groups may have any amount of white space between them.
 - An opening bracket goes with a phone number only if it's right before the number or its `+`.
 - A cut field is searched whole, and again as it's cut. So the start of a longer number is hidden if the cut makes it fit a kind.
 - Finds that overlap or touch make one stand-in, whose label goes by the text that it's restored to. A replaced value of the record's own, or another spelling of one, has its field's label. Anything else has the first of `phone`, `card`, `iban` and `email` that's listed and covers all of it, even if it's a replaced value that's escaped or cut short. Failing that, a word of the record's own name has that field's label, and the rest, like part of an address, is `hidden`.
