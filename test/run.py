@@ -1,9 +1,9 @@
 #!/usr/bin/env python3
 """Runs the built relay on real sockets, with the largest messages, many callers and a kill.
 
-The test runner starts this in an empty folder, and sets PROGRAM and PORT. Its build is many
-times slower than `stet build`'s, so to check the two seconds that masking may take, run this by
-hand on that one, with MAX_MASKING_SECONDS=2.
+The test runner starts this in an empty folder, and sets PROGRAM and PORT. Without --thorough its
+build is much slower than a real one, so this allows twice the two seconds that masking may take.
+For the exact limit, set MAX_MASKING_SECONDS=2.
 """
 import itertools
 import json
@@ -19,7 +19,7 @@ from concurrent.futures import ThreadPoolExecutor
 PORT = int(os.environ["PORT"])
 MAX_LINE_SIZE = 64 << 10
 MAX_RESTORED_SIZE = 4 << 20
-MAX_MASKING_SECONDS = float(os.environ.get("MAX_MASKING_SECONDS", 10))
+MAX_MASKING_SECONDS = float(os.environ.get("MAX_MASKING_SECONDS", 4))
 LONGEST_FIELD_NAME = "n" * 64
 POLICY = {
     "callers": {
