@@ -1,10 +1,10 @@
 # Notes
 
 ## Open questions
-- **Should `+(44) 7700 900123` and `4111+1111+1111+1111` be hidden?** They aren't. A phone number has to follow its `+` directly, and a `+` isn't read as a space, though a web form's link writes one that way.
+- **Should a word of a customer's name be readable inside one of the shop's phrases?** It isn't: for Ann Lee, the branch "Lee Green" arrives as "[name-…] Green". The ticket asks for every mention to be readable, but rule 1 outranks it, and `"replace_words"` marks each word for replacement. So a phrase changes nothing in a kept field or a cut of up to four characters, which hide only what rules 1 and 3 call for. The cost is that a worker who knows the phrase can guess the word.
 
 ## Rules that must always hold
-1. A value that's marked for replacement never reaches a worker, even inside free text.
+1. A value that's marked for replacement never reaches a worker, even inside free text or a mention of a listed phrase.
 2. A worker gets only the fields that its purpose allows, in no more detail than it allows.
 3. Different firms never get the same stand-in for one customer.
 4. A stand-in is restored only if it belonged to the request being answered, in a field's name as in its value.
@@ -12,9 +12,11 @@
 6. Only the retailer's clients send requests, only officers read the list, and a worker gets only the requests for its own firm and purpose.
 7. What's in an ignored field makes no difference to a worker.
 8. Cutting a field never shows more than four characters of a replaced value in it.
-9. In free text, and in a field that's cut to more than four characters, no part of a detail of a listed kind reaches a worker.
+9. In free text, and in a field that's cut to more than four characters, no part of a detail of a listed kind reaches a worker, outside the mentions of its purpose's phrases.
 10. Listing a kind, or changing `"replace"` to `"replace_address"`, never uncovers text that was hidden.
 11. A purpose that lists no kind and has no `"replace_address"` gets nothing hidden or labelled by shape, or for being part of an address.
+12. Listing a phrase never uncovers text outside its mentions.
+13. A purpose with no phrases gets just what it would if the policy had no `"readable"`.
 
 ## Other rules
 - A customer's stand-in lasts for good with each firm and purpose, so a firm can tell that a complaint is a repeat.
@@ -22,7 +24,7 @@
 - A field's stand-in stays the same when its value changes. If this request has it too, it belongs to this request, wherever the worker first saw it, and is restored to the value in this request.
 - Apart from details of the listed kinds, only values that come with the request are looked for. A neighbour's name in a complaint gets through, and so does an old address.
 - If two purposes keep the same order number, or the same free text, their firms can link their records by it. That's a matter for the officers' policy.
-- An ignored field isn't sent and needn't be present. Its value is only hidden in a text if it would be without that field. A removed or unlisted field's value is always hidden in free text.
+- An ignored field isn't sent and needn't be present. Its value is only hidden in a text if it would be without that field. A removed or unlisted field's value is always hidden in free text, outside the mentions of a listed phrase.
 - Each record has to include every field that its purpose replaces, even if it's blank, since the relay can't hide a name that it wasn't given.
 - A request can have one record for each customer. An id is 1 to 256 bytes, and ids are compared exactly.
 - A value from one record is hidden in all the request's records. A record's stand-ins all have its own customer's tag, so the list for a customer shows just that customer's records.
@@ -35,8 +37,12 @@
 - A field that's exactly a replaced value gives its start only if the policy asks for four characters or fewer, which allows a year of birth. Anywhere else, a value that a cut goes through is hidden, even in a field that's the same date written another way. The stand-in is restored to the part before the cut.
 - A text is searched as it's written, and again with one layer of a link's escapes undone. A `%` that doesn't begin the escapes of a UTF-8 character is ordinary text. What's hidden is restored with its escapes. A mention isn't read partly as a link and partly not, so "12 Acacia" isn't found in `%12%20Acacia`.
 - In a detail, letters and digits may be of any script, though an IBAN's letters are A to Z. Any white space is a space, CR LF is one line break, and any dash may be in a number. A full-width character is read as its plain one, and `’` as `'`. An invisible character, such as a zero-width space, breaks a detail. An IBAN's groups may have any amount of white space between them.
+- A phone number has to follow its `+` directly, and a `+` isn't read as a space, though a web form's link writes one that way.
 - An opening bracket goes with a phone number only if it's right before the number or its `+`.
 - A cut field is searched whole, and again as it's cut. So the start of a longer number is hidden if the cut makes it fit a kind.
+- A mention of a phrase is readable even if it's a detail, a part of an address, or a coarsened or removed value, or is inside a longer one. The rest of that find stays hidden, even if it's only the space between two mentions, and is labelled as any other hidden text is.
+- What a kept field hides is hidden in a mention too: a replaced value or an id in any spelling, a word of a name, and what could be a tag. The rest of the mention is readable. Phrases make no difference to a band.
+- A letter or digit of any script spoils a mention that it touches, and a letter's accent counts as a letter. A phrase's spaces are matched exactly, even at its ends.
 - Finds that overlap or touch make one stand-in, whose label goes by the text that it's restored to. A replaced value of the record's own, or another spelling of one, has its field's label. Anything else has the first of `phone`, `card`, `iban` and `email` that's listed and covers all of it, even if it's a replaced value that's escaped or cut short. Failing that, a word of the record's own name has that field's label, and the rest, like part of an address, is `hidden`.
 - Within a record, the same text with the same label gets the same stand-in. A kept field isn't searched for shapes, so another customer's email address is `hidden` there and `email` in free text.
 - An address's words are also divided by the commas of other scripts: `，`, `、` and `،`.
