@@ -3,6 +3,7 @@
 // word would give away the part that was hidden.
 import text_search
 import unicode
+import ./occurrences { Occurrences }
 import ./pieces { Span }
 
 // A match of this many bytes of letters is taken to be no accident, wherever it starts and ends.
@@ -148,12 +149,10 @@ data Match { start: Size, end: Size, first: Word, last: Word }
 
 // Returns the words of each match that passes the test. Those that overlap or touch make one span.
 fn Words.find_matches(self, letters: Str, test: fn(Match) -> Bool) -> List<Span> {
-  var spans = List<Span>(), from = 0, step = letters.size
+  var spans = List<Span>()
   if letters.is_empty() { return spans }
-  while next_match(@letters, letters, from, step) is some(start) {
+  for start in Occurrences(@letters, letters) {
     end = start + letters.size
-    if from > 0 { step = start + 1 - from }
-    from = start + 1
     first = @words[@word_of_byte[start]]
     last = @words[@word_of_byte[end - 1]]
     if not test(Match { start, end, first, last }) { continue }
@@ -165,18 +164,6 @@ fn Words.find_matches(self, letters: Str, test: fn(Match) -> Bool) -> List<Span>
   }
 
   spans
-}
-
-// Returns the first match at or after `from`. The last one began a byte before that, and `step`
-// bytes after the one before it. If those two overlapped by half, the letters repeat at that step
-// and no shorter one, so in a text such as "ababab" there's no need to compare them all again.
-fn next_match(text: [u8], letters: [u8], from: Size, step: Size) -> Size? {
-  if 2 * step <= letters.size
-      and text[from - 1 + letters.size..].starts_with(letters.last_items(step)) {
-    return from - 1 + step
-  }
-
-  from + try text[from..].find_bytes(letters)
 }
 
 // Returns where the text has a value, unless it looks like an accident, as "ed" does in "the door".
