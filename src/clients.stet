@@ -38,10 +38,11 @@ fn relay(
   // The request is masked for its purpose, with the tags that were saved for its firm and a new
   // one of its own.
   spec wanted = Service { firm: request.firm, purpose: request.purpose }
-  claim before masking.mask(given, its_tags, its_tag, treatments, its_kinds) {
+  claim before masking.mask(given, its_tags, its_tag, treatments, its_kinds, its_phrases) {
     identical(given, request.records)
       and (policy.purposes.get(request.purpose) is some(listed) and identical(listed, treatments))
       and its_kinds == (policy.detect.get(request.purpose) else [])
+      and its_phrases.is_empty()
       and (any stand_ins.random_tag() returned fresh { fresh == its_tag })
       and any State.tags_for(_, owner, tagged) returned saved {
         owner == wanted and identical(tagged, given) and saved == its_tags
@@ -50,13 +51,14 @@ fn relay(
 
   // Only what was masked is posted, for that firm, with each record under its own customer's id.
   claim before Jobs.post(job) {
-    job.service == wanted
-      and any masking.mask(_, _, _, _, _) returned made { is_job_for(job, request.records, made) }
+    job.service == wanted and any masking.mask(_, _, _, _, _, _) returned made {
+      is_job_for(job, request.records, made)
+    }
   }
 
   // **The right request.** What's restored is this job's answer, with this request's stand-ins.
   claim before stand_ins.restore_fields(answer, originals) {
-    (any masking.mask(_, _, _, _, _) returned made { identical(made.originals, originals) })
+    (any masking.mask(_, _, _, _, _, _) returned made { identical(made.originals, originals) })
       and any Jobs.post(job) returned _ {
         any Jobs.withdraw(id) returned outcome {
           id == job.id and outcome is some(:answered(heard)) and identical(heard, answer)

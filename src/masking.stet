@@ -2,6 +2,7 @@
 part proofs/cutting, proofs/secrecy
 
 import ./naming { Naming }
+import ./phrases { mentioned_bytes, Phrase }
 import ./policy { customer_label, Name, Purpose, Treatment }
 import ./record { Fields, MaskedRecord, Record }
 import ./scrubbing { is_scrubbed, Namer, Spellings }
@@ -19,7 +20,7 @@ const max_start_length = 4
 // What's hidden wherever it recurs, in any record of the request.
 data Secrets {
   replaced: List<Text>,
-  in_any_field: Spellings,  // The replaced values.
+  in_any_field: Spellings,  // The replaced values. These are hidden even in a phrase's mention.
   in_long_cut: Spellings,   // Those, parts of addresses, and the kinds of detail that are listed.
   in_free_text: Spellings,  // Those, and the values that are coarsened or removed.
 }
@@ -33,6 +34,20 @@ fn Secrets.in_cut(self, length: Int) -> read Spellings {
   if length <= max_start_length { @in_any_field } else { @in_long_cut }
 }
 
+// A mention is shown as a kept field would be, so a kept field and a short cut have no need of any.
+fn Secrets.scrub(
+  self,
+  text: Str,
+  size: Size,
+  spellings: Spellings,
+  mentioned: [Bool],
+  edit namer: Namer,
+) -> Text {
+  proved require every kind in spellings.kinds { namer.naming.kinds.has(kind) }
+
+  scrubbing.scrub(text, size, @replaced, spellings, mentioned, @in_any_field, edit namer)
+}
+
 // `records` is for the worker, and `originals` is for restoring its answer.
 pub data Masked { records: List<MaskedRecord>, originals: Originals }
 
@@ -43,19 +58,26 @@ pub fn mask(
   request_tag: Tag,
   purpose: Purpose,
   kinds: [Kind],
+  phrases: [Phrase] = [],
 ) -> Masked fails Fault {
   require tags.size == records.size
 
   // **No leak, and no more than the purpose allows.** Each record is made from its own customer's
   // fields and stand-ins, without the id or the replaced values of any record, and without the
-  // details that are found in its free text and long cuts.
+  // details that are found in its free text and long cuts, outside the mentions of the phrases.
   spec found = secrets_of(records, purpose, kinds)
   spec values = found.replaced
   claim if succeeds {
     result.records.size == records.size
       and (every record in records { has_replaced_values(values, record, purpose) })
       and every i, masked in result.records {
-        is_masking_of(masked, records[i], values, naming_of(tags[i], request_tag, purpose, kinds))
+        is_masking_of(
+          masked,
+          records[i],
+          values,
+          phrases,
+          naming_of(tags[i], request_tag, purpose, kinds),
+        )
       }
   }
 
@@ -83,7 +105,7 @@ pub fn mask(
     var namer =
       Namer(Naming { tag: tags[i], request_tag, purpose: proof_only(purpose), kinds: copy kinds })
 
-    masked.records.push(mask_record(record, purpose, secrets, edit namer))
+    masked.records.push(mask_record(record, purpose, secrets, phrases, edit namer))
     for stand_in, original in namer.originals { masked.originals[stand_in] = original }
   }
 
@@ -108,10 +130,18 @@ spec fn is_masking_of(
   masked: MaskedRecord,
   record: Record,
   values: [Text],
+  phrases: [Phrase],
   naming: Naming,
 ) -> Bool {
   masked.customer.bytes == naming.field_stand_in(customer_label) and every field: Text {
-    is_as_allowed(masked.fields.get(field), field, record.fields.get(field), values, naming)
+    is_as_allowed(
+      masked.fields.get(field),
+      field,
+      record.fields.get(field),
+      values,
+      phrases,
+      naming,
+    )
   }
 }
 
@@ -121,6 +151,7 @@ spec fn is_as_allowed(
   field: Text,
   given: Text?,
   values: [Text],
+  phrases: [Phrase],
   naming: Naming,
 ) -> Bool {
   value = given else return shown is none
@@ -129,13 +160,25 @@ spec fn is_as_allowed(
   match treatment {
     :remove | :ignore => false
     :replace | :replace_words | :replace_address => text.bytes == naming.field_stand_in(field)
-    :keep => is_scrubbed(text, value, value.size, values, [], naming)
-    :free_text => is_scrubbed(text, value, value.size, values, naming.kinds, naming)
+    :keep => is_scrubbed(text, value, value.size, values, [], [], naming)
+    :free_text => {
+      mentioned = mentioned_bytes(value, phrases)
+      is_scrubbed(text, value, value.size, values, naming.kinds, mentioned, naming)
+    }
     :coarsen(coarsening) => coarsening.apply(value) is some(coarse) and match coarsening {
-      :first(length) if length > 4 =>
-        is_scrubbed(text, value.trim(), coarse.size, values, naming.kinds, naming)
-      :first(length) =>
-        is_scrubbed(text, searched(value, length, coarse, values), coarse.size, values, [], naming)
+      :first(length) if length > 4 => {
+        mentioned = mentioned_once_trimmed(value, phrases)
+        is_scrubbed(text, value.trim(), coarse.size, values, naming.kinds, mentioned, naming)
+      }
+      :first(length) => is_scrubbed(
+        text,
+        searched(value, length, coarse, values),
+        coarse.size,
+        values,
+        [],
+        [],
+        naming,
+      )
       :band(_) => scrubbing.is_whole_or_hidden(text, coarse, values, naming)
     }
   }
@@ -287,11 +330,12 @@ fn mask_record(
   record: Record,
   purpose: Purpose,
   secrets: Secrets,
+  phrases: [Phrase],
   edit namer: Namer,
 ) -> MaskedRecord fails Fault {
   proved require identical(namer.naming.purpose, purpose), secrets.detect(namer.naming.kinds)
   claim if succeeds {
-    is_masking_of(result, record, secrets.replaced, namer.naming)
+    is_masking_of(result, record, secrets.replaced, phrases, namer.naming)
   }
 
   claim if succeeds { passes_on(result, record, secrets, purpose) }
@@ -325,6 +369,7 @@ fn mask_record(
           name,
           record.fields.get(name),
           secrets.replaced,
+          phrases,
           namer.naming,
         )
       }
@@ -342,7 +387,7 @@ fn mask_record(
     }
 
     value = record.fields.get(field) else continue
-    fields[field] = treat(field, value, treatment, secrets, edit namer) else continue
+    fields[field] = treat(field, value, treatment, secrets, phrases, edit namer) else continue
   }
 
   MaskedRecord { customer: stand_ins.stand_in(customer_label, namer.naming.tag), fields }
@@ -354,11 +399,12 @@ fn treat(
   value: Text,
   treatment: Treatment,
   secrets: Secrets,
+  phrases: [Phrase],
   edit namer: Namer,
 ) -> Text? fails Fault {
   proved require namer.naming.purpose.get(field) == treatment, secrets.detect(namer.naming.kinds)
   claim if succeeds {
-    is_as_allowed(result, field, value, secrets.replaced, namer.naming)
+    is_as_allowed(result, field, value, secrets.replaced, phrases, namer.naming)
   }
 
   claim if succeeds
@@ -380,9 +426,11 @@ fn treat(
   match treatment {
     :remove | :ignore => none
     :replace | :replace_words | :replace_address => stand_ins.stand_in(field, namer.naming.tag)
-    :keep => scrubbing.scrub(value, value.size, secrets.replaced, secrets.in_any_field, edit namer)
-    :free_text =>
-      scrubbing.scrub(value, value.size, secrets.replaced, secrets.in_free_text, edit namer)
+    :keep => secrets.scrub(value, value.size, secrets.in_any_field, [], edit namer)
+    :free_text => {
+      mentioned = mentioned_bytes(value, phrases)
+      secrets.scrub(value, value.size, secrets.in_free_text, mentioned, edit namer)
+    }
     :coarsen(coarsening) => {
       coarse = coarsening.apply(value) else fail Fault.cannot_coarsen(field)
       match coarsening {
@@ -391,11 +439,22 @@ fn treat(
           // may give its start.
           gives_start = length <= max_start_length and secrets.replaced.has(value.trim())
           whole: Str = if gives_start { coarse } else { value.trim() }
-          scrubbing.scrub(whole, coarse.size, secrets.replaced, secrets.in_cut(length), edit namer)
+          mentioned = if length <= max_start_length {
+            []
+          } else {
+            mentioned_once_trimmed(value, phrases)
+          }
+
+          secrets.scrub(whole, coarse.size, secrets.in_cut(length), mentioned, edit namer)
         }
         :band(_) =>
           scrubbing.scrub_whole(coarse, secrets.replaced, secrets.in_any_field, edit namer)
       }
     }
   }
+}
+
+// A field is trimmed before it's cut, but its mentions are found in all of it.
+fn mentioned_once_trimmed(value: Str, phrases: [Phrase]) -> List<Bool> {
+  mentioned_bytes(value, phrases).last_items(value.trim_start().size)
 }

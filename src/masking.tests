@@ -450,8 +450,9 @@ test "a letter that's apart from a name's word, or words that spell one by chanc
 // ## Details that are found by their shape
 
 // Returns what a worker sees of the first record, with the tags left out of its stand-ins.
-fn detected(records: [Record], purpose: Purpose = purpose()) -> Fields {
-  var fields = mask(records, tags[..records.size], request_tag, purpose, Kind.all).records[0].fields
+fn detected(records: [Record], purpose: Purpose = purpose(), phrases: [Phrase] = []) -> Fields {
+  var fields =
+    mask(records, tags[..records.size], request_tag, purpose, Kind.all, phrases).records[0].fields
   for _, edit text in fields {
     text = text.replace("-{request_tag}", "").replace(":{tags[0]}", "")
   }
@@ -648,4 +649,109 @@ test "listing a kind or replacing an address by its parts never uncovers what wa
     note = after.records[0].fields.get("note") else panic("the field was dropped")
     expect stand_ins.restore(note, after.originals, 1 << 20) == text
   }
+}
+
+// ## The shop's own phrases
+
+const helpline: Phrase = "0345 600 1234"
+
+// Returns what a worker sees of Ann's field, when every kind is detected and `city` is cut to 30.
+fn with_phrases(phrases: List<Phrase>, own: [(Str, Str)], field: Str, text: Str) -> Text? {
+  detected([record("C-1", own + [(field, text)])], address_purpose(), phrases).get(field)
+}
+
+test "a mention is readable even if it's a removed or coarsened value, or part of an address" {
+  own: List<(Str, Str)> = [("address", acacia), ("card", "Kettle Pro"), ("age", "34")]
+  phrases: List<Phrase> = ["Kettle Pro 34", "Acacia Avenue"]
+  expect with_phrases(phrases, own, "note", "kettle pro 34, Kettle Pro, 34")
+    == "kettle pro 34, [hidden-3], [hidden-4]"
+  expect with_phrases(phrases, own, each("note", "city"), "12 Acacia Avenue")
+    == "[hidden-3]Acacia Avenue"
+}
+
+test "the rest of a detail that has a mention in it stays hidden, and has the detail's label" {
+  (text, shown) = each(
+    ("0345 600 1234 56", "0345 600 1234[phone-3]"),
+    ("+44 0345 600 1234", "[phone-3]0345 600 1234"),
+    ("0345 600 1234 0345 600 1234", "0345 600 1234[phone-3]0345 600 1234"),
+    ("ann.help@shop.example.uk", "[email-3]help@shop.example[email-4]"),
+  )
+  phrases: List<Phrase> = [helpline, "help@shop.example"]
+  expect with_phrases(phrases, [("name", each("", " "))], each("note", "city"), text) == shown
+}
+
+test "a mention is found in the whole field, before it's trimmed and cut" {
+  expect with_phrases([helpline], [], "city", " \n I have twice now rung 0345 600 1234")
+    == "I have twice now rung 0345 600"
+  expect with_phrases([" 0345 600 1234 "], [], "city", "  0345 600 1234 ") == helpline
+}
+
+test "a replaced value or an id is hidden in a mention, however it's spelled" {
+  field = each("note", "city", "parcels")
+  own: List<(Str, Str)> = [("name", "Ann Lee"), ("address", "help@shop.example")]
+  phrases: List<Phrase> = ["help@shop.example", "Ann-Lee tote", "C-1 kettle", "Ann%20Lee bag"]
+  expect with_phrases(phrases, own, field, "help@shop.example") == "[address]"
+  expect with_phrases(phrases, own, field, "HELP@shop.example") == "[address-3]"
+  expect with_phrases(phrases, own, field, "ann-lee tote, C-1 kettle")
+    == "[name-3] tote, [customer] kettle"
+  expect with_phrases(phrases, own, field, "Ann%20Lee bag") == "[hidden-3] bag"
+}
+
+test "a word of a name, another customer's value and a pasted tag are hidden in a mention" {
+  field = each("note", "city", "parcels")
+  phrases: List<Phrase> = ["Lee Green", "Mews shop", "cccccccc sale"]
+  ann = record("C-1", [("name", "Ann Lee"), (field, "Lee Green, Mews shop")])
+  bo = record("C-2", [("address", "Mews")])
+  expect detected([ann, bo], address_purpose(), phrases).get(field)
+    == "[name-3] Green, [hidden-4] shop"
+  expect with_phrases(phrases, [], field, "cccccccc\ncccccccc sale")
+    == "[hidden-3]\n[hidden-3] sale"
+}
+
+test "a phrase doesn't uncover a band that has a replaced value in it" {
+  expect with_phrases(["30..39", "34"], [("address", "9")], "age", "34") == "[hidden-3]"
+}
+
+test "listing phrases uncovers just the bytes of their mentions that a kept field would show" (
+  name: List<Mention>,
+  address: List<Mention>,
+  card: List<Mention>,
+  between: List<Mention>,
+  places: List<(u8, u8)>,
+  kinds: List<Kind>,
+  cut: u8,
+) {
+  picks = name + between + address + between + card
+  text = "({mentioning(picks)})"
+  phrases = places.filter_map(((at, size)) => {
+    Phrase.of(mentioning(picks.last_items(at % 32).first_items(1 + size % 4)))
+  })
+
+  ann = record("C-1", [
+    ("name", mentioning(name)),
+    ("address", mentioning(address)),
+    ("card", mentioning(card)),
+    ("city", text),
+    ("parcels", text),
+    ("note", text),
+  ])
+  treatments = address_purpose(1 + Int(cut))
+  var plain = copy treatments
+  plain["address"] = :replace
+  before = mask([ann], tags[..1], request_tag, treatments, kinds)
+  after = mask([ann], tags[..1], request_tag, treatments, kinds, phrases)
+  only_replaced = mask([ann], tags[..1], request_tag, plain, [])
+
+  mentioned = mentioned_bytes(text, phrases)
+  for (field, as_if_kept) in [("parcels", "parcels"), ("note", "parcels"), ("city", "city")] {
+    (was_hidden, must_hide) = (hidden_bytes(before, field), hidden_bytes(only_replaced, as_if_kept))
+    expect hidden_bytes(after, field) == List.filled_by(was_hidden.size, at => if mentioned[at] {
+      must_hide[at]
+    } else {
+      was_hidden[at]
+    })
+  }
+
+  note = after.records[0].fields.get("note") else panic("the field was dropped")
+  expect stand_ins.restore(note, after.originals, 1 << 20) == text
 }

@@ -17,11 +17,22 @@ spec fn is_in_any(spans: [Span], index: Int) -> Bool {
   any span in spans { span.start <= index < span.end }
 }
 
+// Whether byte `index` is in one of the spans, and isn't spared.
+spec fn is_covered(spans: [Span], spared: [Bool], index: Int) -> Bool {
+  is_in_any(spans, index) and spared.get(index) != true
+}
+
 // Divides the first `size` bytes of the text. It hides each occurrence of the values, even where
-// they overlap or run on past `size`, and each of `also_hidden`. Those spans can only add to what's
-// hidden, so no slip in the code that finds them can let a value through.
-pub fn split(text: [u8], size: Size, values: [Text], also_hidden: [Span]) -> List<Piece> {
-  require size <= text.size
+// they overlap or run on past `size`, and each byte of `also_hidden` that isn't `spared`. Those can
+// only add to what's hidden, so no slip in the code that finds them can let a value through.
+pub fn split(
+  text: [u8],
+  size: Size,
+  values: [Text],
+  also_hidden: [Span],
+  spared: [Bool] = [],
+) -> List<Piece> {
+  require size <= text.size, spared.size <= text.size
   require every span in also_hidden { span.end <= text.size }
 
   // The pieces are all of those bytes, in order.
@@ -34,10 +45,10 @@ pub fn split(text: [u8], size: Size, values: [Text], also_hidden: [Span]) -> Lis
     }
   }
 
-  // Nor is a byte of the other spans.
+  // Nor is a byte of the other spans, unless it's spared.
   claim every piece in result {
     every index in piece.start..piece.end {
-      if is_in_any(also_hidden, index) { piece.is_hidden }
+      if is_covered(also_hidden, spared, index) { piece.is_hidden }
     }
   }
 
@@ -45,7 +56,7 @@ pub fn split(text: [u8], size: Size, values: [Text], also_hidden: [Span]) -> Lis
   claim every piece in result {
     every index in piece.start..piece.end {
       if piece.is_hidden {
-        is_part_of_any(text, index, values) or is_in_any(also_hidden, index)
+        is_part_of_any(text, index, values) or is_covered(also_hidden, spared, index)
       }
     }
   }
@@ -57,14 +68,18 @@ pub fn split(text: [u8], size: Size, values: [Text], also_hidden: [Span]) -> Lis
     hide(edit mask, span.start, span.end)
   }
 
+  for index, is_spared in spared {
+    if is_spared { mask[index] = false }
+  }
+
   for done, value in values {
     invariant every index in 0..mask.size {
-      if is_in_any(also_hidden, index) { mask[index] }
+      if is_covered(also_hidden, spared, index) { mask[index] }
     }
 
     invariant every index in 0..mask.size {
       if mask[index] {
-        is_part_of_any(text, index, values) or is_in_any(also_hidden, index)
+        is_part_of_any(text, index, values) or is_covered(also_hidden, spared, index)
       }
     }
 

@@ -53,6 +53,22 @@ fn Spellings.find_before(self, text: Str, size: Size, values: [Text]) -> List<pi
   spans
 }
 
+// Returns whether each of the first `size` bytes is mentioned, and is outside all that's found.
+fn Spellings.spared(self, text: Str, size: Size, values: [Text], mentioned: [Bool]) -> List<Bool> {
+  claim result.size <= size
+  claim every index, is_spared in result {
+    if is_spared { mentioned.get(index) == true }
+  }
+
+  var spared = copy mentioned.first_items(size)
+  if not spared.has(true) { return [] }
+  for span in @find_before(text, size, values) {
+    for index in span.start..min(span.end, size) { spared[index] = false }
+  }
+
+  spared
+}
+
 // Searches the text as it's written, and again as a link is read.
 fn details_in(text: Str, kinds: [Kind]) -> List<Detail> {
   claim every detail in result { kinds.has(detail.kind) }
@@ -88,11 +104,33 @@ fn details_before(text: Str, size: Size, kinds: [Kind]) -> List<Detail> {
   details
 }
 
-// Returns the first kind that has a detail that covers a hidden piece. The piece has all of each
-// detail in it, up to the cut, so such a detail starts where the piece does.
-fn kind_covering(piece: Piece, details_by_start: Map<Size, List<Detail>>) -> Kind? {
-  details = try details_by_start.get(piece.start)
-  Kind.all.first_where(kind => details.any(it => it.kind == kind and it.span.end >= piece.end))
+// For each kind that's found and each byte, the furthest end of a detail that starts by that byte.
+type DetailEnds = Map<Kind, List<Size>>
+
+fn ends_of(details: [Detail], size: Size) -> DetailEnds {
+  claim every kind, _ in result {
+    any detail in details { detail.kind == kind }
+  }
+
+  var by_kind = DetailEnds()
+  for Detail { kind, span } in details {
+    edit ends = by_kind.get_or_insert_by(kind, () => List.filled(size, Size(0)))
+    ends[span.start] = max(ends[span.start], span.end)
+  }
+
+  for _, edit ends in by_kind {
+    for at in 1..size { ends[at] = max(ends[at - 1], ends[at]) }
+  }
+
+  by_kind
+}
+
+// Returns the first kind that has a detail that covers a hidden piece. The detail may start before
+// the piece, if a mention is left readable in it.
+fn kind_covering(piece: Piece, detail_ends: DetailEnds) -> Kind? {
+  Kind.all.first_where(
+    kind => detail_ends.get(kind) is some(ends) and ends[piece.start] >= piece.end
+  )
 }
 
 // Makes the stand-ins in one customer's record. They all have that customer's tag, even where they
@@ -119,7 +157,9 @@ pub fn Namer.add_field(edit self, label: Text, value: Str) {
 
   stand_in = stand_ins.stand_in(label, @naming.tag)
   @originals[stand_in] = value
-  _ = @stand_in_of.get_or_insert(value, stand_in)
+
+  // The space between two mentions may be hidden, and mustn't show that a value is just a space.
+  if not value.trim().is_empty() { _ = @stand_in_of.get_or_insert(value, stand_in) }
 
   // A blank value would lend its label to anything without letters, and so show that it's blank.
   letters = Words(value).letters
@@ -157,14 +197,15 @@ fn Namer.stand_in_for(edit self, original: Str, shape: Kind? = none) -> Text {
 }
 
 // Whether `shown` is the first `size` bytes of `text` with stand-ins in place of some pieces, and
-// no other piece has a byte of an occurrence of the values, or of a detail that's found of one of
-// the kinds, even one that runs on past `size`.
+// no other piece has a byte of an occurrence of the values, even one that runs on past `size`. Nor
+// has it a byte of a detail that's found of one of the kinds, unless that byte is `mentioned`.
 pub spec fn is_scrubbed(
   shown: [u8],
   text: Str,
   size: Size,
   values: [Text],
   kinds: [Kind],
+  mentioned: [Bool],
   naming: Naming,
 ) -> Bool {
   opaque
@@ -173,7 +214,9 @@ pub spec fn is_scrubbed(
       pieces.tiles(cut, size)
         and parts.size == cut.size
         and shown == parts.join("").bytes
-        and every i, piece in cut { shows(parts[i], piece, text, values, kinds, naming) }
+        and every i, piece in cut {
+          shows(parts[i], piece, text, values, kinds, mentioned, naming)
+        }
     }
   }
 }
@@ -184,13 +227,15 @@ spec fn shows(
   text: Str,
   values: [Text],
   kinds: [Kind],
+  mentioned: [Bool],
   naming: Naming,
 ) -> Bool {
   if piece.is_hidden { return naming.has(part) }
   piece.start <= piece.end <= text.size
     and part == text.bytes[piece.start..piece.end]
     and every index in piece.start..piece.end {
-      not pieces.is_part_of_any(text, index, values) and is_outside_details(text, index, kinds)
+      not pieces.is_part_of_any(text, index, values)
+        and (mentioned.get(index) == true or is_outside_details(text, index, kinds))
     }
 }
 
@@ -207,29 +252,32 @@ fn Spellings.count_before(self, text: Str, size: Size, values: [Text]) -> Size? 
 }
 
 // Returns the first `size` bytes of the text. It hides each of `values` wherever its exact bytes
-// are, and whatever `spellings` finds.
+// are, and whatever `spellings` finds. Of that, a byte that's `mentioned` is only hidden if
+// `in_mention` finds it too. The searches see the mentions, so they find no less around them.
 pub fn scrub(
   text: Str,
   size: Size,
   values: [Text],
   spellings: Spellings,
+  mentioned: [Bool],
+  in_mention: Spellings,
   edit namer: Namer,
 ) -> Text {
   require size <= text.size, text.is_boundary(size)
   proved require every kind in spellings.kinds { namer.naming.kinds.has(kind) }
-  claim is_scrubbed(result, text, size, values, spellings.kinds, namer.naming)
+  claim is_scrubbed(result, text, size, values, spellings.kinds, mentioned, namer.naming)
   claim if is_clean(text, size, values, spellings) { result.bytes == text.bytes[..size] }
   claim identical(namer.naming, old namer.naming)
 
   details = details_before(text, size, spellings.kinds)
   found = spellings.find_before(text, size, values) + details.map(detail => detail.span)
-  cut = pieces.split(text, size, values, found)
-  details_by_start = details.group_by(detail => detail.span.start)
+  cut = pieces.split(text, size, values, found, in_mention.spared(text, size, values, mentioned))
+  detail_ends = ends_of(details, size)
   var parts = List<Text>()
   for done, piece in cut {
     invariant parts.size == done
     invariant every i in 0..done {
-      shows(parts[i], cut[i], text, values, spellings.kinds, namer.naming)
+      shows(parts[i], cut[i], text, values, spellings.kinds, mentioned, namer.naming)
     }
 
     invariant if is_clean(text, size, values, spellings) {
@@ -243,7 +291,7 @@ pub fn scrub(
     part = text[piece.start..piece.end]
     parts.push(
       if piece.is_hidden {
-        namer.stand_in_for(part, kind_covering(piece, details_by_start))
+        namer.stand_in_for(part, kind_covering(piece, detail_ends))
       } else {
         part
       }

@@ -18,7 +18,7 @@ fn scrubbed(text: Str) -> Text {
   namer.add_field("name", "Ann J Lee")
   namer.add_words_of("name", "Ann J Lee")
 
-  seen = scrub(text, text.size, ["Ann J Lee"], spellings, edit namer)
+  seen = scrub(text, text.size, ["Ann J Lee"], spellings, [], spellings, edit namer)
   expect stand_ins.restore(seen, namer.originals, text.size) == text
   seen.replace("-{request_tag}:", ":").replace(":{tag}", "")
 }

@@ -44,18 +44,21 @@ pub proof fn hidden_values_make_no_difference(
   request_tag: Tag,
   purpose: Purpose,
   kinds: [Kind],
+  phrases: [Phrase],
 ) {
   require one.size == tags.size and other.size == tags.size
   require every i, record in one { look_alike(record, other[i], purpose) }
 
   // If one request is accepted, the other isn't refused.
-  claim if mask(one, tags, request_tag, purpose, kinds) returns _ { not is_refused(other, purpose) }
+  claim if mask(one, tags, request_tag, purpose, kinds, phrases) returns _ {
+    not is_refused(other, purpose)
+  }
 
   // A worker is sent the same records for both.
   // - That's only if no secret recurs in a text that's passed on. If one does, the worker sees a
   //   stand-in there, and it's only tested that the stand-in is the same for any value.
-  claim if mask(one, tags, request_tag, purpose, kinds) returns first
-      and mask(other, tags, request_tag, purpose, kinds) returns second
+  claim if mask(one, tags, request_tag, purpose, kinds, phrases) returns first
+      and mask(other, tags, request_tag, purpose, kinds, phrases) returns second
       and secrets_of(one, purpose, kinds) returns secrets
       and secrets_of(other, purpose, kinds) returns other_secrets
       and nothing_recurs(one, secrets, purpose)
@@ -63,7 +66,7 @@ pub proof fn hidden_values_make_no_difference(
     every i in 0..tags.size { read_the_same(first.records[i], second.records[i]) }
   }
 
-  if mask(one, tags, request_tag, purpose, kinds) returns first
+  if mask(one, tags, request_tag, purpose, kinds, phrases) returns first
       and secrets_of(one, purpose, kinds) returns secrets {
     prove not has_repeats(other)
     prove every i in 0..tags.size { not is_unfit(other[i], purpose) } by {
@@ -72,11 +75,12 @@ pub proof fn hidden_values_make_no_difference(
         other[i],
         first.records[i],
         secrets.replaced,
+        phrases,
         naming_of(tags[i], request_tag, purpose, kinds),
       )
     }
 
-    if mask(other, tags, request_tag, purpose, kinds) returns second
+    if mask(other, tags, request_tag, purpose, kinds, phrases) returns second
         and secrets_of(other, purpose, kinds) returns other_secrets
         and nothing_recurs(one, secrets, purpose)
         and nothing_recurs(other, other_secrets, purpose) {
@@ -88,6 +92,7 @@ pub proof fn hidden_values_make_no_difference(
           second.records[i],
           secrets,
           other_secrets,
+          phrases,
           naming_of(tags[i], request_tag, purpose, kinds),
         )
       }
@@ -100,10 +105,11 @@ proof fn stays_fit(
   other: Record,
   masked: MaskedRecord,
   values: [Text],
+  phrases: [Phrase],
   naming: Naming,
 ) {
   require look_alike(one, other, naming.purpose), not is_unfit(one, naming.purpose)
-  require is_masking_of(masked, one, values, naming)
+  require is_masking_of(masked, one, values, phrases, naming)
   claim not is_unfit(other, naming.purpose)
 }
 
@@ -114,14 +120,15 @@ proof fn masked_alike(
   second: MaskedRecord,
   secrets: Secrets,
   other_secrets: Secrets,
+  phrases: [Phrase],
   naming: Naming,
 ) {
   spec purpose = naming.purpose
 
   require look_alike(one, other, purpose)
-  require is_masking_of(first, one, secrets.replaced, naming),
+  require is_masking_of(first, one, secrets.replaced, phrases, naming),
     passes_on(first, one, secrets, purpose)
-  require is_masking_of(second, other, other_secrets.replaced, naming),
+  require is_masking_of(second, other, other_secrets.replaced, phrases, naming),
     passes_on(second, other, other_secrets, purpose)
   require is_clean(one, secrets, purpose), is_clean(other, other_secrets, purpose)
 
