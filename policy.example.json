@@ -28,5 +28,8 @@
   "detect": {
     "complaints": ["phone", "card", "iban", "email"],
     "deliveries": ["phone", "card"]
+  },
+  "readable": {
+    "complaints": ["0345 600 1234", "help@shop.example"]
   }
 }

@@ -42,7 +42,7 @@ fn relay(
     identical(given, request.records)
       and (policy.purposes.get(request.purpose) is some(listed) and identical(listed, treatments))
       and its_kinds == (policy.detect.get(request.purpose) else [])
-      and its_phrases.is_empty()
+      and its_phrases == (policy.readable.get(request.purpose) else [])
       and (any stand_ins.random_tag() returned fresh { fresh == its_tag })
       and any State.tags_for(_, owner, tagged) returned saved {
         owner == wanted and identical(tagged, given) and saved == its_tags
@@ -73,6 +73,7 @@ fn relay(
   service = Service { firm: request.firm, purpose: request.purpose }
   purpose = policy.purpose_of(service) else return wire.refusal(:no_such_service)
   kinds = policy.detect.get(service.purpose) else []
+  phrases = policy.readable.get(service.purpose) else []
   records = request.records
   tags = database.change(
     rules.no_caller(),
@@ -84,7 +85,7 @@ fn relay(
 
   request_tag = stand_ins.random_tag()
   computed = cores.compute(
-    () => masking.mask(records, tags, request_tag, purpose, kinds)
+    () => masking.mask(records, tags, request_tag, purpose, kinds, phrases)
   ) catch fault {
     return refusal_for(fault)
   }

@@ -633,6 +633,11 @@ test "the relay doesn't start with an unknown kind or purpose to detect, and say
     (`,"detect":{"complaints":["card","fax"]}`, "must be phone, card, iban or email"),
     (`,"detect":{"refunds":["card"]}`, "refunds"),
   )
+  expect_no_start(more, reason)
+}
+
+// Checks that the relay won't start with these members at the end of its policy, and says why.
+fn expect_no_start(more: Str, reason: Str) {
   with_server(() => {
     send_sigterm()
     write_file("policy.json", policy_with(lee_purpose, more))
@@ -640,6 +645,88 @@ test "the relay doesn't start with an unknown kind or purpose to detect, and say
     start([])
     expect since.exit_codes() == [2] and since.was_logged(reason)
   })
+}
+
+// ## The shop's own phrases
+
+const desks = `"0345 600 1234","help@shop.example"`
+
+// The members of a policy whose complaints detect every kind, and list these phrases.
+fn listing(phrases: Str) -> Text { detect_all + `,"readable":{"complaints":[` + phrases + "]}" }
+
+const rang_you = "I rang 0345 600 1234 and wrote to HELP@Shop.Example. Ring me on 07700 900123."
+
+test "the shop's phrases are read as they were written, restored, and listed as they were sent" {
+  with_policy(each(copy policy_json, policy_with(lee_purpose, listing(desks))), () => {
+    sign_in_all()
+    job = relay_message(rang_you)
+    expect job.labelled("message")
+      == "I rang 0345 600 1234 and wrote to HELP@Shop.Example. Ring me on ‹phone›."
+    job.expect_restored("message", rang_you)
+
+    listed = json.parse(send("olga", list_ann).lines()[0])
+    expect listed.at("received").at("fields").at("message").text() == job.field("message")
+  })
+}
+
+test "another spelling of a phrase is hidden, unless it's listed too" {
+  (more, shown) = each(
+    ("", "Try ‹phone›, ‹phone› or ‹email›"),
+    (`,"03456001234"`, "Try 03456001234, ‹phone› or ‹email›"),
+  )
+  with_rules(lee_purpose, listing(desks + more), () => {
+    job = relay_message("Try 03456001234, 0345-600-1234 or help%40shop.example")
+    expect job.labelled("message") == shown
+  })
+}
+
+test "a phrase that a letter or a digit touches isn't a mention" {
+  with_rules(lee_purpose, listing(desks), () => {
+    job = relay_message("Not selfhelp@shop.example, nor 0345 600 12345")
+    expect job.labelled("message") == "Not ‹email›, nor ‹phone›"
+  })
+}
+
+test "a cut shows the start of a mention that it goes through, and doesn't make one" {
+  (subject, shown) = each(
+    ("I have twice now rung 0345 600 1234", "I have twice now rung 0345 600"),
+    ("I rang you twice 0345 600 12345", "I rang you twice ‹phone›"),
+  )
+  with_rules(lee_purpose, listing(desks), () => {
+    expect relay("shop", "sortly_1", lee([("subject", subject)])).labelled("subject") == shown
+  })
+}
+
+test "a purpose with no phrases gains nothing from another's" {
+  own = each("", `,"deliveries":[]`)
+  more = listing(desks)
+    .replace(`"email"]`, `"email"],"deliveries":["phone","card","iban","email"]`)
+    .replace(`.example"]`, `.example"]` + own)
+  twins =
+    policy_with(lee_purpose, more).replace(`"deliveries":{}`, "\"deliveries\":\{{lee_purpose}\}")
+  with_policy(twins, () => {
+    sign_in_all()
+    expect relay("shop", "vanco_1", lee([("message", rang_you)])).labelled("message")
+      == "I rang ‹phone› and wrote to ‹email›. Ring me on ‹phone›."
+  })
+}
+
+test "a customer's replaced value doesn't reach a worker by being one of the shop's phrases" {
+  with_rules(lee_purpose, listing(desks + `,"Ann Lee tote"`), () => {
+    (field, text) = (each("message", "subject", "order"), "Ann Lee tote/help@shop.example")
+    job = relay("shop", "sortly_1", lee([("email", "help@shop.example"), (field, text)]))
+    expect job.labelled(field) == "[name:TAG] tote/[email:TAG]"
+    job.expect_restored(field, text)
+  })
+}
+
+test "the relay doesn't start with a phrase that's only signs, or for an unknown purpose" {
+  (more, reason) = each(
+    (listing(desks + `,"--"`), "must have a letter or a digit"),
+    (listing(`""`), "must have a letter or a digit"),
+    (`,"readable":{"refunds":[]}`, "refunds"),
+  )
+  expect_no_start(more, reason)
 }
 
 // ## Who may do what

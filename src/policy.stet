@@ -3,6 +3,7 @@ import io
 import json { Json }
 import server/config
 import ./coarsening { Coarsening }
+import ./phrases { Phrase }
 import ./shapes { Kind }
 
 const name_bytes = ascii_set("abcdefghijklmnopqrstuvwxyz0123456789_")
@@ -39,7 +40,8 @@ pub const customer_label = "customer"
 pub data Policy {
   callers: Map<Text, Role>,
   purposes: Map<Name, Purpose>,
-  detect: Map<Name, List<Kind>> = Map(),  // The details that each purpose hides by their shape.
+  detect: Map<Name, List<Kind>> = Map(),      // The details that each purpose hides by their shape.
+  readable: Map<Name, List<Phrase>> = Map(),  // The phrases that each purpose leaves readable.
 }
 
 pub Policy is Json
@@ -74,6 +76,12 @@ fn Policy.fault(self, token_owners: [Text]) -> LogLine? {
   for name, _ in @detect {
     if not @purposes.has(name) {
       return "{name} is in detect, but isn't among the policy's purposes"
+    }
+  }
+
+  for name, _ in @readable {
+    if not @purposes.has(name) {
+      return "{name} is in readable, but isn't among the policy's purposes"
     }
   }
 
