@@ -21,6 +21,16 @@ MAX_LINE_SIZE = 64 << 10
 MAX_RESTORED_SIZE = 4 << 20
 MAX_MASKING_SECONDS = float(os.environ.get("MAX_MASKING_SECONDS", 4))
 LONGEST_FIELD_NAME = "n" * 64
+
+# A hundred phrases. The long ones overlap themselves wherever a text repeats.
+PHRASES = [
+    "ours",
+    "0",
+    *("1 " * n + "1" for n in range(0, 16000, 327)),
+    *("x" * n for n in range(9, 32000, 653)),
+]
+assert len(PHRASES) == 100
+
 POLICY = {
     "callers": {
         "shop": "client",
@@ -28,6 +38,7 @@ POLICY = {
         "worker": {"worker": {"firm": "f", "purpose": "p"}},
         "wordy": {"worker": {"firm": "f", "purpose": "q"}},
         "wary": {"worker": {"firm": "f", "purpose": "r"}},
+        "reader": {"worker": {"firm": "f", "purpose": "s"}},
     },
     "purposes": {
         "p": {"name": "replace_words", "note": "free_text"},
@@ -38,8 +49,15 @@ POLICY = {
             "subject": {"coarsen": {"first": 9000}},
             "body": {"coarsen": {"first": 30000}},
         },
+        "s": {
+            "name": "replace_words",
+            "address": "replace_address",
+            "note": "free_text",
+            "body": {"coarsen": {"first": 30000}},
+        },
     },
-    "detect": {"r": ["phone", "card", "iban", "email"]},
+    "detect": {purpose: ["phone", "card", "iban", "email"] for purpose in "rs"},
+    "readable": {"s": PHRASES},
 }
 
 
@@ -215,6 +233,49 @@ def check_large_searches():
         assert re.fullmatch(r"%21;(\[[^]]+\][ ,]?)+", shown), title
 
 
+def check_large_mentions():
+    """Each text begins with a mention, which has it searched once more for the replaced values."""
+
+    def from_search(search):
+        def records_for(n):
+            address, text = search(n)
+            return [{"customer": "C-0", "fields": {"address": address, "note": text}}]
+
+        return records_for
+
+    requests = {
+        **LARGE_REQUESTS,
+        **{title: from_search(search) for title, search in LARGE_SEARCHES.items()},
+        "overlapping mentions": lambda n: [record("C-0", "", "1 " * n)],
+    }
+    shop, worker = Caller("shop"), Caller("reader")
+    for (title, plain_records_for), field in itertools.product(requests.items(), ["note", "body"]):
+
+        def records_for(n):
+            records = plain_records_for(n)
+            for it in records:
+                it["customer"] = it["customer"].replace("C-", "R-")
+                text = it["fields"].pop("note")
+                it["fields"] = {"name": "", "address": "", **it["fields"], field: f"ours%3A;{text}"}
+            return records
+
+        records = largest(records_for)
+        began = time.monotonic()
+        shop.send({**ask(records), "purpose": "s"})
+        job = worker.answer_next(lambda seen: {})
+        seconds = time.monotonic() - began
+        print(f"{title}, in {field}, with phrases: {seconds:.2f} s")
+        assert seconds < MAX_MASKING_SECONDS, title
+        assert shop.receive()["type"] == "answer", title
+
+        assert all(seen["fields"][field].startswith("ours%3A;") for seen in job["records"]), title
+        shown = job["records"][0]["fields"][field].removeprefix("ours%3A;")
+        if title == "one long number":
+            assert re.fullmatch(r"(0\[phone-[^]]+\])+(0 )?", shown), title
+        if title == "overlapping mentions":
+            assert re.fullmatch(r"(1 )+", shown), title
+
+
 def check_largest_job():
     """Every other byte becomes the longest kind of stand-in, and the list has all of it."""
     shop, worker = Caller("shop"), Caller("wordy")
@@ -290,6 +351,7 @@ def main():
     try:
         check_large_requests()
         check_large_searches()
+        check_large_mentions()
         check_largest_job()
         check_largest_answer()
         request_count = check_many_callers()
