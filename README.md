@@ -66,7 +66,18 @@ A number is one or more whole runs of digits, with up to three spaces, line brea
 
 Details and parts of addresses are looked for in free text, and in fields that are cut to more than four characters. Kept fields, bands and shorter cuts aren't searched for them, so a firm still gets an order number, a town or a postcode's start.
 
-**A shape is only a guess.** A mistyped card or IBAN gets through, and so does a phone number without its `0` or `+`, or one written as `+(44) 7700 900123`. An order number or a dotted date may be hidden by mistake, as `0123456789` and `09.01.2027 14.30` are.
+**A shape is only a guess.** A mistyped card or IBAN gets through, and so does a phone number without its `0` or `+`, or one written as `+(44) 7700 900123`, or a card written as `4111+1111+1111+1111`. An order number or a dotted date may be hidden by mistake, as `0123456789` and `09.01.2027 14.30` are.
+
+### The shop's own phrases
+A helpline or a branch's name is public, and a worker may need it. Beside `"purposes"`, the policy may have `"readable": {"complaints": ["0345 600 1234", "help@shop.example"]}`, which gives any purpose a list of phrases. A worker reads each mention of one as the customer wrote it. A list may be empty. The relay doesn't start if a purpose is unknown, or a phrase has no letter or digit.
+
+- A mention has just the phrase's characters, with A to Z in either case, and no letter or digit touching it. So `03456001234` and `help%40shop.example` are still hidden, unless they're listed too.
+- Mentions may overlap. They're found in the whole field, and one that a cut goes through shows its part before the cut.
+- Nothing outside a mention is uncovered, so `0345 600 1234 56` gives the helpline and then a stand-in.
+
+**A phrase never uncovers a replaced value.** A customer's id, a replaced value, a word of a name and a pasted tag are hidden in a mention as they are in a kept field. So in a request about Ann Lee, the branch `Lee Green` loses its first word, and a worker that knows the branch can guess it.
+
+**List whole phrases.** A mention is readable even inside a longer detail, a part of an address, or a coarsened or removed value. So `1111` would show those groups of a customer's card.
 
 ## The protocol
 Each message is one line of JSON, and a caller's can be up to 64 KiB. Every field's value is a string. Each command gets its reply before the next is read.
@@ -84,8 +95,8 @@ Stand-ins are restored in the names of an answer's fields, as in their values.
 Any command may get `{"type":"error","code":…}` instead, and `RefusalCode` in [src/wire.stet](src/wire.stet) explains each code. The connection ends after `bad_message`, `too_long` and `bad_token`.
 
 ## What's proved
-- **No replaced value gets through.** Wherever a field that's passed on has a replaced value or a customer's id from any record of the request, exactly as it was given, a stand-in takes the place of all of it, even if the field is cut partway through it. There are two exceptions: a blank value isn't hidden, and a field that's exactly a replaced value still gives its first characters if the policy asks for four or fewer. So a cut never shows more than four characters of a replaced value that's written as it was given. A stand-in is made only from a label that the policy or the relay gives, a number and tags. Finding other spellings, escaped values, a name's words and parts of an address, and hiding coarsened and removed values in free text, are only tested.
-- **No part of a detail that's found gets through.** In free text, and in a field that's cut to more than four characters, a stand-in takes the place of every byte of each detail that the search finds for the purpose's kinds, even if the cut goes through it. That the search finds every detail that fits a kind, and nothing else, is only tested, against a slow model. So are which label a stand-in gets, and that listing a kind or using `"replace_address"` never uncovers what was hidden.
+- **No replaced value gets through.** Wherever a field that's passed on has a replaced value or a customer's id from any record of the request, exactly as it was given, a stand-in takes the place of all of it, even if the field is cut partway through it or it's in a mention of a phrase. There are two exceptions: a blank value isn't hidden, and a field that's exactly a replaced value still gives its first characters if the policy asks for four or fewer. So a cut never shows more than four characters of a replaced value that's written as it was given. A stand-in is made only from a label that the policy or the relay gives, a number and tags. Finding other spellings, escaped values, a name's words and parts of an address, and hiding coarsened and removed values in free text, are only tested.
+- **No part of a detail that's found gets through, outside the shop's phrases.** In free text, and in a field that's cut to more than four characters, a stand-in takes the place of every byte of each detail that the search finds for the purpose's kinds, even if the cut goes through it. The one exception is a byte that's found to be in a mention of one of the purpose's own phrases, and with no phrases there's none. That the searches find every detail that fits a kind and every mention, and nothing else, is only tested, against slow models. So are which label a stand-in gets, that a mention is readable, that a phrase uncovers nothing else outside its mentions, and that listing a kind or using `"replace_address"` never uncovers what was hidden.
 - **A worker gets just the fields that its purpose allows, in no more detail.** One that's removed, ignored or not listed is absent, and a replaced one is just its stand-in. The rest are the record's own text, its first characters or its band, with stand-ins in place of what's hidden. A band is sent whole or hidden whole. Masking refuses only a repeated customer, a missing field that's replaced, or a band's value that isn't a whole number.
 - **What's hidden makes no difference to a worker.** Take two requests for the same customers that differ only in replaced, removed or ignored values, or in detail that coarsening drops. If one can be masked, the other isn't refused. If the search finds nothing to hide in the texts of either, a worker gets the same records for both. It's only tested that the search finds nothing where no value recurs, that the stand-ins are the same where one does, that an ignored value makes no difference even where it recurs, and that a worker's other replies stay the same. How long a reply takes isn't checked at all.
 - **No two firms share a stand-in.** Every stand-in that's made for a record has the tag that's saved for that firm, purpose and customer. No tag has two owners or ever changes hands, and stand-ins with different tags are different. Hiding another firm's stand-in that was pasted into a request is only tested.
@@ -100,6 +111,6 @@ One more rule is checked each time that a job is listed, and the job isn't sent 
 The rest is only tested. That includes a good request getting its answer, timeouts, races, crashes and a full disk.
 
 ## The code
-- **masking.stet** applies a purpose to a request. It uses **scrubbing.stet** for texts, which has **links.stet** undo escapes, **words.stet** find other spellings, **shapes.stet** find details by their shape and **pieces.stet** cut out exact values. **naming.stet** says which stand-ins a record may have, and **stand_ins.stet** restores an answer. **src/proofs/** has the proofs about hidden values and cut fields, and the lemmas for restoring.
+- **masking.stet** applies a purpose to a request. It uses **scrubbing.stet** for texts, which has **links.stet** undo escapes, **words.stet** find other spellings, **shapes.stet** find details by their shape and **pieces.stet** cut out exact values. **phrases.stet** finds the mentions that stay readable. **naming.stet** says which stand-ins a record may have, and **stand_ins.stet** restores an answer. **src/proofs/** has the proofs about hidden values and cut fields, and the lemmas for restoring.
 - **talk.stet** signs a connection in, and **clients.stet**, **workers.stet** and **officers.stet** serve the roles. Clients and workers meet in **board.stet**, which holds only masked jobs.
 - **state.stet** saves the tags and the officers' list. They hold customers' ids and what workers saw, and no other details.
