@@ -95,20 +95,24 @@ Stand-ins are restored in the names of an answer's fields, as in their values.
 Any command may get `{"type":"error","code":…}` instead, and `RefusalCode` in [src/wire.stet](src/wire.stet) explains each code. The connection ends after `bad_message`, `too_long` and `bad_token`.
 
 ## What's proved
-- **No replaced value gets through.** Wherever a field that's passed on has a replaced value or a customer's id from any record of the request, exactly as it was given, a stand-in takes the place of all of it, even if the field is cut partway through it or it's in a mention of a phrase. There are two exceptions: a blank value isn't hidden, and a field that's exactly a replaced value still gives its first characters if the policy asks for four or fewer. So a cut never shows more than four characters of a replaced value that's written as it was given. A stand-in is made only from a label that the policy or the relay gives, a number and tags. Finding other spellings, escaped values, a name's words and parts of an address, and hiding coarsened and removed values in free text, are only tested.
-- **No part of a detail that's found gets through, outside the shop's phrases.** In free text, and in a field that's cut to more than four characters, a stand-in takes the place of every byte of each detail that the search finds for the purpose's kinds, even if the cut goes through it. The one exception is a byte that's found to be in a mention of one of the purpose's own phrases, and with no phrases there's none. That the searches find every detail that fits a kind and every mention, and nothing else, is only tested, against slow models. So are which label a stand-in gets, that a mention is readable, that a phrase uncovers nothing else outside its mentions, and that listing a kind or using `"replace_address"` never uncovers what was hidden.
-- **A worker gets just the fields that its purpose allows, in no more detail.** One that's removed, ignored or not listed is absent, and a replaced one is just its stand-in. The rest are the record's own text, its first characters or its band, with stand-ins in place of what's hidden. A band is sent whole or hidden whole. Masking refuses only a repeated customer, a missing field that's replaced, or a band's value that isn't a whole number.
-- **What's hidden makes no difference to a worker.** Take two requests for the same customers that differ only in replaced, removed or ignored values, or in detail that coarsening drops. If one can be masked, the other isn't refused. If the search finds nothing to hide in the texts of either, a worker gets the same records for both. It's only tested that the search finds nothing where no value recurs, that the stand-ins are the same where one does, that an ignored value makes no difference even where it recurs, and that a worker's other replies stay the same. How long a reply takes isn't checked at all.
-- **No two firms share a stand-in.** Every stand-in that's made for a record has the tag that's saved for that firm, purpose and customer. No tag has two owners or ever changes hands, and stand-ins with different tags are different. Hiding another firm's stand-in that was pasted into a request is only tested.
-- **Only a request's own stand-ins are restored.** A client gets the answer that the board holds for its own job. In each field's name and value, each stand-in that was noted for that request gives way to its original, and every other byte is copied, however they're mixed with other stand-ins. Restoring refuses an answer just when it comes to over 4 MiB, or two of its names come out the same. Which error the client then gets is only tested. A numbered stand-in means nothing to a request with another tag. A request's tag is drawn at random and isn't checked against earlier ones, so two match once in 20^16 times. That every stand-in that's sent is noted, with the text that it hid, is only tested.
-- **The officers' list comes first, and has what was sent.** A job is sent only after the change that lists it has been saved. That change adds each of the job's records, exactly as it's sent, to its own customer's list with the firm, purpose, worker and job, and adds nothing that isn't one of them. No entry is ever changed or removed, a customer's entries are numbered without gaps, and each batch that's read has the next ones in order. Sending all the batches to the officer is only tested.
-- **Each caller keeps to its role.** A connection is served only in the role that the policy gives its token's owner. Only clients post jobs, only officers read the list, and a worker only takes jobs that were posted for its own firm and purpose. That it can answer only the job that it holds is only tested.
+**Finding what to hide is mostly only tested.** The proofs find a replaced value or an id when it's written exactly as it was given. Every other search is only tested: for other spellings, escapes, a name's words, parts of an address, coarsened and removed values, pasted stand-ins, details and the shop's phrases.
 
-The proofs stop at the messages' values: reading and writing JSON, loading the policy and checking a token are only tested. They take the store's library on trust, and say nothing of a request that panics.
+- **No replaced value gets through as it was given.** A replaced value or an id from any of the request's records is hidden in every field that's sent, even in one of the shop's phrases or where a cut goes through it. There are three exceptions:
+  - A blank value isn't hidden.
+  - A field that's exactly a replaced value still gives its start, if the policy cuts it to four characters or fewer.
+  - A number still gives its band, unless the band's own text has the value in it. So a field that repeats the id `88123457` may give `88123450..88123459`.
+- **A detail that's found is hidden whole.** That holds in free text and in cuts of over four characters, even if the cut goes through the detail. The only part that may be left is what's found to be a mention of one of the purpose's phrases. It's only tested that a mention is readable, that a phrase uncovers nothing else, and that adding a kind or `"replace_address"` uncovers nothing.
+- **A worker gets just the fields that its purpose allows.** A removed, ignored or unlisted field is absent, and a replaced one is just a stand-in. Any other is its own text, its first characters or its band, with stand-ins for what's hidden. A band is sent whole or hidden whole. This rule takes each field by itself, so a kept or cut field may still repeat a removed or coarsened value.
+- **What's hidden makes no difference to a worker, if no text repeats it.** Take two requests for the same customers that differ only in replaced, removed or ignored values, or in what coarsening drops. If the searches find nothing to hide in either, a worker gets the same records for both. It's only tested that a repeated value's stand-in gives nothing away, that an ignored value isn't looked for, and that a worker's other replies stay the same. How long a reply takes isn't checked at all.
+- **Masking refuses a request for just three reasons:** a customer is repeated, a field that's replaced is missing, or a band's value is neither blank nor a whole number.
+- **No two firms share a stand-in.** A stand-in is made only of a label that the policy or the relay gives, tags and perhaps a number. It ends with the tag that's saved for that firm, purpose and customer, and a tag never has a second owner.
+- **Only a request's own stand-ins are restored.** In the names and values of an answer's fields, each stand-in that the relay noted for that request gives way to its original, and nothing else changes. Restoring fails only if the answer comes to over 4 MiB, or two of its names come out the same. A numbered stand-in means nothing to another request, unless their random tags match, which happens once in 20^16 times. It's only tested that each stand-in is noted with the text that it hid.
+- **A job is on the officers' list before it's sent.** Each of its records is saved on its own customer's list, exactly as it's sent, with the firm, purpose, worker and job. Nothing else is added with it, and no entry is ever changed or removed. That an officer who asks gets the whole of the right list is only tested.
+- **Each caller keeps to its role,** which the policy gives to its token's owner. Only clients send requests, only officers read the list, and a worker takes only jobs for its own firm and purpose. A client gets only the answer that's held for its own job. It's only tested that this is what the job's own worker sent.
 
-One more rule is checked each time that a job is listed, and the job isn't sent if it's broken: every stand-in in each record, in its fields too, has the tag of that customer at the receiving firm and purpose.
+One more rule is checked each time that a job is listed, and the job isn't sent if it's broken: every stand-in in a record has that customer's tag for the receiving firm and purpose.
 
-The rest is only tested. That includes a good request getting its answer, timeouts, races, crashes and a full disk.
+The proofs take the store's library on trust, and say nothing of a request that panics. The rest is only tested. That includes reading and writing JSON, loading the policy, checking a token, which error is sent, a good request getting its answer, timeouts, races, crashes and a full disk.
 
 ## The code
 - **masking.stet** applies a purpose to a request. It uses **scrubbing.stet** for texts, which has **links.stet** undo escapes, **words.stet** find other spellings, **shapes.stet** find details by their shape and **pieces.stet** cut out exact values. **phrases.stet** finds the mentions that stay readable. **naming.stet** says which stand-ins a record may have, and **stand_ins.stet** restores an answer. **src/proofs/** has the proofs about hidden values and cut fields, and the lemmas for restoring.
