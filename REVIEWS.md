@@ -31,3 +31,37 @@ All of it was against `stet build`'s program, over sockets.
 - **Data:** a second relay on the same folder is refused. With each file cut short, emptied or with a bit flipped, the relay either refused to start or had the whole list.
 - **Size:** the slowest 64 KiB request that I could make took 1.1 s with a hundred phrases. Forty records of 3.4 MB each were listed in full.
 - I didn't try a full disk.
+
+## 2027-01-09, second review, at 90cf9c9
+The code hasn't changed since the review above, so its bug and its gaps still stand.
+
+### Bugs
+**1. A word of a name reaches a worker when the apostrophe next to it is `ʼ` (U+02BC).**
+- Input: `name` is `replace_words`, and `message` is `free_text`. `ʼ` looks just like `’`, and is the apostrophe of some keyboards, such as Ukrainian ones.
+  - In the text: the name is `Anne Martin`, and the message is `Le colis dʼAnne` (`"Le colis d\u02bcAnne"`).
+  - In the record: the name is `Sean OʼBrien` (`"Sean O\u02bcBrien"`), and the message is `Brien here`.
+- Right answer: `Le colis dʼ‹name›` and `‹name› here`, as with `'` or `’`. README.md says that a value is found whatever its punctuation, and NOTES.md that a name's words are hidden in their punctuated parts, as "Brien" is for O'Brien. The relay does take `ʼ` for an apostrophe elsewhere: that record's `OʼBrien` hides `O'Brien`.
+- What it did: both messages arrived unchanged. So did `Anneʼll ring`, a kept field of `dʼAnne`, and `Mrs Angelo` for `Maria DʼAngelo`. `ʻ` (U+02BB) and `ʹ` (U+02B9) in the record's name let `Brien` through too.
+
+**2. A request within the limits can take over two seconds to mask.** This one is minor, since the request is contrived and its answer still came.
+- Input: the purpose has `name` as `replace_words`, and twenty fields, `a` to `t`, that are each cut to their first 5. It detects all four kinds, and lists `ours` and `branch 0` to `branch 98`. The request has 104 records, `C0` to `C103`, in 65,324 bytes, and each of the twenty fields is `ours%21`. The first record's name is the first 8,000 three-letter words over `b` to `z` (`bbb bbc bbd …`), and the other names are blank.
+- Right answer: the worker has the job within two seconds. TICKET.md says "With a hundred phrases, any request within the limits is still masked within two seconds."
+- What it did: a release build took 3.3 to 3.6 s on an idle machine, and 1.8 s with no phrases. With a name of 5,300 words like `bbb-z`, it took 4.6 to 5.0 s, and 2.5 s with no phrases. Five fields of `ours%21 x`, cut to 8, took 1.9 to 3.0 s. The ticket's own purpose took 1.6 s at worst.
+
+### More gaps for the owner to decide
+I saw each of these, and the worst are first.
+1. **Part of an address gets through unless spaces or commas divide it.** For `北京市朝阳区建国路88号`, the text `朝阳区建国路88号` is sent, with the district, street and number. Chinese and Japanese addresses are usually written like that, so `"replace_address"` does no more for them than `"replace"`. `Acacia Avenue` is sent for `12 Acacia Avenue;Leeds`, and `14 Acacia` for `Flat 2/14 Acacia Avenue`.
+2. **A Korean name hides syllables that aren't in it,** even when all of the text is composed. For 최하나, `학교 할인 감사합니다` arrives as `‹hidden›교 ‹hidden›인 감사‹hidden›니다`. That spoils everyday words, and a worker who guesses them learns that the name has 하. In Hindi, राम hides रोम and रूम.
+3. **Some usual ways of writing in Japanese and Chinese get past the searches:** the phone number `０９０ー１２３４ー５６７８`, with the long-vowel mark for a dash; an IBAN straight after a word, as in `账号GB82WEST12345698765432`; and `やまだ たろう` for the name `ヤマダ タロウ`.
+4. **A relay whose data folder is missing starts afresh, with only a warning in its log.** Officers then get an empty list for a customer whose records were sent. The warning says to set `DATA_THERE=1`, which README.md doesn't mention.
+5. **A customer's list leaves out what another record says of them.** If Ann's message in a request about Ann and Bob says that Bob Stone hit her car, the firm gets that with his name hidden, and it isn't on Bob's list.
+6. **A client that has left can still have requests sent,** if it had sent far ahead. One that wrote four requests of 60 KB and closed had two handed to a worker two seconds later. With three, none was. NOTES.md says that closing withdraws a request, but TCP holds the close behind the unread input.
+7. **Smaller leaks:** `AJ` is sent for A.J. Smith, `r&d@example.com` arrives as `r&‹email›`, and a cut shows how long a hidden value is, as `‹name› says the kettle is bro` does at 30.
+
+### What I tried
+I used `stet build`'s program over sockets, and a release build for bug 2's times.
+- **A failing disk:** with writes failing under a file size limit, clients and workers got `unavailable`, nothing was sent, and the list could still be read. The relay recovered by itself, and after a kill the list was just what had been sent. I didn't fill a real disk.
+- **The data folder:** when it was removed, moved or swapped for a copy while in use, the relay logged it and refused jobs, after one more job in the case of the move. A second relay through a link to it was refused.
+- **Text:** 30,000 random texts, whole and cut, agreed with a model of README.md's four shapes that I wrote, and were restored exactly. Each of 144,762 Unicode characters went through a name, an address, free text and a cut, with no panic, and the free text came back exactly. I also tried about 60 names, addresses, details and numbers by hand.
+- **Callers:** idle workers that leave, a client that half closes, 300 bad tokens before a good one, and a shutdown while an officer and a worker had stopped reading. 120 jobs of 3.4 MB at once took 6 s and 0.9 GB, and after a kill four officers at once each got all of them.
+- **Settings:** timeouts from 0 to centuries, the widest cut and band, fields named `hidden` and `phone`, ids that differ only in case or spaces, and a change of policy across a restart. A stand-in from before the change wasn't restored in a request that lacked it.
