@@ -729,6 +729,49 @@ test "the relay doesn't start with a phrase that's only signs, or for an unknown
   expect_no_start(more, reason)
 }
 
+// ## Names, addresses and removed values that are written in other ways
+
+const shop_purpose = `"name":"replace_words","address":"replace_address","born":"remove",`
+  + `"gift":"ignore","age":{"coarsen":{"band":10}},"postcode":{"coarsen":{"first":3}},`
+  + `"subject":{"coarsen":{"first":30}},"product":"keep","message":"free_text"`
+
+// A record whose name and address are blank, unless `given` has them.
+fn shopper(given: [(Str, Str)], id: Str = "C-1001") -> Text {
+  var fields: Map<Text, Text> = Map.of_pairs([("name", ""), ("address", "")])
+  for (field, value) in given { fields[field] = value }
+  "\{\"customer\":\"{id}\",\"fields\":{json.encode(fields)}\}"
+}
+
+// Checks what a worker reads of one more field, and that it's restored as it was written.
+fn expect_shown(own: List<(Str, Str)>, field: Str, text: Str, expected: Str) {
+  job = relay("shop", "sortly_1", shopper(own + [(field, text)]))
+  expect job.dotted(field) == expected
+  job.expect_restored(field, text)
+}
+
+test "two words of a name are hidden where they're joined" {
+  with_treatments(shop_purpose, () => {
+    john: List<(Str, Str)> = [("name", "Mr John Paul Smith")]
+    expect_shown(
+      john,
+      "message",
+      "Login johnsmith85, or SmithJohn, or johnsmithuk. Not blacksmith.",
+      "Login •85, or •, or •. Not blacksmith.",
+    )
+    expect_shown(john, "product", "johnsmith", "•")
+    expect_shown([("name", "Mr Bo Li")], "message", "Ask libo about Libor", "Ask • about Libor")
+  })
+}
+
+test "a word of a name isn't hidden for being joined to another customer's" {
+  with_treatments(shop_purpose, () => {
+    own = shopper([("name", "Ann Lee"), ("message", "LeeAnn and annstone")])
+    job = relay("shop", "sortly_1", "{own},{shopper([("name", "Bob Stone")], "C-1002")}")
+    expect job.dotted("message") == "• and annstone"
+    job.expect_restored("message", "LeeAnn and annstone")
+  })
+}
+
 // ## Who may do what
 
 test "no role can use another's commands" {
