@@ -447,6 +447,69 @@ test "a letter that's apart from a name's word, or words that spell one by chanc
   expect shown_for("Ada Hart", "note", "I had a parcel") == "I had a parcel"
 }
 
+// Returns a field of the first record with • for each stand-in, and checks that it's restored.
+fn dotted(records: [Record], field: Str, purpose: Purpose = purpose()) -> Text {
+  result = mask(records, tags[..records.size], request_tag, purpose, [])
+  shown = result.records[0].fields.get(field) else panic("the field was dropped")
+  given = records[0].fields.get(field) else panic("the field wasn't given")
+  sent = if purpose.get(field) is some(:coarsen(cut)) { cut.apply(given) } else { given }
+  expect stand_ins.restore(shown, result.originals, 1 << 20) == sent
+  shown.split('[')
+    .map(part => if part.cut(']').1 is some(after) { "•{after}" } else { copy part })
+    .join("")
+}
+
+// `size` is the word's bytes without its accents and punctuation.
+table Joinable | written: Str | typed: Str | size: Int {
+  bo           | "Bo"         | "bo"       | 2
+  li           | "Li"         | "LI"       | 2
+  ann          | "Ann"        | "Ann"      | 3
+  eva          | "Éva"        | "éva"      | 3
+  yan          | "Ян"         | "ян"       | 4
+  john         | "John"       | "j%6Fhn"   | 4
+  smith        | "Smith"      | "Smith"    | 5
+  oneil        | "O'Neil"     | "oneil"    | 5
+}
+
+type Joinables = List<Joinable> where it.size <= 5
+
+fn name_of(parts: [Joinable]) -> Text { "Q. {parts.map(part => copy part.written).join(" ")} Wu" }
+
+fn has_both(name: [Joinable], first: Joinable, second: Joinable) -> Bool {
+  name.has(first) and name.count(part => part == second) > if first == second { 1 } else { 0 }
+}
+
+test "a word is hidden just if it's two words of one name, or holds two that come to six bytes" (
+  own: Joinables,
+  other: Joinables,
+) {
+  var text = "", expected = ""
+  for first in Joinable.all {
+    for second in Joinable.all {
+      is_name = has_both(own, first, second) or has_both(other, first, second)
+      for (before, after) in [("", ""), ("x", ""), ("", "uk"), ("my", "x")] {
+        word = "{before}{first.typed}{second.typed}{after}"
+        is_hidden = is_name and (first.size + second.size >= 6 or "{before}{after}" == "")
+        text.add("{word}85;")
+        expected.add(if is_hidden { "•85;" } else { "{word}85;" })
+      }
+    }
+
+    with_initial = "{first.typed}q85;"
+    text.add(with_initial)
+    expected.add(with_initial)
+  }
+
+  var treatments = purpose()
+  treatments["city"] = :coarsen(:first(text.size))
+  field = ["note", "parcels", "city"][own.size % 3]
+  records = [
+    record("C-1", [("name", name_of(own)), (field, text)]),
+    record("C-2", [("name", name_of(other))]),
+  ]
+  expect dotted(records, field, treatments) == expected
+}
+
 // ## Details that are found by their shape
 
 // Returns what a worker sees of the first record, with the tags left out of its stand-ins.
