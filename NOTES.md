@@ -1,7 +1,7 @@
 # Notes
 
 ## Open questions
-- **Should a word of a customer's name be readable inside one of the shop's phrases?** It isn't: for Ann Lee, the branch "Lee Green" arrives as "[name-…] Green". The ticket asks for every mention to be readable, but rule 1 outranks it, and `"replace_words"` marks each word for replacement. So a phrase changes nothing in a kept field or a cut of up to four characters, which hide only what rules 1 and 3 call for. The cost is that a worker who knows the phrase can guess the word.
+- **Are two `"replace_words"` fields of one record one name?** For joined words they are, since a policy may have a given name and a surname apart, and "johnsmith" is then the customer's full name. The cost is that if one field is someone else's name, a word that joins the two is hidden too.
 
 ## Rules that must always hold
 1. A value that's marked for replacement never reaches a worker, even inside free text or a mention of a listed phrase.
@@ -17,6 +17,7 @@
 11. A purpose that lists no kind and has no `"replace_address"` gets nothing hidden or labelled by shape, or for being part of an address.
 12. Listing a phrase never uncovers text outside its mentions.
 13. A purpose with no phrases gets just what it would if the policy had no `"readable"`.
+14. Two words of a customer's name never reach a worker joined, within the limit that README.md gives.
 
 ## Other rules
 - A customer's stand-in lasts for good with each firm and purpose, so a firm can tell that a complaint is a repeat.
@@ -29,7 +30,8 @@
 - A request can have one record for each customer. An id is 1 to 256 bytes, and ids are compared exactly.
 - A value from one record is hidden in all the request's records. A record's stand-ins all have its own customer's tag, so the list for a customer shows just that customer's records.
 - A part or another spelling of a value gets a numbered stand-in, which is restored as it was written. The numbers start again in each record, and the stand-in has a random tag for its request too, so it means nothing in the answer to any other.
-- A coarsened or removed value that's under six bytes long is only hidden as whole words. So is such a word of a name, unless it has three letters or more and just an `s` after it, or just the initial of another of that name's words before it. Then the whole word goes, even if it's punctuated, as "O'Neils" is, but not across a space. An initial or a single digit in a name isn't hidden by itself. A coarsened or removed value with no letters or digits isn't looked for.
+- A coarsened or removed value that's under six bytes long is only hidden as whole words. So is such a word of a name, unless it's joined to another, or has three letters or more and just an `s` after it, or just the initial of another of that name's words before it. Then the whole word goes, even if it's punctuated, as "O'Neils" is, but not across a space. An initial or a single digit in a name isn't hidden by itself. A coarsened or removed value with no letters or digits isn't looked for.
+- Two words of a name are joined if nothing is between them. Either may be punctuated, as in "JohnO'Neil", and each part of a punctuated word counts as a word too. A word is only joined to itself if the name has it twice.
 - A replaced value is hidden inside longer words, however short it is. The whole word goes, because "pl[…]ed" would give away "Ann".
 - A replaced value that's under six bytes long is only found across words that it fills, or that are divided where it is. So "C-1" is found in "acc-12", and "Ed" isn't in "the door".
 - A name's words are hidden whole and in their punctuated parts, as "OBrien" and "Brien" are for O'Brien. In Thai, Lao, Khmer, Burmese and Japanese kana, which have no spaces, any three letters in a row from a name's word are hidden too.

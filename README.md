@@ -46,7 +46,9 @@ The client's answer says `Sorry, Ann Lee`. The worker saw this, where TAG is 16 
 
 A value is found in a text whatever its case, accents, spaces and punctuation, and where any of its characters are escaped as in a link, such as `%40` for `@`. Other encodings aren't found, such as base64, HTML's `&#64;` or a second layer of escapes. Nor is a value that's misspelled or put another way, as `+44 7700` is for `07700`, unless it's found by its shape. NOTES.md has the finer rules.
 
-A name's word of three letters or more is also hidden with just an `s` after it, or just the initial of another of that name's words before it, as in "the Smiths" and "jsmith". If it's under six bytes long and isn't the whole name, it gets through in any other longer word, such as "blacksmith", "Smithson" or "jsmiths".
+A name's word of three letters or more is also hidden with just an `s` after it, or just the initial of another of that name's words before it, as in "the Smiths" and "jsmith". If it's under six bytes long and isn't the whole name, it gets through in a longer word such as "blacksmith", "Smithson" or "jsmiths", unless it's joined to another of the name's words.
+
+Two words of one customer's name are hidden where they're joined, in either order, as in "johnsmith" and "LeeAnn". If they come to six bytes or more without their accents, any longer word that holds them is hidden too, such as "johnsmithuk". If not, they have to be the whole word, so for Bo Li, "libo" is hidden and "Libor" gets through. An initial doesn't count as a word, so "smithj" gets through too.
 
 A stand-in that's pasted into a request has its tag hidden, so that it can't reach another firm. Both parts are hidden if the tag is broken in one place, by anything but letters and digits, as in wrapped mail. It isn't found if it's broken in two places, or by a letter or a digit.
 

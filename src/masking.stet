@@ -279,8 +279,9 @@ fn secrets_of(records: [Record], purpose: Purpose, kinds: [Kind]) -> Secrets {
   replaced = replaced_values(records, purpose)
   var in_any_field = Spellings()
   for value in replaced { in_any_field.add(value, :inside_words) }
-  for name in values_treated(records, purpose, treatment => treatment is :replace_words) {
-    in_any_field.add_words_of(name)
+  for record in records {
+    names = values_treated([record], purpose, treatment => treatment is :replace_words)
+    in_any_field.add_words_of(names)
   }
 
   var in_long_cut = in_any_field

@@ -475,8 +475,10 @@ type Joinables = List<Joinable> where it.size <= 5
 
 fn name_of(parts: [Joinable]) -> Text { "Q. {parts.map(part => copy part.written).join(" ")} Wu" }
 
+// "Neil" is a word of O'Neil too, so "oneiloneil" holds two.
 fn has_both(name: [Joinable], first: Joinable, second: Joinable) -> Bool {
-  name.has(first) and name.count(part => part == second) > if first == second { 1 } else { 0 }
+  needed = if first == second and first is not :oneil { 2 } else { 1 }
+  name.has(first) and name.count(part => part == second) >= needed
 }
 
 test "a word is hidden just if it's two words of one name, or holds two that come to six bytes" (
@@ -508,6 +510,32 @@ test "a word is hidden just if it's two words of one name, or holds two that com
     record("C-2", [("name", name_of(other))]),
   ]
   expect dotted(records, field, treatments) == expected
+}
+
+test "two words are joined even if one is punctuated, but not if something's between them" {
+  (text, shown) = each(
+    ("JohnO'Neil", "•"),
+    ("xO'Neiljohnx", "•"),
+    ("john.smith, John Smith", "•.•, • •"),
+    ("John Smithson", "• Smithson"),
+    ("Jo hnsmith", "Jo hnsmith"),
+    ("myjohn王", "•"),
+  )
+  expect dotted([record("C-1", [("name", "John O'Neil Smith 王"), ("note", text)])], "note")
+    == shown
+}
+
+test "a given name and a surname in different fields are hidden where they're joined" {
+  var treatments = purpose()
+  treatments["surname"] = :replace_words
+  john = record("C-1", [("name", "John"), ("surname", "Smith"), ("note", "I'm johnsmith")])
+  expect dotted([john], "note", treatments) == "I'm •"
+}
+
+test "joined words are hidden in a mention, and where a cut goes through them" {
+  own: List<(Str, Str)> = [("name", "Ann Lee")]
+  expect with_phrases(["LeeAnn tote"], own, "note", "LeeAnn tote") == "[hidden-3] tote"
+  expect dotted([record("C-1", own + [("city", "a LeeAnn")])], "city") == "a •"
 }
 
 // ## Details that are found by their shape

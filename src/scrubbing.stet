@@ -4,12 +4,13 @@ import ./naming { Naming, other_label }
 import ./pieces { Piece }
 import ./shapes { Detail, Kind }
 import ./stand_ins { Originals }
-import ./words { Reach, ShortNames, Sought, Words }
+import ./words { JoinedNames, Reach, ShortNames, Sought, Words }
 
 // Values and kinds of detail to look for in a text, however they're written there.
 pub type Spellings {
   sought: Set<Sought> = Set(),
   short_names: ShortNames = ShortNames(),
+  joined_names: JoinedNames = JoinedNames(),
   pub kinds: List<Kind> = [],
 }
 
@@ -17,9 +18,14 @@ pub fn Spellings.new() -> Spellings { Spellings {} }
 
 pub fn Spellings.add(edit self, value: Str, reach: Reach) { @sought.add(Sought(value, reach)) }
 
-pub fn Spellings.add_words_of(edit self, value: Str) {
-  for word in words.parts_of_name(value) { @add(word, :whole_words) }
-  @short_names.add(value)
+// `values` are one record's, which may have a given name and a surname in different fields.
+pub fn Spellings.add_words_of(edit self, values: [Text]) {
+  for value in values {
+    for word in words.parts_of_name(value) { @add(word, :whole_words) }
+    @short_names.add(value)
+  }
+
+  @joined_names.add(values.join(" "))
 }
 
 // Searches the text as it's written, and again as a link is read. The second search takes in the
@@ -40,7 +46,7 @@ fn Spellings.find_as_written(self, text: Str) -> List<pieces.Span> {
   var spans =
     words.find_words(stand_ins.may_hold_tag) + words.find_pairs(stand_ins.may_hold_broken_tag)
   for value in @sought { spans.append(words.find(value)) }
-  spans + words.find_lengthened(@short_names)
+  spans + words.find_lengthened(@short_names) + words.find_joined(@joined_names)
 }
 
 // Returns what's found in the first `size` bytes, and what starts there and runs on past them.

@@ -1,6 +1,7 @@
 // Finds a value in a text however it's written there: in another case, without its accents, or
 // with other spaces and punctuation. What it finds is always whole words, because the rest of a
 // word would give away the part that was hidden.
+import bitset { BitSet }
 import text_search
 import unicode
 import ./occurrences { Occurrences }
@@ -147,20 +148,32 @@ pub fn Words.find_pairs(self, test: fn(Str, Str) -> Bool) -> List<Span> {
 // Where some letters were found in `Words.letters`, and the words that they begin and end in.
 data Match { start: Size, end: Size, first: Word, last: Word }
 
-// Returns the words of each match that passes the test. Those that overlap or touch make one span.
+inline fn Words.match_at(self, start: Size, end: Size) -> Match {
+  Match { start, end, first: @words[@word_of_byte[start]], last: @words[@word_of_byte[end - 1]] }
+}
+
+fn Match.fills_words(self) -> Bool { @first.folded.start == @start and @last.folded.end == @end }
+
+fn Match.crosses_space(self) -> Bool { @first.spaces_before != @last.spaces_before }
+
+// Adds the words of a match, which doesn't end before the last span starts. If they overlap or
+// touch that span they join it, so that a long word with many matches is only hidden once.
+inline fn add_match(edit spans: List<Span>, found: Match) {
+  (start, end) = (found.first.source.start, found.last.source.end)
+  if edit spans.last() is some(previous) and previous.end >= start {
+    previous = Span { start: min(previous.start, start), end: max(previous.end, end) }
+  } else {
+    spans.push(Span { start, end })
+  }
+}
+
+// Returns the words of each match that passes the test.
 fn Words.find_matches(self, letters: Str, test: fn(Match) -> Bool) -> List<Span> {
   var spans = List<Span>()
   if letters.is_empty() { return spans }
   for start in Occurrences(@letters, letters) {
-    end = start + letters.size
-    first = @words[@word_of_byte[start]]
-    last = @words[@word_of_byte[end - 1]]
-    if not test(Match { start, end, first, last }) { continue }
-    if edit spans.last() is some(previous) and previous.end >= first.source.start {
-      previous.end = last.source.end
-    } else {
-      spans.push(Span { start: first.source.start, end: last.source.end })
-    }
+    found = @match_at(start, start + letters.size)
+    if test(found) { add_match(edit spans, found) }
   }
 
   spans
@@ -170,7 +183,7 @@ fn Words.find_matches(self, letters: Str, test: fn(Match) -> Bool) -> List<Span>
 pub fn Words.find(self, sought: Sought) -> List<Span> {
   @find_matches(sought.letters, found => {
     sought.letters.size >= telling_size
-      or (found.first.folded.start == found.start and found.last.folded.end == found.end)
+      or found.fills_words()
       or (sought.reach is :inside_words and @breaks_like(found.start, sought))
   })
 }
@@ -196,7 +209,8 @@ pub fn parts_of_name(name: Str) -> List<Text> {
   var parts = List<Text>()
   for spaced in unicode.words(name) {
     inner = unicode.split_where(spaced, char => kind_of(char) is :gap).flat_map(parts_of_word)
-    if not inner.is_empty() { parts.push(Words(spaced).letters) }
+    whole = Words(spaced).letters
+    if not inner.is_empty() and not inner.has(whole) { parts.push(whole) }
     parts.append(inner)
   }
 
@@ -274,7 +288,7 @@ pub fn Words.find_lengthened(self, names: ShortNames) -> List<Span> {
   for word, namesakes in names.initials_by_word {
     spans.append(@find_matches(word, found => {
       // Across a space it's an accident, as "had a" is for Ada Hart.
-      if found.first.spaces_before != found.last.spaces_before { return false }
+      if found.crosses_space() { return false }
 
       before = @letters[found.first.folded.start..found.start]
       after = @letters[found.end..found.last.folded.end]
@@ -283,6 +297,57 @@ pub fn Words.find_lengthened(self, names: ShortNames) -> List<Span> {
       own_count = if word.starts_with(before) { 1 } else { 0 }
       after.is_empty() and namesakes.any(initials => (initials.get(before) else 0) > own_count)
     }))
+  }
+
+  spans
+}
+
+// The words of some names that are only found inside a longer word if they're joined to another. A
+// name may have thousands of words, so this holds each word once, and not each pair.
+pub type JoinedNames {
+  name_count: Size = 0,
+  names_by_word: Map<Text, BitSet> = Map(),  // Names are numbered as they're added.
+  repeated: Set<Text> = Set(),               // The words that one name has twice.
+}
+
+pub fn JoinedNames.new() -> JoinedNames { JoinedNames {} }
+
+pub fn JoinedNames.add(edit self, name: Str) {
+  for word in parts_of_name(name) {
+    if word.size >= telling_size { continue }
+    if not @names_by_word.get_or_insert(word, BitSet()).add(@name_count) { @repeated.add(word) }
+  }
+
+  @name_count += 1
+}
+
+// Returns where one word of a name runs straight into another, as in "johnsmith".
+pub fn Words.find_joined(self, names: JoinedNames) -> List<Span> {
+  var spans = List<Span>()
+  if names.names_by_word.is_empty() { return spans }
+  for joint in 1..@letters.size {
+    around = @match_at(joint - 1, joint + 1)
+    if around.first.source.end < around.last.source.start { continue }  // Something's between them.
+
+    for start in max(joint + 1 - telling_size, 0)..joint {
+      first = @letters.slice(start, joint) else continue
+      with_first = names.names_by_word.get(first) else continue
+      for end in joint + 1..joint + telling_size {
+        second = @letters.slice(joint, end) else continue
+        with_second = names.names_by_word.get(second) else continue
+        is_of_one_name = if first == second {
+          names.repeated.has(first)
+        } else {
+          with_first.has_any(with_second)
+        }
+
+        if not is_of_one_name { continue }
+
+        found = @match_at(start, end)
+        if found.crosses_space() { continue }
+        if end - start >= telling_size or found.fills_words() { add_match(edit spans, found) }
+      }
+    }
   }
 
   spans
