@@ -772,6 +772,31 @@ test "a word of a name isn't hidden for being joined to another customer's" {
   })
 }
 
+test "a long cut hides removed and coarsened values, even one that it goes through" {
+  with_treatments(shop_purpose, () => {
+    own: List<(Str, Str)> = [("postcode", "SW1A 1AA"), ("age", "34"), ("born", "1990-04-12")]
+    expect_shown(own, "subject", "SW1A 1AA, aged 34, 1990-04-12", "•, aged •, •")
+
+    job = relay(
+      "shop",
+      "sortly_1",
+      shopper(own + [("subject", "My date of birth is: 1990-04-12"), ("product", "Size 34")]),
+    )
+    expect job.field("postcode") == "SW1" and job.field("age") == "30..39"
+    expect job.field("product") == "Size 34"
+    expect job.dotted("subject") == "My date of birth is: •"
+    job.expect_restored("subject", "My date of birth is: 1990-04-1")
+  })
+}
+
+test "a long cut doesn't hide that field's value in any record, or an ignored one" {
+  with_treatments(shop_purpose, () => {
+    own: List<(Str, Str)> = [("subject", "No lid on my kettle"), ("gift", "no")]
+    job = relay("shop", "sortly_1", "{shopper(own)},{shopper(own, "C-1002")}")
+    expect job.line.count(`"subject":"No lid on my kettle"`) == 2
+  })
+}
+
 // ## Who may do what
 
 test "no role can use another's commands" {
