@@ -742,6 +742,44 @@ test "listing a kind or replacing an address by its parts never uncovers what wa
   }
 }
 
+// ## Long cuts
+
+// Which of two records has which field. `city` is the cut field, and `phone` isn't listed.
+data Given { is_own: Bool, field: GivenField, value: List<Mention> }
+type GivenField = name | address | card | phone | gift | postcode | street | city
+
+test "a long cut hides just what free text would, if no record had that field" (
+  given: List<Given>,
+  between: List<Mention>,
+  kinds: List<Kind>,
+  cut: u8,
+) {
+  text = "(34 {given.map(it => mentioning(it.value + between)).join("")})"
+  start = Coarsening.first(5 + Int(cut)).apply(text) else panic("any text can be cut")
+  var treatments = address_purpose(5 + Int(cut))
+  treatments["postcode"] = :coarsen(:first(3))
+  treatments["street"] = :coarsen(:first(20))
+
+  var records = [record("C-1", []), record("C-2", [("age", "34")])]
+  for it in given {
+    records[if it.is_own { 0 } else { 1 }].fields[it.field.name] = mentioning(it.value)
+  }
+
+  records[0].fields["city"] = text
+  in_cut = hidden_bytes(mask(records, tags, request_tag, treatments, kinds), "city")
+
+  // A cut is searched whole, and again as it's cut.
+  for edit it in records { it.fields.retain((field, _) => field != "city") }
+  var expected = List.filled(start.size, false)
+  for note in [text, start] {
+    records[0].fields["note"] = note
+    in_note = hidden_bytes(mask(records, tags, request_tag, treatments, kinds), "note")
+    for at in 0..start.size { expected[at] = expected[at] or in_note[at] }
+  }
+
+  expect in_cut == expected
+}
+
 // ## The shop's own phrases
 
 const helpline: Phrase = "0345 600 1234"
