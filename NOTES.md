@@ -18,6 +18,7 @@
 12. Listing a phrase never uncovers text outside its mentions.
 13. A purpose with no phrases gets just what it would if the policy had no `"readable"`.
 14. Two words of a customer's name never reach a worker joined, within the limit that README.md gives.
+15. A cut of more than four characters shows no other field's removed or coarsened value that free text would hide.
 
 ## Other rules
 - A customer's stand-in lasts for good with each firm and purpose, so a firm can tell that a complaint is a repeat.
@@ -25,7 +26,7 @@
 - A field's stand-in stays the same when its value changes. If this request has it too, it belongs to this request, wherever the worker first saw it, and is restored to the value in this request.
 - Apart from details of the listed kinds, only values that come with the request are looked for. A neighbour's name in a complaint gets through, and so does an old address.
 - If two purposes keep the same order number, or the same free text, their firms can link their records by it. That's a matter for the officers' policy.
-- An ignored field isn't sent and needn't be present. Its value is only hidden in a text if it would be without that field. A removed or unlisted field's value is always hidden in free text, outside the mentions of a listed phrase.
+- An ignored field isn't sent and needn't be present. Its value is only hidden in a text if it would be without that field. A removed or unlisted field's value is always hidden in free text and in cuts of over four characters, outside the mentions of a listed phrase.
 - Each record has to include every field that its purpose replaces, even if it's blank, since the relay can't hide a name that it wasn't given.
 - A request can have one record for each customer. An id is 1 to 256 bytes, and ids are compared exactly.
 - A value from one record is hidden in all the request's records. A record's stand-ins all have its own customer's tag, so the list for a customer shows just that customer's records.
@@ -41,7 +42,8 @@
 - In a detail, letters and digits may be of any script, though an IBAN's letters are A to Z. Any white space is a space, CR LF is one line break, and any dash may be in a number. A full-width character is read as its plain one, and `’` as `'`. An invisible character, such as a zero-width space, breaks a detail. An IBAN's groups may have any amount of white space between them.
 - A phone number has to follow its `+` directly, and a `+` isn't read as a space, though a web form's link writes one that way.
 - An opening bracket goes with a phone number only if it's right before the number or its `+`.
-- A cut field is searched whole, and again as it's cut. So the start of a longer number is hidden if the cut makes it fit a kind.
+- A cut field is searched whole, and again as it's cut. So the start of a longer number is hidden if the cut makes it fit a kind, or makes it a removed value.
+- A cut of over four characters hides its own value if another field that's removed or coarsened has it too, in any record. So two such cuts of one text hide each other.
 - A mention of a phrase is readable even if it's a detail, a part of an address, or a coarsened or removed value, or is inside a longer one. The rest of that find stays hidden, even if it's only the space between two mentions, and is labelled as any other hidden text is.
 - What a kept field hides is hidden in a mention too: a replaced value or an id in any spelling, a word of a name, and what could be a tag. The rest of the mention is readable. Phrases make no difference to a band.
 - A letter or digit of any script spoils a mention that it touches, and a letter's accent counts as a letter. A phrase's spaces are matched exactly, even at its ends.

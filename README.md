@@ -36,7 +36,7 @@ The client's answer says `Sorry, Ann Lee`. The worker saw this, where TAG is 16 
 |-|-|
 | `"keep"` | The value, with stand-ins for any replaced values in it |
 | `"free_text"` | The same, with stand-ins for any coarsened or removed values, parts of addresses and detected details too |
-| `{"coarsen": {"first": 3}}` | Its first 3 characters, with stand-ins as for `"keep"`. A cut of over 4 characters also loses parts of addresses and detected details |
+| `{"coarsen": {"first": 3}}` | Its first 3 characters, with stand-ins as for `"keep"`. A cut of over 4 characters is searched as `"free_text"` is, but not for that field's own value in any record |
 | `{"coarsen": {"band": 10}}` | The band that a whole number is in, such as `30..39` |
 | `"remove"`, or not listed | Nothing |
 | `"ignore"` | Nothing, and the value isn't looked for in other fields. Use it for harmless ones, or `"gift":"no"` would hide every "no" in free text |
@@ -66,7 +66,7 @@ Customers also give details that aren't in their record. Beside `"purposes"`, th
 
 A number is one or more whole runs of digits, with up to three spaces, line breaks, dashes, dots or round brackets between each two. Every stretch that fits a kind is hidden, even through a link's escapes or where a cut goes through it. A detail's stand-in is labelled with its kind, as `[card-4-REQ:TAG]` is, and is restored as it was written. Details that overlap make one stand-in, which is labelled `hidden` if none covers it all.
 
-Details and parts of addresses are looked for in free text, and in fields that are cut to more than four characters. Kept fields, bands and shorter cuts aren't searched for them, so a firm still gets an order number, a town or a postcode's start.
+Details, parts of addresses and coarsened or removed values are looked for in free text, and in fields that are cut to more than four characters. Kept fields, bands and shorter cuts aren't searched for them, so a firm still gets an order number, a town or a postcode's start.
 
 **A shape is only a guess.** A mistyped card or IBAN gets through, and so does a phone number without its `0` or `+`, or one written as `+(44) 7700 900123`, or a card written as `4111+1111+1111+1111`. An order number or a dotted date may be hidden by mistake, as `0123456789` and `09.01.2027 14.30` are.
 
@@ -104,7 +104,7 @@ Any command may get `{"type":"error","code":…}` instead, and `RefusalCode` in 
   - A field that's exactly a replaced value still gives its start, if the policy cuts it to four characters or fewer.
   - A number still gives its band, unless the band's own text has the value in it. So a field that repeats the id `88123457` may give `88123450..88123459`.
 - **A detail that's found is hidden whole.** That holds in free text and in cuts of over four characters, even if the cut goes through the detail. The only part that may be left is what's found to be a mention of one of the purpose's phrases. It's only tested that a mention is readable, that a phrase uncovers nothing else, and that adding a kind or `"replace_address"` uncovers nothing.
-- **A worker gets just the fields that its purpose allows.** A removed, ignored or unlisted field is absent, and a replaced one is just a stand-in. Any other is its own text, its first characters or its band, with stand-ins for what's hidden. A band is sent whole or hidden whole. This rule takes each field by itself, so a kept or cut field may still repeat a removed or coarsened value.
+- **A worker gets just the fields that its purpose allows.** A removed, ignored or unlisted field is absent, and a replaced one is just a stand-in. Any other is its own text, its first characters or its band, with stand-ins for what's hidden. A band is sent whole or hidden whole. This rule takes each field by itself. A kept field or a short cut may still repeat a removed or coarsened value, and it's only tested that free text and longer cuts don't.
 - **What's hidden makes no difference to a worker, if no text repeats it.** Take two requests for the same customers that differ only in replaced, removed or ignored values, or in what coarsening drops. If the searches find nothing to hide in either, a worker gets the same records for both. It's only tested that a repeated value's stand-in gives nothing away, that an ignored value isn't looked for, and that a worker's other replies stay the same. How long a reply takes isn't checked at all.
 - **Masking refuses a request for just three reasons:** a customer is repeated, a field that's replaced is missing, or a band's value is neither blank nor a whole number.
 - **No two firms share a stand-in.** A stand-in is made only of a label that the policy or the relay gives, tags and perhaps a number. It ends with the tag that's saved for that firm, purpose and customer, and a tag never has a second owner.

@@ -21,22 +21,24 @@ const max_start_length = 4
 data Secrets {
   replaced: List<Text>,
   in_any_field: Spellings,  // The replaced values. These are hidden even in a phrase's mention.
-  in_long_cut: Spellings,   // Those, parts of addresses, and the kinds of detail that are listed.
-  in_free_text: Spellings,  // Those, and the values that are coarsened or removed.
+  // Those, parts of addresses, the kinds of detail that are listed, and the values that are
+  // coarsened or removed. A long cut is searched for these too.
+  in_free_text: Spellings,
 }
 
 // Whether these kinds of detail are looked for where they should be, and none is anywhere else.
 spec fn Secrets.detect(self, kinds: [Kind]) -> Bool {
-  @in_any_field.kinds.is_empty() and @in_long_cut.kinds == kinds and @in_free_text.kinds == kinds
+  @in_any_field.kinds.is_empty() and @in_free_text.kinds == kinds
 }
 
 fn Secrets.in_cut(self, length: Int) -> read Spellings {
-  if length <= max_start_length { @in_any_field } else { @in_long_cut }
+  if length <= max_start_length { @in_any_field } else { @in_free_text }
 }
 
 // A mention is shown as a kept field would be, so a kept field and a short cut have no need of any.
 fn Secrets.scrub(
   self,
+  field: Str,
   text: Str,
   size: Size,
   spellings: Spellings,
@@ -45,7 +47,7 @@ fn Secrets.scrub(
 ) -> Text {
   proved require every kind in spellings.kinds { namer.naming.kinds.has(kind) }
 
-  scrubbing.scrub(text, size, @replaced, spellings, mentioned, @in_any_field, edit namer)
+  scrubbing.scrub(field, text, size, @replaced, spellings, mentioned, @in_any_field, edit namer)
 }
 
 // `records` is for the worker, and `originals` is for restoring its answer.
@@ -201,16 +203,23 @@ spec fn readable(record: Record, field: Text, purpose: Purpose) -> Text? {
 }
 
 // Whether no secret is found in `text`, which is what's readable of a field's `value`.
-spec fn Secrets.are_absent(self, text: Text, value: Text, treatment: Treatment?) -> Bool {
+spec fn Secrets.are_absent(
+  self,
+  field: Text,
+  text: Text,
+  value: Text,
+  treatment: Treatment?,
+) -> Bool {
   match treatment {
-    some(:free_text) => scrubbing.is_clean(text, text.size, @replaced, @in_free_text)
+    some(:free_text) => scrubbing.is_clean(field, text, text.size, @replaced, @in_free_text)
     some(:coarsen(:first(length))) => scrubbing.is_clean(
+      field,
       searched(value, length, text, @replaced),
       text.size,
       @replaced,
       @in_cut(length),
     )
-    else => scrubbing.is_clean(text, text.size, @replaced, @in_any_field)
+    else => scrubbing.is_clean(field, text, text.size, @replaced, @in_any_field)
   }
 }
 
@@ -224,7 +233,7 @@ spec fn passes_on(
     and every field: Text {
       if readable(record, field, purpose) is some(text)
           and record.fields.get(field) is some(value)
-          and secrets.are_absent(text, value, purpose.get(field)) {
+          and secrets.are_absent(field, text, value, purpose.get(field)) {
         masked.fields.get(field) == text
       }
     }
@@ -284,18 +293,21 @@ fn secrets_of(records: [Record], purpose: Purpose, kinds: [Kind]) -> Secrets {
     in_any_field.add_words_of(names)
   }
 
-  var in_long_cut = in_any_field
-  in_long_cut.kinds = kinds
+  var in_free_text = in_any_field
+  in_free_text.kinds = kinds
   for address in values_treated(records, purpose, treatment => treatment is :replace_address) {
-    for pair in words.pairs_of_address(address) { in_long_cut.add(pair, :whole_words) }
+    for pair in words.pairs_of_address(address) { in_free_text.add(pair, :whole_words) }
   }
 
-  var in_free_text = in_long_cut
-  for value in values_treated(records, purpose, treatment => treatment is :coarsen(_) | :remove) {
-    in_free_text.add(value, :whole_words)
+  for record in records {
+    for field, value in record.fields {
+      if (purpose.get(field) else :remove) is :coarsen(_) | :remove {
+        in_free_text.add_outside(field, value)
+      }
+    }
   }
 
-  Secrets { replaced, in_any_field, in_long_cut, in_free_text }
+  Secrets { replaced, in_any_field, in_free_text }
 }
 
 // Returns the value of each field whose treatment passes the test.
@@ -382,7 +394,7 @@ fn mask_record(
       if not _rest.has(name)
           and readable(record, name, purpose) is some(text)
           and record.fields.get(name) is some(given)
-          and secrets.are_absent(text, given, purpose.get(name)) {
+          and secrets.are_absent(name, text, given, purpose.get(name)) {
         fields.get(name) == text
       }
     }
@@ -410,14 +422,14 @@ fn treat(
 
   claim if succeeds
       and treatment is :keep | :free_text
-      and secrets.are_absent(value, value, treatment) {
+      and secrets.are_absent(field, value, value, treatment) {
     result == value
   }
 
   claim if succeeds
       and treatment is :coarsen(coarsening)
       and coarsening.apply(value) is some(coarse)
-      and secrets.are_absent(coarse, value, treatment) {
+      and secrets.are_absent(field, coarse, value, treatment) {
     result == coarse
   }
 
@@ -427,10 +439,10 @@ fn treat(
   match treatment {
     :remove | :ignore => none
     :replace | :replace_words | :replace_address => stand_ins.stand_in(field, namer.naming.tag)
-    :keep => secrets.scrub(value, value.size, secrets.in_any_field, [], edit namer)
+    :keep => secrets.scrub(field, value, value.size, secrets.in_any_field, [], edit namer)
     :free_text => {
       mentioned = mentioned_bytes(value, phrases)
-      secrets.scrub(value, value.size, secrets.in_free_text, mentioned, edit namer)
+      secrets.scrub(field, value, value.size, secrets.in_free_text, mentioned, edit namer)
     }
     :coarsen(coarsening) => {
       coarse = coarsening.apply(value) else fail Fault.cannot_coarsen(field)
@@ -446,10 +458,10 @@ fn treat(
             mentioned_once_trimmed(value, phrases)
           }
 
-          secrets.scrub(whole, coarse.size, secrets.in_cut(length), mentioned, edit namer)
+          secrets.scrub(field, whole, coarse.size, secrets.in_cut(length), mentioned, edit namer)
         }
         :band(_) =>
-          scrubbing.scrub_whole(coarse, secrets.replaced, secrets.in_any_field, edit namer)
+          scrubbing.scrub_whole(field, coarse, secrets.replaced, secrets.in_any_field, edit namer)
       }
     }
   }

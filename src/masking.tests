@@ -780,6 +780,13 @@ test "a long cut hides just what free text would, if no record had that field" (
   expect in_cut == expected
 }
 
+test "a cut hides its own value if another field has it too, unless the cut is a short one" {
+  (cut, field) = (each(4, 5), each("card", "phone", "age"))
+  given: List<(Str, Str)> = [("city", "123456"), (field, "123456")]
+  ann = record("C-1", if each(true, false) { given } else { given.reversed() })
+  expect dotted([ann], "city", address_purpose(cut)) == if cut == 4 { "1234" } else { "•" }
+}
+
 // ## The shop's own phrases
 
 const helpline: Phrase = "0345 600 1234"
@@ -792,7 +799,7 @@ fn with_phrases(phrases: List<Phrase>, own: [(Str, Str)], field: Str, text: Str)
 test "a mention is readable even if it's a removed or coarsened value, or part of an address" {
   own: List<(Str, Str)> = [("address", acacia), ("card", "Kettle Pro"), ("age", "34")]
   phrases: List<Phrase> = ["Kettle Pro 34", "Acacia Avenue"]
-  expect with_phrases(phrases, own, "note", "kettle pro 34, Kettle Pro, 34")
+  expect with_phrases(phrases, own, each("note", "city"), "kettle pro 34, Kettle Pro, 34")
     == "kettle pro 34, [hidden-3], [hidden-4]"
   expect with_phrases(phrases, own, each("note", "city"), "12 Acacia Avenue")
     == "[hidden-3]Acacia Avenue"
@@ -867,6 +874,7 @@ test "listing phrases uncovers just the bytes of their mentions that a kept fiel
   treatments = address_purpose(1 + Int(cut))
   var plain = copy treatments
   plain["address"] = :replace
+  plain["card"] = :ignore
   before = mask([ann], tags[..1], request_tag, treatments, kinds)
   after = mask([ann], tags[..1], request_tag, treatments, kinds, phrases)
   only_replaced = mask([ann], tags[..1], request_tag, plain, [])

@@ -23,7 +23,7 @@ pub type Treatment =
   | keep       // It's passed on, apart from any replaced values in it.
   | free_text  // It's passed on, apart from any replaced, coarsened or removed values.
   | coarsen(Coarsening)
-  | remove           // It isn't sent, and its value is hidden in free text.
+  | remove           // It isn't sent, and its value is hidden in free text and long cuts.
   | ignore           // It isn't sent or looked for, as suits a harmless field.
   | replace          // It becomes a stand-in.
   | replace_words    // The same, and each of its words is hidden too, as suits a name.

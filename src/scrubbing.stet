@@ -8,7 +8,7 @@ import ./words { JoinedNames, Reach, ShortNames, Sought, Words }
 
 // Values and kinds of detail to look for in a text, however they're written there.
 pub type Spellings {
-  sought: Set<Sought> = Set(),
+  sought: Map<Sought, Text?> = Map(),  // Each has the field that isn't searched for it, if any.
   short_names: ShortNames = ShortNames(),
   joined_names: JoinedNames = JoinedNames(),
   pub kinds: List<Kind> = [],
@@ -16,7 +16,13 @@ pub type Spellings {
 
 pub fn Spellings.new() -> Spellings { Spellings {} }
 
-pub fn Spellings.add(edit self, value: Str, reach: Reach) { @sought.add(Sought(value, reach)) }
+pub fn Spellings.add(edit self, value: Str, reach: Reach) { @sought[Sought(value, reach)] = none }
+
+// Adds a value that `field` isn't searched for, unless it's also added for some other reason.
+pub fn Spellings.add_outside(edit self, field: Text, value: Str) {
+  edit exempt = @sought.get_or_insert(Sought(value, :whole_words), field)
+  if exempt != field { exempt = none }
+}
 
 // `values` are one record's, which may have a given name and a surname in different fields.
 pub fn Spellings.add_words_of(edit self, values: [Text]) {
@@ -30,10 +36,10 @@ pub fn Spellings.add_words_of(edit self, values: [Text]) {
 
 // Searches the text as it's written, and again as a link is read. The second search takes in the
 // exact `values` too, since `scrub` only looks for those as they're written.
-fn Spellings.find_in(self, text: Str, values: [Text]) -> List<pieces.Span> {
-  var spans = @find_as_written(text)
+fn Spellings.find_in(self, field: Str, text: Str, values: [Text]) -> List<pieces.Span> {
+  var spans = @find_as_written(field, text)
   link = links.unescape(text) else return spans
-  for piece in pieces.split(link.text, link.text.size, values, @find_as_written(link.text)) {
+  for piece in pieces.split(link.text, link.text.size, values, @find_as_written(field, link.text)) {
     if piece.is_hidden { spans.push(link.as_written(piece.start, piece.end)) }
   }
 
@@ -41,26 +47,42 @@ fn Spellings.find_in(self, text: Str, values: [Text]) -> List<pieces.Span> {
 }
 
 // A tag that's already in a text may be another firm's, so it's found too.
-fn Spellings.find_as_written(self, text: Str) -> List<pieces.Span> {
+fn Spellings.find_as_written(self, field: Str, text: Str) -> List<pieces.Span> {
   words = Words(text)
   var spans =
     words.find_words(stand_ins.may_hold_tag) + words.find_pairs(stand_ins.may_hold_broken_tag)
-  for value in @sought { spans.append(words.find(value)) }
+  for value, exempt in @sought {
+    if exempt != field { spans.append(words.find(value)) }
+  }
+
   spans + words.find_lengthened(@short_names) + words.find_joined(@joined_names)
 }
 
 // Returns what's found in the first `size` bytes, and what starts there and runs on past them.
-fn Spellings.find_before(self, text: Str, size: Size, values: [Text]) -> List<pieces.Span> {
-  var spans = @find_in(text[..size], values)
+fn Spellings.find_before(
+  self,
+  field: Str,
+  text: Str,
+  size: Size,
+  values: [Text],
+) -> List<pieces.Span> {
+  var spans = @find_in(field, text[..size], values)
   if size < text.size {
-    spans.append(@find_in(text, values).filter(span => span.start < size))
+    spans.append(@find_in(field, text, values).filter(span => span.start < size))
   }
 
   spans
 }
 
 // Returns whether each of the first `size` bytes is mentioned, and is outside all that's found.
-fn Spellings.spared(self, text: Str, size: Size, values: [Text], mentioned: [Bool]) -> List<Bool> {
+fn Spellings.spared(
+  self,
+  field: Str,
+  text: Str,
+  size: Size,
+  values: [Text],
+  mentioned: [Bool],
+) -> List<Bool> {
   claim result.size <= size
   claim every index, is_spared in result {
     if is_spared { mentioned.get(index) == true }
@@ -68,7 +90,7 @@ fn Spellings.spared(self, text: Str, size: Size, values: [Text], mentioned: [Boo
 
   var spared = copy mentioned.first_items(size)
   if not spared.has(true) { return [] }
-  for span in @find_before(text, size, values) {
+  for span in @find_before(field, text, size, values) {
     for index in span.start..min(span.end, size) { spared[index] = false }
   }
 
@@ -247,20 +269,27 @@ spec fn shows(
 
 // Whether none of the text's first `size` bytes is part of a value, and the searches for other
 // spellings and for shapes find nothing there.
-pub spec fn is_clean(text: Str, size: Size, values: [Text], spellings: Spellings) -> Bool {
+pub spec fn is_clean(
+  field: Str,
+  text: Str,
+  size: Size,
+  values: [Text],
+  spellings: Spellings,
+) -> Bool {
   (every index in 0..size { not pieces.is_part_of_any(text, index, values) })
-    and spellings.count_before(text, size, values) == 0
+    and spellings.count_before(field, text, size, values) == 0
 }
 
 // This is optional so that a claim can use it without knowing that the search returns.
-fn Spellings.count_before(self, text: Str, size: Size, values: [Text]) -> Size? {
-  @find_before(text, size, values).size + details_before(text, size, @kinds).size
+fn Spellings.count_before(self, field: Str, text: Str, size: Size, values: [Text]) -> Size? {
+  @find_before(field, text, size, values).size + details_before(text, size, @kinds).size
 }
 
-// Returns the first `size` bytes of the text. It hides each of `values` wherever its exact bytes
-// are, and whatever `spellings` finds. Of that, a byte that's `mentioned` is only hidden if
+// Returns the first `size` bytes of a field's text. It hides each of `values` wherever its exact
+// bytes are, and whatever `spellings` finds. Of that, a byte that's `mentioned` is only hidden if
 // `in_mention` finds it too. The searches see the mentions, so they find no less around them.
 pub fn scrub(
+  field: Str,
   text: Str,
   size: Size,
   values: [Text],
@@ -272,12 +301,18 @@ pub fn scrub(
   require size <= text.size, text.is_boundary(size)
   proved require every kind in spellings.kinds { namer.naming.kinds.has(kind) }
   claim is_scrubbed(result, text, size, values, spellings.kinds, mentioned, namer.naming)
-  claim if is_clean(text, size, values, spellings) { result.bytes == text.bytes[..size] }
+  claim if is_clean(field, text, size, values, spellings) { result.bytes == text.bytes[..size] }
   claim identical(namer.naming, old namer.naming)
 
   details = details_before(text, size, spellings.kinds)
-  found = spellings.find_before(text, size, values) + details.map(detail => detail.span)
-  cut = pieces.split(text, size, values, found, in_mention.spared(text, size, values, mentioned))
+  found = spellings.find_before(field, text, size, values) + details.map(detail => detail.span)
+  cut = pieces.split(
+    text,
+    size,
+    values,
+    found,
+    in_mention.spared(field, text, size, values, mentioned),
+  )
   detail_ends = ends_of(details, size)
   var parts = List<Text>()
   for done, piece in cut {
@@ -286,11 +321,11 @@ pub fn scrub(
       shows(parts[i], cut[i], text, values, spellings.kinds, mentioned, namer.naming)
     }
 
-    invariant if is_clean(text, size, values, spellings) {
+    invariant if is_clean(field, text, size, values, spellings) {
       parts.join("").bytes == text.bytes[..if done == 0 { 0 } else { cut[done - 1].end }]
     }
 
-    prove if is_clean(text, size, values, spellings) {
+    prove if is_clean(field, text, size, values, spellings) {
       not pieces.is_part_of_any(text, piece.start, values)
     }
 
@@ -315,15 +350,21 @@ pub spec fn is_whole_or_hidden(shown: [u8], text: [u8], values: [Text], naming: 
 
 // Hides all of the text if `scrub` would hide any of it. That suits a text whose parts can be
 // worked out from each other, as "[…]..39" would give away a 30.
-pub fn scrub_whole(text: Str, values: [Text], spellings: Spellings, edit namer: Namer) -> Text {
+pub fn scrub_whole(
+  field: Str,
+  text: Str,
+  values: [Text],
+  spellings: Spellings,
+  edit namer: Namer,
+) -> Text {
   claim is_whole_or_hidden(result, text, values, namer.naming)
-  claim if is_clean(text, text.size, values, spellings) { result == text }
+  claim if is_clean(field, text, text.size, values, spellings) { result == text }
   claim identical(namer.naming, old namer.naming)
 
-  if has_secret(text, values, spellings) { namer.stand_in_for(text) } else { text }
+  if has_secret(field, text, values, spellings) { namer.stand_in_for(text) } else { text }
 }
 
-fn has_secret(text: Str, values: [Text], spellings: Spellings) -> Bool {
+fn has_secret(field: Str, text: Str, values: [Text], spellings: Spellings) -> Bool {
   values.any(value => not value.is_empty() and text.contains(value))
-    or not spellings.find_before(text, text.size, values).is_empty()
+    or not spellings.find_before(field, text, text.size, values).is_empty()
 }

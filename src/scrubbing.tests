@@ -18,7 +18,7 @@ fn scrubbed(text: Str) -> Text {
   namer.add_field("name", "Ann J Lee")
   namer.add_words_of("name", "Ann J Lee")
 
-  seen = scrub(text, text.size, ["Ann J Lee"], spellings, [], spellings, edit namer)
+  seen = scrub("note", text, text.size, ["Ann J Lee"], spellings, [], spellings, edit namer)
   expect stand_ins.restore(seen, namer.originals, text.size) == text
   seen.replace("-{request_tag}:", ":").replace(":{tag}", "")
 }
@@ -62,7 +62,7 @@ test "any character but a letter or a digit can be the break in a tag" {
     char = Char.of(u32(code)) else continue
     if unicode.is_letter(char) or unicode.is_digit(char) or code == 0x345 { continue }
     text = "{pasted[..8]}{char}{pasted[8..]}"
-    spans = spellings.find_in(text, [])
+    spans = spellings.find_in("note", text, [])
     expect (code, spans.any(span => span.start == 0 and span.end >= 8)) == (code, true)
     expect spans.any(span => span.start <= text.size - 8 and span.end == text.size)
   }
