@@ -797,6 +797,17 @@ test "a long cut doesn't hide that field's value in any record, or an ignored on
   })
 }
 
+test "a word of a name is hidden beside a letter that looks like an apostrophe" {
+  mark = each("\u{2bc}", "\u{2bb}", "\u{2b9}")
+  with_treatments(shop_purpose, () => {
+    for field in ["message", "product"] {
+      expect_shown([("name", "Anne Martin")], field, "Le colis d{mark}Anne", "Le colis d{mark}•")
+    }
+
+    expect_shown([("name", "Sean O{mark}Brien")], "message", "Brien here", "• here")
+  })
+}
+
 // ## Who may do what
 
 test "no role can use another's commands" {
