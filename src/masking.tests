@@ -787,6 +787,50 @@ test "a cut hides its own value if another field has it too, unless the cut is a
   expect dotted([ann], "city", address_purpose(cut)) == if cut == 4 { "1234" } else { "•" }
 }
 
+// ## Different ways to write the same text
+
+type Apostrophe = Int where 0 <= it < 5
+const apostrophes = ["'", "’", "\u{2bc}", "\u{2bb}", "\u{2b9}"]
+
+const quoted_scraps = [
+  "'", "O'", "d'", "'s", "Neil", "Anne", "li", " ", " ' ", "-", "12", "🏠", "%20", "田",
+]
+
+type QuotedScrap = Int where 0 <= it < 14
+
+fn quoted(picks: [QuotedScrap]) -> Text { picks.map(pick => quoted_scraps[pick]).join("") }
+
+// Writes each ' in the next of the ways, and starts again when they run out.
+fn with_apostrophes(text: Str, ways: [Apostrophe]) -> Text {
+  var written = ""
+  for i, part in text.split('\'').list() {
+    if i > 0 { written.add(apostrophes[ways[i % ways.size]]) }
+    written.add(part)
+  }
+
+  written
+}
+
+test "what's hidden doesn't depend on which apostrophes a record's value or a text has" (
+  value: List<QuotedScrap>,
+  between: List<QuotedScrap>,
+  in_record: (Apostrophe, Apostrophe),
+  in_text: (Apostrophe, Apostrophe),
+) {
+  field = each("name", "address", "card")
+  text = quoted(between + value + between + value.last_items(2) + value.first_items(2))
+  for shown_in in ["note", "parcels"] {
+    plain = record("C-1", [(field, quoted(value)), (shown_in, text)])
+    varied = record("C-1", [
+      (field, with_apostrophes(quoted(value), [in_record.0, in_record.1])),
+      (shown_in, with_apostrophes(text, [in_text.0, in_text.1])),
+    ])
+    var shown = dotted([varied], shown_in, address_purpose())
+    for apostrophe in apostrophes { shown = shown.replace(apostrophe, "'") }
+    expect shown == dotted([plain], shown_in, address_purpose())
+  }
+}
+
 // ## The shop's own phrases
 
 const helpline: Phrase = "0345 600 1234"
