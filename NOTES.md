@@ -2,6 +2,7 @@
 
 ## Open questions
 - **Are two `"replace_words"` fields of one record one name?** For joined words they are, since a policy may have a given name and a surname apart, and "johnsmith" is then the customer's full name. The cost is that if one field is someone else's name, a word that joins the two is hidden too.
+- **Should a short cut give its start if the field is a replaced value with another apostrophe?** It doesn't. For the name `Sean O'Brien`, a field of just that text gives `Sea` when it's cut to 3, and one of `Sean OʼBrien` gives a stand-in. Rule 16 would have them alike, but that would uncover part of a replaced value, so rule 1 outranks it.
 
 ## Rules that must always hold
 1. A value that's marked for replacement never reaches a worker, even inside free text or a mention of a listed phrase.
@@ -19,6 +20,7 @@
 13. A purpose with no phrases gets just what it would if the policy had no `"readable"`.
 14. Two words of a customer's name never reach a worker joined, within the limit that README.md gives.
 15. A cut of more than four characters shows no other field's removed or coarsened value that free text would hide.
+16. What's hidden for a name doesn't depend on which apostrophes it or the text has.
 
 ## Other rules
 - A customer's stand-in lasts for good with each firm and purpose, so a firm can tell that a complaint is a repeat.
@@ -46,6 +48,7 @@
 - A cut of over four characters hides its own value if another field that's removed or coarsened has it too, in any record. So two such cuts of one text hide each other.
 - A mention of a phrase is readable even if it's a detail, a part of an address, or a coarsened or removed value, or is inside a longer one. The rest of that find stays hidden, even if it's only the space between two mentions, and is labelled as any other hidden text is.
 - What a kept field hides is hidden in a mention too: a replaced value or an id in any spelling, a word of a name, and what could be a tag. The rest of the mention is readable. Phrases make no difference to a band.
+- `ʼ`, `ʻ` and `ʹ` break a tag as `'` does. They're still letters in a detail and beside a phrase's mention, since those aren't a record's values.
 - A letter or digit of any script spoils a mention that it touches, and a letter's accent counts as a letter. A phrase's spaces are matched exactly, even at its ends.
 - Finds that overlap or touch make one stand-in, whose label goes by the text that it's restored to. A replaced value of the record's own, or another spelling of one, has its field's label. Anything else has the first of `phone`, `card`, `iban` and `email` that's listed and covers all of it, even if it's a replaced value that's escaped or cut short. Failing that, a word of the record's own name has that field's label, and the rest, like part of an address, is `hidden`.
 - Within a record, the same text with the same label gets the same stand-in. A kept field isn't searched for shapes, so another customer's email address is `hidden` there and `email` in free text.

@@ -44,7 +44,7 @@ The client's answer says `Sorry, Ann Lee`. The worker saw this, where TAG is 16 
 | `"replace_words"` | A stand-in, and each word of the value is hidden wherever it recurs too. Use it for names |
 | `"replace_address"` | A stand-in, and each two neighbouring words of the value are hidden in free text and in cuts of over 4 characters too. So `12 Acacia Avenue, Leeds` hides "12 Acacia" and "Acacia Avenue", but one word alone stays readable |
 
-A value is found in a text whatever its case, accents, spaces and punctuation, and where any of its characters are escaped as in a link, such as `%40` for `@`. Other encodings aren't found, such as base64, HTML's `&#64;` or a second layer of escapes. Nor is a value that's misspelled or put another way, as `+44 7700` is for `07700`, unless it's found by its shape. NOTES.md has the finer rules.
+A value is found in a text whatever its case, accents, spaces and punctuation, and where any of its characters are escaped as in a link, such as `%40` for `@`. The apostrophes `’`, `ʼ` (U+02BC), `ʻ` (U+02BB) and `ʹ` (U+02B9) all count as `'`, in the record and in the text. Other encodings aren't found, such as base64, HTML's `&#64;` or a second layer of escapes. Nor is a value that's misspelled or put another way, as `+44 7700` is for `07700`, unless it's found by its shape. NOTES.md has the finer rules.
 
 A name's word of three letters or more is also hidden with just an `s` after it, or just the initial of another of that name's words before it, as in "the Smiths" and "jsmith". If it's under six bytes long and isn't the whole name, it gets through in a longer word such as "blacksmith", "Smithson" or "jsmiths", unless it's joined to another of the name's words.
 
@@ -117,6 +117,6 @@ One more rule is checked each time that a job is listed, and the job isn't sent 
 The proofs take the store's library on trust, and say nothing of a request that panics. The rest is only tested. That includes reading and writing JSON, loading the policy, checking a token, which error is sent, a good request getting its answer, timeouts, races, crashes and a full disk.
 
 ## The code
-- **masking.stet** applies a purpose to a request. It uses **scrubbing.stet** for texts, which has **links.stet** undo escapes, **words.stet** find other spellings, **shapes.stet** find details by their shape and **pieces.stet** cut out exact values. **phrases.stet** finds the mentions that stay readable. **naming.stet** says which stand-ins a record may have, and **stand_ins.stet** restores an answer. **src/proofs/** has the proofs about hidden values and cut fields, and the lemmas for restoring.
+- **masking.stet** applies a purpose to a request. It uses **scrubbing.stet** for texts, which has **links.stet** undo escapes, **readings.stet** map what's found back to what was written, **words.stet** find other spellings, **shapes.stet** find details by their shape and **pieces.stet** cut out exact values. **phrases.stet** finds the mentions that stay readable. **naming.stet** says which stand-ins a record may have, and **stand_ins.stet** restores an answer. **src/proofs/** has the proofs about hidden values and cut fields, and the lemmas for restoring.
 - **talk.stet** signs a connection in, and **clients.stet**, **workers.stet** and **officers.stet** serve the roles. Clients and workers meet in **board.stet**, which holds only masked jobs.
 - **state.stet** saves the tags and the officers' list. They hold customers' ids and what workers saw, and no other details.

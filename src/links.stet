@@ -1,29 +1,22 @@
 // Reads a text as a link is read, where a character may be written as `%` and two hex digits for
 // each of its UTF-8 bytes.
-import ./pieces { Span }
+import ./readings { Reading }
 
 const escape_size = 3
 const max_char_size = 4
 
-// A text with one layer of escapes undone.
-pub type Unescaped {
-  pub readonly text: Text = "",
-  written_at: List<Size> = [],  // Where each byte of `text` was written, and then where it ended.
-}
-
-// Returns none if there's nothing to undo. A `%` that doesn't spell a character is ordinary text.
-pub fn unescape(written: Str) -> Unescaped? {
+// Undoes one layer of escapes, or returns none if there's nothing to undo. A `%` that doesn't spell
+// a character is ordinary text.
+pub fn unescape(written: Str) -> Reading? {
   if not written.has('%') { return none }
 
-  var read = Unescaped {}, at = 0
+  var read = Reading(), at = 0
   while written.bytes.decode_char(at) is some(plain) {
     (char, size) = escaped_char(written.bytes[at..]) else plain
-    read.text.push_char(char)
-    read.written_at.grow_to(read.text.size, at)
+    read.add("{char}", size)
     at += size
   }
 
-  read.written_at.push(written.size)
   if read.text == written { none } else { read }
 }
 
@@ -37,11 +30,6 @@ fn escaped_char(written: [u8]) -> (Char, Size)? {
 
   (char, size) = try bytes.decode_char(0)
   (char, size * escape_size)
-}
-
-// Returns where some characters of `text` were written.
-pub fn Unescaped.as_written(self, start: Size, end: Size) -> Span {
-  Span { start: @written_at[start], end: @written_at[end] }
 }
 
 expect unescape("a%40b%c3%A9%F0%9F%8F%A0")?.text == "a@bé🏠"

@@ -287,7 +287,7 @@ fn secrets_of(records: [Record], purpose: Purpose, kinds: [Kind]) -> Secrets {
 
   replaced = replaced_values(records, purpose)
   var in_any_field = Spellings()
-  for value in replaced { in_any_field.add(value, :inside_words) }
+  for value in replaced { in_any_field.add_replaced(value) }
   for record in records {
     names = values_treated([record], purpose, treatment => treatment is :replace_words)
     in_any_field.add_words_of(names)

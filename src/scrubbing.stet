@@ -2,6 +2,7 @@
 import ./links
 import ./naming { Naming, other_label }
 import ./pieces { Piece }
+import ./readings
 import ./shapes { Detail, Kind }
 import ./stand_ins { Originals }
 import ./words { JoinedNames, Reach, ShortNames, Sought, Words }
@@ -11,12 +12,22 @@ pub type Spellings {
   sought: Map<Sought, Text?> = Map(),  // Each has the field that isn't searched for it, if any.
   short_names: ShortNames = ShortNames(),
   joined_names: JoinedNames = JoinedNames(),
+  plain_values: List<Text> = [],  // These are looked for in the plain reading of a text.
   pub kinds: List<Kind> = [],
 }
 
 pub fn Spellings.new() -> Spellings { Spellings {} }
 
 pub fn Spellings.add(edit self, value: Str, reach: Reach) { @sought[Sought(value, reach)] = none }
+
+// A replaced value's exact bytes are hidden, and those may go past its words, as in "ʻIolani". Then
+// they have to be found whichever apostrophes the text has.
+pub fn Spellings.add_replaced(edit self, value: Str) {
+  @add(value, :inside_words)
+  if words.has_word_at_each_end(value) { return }
+  plain = readings.plain(value).text
+  if plain.has('\'') { @plain_values.push(plain) }
+}
 
 // Adds a value that `field` isn't searched for, unless it's also added for some other reason.
 pub fn Spellings.add_outside(edit self, field: Text, value: Str) {
@@ -37,13 +48,9 @@ pub fn Spellings.add_words_of(edit self, values: [Text]) {
 // Searches the text as it's written, and again as a link is read. The second search takes in the
 // exact `values` too, since `scrub` only looks for those as they're written.
 fn Spellings.find_in(self, field: Str, text: Str, values: [Text]) -> List<pieces.Span> {
-  var spans = @find_as_written(field, text)
+  spans = @find_as_written(field, text)
   link = links.unescape(text) else return spans
-  for piece in pieces.split(link.text, link.text.size, values, @find_as_written(field, link.text)) {
-    if piece.is_hidden { spans.push(link.as_written(piece.start, piece.end)) }
-  }
-
-  spans
+  spans + link.find(values, @find_as_written(field, link.text))
 }
 
 // A tag that's already in a text may be another firm's, so it's found too.
@@ -55,6 +62,7 @@ fn Spellings.find_as_written(self, field: Str, text: Str) -> List<pieces.Span> {
     if exempt != field { spans.append(words.find(value)) }
   }
 
+  if not @plain_values.is_empty() { spans.append(readings.plain(text).find(@plain_values)) }
   spans + words.find_lengthened(@short_names) + words.find_joined(@joined_names)
 }
 

@@ -13,7 +13,7 @@ fn scrubbed(text: Str) -> Text {
   }
 
   var spellings = Spellings {}, namer = Namer(naming)
-  spellings.add("Ann J Lee", :inside_words)
+  spellings.add_replaced("Ann J Lee")
   spellings.add_words_of(["Ann J Lee"])
   namer.add_field("name", "Ann J Lee")
   namer.add_words_of("name", "Ann J Lee")

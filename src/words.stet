@@ -6,6 +6,7 @@ import text_search
 import unicode
 import ./occurrences { Occurrences }
 import ./pieces { Span }
+import ./readings { is_apostrophe }
 
 // A match of this many bytes of letters is taken to be no accident, wherever it starts and ends.
 const telling_size = 6
@@ -43,7 +44,7 @@ pub fn Sought.new(value: Str, reach: Reach) -> Sought {
 type CharKind = letter | digit | single | sign | mark | gap
 
 fn kind_of(char: Char) -> CharKind {
-  if unicode.is_default_ignorable(char) { return :gap }
+  if unicode.is_default_ignorable(char) or is_apostrophe(char) { return :gap }
   if unicode.is_digit(char) { return :digit }
   if unicode.is_letter(char) {
     return if runs_words_together(char) { :single } else { :letter }
@@ -78,7 +79,7 @@ fn fold(char: Char) -> Text {
   for part in text_search.fold(bare.map(part => "{part}").join("")).chars {
     if unicode.digit_value(part) is some(digit) {
       folded.add_int(digit)
-    } else if unicode.is_letter(part) {
+    } else if unicode.is_letter(part) and not is_apostrophe(part) {
       folded.push_char(part)
     }
   }
@@ -124,6 +125,11 @@ fn Words.extend_word(edit self, source_end: Size, letters: Str) {
 }
 
 fn Words.letters_of(self, word: Word) -> Str { @letters[word.folded.start..word.folded.end] }
+
+pub fn has_word_at_each_end(text: Str) -> Bool {
+  words = Words(text).words
+  words.first()?.source.start == 0 and words.last()?.source.end == text.size
+}
 
 // Returns the folded letters of each word.
 fn Words.each_word(self) -> List<Text> { @words.map(word => copy @letters_of(word)) }

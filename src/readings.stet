@@ -1,0 +1,47 @@
+// Reads a text in some other way than it's written, and keeps the way back to what was written.
+import ./pieces { Span }
+
+pub type Reading {
+  pub readonly text: Text = "",
+  written_at: List<Size> = [0],  // Where each byte of `text` was written, and then where it ended.
+}
+
+pub fn Reading.new() -> Reading { Reading {} }
+
+// Reads the next `size` written bytes as `read`.
+pub fn Reading.add(edit self, read: Str, size: Size) {
+  at = @written_at[@text.size]
+  @text.add(read)
+  @written_at.grow_to(@text.size + 1, at)
+  @written_at[@text.size] = at + size
+}
+
+// Returns where some characters of `text` were written.
+pub fn Reading.as_written(self, start: Size, end: Size) -> Span {
+  Span { start: @written_at[start], end: @written_at[end] }
+}
+
+// Returns where the values' exact bytes and the other spans of `text` were written.
+pub fn Reading.find(self, values: [Text], spans: [Span] = []) -> List<Span> {
+  pieces.split(@text, @text.size, values, spans)
+    .filter(piece => piece.is_hidden)
+    .map(piece => @as_written(piece.start, piece.end))
+}
+
+// The last three are letters to Unicode, but look like the others.
+pub fn is_apostrophe(char: Char) -> Bool { char is '\'' | '’' | '\u{2bc}' | '\u{2bb}' | '\u{2b9}' }
+
+// Reads each apostrophe as '.
+pub fn plain(written: Str) -> Reading {
+  var reading = Reading()
+  for char in written.chars {
+    reading.add(if is_apostrophe(char) { "'" } else { "{char}" }, char.utf8_size())
+  }
+
+  reading
+}
+
+expect plain("d’\u{2bb}é").text == "d''é"
+
+expect plain("a’s a\u{2bc} a").find(["a'"])
+  == [Span { start: 0, end: 4 }, Span { start: 6, end: 9 }]
