@@ -808,6 +808,25 @@ test "a word of a name is hidden beside a letter that looks like an apostrophe" 
   })
 }
 
+test "an address's words are divided at a slash and a semicolon" {
+  with_treatments(shop_purpose, () => {
+    expect_shown(
+      [("address", "Flat 2/14 Acacia Avenue;Leeds")],
+      "message",
+      "Try 14 Acacia. It's on Acacia Avenue, near Leeds",
+      "Try •. It's on •, near Leeds",
+    )
+  })
+}
+
+test "five characters of a Chinese address are hidden, but not a district, or in a kept field" {
+  with_treatments(shop_purpose, () => {
+    own: List<(Str, Str)> = [("address", "北京市朝阳区建国路88号")]
+    expect_shown(own, "message", "地址：朝阳区建国路88号。朝阳区很远", "地址：•。朝阳区很远")
+    expect_shown(own, "product", "朝阳区建国路88号", "朝阳区建国路88号")
+  })
+}
+
 // ## Who may do what
 
 test "no role can use another's commands" {
