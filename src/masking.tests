@@ -659,6 +659,63 @@ test "part of an address is hidden where a cut goes through it, unless the cut i
     == if cut <= 4 { copy "12 Acacia"[..cut] } else { "[hidden-3]" }
 }
 
+type Divider = Int where 0 <= it < 10
+const dividers = [" ", ", ", "、", ";", "/", "|", "；", "\u{ff0f}", "｜", " / "]
+const street_words = ["Flat", "2", "14", "Acacia", "Avenue", "Leeds"]
+
+test "whatever divides an address, each two neighbouring words are hidden, and no others" (
+  between: [Divider; 5],
+) {
+  var address = copy street_words[0]
+  for i, pick in between { address.add("{dividers[pick]}{street_words[i + 1]}") }
+  for i, first in street_words {
+    for j, second in street_words {
+      text = "at {first} {second}!"
+      ann = record("C-1", [("address", address), ("note", text)])
+      expect dotted([ann], "note", address_purpose()) == if j == i + 1 { "at •!" } else { text }
+    }
+  }
+}
+
+test "two words that only spaces divide are still hidden together, with all that's in them" {
+  ann = record("C-1", [("address", "Apt 2/14 B;C"), ("note", "myapt2/14, or 214bc")])
+  expect dotted([ann], "note", address_purpose()) == "•, or •"
+}
+
+// Each is the letters and digits of one word of an address, with no two the same.
+const unspaced_words = [
+  "北京市朝阳区建国路89号",
+  "しぶや区ハイツ3ー１０５",
+  "ﾅｶﾉｻｸﾗ7",
+  "1502748東Tower",
+  "서울특별시中구한강로",
+]
+
+test "five letters or digits in a row of a Chinese or Japanese word are hidden, and four aren't" (
+  dashes: List<u8>,
+  is_cut: Bool,
+) {
+  letters = unspaced_words[each(0..unspaced_words.size)].char_list().map(char => "{char}")
+  word = List.filled_by(letters.size, i => if dashes.has(u8(i)) {
+    "-{letters[i]}"
+  } else {
+    copy letters[i]
+  })
+
+  var text = "", expected = ""
+  for start in 0..letters.size {
+    for end in start + 1..=letters.size {
+      stretch = letters[start..end].join("")
+      text.add("{stretch} 或 ")
+      expected.add(if end - start >= 5 { "• 或 " } else { "{stretch} 或 " })
+    }
+  }
+
+  field = if is_cut { "city" } else { "note" }
+  ann = record("C-1", [("address", "中国 {word.join("")}"), (field, "{text}.")])
+  expect dotted([ann], field, address_purpose(text.size)) == "{expected}."
+}
+
 // ## The new searches only add to the old ones
 
 // Returns whether each byte of a field is hidden, up to any cut.
