@@ -52,7 +52,8 @@
 - A letter or digit of any script spoils a mention that it touches, and a letter's accent counts as a letter. A phrase's spaces are matched exactly, even at its ends.
 - Finds that overlap or touch make one stand-in, whose label goes by the text that it's restored to. A replaced value of the record's own, or another spelling of one, has its field's label. Anything else has the first of `phone`, `card`, `iban` and `email` that's listed and covers all of it, even if it's a replaced value that's escaped or cut short. Failing that, a word of the record's own name has that field's label, and the rest, like part of an address, is `hidden`.
 - Within a record, the same text with the same label gets the same stand-in. A kept field isn't searched for shapes, so another customer's email address is `hidden` there and `email` in free text.
-- An address's words are also divided by the commas of other scripts: `，`, `、` and `،`.
+- An address's words are also divided by the commas of other scripts: `，`, `、` and `،`. A word with `;`, `/` or `|` in it is also paired whole with its neighbours, as in "Flat 2/14".
+- Five letters or digits in a row of a Chinese or Japanese address are hidden even inside a longer word, and even if those five are all Latin letters or digits. Punctuation isn't counted. A character counts as the letters that it stands for, so `Ⅲ` is three, but a Korean syllable is one.
 - A band that has a replaced value in it, as `30..39` has an id of 9, gets one stand-in for all of it, since either end would give away the other.
 - A word in a request that could be a tag, with 16 consonants in a row, is hidden. So are two words that have 16 across the break between them, even if one is a hidden value, so a worker may learn that a value begins or ends with many consonants. A word that's next to a whole tag is left, unless it's all consonants.
 - A stand-in may have a value in it by chance, as `[name:…]` has "name" or "a". It's made without looking at the value, so that gives nothing away.

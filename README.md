@@ -50,6 +50,8 @@ A name's word of three letters or more is also hidden with just an `s` after it,
 
 Two words of one customer's name are hidden where they're joined, in either order, as in "johnsmith" and "LeeAnn". If they come to six bytes or more without their accents, any longer word that holds them is hidden too, such as "johnsmithuk". If not, they have to be the whole word, so for Bo Li, "libo" is hidden and "Libor" gets through. An initial doesn't count as a word, so "smithj" gets through too.
 
+An address's words are divided at spaces, commas, `;`, `/` and `|`, and at their full-width forms. If a word has Chinese characters or kana, any five of its letters or digits in a row are hidden wherever two neighbouring words are. Four or fewer get through, so `北京市朝阳区建国路88号` hides `建国路88号`, but not the district `朝阳区` or the street `建国路`.
+
 A stand-in that's pasted into a request has its tag hidden, so that it can't reach another firm. Both parts are hidden if the tag is broken in one place, by anything but letters and digits, as in wrapped mail. It isn't found if it's broken in two places, or by a letter or a digit.
 
 **Use long ids, and leave an unknown value blank.** A replaced value is hidden however short it is, even inside longer words. So an id of `7` spoils "iPhone 7", a placeholder of `N/A` spoils "final" and "in a", and a worker that guesses the missing words learns the value.

@@ -8,7 +8,6 @@ import ./record { Fields, MaskedRecord, Record }
 import ./scrubbing { is_scrubbed, Namer, Spellings }
 import ./shapes { Kind }
 import ./stand_ins { Originals, Tag }
-import ./words
 
 // Why a request can't be masked.
 pub type Fault = repeated_customer | missing_field(Name) | cannot_coarsen(Name)
@@ -296,7 +295,7 @@ fn secrets_of(records: [Record], purpose: Purpose, kinds: [Kind]) -> Secrets {
   var in_free_text = in_any_field
   in_free_text.kinds = kinds
   for address in values_treated(records, purpose, treatment => treatment is :replace_address) {
-    for pair in words.pairs_of_address(address) { in_free_text.add(pair, :whole_words) }
+    in_free_text.add_parts_of_address(address)
   }
 
   for record in records {

@@ -12,13 +12,14 @@ pub type Spellings {
   sought: Map<Sought, Text?> = Map(),  // Each has the field that isn't searched for it, if any.
   short_names: ShortNames = ShortNames(),
   joined_names: JoinedNames = JoinedNames(),
+  address_stretches: Set<Text> = Set(),
   plain_values: List<Text> = [],  // These are looked for in the plain reading of a text.
   pub kinds: List<Kind> = [],
 }
 
 pub fn Spellings.new() -> Spellings { Spellings {} }
 
-pub fn Spellings.add(edit self, value: Str, reach: Reach) { @sought[Sought(value, reach)] = none }
+fn Spellings.add(edit self, value: Str, reach: Reach) { @sought[Sought(value, reach)] = none }
 
 // A replaced value's exact bytes are hidden, and those may go past its words, as in "ʻIolani". Then
 // they have to be found whichever apostrophes the text has.
@@ -45,6 +46,11 @@ pub fn Spellings.add_words_of(edit self, values: [Text]) {
   @joined_names.add(values.join(" "))
 }
 
+pub fn Spellings.add_parts_of_address(edit self, address: Str) {
+  for pair in words.pairs_of_address(address) { @add(pair, :whole_words) }
+  @address_stretches.extend(words.stretches_of_address(address))
+}
+
 // Searches the text as it's written, and again as a link is read. The second search takes in the
 // exact `values` too, since `scrub` only looks for those as they're written.
 fn Spellings.find_in(self, field: Str, text: Str, values: [Text]) -> List<pieces.Span> {
@@ -63,7 +69,10 @@ fn Spellings.find_as_written(self, field: Str, text: Str) -> List<pieces.Span> {
   }
 
   if not @plain_values.is_empty() { spans.append(readings.plain(text).find(@plain_values)) }
-  spans + words.find_lengthened(@short_names) + words.find_joined(@joined_names)
+  spans
+    + words.find_lengthened(@short_names)
+    + words.find_joined(@joined_names)
+    + words.find_stretches(@address_stretches)
 }
 
 // Returns what's found in the first `size` bytes, and what starts there and runs on past them.
