@@ -1,6 +1,7 @@
 // These tests run the real main on a simulated network, disk and clock.
 import json
 import tasks
+import unicode
 import server/scenarios {
   checkpoint, close, count_writes_containing, power_loss, send_sigterm, set_disk_fault, start, wait,
   write_bytes, write_file,
@@ -824,6 +825,27 @@ test "five characters of a Chinese address are hidden, but not a district, or in
     own: List<(Str, Str)> = [("address", "北京市朝阳区建国路88号")]
     expect_shown(own, "message", "地址：朝阳区建国路88号。朝阳区很远", "地址：•。朝阳区很远")
     expect_shown(own, "product", "朝阳区建国路88号", "朝阳区建国路88号")
+  })
+}
+
+fn in_form(text: Str, is_composed: Bool) -> Text {
+  if is_composed { unicode.nfc(text) } else { unicode.nfd(text) }
+}
+
+test "a decomposed Korean name hides its syllables and no others, in a text of either form" {
+  is_composed = each(true, false)
+  (text, shown) = each(
+    ("민수입니다. 김 고객", "•입니다. • 고객"),
+    ("안녕하세요 배송이 늦어요", "안녕하세요 배송이 늦어요"),
+  )
+  with_treatments(shop_purpose, () => {
+    name = "\u{1100}\u{1175}\u{11b7}\u{1106}\u{1175}\u{11ab}\u{1109}\u{116e}"
+    expect_shown(
+      [("name", name)],
+      "message",
+      in_form(text, is_composed),
+      in_form(shown, is_composed),
+    )
   })
 }
 
