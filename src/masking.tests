@@ -1,4 +1,5 @@
 import json
+import unicode
 import ./coarsening { Coarsening }
 
 const tags: List<Tag> = ["bbbbbbbbbbbbbbbb", "cccccccccccccccc"]
@@ -885,6 +886,32 @@ test "what's hidden doesn't depend on which apostrophes a record's value or a te
     var shown = dotted([varied], shown_in, address_purpose())
     for apostrophe in apostrophes { shown = shown.replace(apostrophe, "'") }
     expect shown == dotted([plain], shown_in, address_purpose())
+  }
+}
+
+const composed_scraps = [
+  "김", "기", "민", "수", "하", "학", "ㄱ", "ᄒ", "ᇫ", "Zoë", "ệ", "ᾳ", "が", "さ", "s", " ", ".",
+  "'", "≠",
+]
+
+type ComposedScrap = Int where 0 <= it < 19
+
+fn composed(picks: [ComposedScrap]) -> Text {
+  unicode.nfc(picks.map(pick => composed_scraps[pick]).join(""))
+}
+
+test "what's hidden doesn't depend on whether a name or a text is composed" (
+  name_picks: List<ComposedScrap>,
+  between: List<ComposedScrap>,
+) {
+  name = composed(name_picks)
+  text = composed(between + name_picks + between + name_picks.reversed())
+  field = each("note", "parcels")
+  expected = dotted([record("C-1", [("name", name), (field, text)])], field)
+  for given in [name, unicode.nfd(name)] {
+    expect dotted([record("C-1", [("name", given), (field, text)])], field) == expected
+    expect dotted([record("C-1", [("name", given), (field, unicode.nfd(text))])], field)
+      == unicode.nfd(expected)
   }
 }
 

@@ -24,6 +24,18 @@ test "every letter is the same in each of its forms and cases" {
   }
 }
 
+test "every character makes the same words and initials, whether it's composed or decomposed" {
+  for code in 0..0x3_0000 {
+    char = Char.of(u32(code)) else continue
+    if unicode.nfd("{char}") == "{char}" { continue }
+    text = "{char}{char}a{char}1 {char}"
+    for other in [unicode.nfd(text), unicode.nfc(text)] {
+      expect (text, Words(other).each_word()) == (text, Words(text).each_word())
+      expect (text, initials_of(other)) == (text, initials_of(text))
+    }
+  }
+}
+
 test "spaces, punctuation and invisible characters don't matter" {
   expect found("tel07700-900-123.", "07700 900123") == ["07700-900-123"]
   expect found("ann\n  lee, annlee99", "Ann Lee") == ["ann\n  lee", "annlee"]
