@@ -2,7 +2,7 @@
 
 ## Open questions
 - **Are two `"replace_words"` fields of one record one name?** For joined words they are, since a policy may have a given name and a surname apart, and "johnsmith" is then the customer's full name. The cost is that if one field is someone else's name, a word that joins the two is hidden too.
-- **Should a short cut give its start if the field is a replaced value with another apostrophe?** It doesn't. For the name `Sean O'Brien`, a field of just that text gives `Sea` when it's cut to 3, and one of `Sean OʼBrien` gives a stand-in. Rule 16 would have them alike, but that would uncover part of a replaced value, so rule 1 outranks it.
+- **Should a short cut give its start if the field is a replaced value with another apostrophe, or decomposed?** It doesn't. For the name `Sean O'Brien`, a field of just that text gives `Sea` when it's cut to 3, and one of `Sean OʼBrien` gives a stand-in. Rule 16 would have them alike, but that would uncover part of a replaced value, so rule 1 outranks it.
 
 ## Rules that must always hold
 1. A value that's marked for replacement never reaches a worker, even inside free text or a mention of a listed phrase.
@@ -20,7 +20,7 @@
 13. A purpose with no phrases gets just what it would if the policy had no `"readable"`.
 14. Two words of a customer's name never reach a worker joined, within the limit that README.md gives.
 15. A cut of more than four characters shows no other field's removed or coarsened value that free text would hide.
-16. What's hidden for a name doesn't depend on which apostrophes it or the text has.
+16. What's hidden for a name doesn't depend on whether it's composed or decomposed, or on which apostrophes it or the text has.
 
 ## Other rules
 - A customer's stand-in lasts for good with each firm and purpose, so a firm can tell that a complaint is a repeat.

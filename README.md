@@ -44,7 +44,7 @@ The client's answer says `Sorry, Ann Lee`. The worker saw this, where TAG is 16 
 | `"replace_words"` | A stand-in, and each word of the value is hidden wherever it recurs too. Use it for names |
 | `"replace_address"` | A stand-in, and each two neighbouring words of the value are hidden in free text and in cuts of over 4 characters too. So `12 Acacia Avenue, Leeds` hides "12 Acacia" and "Acacia Avenue", but one word alone stays readable |
 
-A value is found in a text whatever its case, accents, spaces and punctuation, and where any of its characters are escaped as in a link, such as `%40` for `@`. The apostrophes `’`, `ʼ` (U+02BC), `ʻ` (U+02BB) and `ʹ` (U+02B9) all count as `'`, in the record and in the text. Other encodings aren't found, such as base64, HTML's `&#64;` or a second layer of escapes. Nor is a value that's misspelled or put another way, as `+44 7700` is for `07700`, unless it's found by its shape. NOTES.md has the finer rules.
+A value is found in a text whatever its case, accents, spaces and punctuation, whether either is composed or decomposed (NFC or NFD), and where any of its characters are escaped as in a link, such as `%40` for `@`. The apostrophes `’`, `ʼ` (U+02BC), `ʻ` (U+02BB) and `ʹ` (U+02B9) all count as `'`, in the record and in the text. Other encodings aren't found, such as base64, HTML's `&#64;` or a second layer of escapes. Nor is a value that's misspelled or put another way, as `+44 7700` is for `07700`, unless it's found by its shape. NOTES.md has the finer rules.
 
 A name's word of three letters or more is also hidden with just an `s` after it, or just the initial of another of that name's words before it, as in "the Smiths" and "jsmith". If it's under six bytes long and isn't the whole name, it gets through in a longer word such as "blacksmith", "Smithson" or "jsmiths", unless it's joined to another of the name's words.
 

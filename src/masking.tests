@@ -915,6 +915,12 @@ test "what's hidden doesn't depend on whether a name or a text is composed" (
   }
 }
 
+test "a name's last sign is hidden in either form, even if decomposing reorders its accents" {
+  forms = ["\u{622}\u{64e}\u{644} Jr.", "\u{627}\u{64e}\u{653}\u{644} Jr."]
+  ann = record("C-1", [("name", forms[each(0, 1)]), ("note", forms[each(0, 1)])])
+  expect dotted([ann], "note") == "•"
+}
+
 // ## The shop's own phrases
 
 const helpline: Phrase = "0345 600 1234"

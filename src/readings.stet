@@ -1,4 +1,5 @@
 // Reads a text in some other way than it's written, and keeps the way back to what was written.
+import unicode
 import ./pieces { Span }
 
 pub type Reading {
@@ -28,20 +29,22 @@ pub fn Reading.find(self, values: [Text], spans: [Span] = []) -> List<Span> {
     .map(piece => @as_written(piece.start, piece.end))
 }
 
-// The last three are letters to Unicode, but look like the others.
-pub fn is_apostrophe(char: Char) -> Bool { char is '\'' | '’' | '\u{2bc}' | '\u{2bb}' | '\u{2b9}' }
+// The last four are letters to Unicode, but look like the others. U+0374 decomposes to U+02B9.
+pub fn is_apostrophe(char: Char) -> Bool {
+  char is '\'' | '’' | '\u{2bc}' | '\u{2bb}' | '\u{2b9}' | '\u{374}'
+}
 
-// Reads each apostrophe as '.
+// Reads each apostrophe as ', and each other character in its decomposed form.
 pub fn plain(written: Str) -> Reading {
   var reading = Reading()
   for char in written.chars {
-    reading.add(if is_apostrophe(char) { "'" } else { "{char}" }, char.utf8_size())
+    reading.add(if is_apostrophe(char) { "'" } else { unicode.nfd("{char}") }, char.utf8_size())
   }
 
   reading
 }
 
-expect plain("d’\u{2bb}é").text == "d''é"
+expect plain("d’\u{2bb}é").text == "d''e\u{301}"
 
 expect plain("a’s a\u{2bc} a").find(["a'"])
   == [Span { start: 0, end: 4 }, Span { start: 6, end: 9 }]

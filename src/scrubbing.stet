@@ -1,4 +1,5 @@
 // Takes a request's secrets out of a text, and puts one customer's stand-ins in their place.
+import unicode
 import ./links
 import ./naming { Naming, other_label }
 import ./pieces { Piece }
@@ -21,13 +22,17 @@ pub fn Spellings.new() -> Spellings { Spellings {} }
 
 fn Spellings.add(edit self, value: Str, reach: Reach) { @sought[Sought(value, reach)] = none }
 
-// A replaced value's exact bytes are hidden, and those may go past its words, as in "ʻIolani". Then
-// they have to be found whichever apostrophes the text has.
+// A replaced value's exact bytes are hidden, and those may go past its words, as in "ʻIolani" or
+// "José Jr.". Then they have to be found with any apostrophes, and composed or decomposed.
 pub fn Spellings.add_replaced(edit self, value: Str) {
   @add(value, :inside_words)
   if words.has_word_at_each_end(value) { return }
-  plain = readings.plain(value).text
-  if plain.has('\'') { @plain_values.push(plain) }
+
+  // These only differ if decomposing the whole value puts its accents in another order.
+  forms = [unicode.nfc(value), unicode.nfd(value)].map(form => readings.plain(form).text)
+  for plain in Set.of(forms) {
+    if plain.has('\'') or not plain.is_ascii() { @plain_values.push(plain) }
+  }
 }
 
 // Adds a value that `field` isn't searched for, unless it's also added for some other reason.

@@ -88,13 +88,20 @@ fn fold(char: Char) -> Text {
 }
 
 pub fn Words.new(text: Str) -> Words {
-  var found = Words {}, previous = CharKind.gap, spaces = 0
+  var found = Words {}, previous = CharKind.gap, spaces = 0, last_composed = ' '
   for (at, char) in unicode.char_indices(text) {
     if char.is_space() { spaces += 1 }
     kind = kind_of(char)
+
+    // A decomposed Korean syllable is several characters, but it's one word in either form.
+    syllable = if kind is :single { unicode.compose_chars(last_composed, char) } else { none }
+    last_composed = syllable else char
     match kind {
       :letter | :digit | :single | :sign => {
-        if kind != previous or kind is :single | :sign { found.begin_word(at, kind, spaces) }
+        if syllable is none and (kind != previous or kind is :single | :sign) {
+          found.begin_word(at, kind, spaces)
+        }
+
         found.extend_word(at + char.utf8_size(), fold(char))
         previous = kind
       }
@@ -278,7 +285,8 @@ fn initials_of(name: Str) -> Initials {
   var initials = Initials()
   for word in Words(name).words {
     var initial = ""
-    for letter in fold(name[word.source.start..word.source.end].char_list()[0]).chars {
+    first = unicode.nfc(name[word.source.start..word.source.end]).char_list()[0]
+    for letter in fold(first).chars {
       initial.push_char(letter)
       initials.increment(initial)
     }
