@@ -70,7 +70,7 @@ fn Spellings.find_as_written(self, field: Str, text: Str) -> List<pieces.Span> {
   var spans =
     words.find_words(stand_ins.may_hold_tag) + words.find_pairs(stand_ins.may_hold_broken_tag)
   for value, exempt in @sought {
-    if exempt != field { spans.append(words.find(value)) }
+    if words.may_have(value) and exempt != field { spans.append(words.find(value)) }
   }
 
   if not @plain_values.is_empty() { spans.append(readings.plain(text).find(@plain_values)) }

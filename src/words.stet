@@ -19,6 +19,20 @@ pub type Words {
   pub readonly letters: Text = "",
   words: List<Word> = [],
   word_of_byte: List<Size> = [],  // For each byte of `letters`, an index into `words`.
+  sketch: Sketch = 0,
+}
+
+// A bit for each two neighbouring bytes of some letters. A text has all the bits of a value that's
+// in it, so a request with thousands of short texts and of values needn't search each for each.
+type Sketch = u64
+
+fn sketch_of(letters: [u8]) -> Sketch {
+  var sketch: Sketch = 0
+  for i in 1..letters.size {
+    sketch |= u64(1) << ((Int(letters[i - 1]) * 11 + letters[i]) % 64)
+  }
+
+  sketch
 }
 
 // Where a short value counts as found.
@@ -26,17 +40,17 @@ pub type Reach = whole_words | inside_words
 
 // A value to look for. `breaks` has each place in its folded letters where a new word begins. It's
 // empty if the search doesn't use it, so that values with the same letters are sought just once.
-pub data Sought { letters: Text, breaks: List<Size>, reach: Reach }
+pub data Sought { letters: Text, breaks: List<Size>, reach: Reach, sketch: Sketch }
 
 pub fn Sought.new(value: Str, reach: Reach) -> Sought {
   found = Words(value)
   if reach is :whole_words or found.letters.size >= telling_size {
-    return Sought { letters: found.letters, breaks: [], reach: :whole_words }
+    return Sought { letters: found.letters, breaks: [], reach: :whole_words, sketch: found.sketch }
   }
 
   var breaks = found.words.map(word => word.folded.start)
   breaks.dedup()
-  Sought { letters: found.letters, breaks, reach }
+  Sought { letters: found.letters, breaks, reach, sketch: found.sketch }
 }
 
 // A word is a run of letters or a run of digits. A `single` is a word by itself, and so is a
@@ -111,6 +125,7 @@ pub fn Words.new(text: Str) -> Words {
     }
   }
 
+  found.sketch = sketch_of(found.letters)
   found
 }
 
@@ -191,6 +206,9 @@ fn Words.find_matches(self, letters: Str, test: fn(Match) -> Bool) -> List<Span>
 
   spans
 }
+
+// Returns false only if `find` would find nothing.
+pub fn Words.may_have(self, sought: Sought) -> Bool { (sought.sketch & ~@sketch) == 0 }
 
 // Returns where the text has a value, unless it looks like an accident, as "ed" does in "the door".
 pub fn Words.find(self, sought: Sought) -> List<Span> {

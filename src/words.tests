@@ -115,6 +115,22 @@ test "any value that has a letter is found between two spaces" (
   expect spans.any(span => Words(text[span.start..span.end]).letters.contains(letters))
 }
 
+test "the quick test never rules out a value that's in a text" (
+  before: Text,
+  value: Text,
+  after: Text,
+) {
+  expect Words(before + value + after).may_have(Sought(value, each(Reach.all)))
+}
+
+test "the quick test rules out most values that aren't in a short text" {
+  subject = Words("My kettle came without a lid")
+  expect List
+      .filled_by(1000, n => Sought("SW{n} 1AA", :whole_words))
+      .count(it => subject.may_have(it))
+    < 100
+}
+
 test "a first name or a surname is found where the name has no spaces" {
   expect has_part_of("タナカタロウ", "タナカです") and has_part_of("ﾀﾅｶﾀﾛｳ", "タロウです")
   expect has_part_of("田中さくら", "田中です") and has_part_of("田中さくら", "さくらです")
