@@ -24,7 +24,8 @@ pub fn Reading.as_written(self, start: Size, end: Size) -> Span {
 
 // Returns where the values' exact bytes and the other spans of `text` were written.
 pub fn Reading.find(self, values: [Text], spans: [Span] = []) -> List<Span> {
-  pieces.split(@text, @text.size, values, spans)
+  present = values.filter(value => @text.contains(value))  // This is far quicker than `split`.
+  pieces.split(@text, @text.size, present, spans)
     .filter(piece => piece.is_hidden)
     .map(piece => @as_written(piece.start, piece.end))
 }
