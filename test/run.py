@@ -15,6 +15,7 @@ import socket
 import string
 import subprocess
 import time
+import unicodedata
 from concurrent.futures import ThreadPoolExecutor
 
 PORT = int(os.environ["PORT"])
@@ -23,6 +24,7 @@ MAX_RESTORED_SIZE = 4 << 20
 MAX_MASKING_SECONDS = float(os.environ.get("MAX_MASKING_SECONDS", 4))
 MAX_MENTION_SECONDS = float(os.environ.get("MAX_MASKING_SECONDS", 8))
 LONGEST_FIELD_NAME = "n" * 64
+CUT_FIELDS = "abcdefghij"
 
 # A hundred phrases. The long ones overlap themselves wherever a text repeats.
 PHRASES = [
@@ -41,6 +43,7 @@ POLICY = {
         "wordy": {"worker": {"firm": "f", "purpose": "q"}},
         "wary": {"worker": {"firm": "f", "purpose": "r"}},
         "reader": {"worker": {"firm": "f", "purpose": "s"}},
+        "cutter": {"worker": {"firm": "f", "purpose": "t"}},
     },
     "purposes": {
         "p": {"name": "replace_words", "note": "free_text"},
@@ -57,6 +60,7 @@ POLICY = {
             "note": "free_text",
             "body": {"coarsen": {"first": 30000}},
         },
+        "t": {field: {"coarsen": {"first": 5}} for field in CUT_FIELDS},
     },
     "detect": {purpose: ["phone", "card", "iban", "email"] for purpose in "rs"},
     "readable": {"s": PHRASES},
@@ -145,6 +149,11 @@ def hanzi(count):
     return map(chr, range(0x4E00, 0x4E00 + count))
 
 
+def korean(count):
+    """Returns that many different syllables, in decomposed form."""
+    return unicodedata.normalize("NFD", "".join(map(chr, range(0xAC01, 0xAC01 + count))))
+
+
 # U+FDFA is three bytes that fold to fifteen letters.
 LARGE_REQUESTS = {
     "long text": lambda n: [record("C-0", "Ann Lee", "Ann Lee" + "." * n)],
@@ -154,6 +163,13 @@ LARGE_REQUESTS = {
     "name without spaces": lambda n: [record("C-0", kana(n), kana(n)[::-1])],
     "many initials": lambda n: [record("C-0", f"{words(n)} {' '.join(hanzi(n))}", "xxaaaa " * n)],
     "many namesakes": lambda n: [record(f"C-{i}", "Xyz Wu", "qxyz " * 12) for i in range(n)],
+    "joined words": lambda n: [record("C-0", words(n), words(n)[6:].replace(" ", ""))],
+    "joined, overlapping": lambda n: [record("C-0", "xx xxx xxxx xxxxx Wu " * 2, "x" * n)],
+    "words of other names": lambda n: [
+        record(f"C-{i}", "x" * (2 + i % 4) + " Wu", "x" * 50) for i in range(n)
+    ],
+    "other apostrophes": lambda n: [record(f"C-{i}", f"ʻé{i}", f"ʼé{i + 1}") for i in range(n)],
+    "decomposed name": lambda n: [record("C-0", korean(n), korean(n)[3:])],
     "broken tags": lambda n: [record("C-0", "Xy", "bcdfghjk\n" * n)],
     "escaped mentions": lambda n: [record("C-0", "Xy", "X%79 " * n)],
     "escapes in many records": lambda n: [
@@ -194,6 +210,11 @@ def dotted(count):
     return " ".join("".join(rng.choices(["x", "x."], k=7)) for _ in range(count))
 
 
+def jumble(count):
+    """Returns a word in which most stretches of five letters are different."""
+    return "".join(random.Random(1).choices("bcdefgiklmnopu", k=count))
+
+
 def growing(letter, count):
     return " ".join(letter * (i // 2 + 1) for i in range(count))
 
@@ -205,6 +226,9 @@ LARGE_SEARCHES = {
     "many IBANs": lambda n: ("", "BE68 5390 0754 7034 " * n),
     "overlapping emails": lambda n: ("", "x.x@" * n + "x.x"),
     "many pairs": lambda n: (words(n), " ".join(words(n).split()[1:])),
+    "pairs between slashes": lambda n: (words(n).replace(" ", "/"), words(n)[6:]),
+    "address without spaces": lambda n: ("".join(hanzi(n)), "".join(hanzi(n))[1:]),
+    "Latin letters in one": lambda n: ("東" + jumble(n), jumble(n)),
     "pairs with the same letters": lambda n: (dotted(n), "x" * 11 * n),
     "nested pairs": lambda n: (growing("x", n), "x" * (n * n // 3)),
     "nested pairs, folded": lambda n: (growing("\ufdfa", n), "\ufdfa" * (n * n // 3)),
@@ -276,6 +300,28 @@ def check_large_mentions():
             assert re.fullmatch(r"(0\[phone-[^]]+\])+(0 )?", shown), title
         if title == "overlapping mentions":
             assert re.fullmatch(r"(1 )+", shown), title
+
+
+def check_many_cuts():
+    """Each of thousands of cuts is searched for every other field's value."""
+
+    def records_for(n):
+        fields = [{field: f"{i:04}{field}" for field in CUT_FIELDS + "z"} for i in range(n)]
+        return [{"customer": f"T-{i}", "fields": fields[i]} for i in range(n)]
+
+    shop, worker = Caller("shop"), Caller("cutter")
+    records = largest(records_for)
+    records[0]["fields"]["a"] = records[-1]["fields"]["z"]
+    began = time.monotonic()
+    shop.send({**ask(records), "purpose": "t"})
+    job = worker.answer_next(lambda seen: {})
+    seconds = time.monotonic() - began
+    print(f"many cuts: {seconds:.2f} s")
+    assert seconds < MAX_MASKING_SECONDS
+    assert shop.receive()["type"] == "answer"
+
+    hidden = [text for seen in job["records"] for text in seen["fields"].values() if "[" in text]
+    assert hidden == [job["records"][0]["fields"]["a"]]
 
 
 def check_largest_job():
@@ -354,6 +400,7 @@ def main():
         check_large_requests()
         check_large_searches()
         check_large_mentions()
+        check_many_cuts()
         check_largest_job()
         check_largest_answer()
         request_count = check_many_callers()
