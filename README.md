@@ -106,7 +106,7 @@ Any command may get `{"type":"error","code":…}` instead, and `RefusalCode` in 
   - A field that's exactly a replaced value still gives its start, if the policy cuts it to four characters or fewer.
   - A number still gives its band, unless the band's own text has the value in it. So a field that repeats the id `88123457` may give `88123450..88123459`.
 - **A detail that's found is hidden whole.** That holds in free text and in cuts of over four characters, even if the cut goes through the detail. The only part that may be left is what's found to be a mention of one of the purpose's phrases. It's only tested that a mention is readable, that a phrase uncovers nothing else, and that adding a kind or `"replace_address"` uncovers nothing.
-- **A worker gets just the fields that its purpose allows.** A removed, ignored or unlisted field is absent, and a replaced one is just a stand-in. Any other is its own text, its first characters or its band, with stand-ins for what's hidden. A band is sent whole or hidden whole. This rule takes each field by itself. A kept field or a short cut may still repeat a removed or coarsened value, and it's only tested that free text and longer cuts don't.
+- **A worker gets just the fields that its purpose allows.** A removed, ignored or unlisted field is absent, and a replaced one is just a stand-in. Any other is its own text, its first characters or its band, with stand-ins for what's hidden. A band is sent whole or hidden whole. This rule takes each field by itself. A kept field or a short cut may still repeat a removed or coarsened value, and hiding those in free text and longer cuts is only tested.
 - **What's hidden makes no difference to a worker, if no text repeats it.** Take two requests for the same customers that differ only in replaced, removed or ignored values, or in what coarsening drops. If the searches find nothing to hide in either, a worker gets the same records for both. It's only tested that a repeated value's stand-in gives nothing away, that an ignored value isn't looked for, and that a worker's other replies stay the same. How long a reply takes isn't checked at all.
 - **Masking refuses a request for just three reasons:** a customer is repeated, a field that's replaced is missing, or a band's value is neither blank nor a whole number.
 - **No two firms share a stand-in.** A stand-in is made only of a label that the policy or the relay gives, tags and perhaps a number. It ends with the tag that's saved for that firm, purpose and customer, and a tag never has a second owner.

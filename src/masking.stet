@@ -13,7 +13,7 @@ import ./stand_ins { Originals, Tag }
 pub type Fault = repeated_customer | missing_field(Name) | cannot_coarsen(Name)
 
 // The most characters in a short cut. That's enough for a year or a postcode's start, which are
-// given even if the field is just a replaced value, or begins a detail or a part of an address.
+// given even if the field is just a replaced value, or begins with what only free text hides.
 const max_start_length = 4
 
 // What's hidden wherever it recurs, in any record of the request.
