@@ -849,6 +849,64 @@ test "a decomposed Korean name hides its syllables and no others, in a text of e
   })
 }
 
+// ## Ids, and values that two fields have
+
+const cutting_purpose = `"name":"replace_words","short":{"coarsen":{"first":3}},`
+  + `"title":{"coarsen":{"first":10}},"subject":{"coarsen":{"first":30}},`
+  + `"age":{"coarsen":{"band":10}},"message":"free_text"`
+
+test "a short cut gives its start only if the field has a replaced value's exact bytes" {
+  (short, shown) = each(("Sean O'Brien", "Sea"), ("Sean O\u{2bc}Brien", "•"))
+  with_treatments(cutting_purpose, () => {
+    job = relay("shop", "sortly_1", shopper([("name", "Sean O'Brien"), ("short", short)]))
+    expect job.dotted("short") == shown
+  })
+}
+
+test "two long cuts of one text hide each other" {
+  with_treatments(cutting_purpose, () => {
+    text = "No lid on my kettle"
+    both = relay("shop", "sortly_1", shopper([("subject", text), ("title", text)]))
+    expect both.dotted("subject") == "•" and both.dotted("title") == "•"
+    both.expect_restored("subject", text)
+    expect_shown([], "subject", text, text)
+  })
+}
+
+test "a field that repeats the id gives its band, unless the band has the id in it" {
+  (id, shown) = each(("88123457", "88123450..88123459"), ("88123450", "•"))
+  with_treatments(cutting_purpose, () => {
+    expect relay("shop", "sortly_1", shopper([("age", id)], id)).dotted("age") == shown
+  })
+}
+
+test "a syllable of a Korean name hides a longer one that begins with it" {
+  with_treatments(cutting_purpose, () => {
+    expect_shown([("name", "최하나")], "message", "학교 감사", "•교 감사")
+  })
+}
+
+test "ids that differ only in case or spaces are different customers" {
+  with_treatments(cutting_purpose, () => {
+    ids = ["C-2001", "c-2001", " C-2001"]
+    job = relay("shop", "sortly_1", ids.map(id => shopper([], id)).join(","))
+    sent = List.filled_by(3, i => json.parse(job.line).at("records").item(i).at("customer").text())
+    expect Set.of(sent).size == 3
+    for i, id in ids {
+      [only, _] = send("olga", list_ann.replace("C-1001", id)).lines() else panic("expected one")
+      expect json.parse(only).at("received").at("customer").text() == sent[i]
+    }
+  })
+}
+
+test "an id is 1 to 256 bytes" {
+  longest = "é".repeat(128)
+  with_treatments(cutting_purpose, () => {
+    relay("shop", "sortly_1", shopper([], longest)).expect_restored("name", "")
+    expect_bad_message("shop", ask("sortly", shopper([], each("{longest}x", ""))))
+  })
+}
+
 // ## Who may do what
 
 test "no role can use another's commands" {

@@ -533,6 +533,13 @@ test "a given name and a surname in different fields are hidden where they're jo
   expect dotted([john], "note", treatments) == "I'm •"
 }
 
+test "an initial only goes with the words of its own field" {
+  var treatments = purpose()
+  treatments["surname"] = :replace_words
+  john = record("C-1", [("name", "John"), ("surname", "van Smith"), ("note", "vsmith, jsmith")])
+  expect dotted([john], "note", treatments) == "•, jsmith"
+}
+
 test "joined words are hidden in a mention, and where a cut goes through them" {
   own: List<(Str, Str)> = [("name", "Ann Lee")]
   expect with_phrases(["LeeAnn tote"], own, "note", "LeeAnn tote") == "[hidden-3] tote"

@@ -71,13 +71,17 @@ def token_of(caller):
     return f"{caller}-0123456789abcdef"
 
 
-def start_relay():
+def command(port):
+    return [os.environ["PROGRAM"], "--listen", f"127.0.0.1:{port}", "--policy", "policy.json"]
+
+
+def environment(**more):
     tokens = ",".join(f"{caller}:{token_of(caller)}" for caller in POLICY["callers"])
-    relay = subprocess.Popen(
-        [os.environ["PROGRAM"], "--listen", f"127.0.0.1:{PORT}", "--policy", "policy.json"],
-        env={**os.environ, "TOKENS": tokens},
-        stdout=subprocess.PIPE,
-    )
+    return {**os.environ, "TOKENS": tokens, **more}
+
+
+def start_relay(**variables):
+    relay = subprocess.Popen(command(PORT), env=environment(**variables), stdout=subprocess.PIPE)
     assert relay.stdout.readline().startswith(b"listening"), "the relay didn't start"
     return relay
 
@@ -382,6 +386,30 @@ def check_many_callers(clients=50, workers=10, requests_each=20):
     return clients * requests_each
 
 
+def check_half_close():
+    """A client that closes just its sending side withdraws its request."""
+    leaver, shop, worker = Caller("shop"), Caller("shop"), Caller("worker")
+    leaver.send(ask([record("C-3001", "", "first")]))
+    leaver.socket.shutdown(socket.SHUT_WR)
+    assert leaver.lines.read() == b""  # This returns once the relay has closed its side too.
+
+    shop.send(ask([record("C-3002", "", "second")]))
+    job = worker.answer_next(lambda seen: {})
+    assert job["records"][0]["fields"]["note"] == "second"
+    assert shop.receive()["type"] == "answer"
+    assert disclosures_about("C-3001") == []
+
+
+def check_refused_starts():
+    """A second relay won't take the running one's data folder, or make one that should exist."""
+    second = command(PORT + 1)
+    assert subprocess.run(second, env=environment(), timeout=60).returncode == 3
+
+    elsewhere = [*second, "--data", "missing"]
+    assert subprocess.run(elsewhere, env=environment(DATA_THERE="1"), timeout=60).returncode == 2
+    assert not os.path.exists("missing")
+
+
 def disclosures_about(customer):
     officer = Caller("olga")
     lines = [officer.call({"type": "list", "customer": customer})]
@@ -397,6 +425,8 @@ def main():
 
     relay = start_relay()
     try:
+        check_refused_starts()
+        check_half_close()
         check_large_requests()
         check_large_searches()
         check_large_mentions()
@@ -407,7 +437,7 @@ def main():
 
         relay.kill()
         relay.wait()
-        relay = start_relay()
+        relay = start_relay(DATA_THERE="1")
         assert len(disclosures_about("C-0")) == len(LARGE_REQUESTS)
         busy = disclosures_about("busy")
         assert len({line["job"] for line in busy}) == request_count
