@@ -1,11 +1,12 @@
 // Turns a request's records into what a worker with some purpose may see of them.
 part proofs/cutting, proofs/secrecy
 
-import ./naming { Naming }
+import ./naming { Namer, Naming }
 import ./phrases { mentioned_bytes, Phrase }
 import ./policy { customer_label, Name, Purpose, Treatment }
 import ./record { Fields, MaskedRecord, Record }
-import ./scrubbing { is_scrubbed, Namer, Spellings }
+import ./scrubbing { is_scrubbed }
+import ./searching { Spellings }
 import ./shapes { Kind }
 import ./stand_ins { Originals, Tag }
 

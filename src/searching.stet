@@ -1,0 +1,159 @@
+// Finds where a text has a request's secrets, however they're written there.
+import unicode
+import ./links
+import ./pieces
+import ./readings
+import ./shapes { Detail, Kind }
+import ./stand_ins
+import ./words { JoinedNames, Reach, ShortNames, Sought, Words }
+
+// Values and kinds of detail to look for in a text, however they're written there.
+pub type Spellings {
+  sought: Map<Sought, Text?> = Map(),  // Each has the field that isn't searched for it, if any.
+  short_names: ShortNames = ShortNames(),
+  joined_names: JoinedNames = JoinedNames(),
+  address_stretches: Set<Text> = Set(),
+  plain_values: List<Text> = [],  // These are looked for in the plain reading of a text.
+  pub kinds: List<Kind> = [],
+}
+
+pub fn Spellings.new() -> Spellings { Spellings {} }
+
+fn Spellings.add(edit self, value: Str, reach: Reach) { @sought[Sought(value, reach)] = none }
+
+// A replaced value's exact bytes are hidden, and those may go past its words, as in "ʻIolani" or
+// "José Jr.". Then they have to be found with any apostrophes, and composed or decomposed.
+pub fn Spellings.add_replaced(edit self, value: Str) {
+  @add(value, :inside_words)
+  if words.has_word_at_each_end(value) { return }
+
+  // These only differ if decomposing the whole value puts its accents in another order.
+  forms = [unicode.nfc(value), unicode.nfd(value)].map(form => readings.plain(form).text)
+  for plain in Set.of(forms) {
+    if plain.has('\'') or not plain.is_ascii() { @plain_values.push(plain) }
+  }
+}
+
+// Adds a value that `field` isn't searched for, unless it's also added for some other reason.
+pub fn Spellings.add_outside(edit self, field: Text, value: Str) {
+  edit exempt = @sought.get_or_insert(Sought(value, :whole_words), field)
+  if exempt != field { exempt = none }
+}
+
+// `values` are one record's, which may have a given name and a surname in different fields.
+pub fn Spellings.add_words_of(edit self, values: [Text]) {
+  for value in values {
+    for word in words.parts_of_name(value) { @add(word, :whole_words) }
+    @short_names.add(value)
+  }
+
+  @joined_names.add(values.join(" "))
+}
+
+pub fn Spellings.add_parts_of_address(edit self, address: Str) {
+  for pair in words.pairs_of_address(address) { @add(pair, :whole_words) }
+  @address_stretches.extend(words.stretches_of_address(address))
+}
+
+// Searches the text as it's written, and again as a link is read. The second search takes in the
+// exact `values` too, since `scrub` only looks for those as they're written.
+fn Spellings.find_in(self, field: Str, text: Str, values: [Text]) -> List<pieces.Span> {
+  spans = @find_as_written(field, text)
+  link = links.unescape(text) else return spans
+  spans + link.find(values, @find_as_written(field, link.text))
+}
+
+// A tag that's already in a text may be another firm's, so it's found too.
+fn Spellings.find_as_written(self, field: Str, text: Str) -> List<pieces.Span> {
+  words = Words(text)
+  var spans =
+    words.find_words(stand_ins.may_hold_tag) + words.find_pairs(stand_ins.may_hold_broken_tag)
+  for value, exempt in @sought {
+    if words.may_have(value) and exempt != field { spans.append(words.find(value)) }
+  }
+
+  if not @plain_values.is_empty() { spans.append(readings.plain(text).find(@plain_values)) }
+  spans
+    + words.find_lengthened(@short_names)
+    + words.find_joined(@joined_names)
+    + words.find_stretches(@address_stretches)
+}
+
+// Returns what's found in the first `size` bytes, and what starts there and runs on past them.
+pub fn Spellings.find_before(
+  self,
+  field: Str,
+  text: Str,
+  size: Size,
+  values: [Text],
+) -> List<pieces.Span> {
+  var spans = @find_in(field, text[..size], values)
+  if size < text.size {
+    spans.append(@find_in(field, text, values).filter(span => span.start < size))
+  }
+
+  spans
+}
+
+// Returns whether each of the first `size` bytes is mentioned, and is outside all that's found.
+pub fn Spellings.spared(
+  self,
+  field: Str,
+  text: Str,
+  size: Size,
+  values: [Text],
+  mentioned: [Bool],
+) -> List<Bool> {
+  claim result.size <= size
+  claim every index, is_spared in result {
+    if is_spared { mentioned.get(index) == true }
+  }
+
+  var spared = copy mentioned.first_items(size)
+  if not spared.has(true) { return [] }
+  for span in @find_before(field, text, size, values) {
+    for index in span.start..min(span.end, size) { spared[index] = false }
+  }
+
+  spared
+}
+
+// Searches the text as it's written, and again as a link is read.
+fn details_in(text: Str, kinds: [Kind]) -> List<Detail> {
+  claim every detail in result { kinds.has(detail.kind) }
+
+  if kinds.is_empty() { return [] }
+
+  details = shapes.find(text, kinds)
+  link = links.unescape(text) else return details
+  details + shapes.find(link.text, kinds)
+    .map(detail => Detail { ..detail, span: link.as_written(detail.span.start, detail.span.end) })
+}
+
+// Whether byte `index` of the text is outside every detail that the search finds.
+pub spec fn is_outside_details(text: Str, index: Int, kinds: [Kind]) -> Bool {
+  if details_in(text, kinds) returns details {
+    every detail in details { not detail.span.start <= index < detail.span.end }
+  }
+}
+
+// Returns the details in the first `size` bytes, and those that start there and run on past them.
+pub fn details_before(text: Str, size: Size, kinds: [Kind]) -> List<Detail> {
+  claim every detail in result { kinds.has(detail.kind) }
+  claim every index in 0..size {
+    is_outside_details(text, index, kinds)
+      or any detail in result { detail.span.start <= index < detail.span.end }
+  }
+
+  var details = details_in(text[..size], kinds)
+  if size < text.size {
+    details.append(details_in(text, kinds).filter(detail => detail.span.start < size))
+  }
+
+  details
+}
+
+// This is optional so that a claim can use it without knowing that the search returns.
+pub fn Spellings.count_before(self, field: Str, text: Str, size: Size, values: [Text]) -> Size? {
+  @find_before(field, text, size, values).size + details_before(text, size, @kinds).size
+}
