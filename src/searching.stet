@@ -1,5 +1,6 @@
 // Finds where a text has a request's secrets, however they're written there.
 import unicode
+import ./addresses
 import ./links
 import ./pieces
 import ./readings
@@ -51,8 +52,8 @@ pub fn Spellings.add_words_of(edit self, values: [Text]) {
 }
 
 pub fn Spellings.add_parts_of_address(edit self, address: Str) {
-  for pair in words.pairs_of_address(address) { @add(pair, :whole_words) }
-  @address_stretches.extend(words.stretches_of_address(address))
+  for pair in addresses.pairs_of(address) { @add(pair, :whole_words) }
+  @address_stretches.extend(addresses.stretches_of(address))
 }
 
 // Searches the text as it's written, and again as a link is read. The second search takes in the
@@ -76,7 +77,7 @@ fn Spellings.find_as_written(self, field: Str, text: Str) -> List<pieces.Span> {
   spans
     + words.find_lengthened(@short_names)
     + words.find_joined(@joined_names)
-    + words.find_stretches(@address_stretches)
+    + addresses.find_stretches(words, @address_stretches)
 }
 
 // Returns what's found in the first `size` bytes, and what starts there and runs on past them.

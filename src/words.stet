@@ -174,9 +174,9 @@ pub fn Words.find_pairs(self, test: fn(Str, Str) -> Bool) -> List<Span> {
 }
 
 // Where some letters were found in `Words.letters`, and the words that they begin and end in.
-data Match { start: Size, end: Size, first: Word, last: Word }
+pub data Match { start: Size, end: Size, first: Word, last: Word }
 
-inline fn Words.match_at(self, start: Size, end: Size) -> Match {
+pub inline fn Words.match_at(self, start: Size, end: Size) -> Match {
   Match { start, end, first: @words[@word_of_byte[start]], last: @words[@word_of_byte[end - 1]] }
 }
 
@@ -186,7 +186,7 @@ fn Match.crosses_space(self) -> Bool { @first.spaces_before != @last.spaces_befo
 
 // Adds the words of a match, which doesn't end before the last span starts. If they overlap or
 // touch that span they join it, so that a long word with many matches is only hidden once.
-inline fn add_match(edit spans: List<Span>, found: Match) {
+pub inline fn add_match(edit spans: List<Span>, found: Match) {
   (start, end) = (found.first.source.start, found.last.source.end)
   if edit spans.last() is some(previous) and previous.end >= start {
     previous = Span { start: min(previous.start, start), end: max(previous.end, end) }
@@ -380,69 +380,6 @@ pub fn Words.find_joined(self, names: JoinedNames) -> List<Span> {
         if end - start >= telling_size or found.fills_words() { add_match(edit spans, found) }
       }
     }
-  }
-
-  spans
-}
-
-// ## Addresses
-
-fn is_space_or_comma(char: Char) -> Bool { char.is_space() or char is ',' | '，' | '、' | '،' }
-
-fn divides_address(char: Char) -> Bool {
-  is_space_or_comma(char) or char is ';' | '/' | '|' | '；' | '\u{ff0f}' | '｜'
-}
-
-// Returns each word that has a letter or a digit.
-fn words_of_address(address: Str, divides: fn(Char) -> Bool) -> List<Str> {
-  unicode.split_where(address, divides).filter(word => not Words(word).letters.is_empty())
-}
-
-// Returns each two neighbouring words of an address. One alone, such as "Road", says too little.
-// A word such as "2/14" is taken both whole and in its parts.
-pub fn pairs_of_address(address: Str) -> List<Text> {
-  whole = words_of_address(address, is_space_or_comma)
-  divided = words_of_address(address, divides_address)
-  if divided == whole { pairs_of(whole) } else { pairs_of(whole) + pairs_of(divided) }
-}
-
-fn pairs_of(words: [Str]) -> List<Text> {
-  var pairs = List<Text>()
-  for i in 1..words.size { pairs.push("{words[i - 1]} {words[i]}") }
-  pairs
-}
-
-// Chinese and Japanese addresses have no spaces. Fewer letters than this may be just a district.
-const address_stretch_size = 5
-
-// Returns the folded letters of each stretch of an address's words that have Chinese characters or
-// kana in them.
-pub fn stretches_of_address(address: Str) -> List<Text> {
-  words_of_address(address, divides_address)
-    .map(word => Words(word).letters)
-    .filter(word => word.chars.any(char => unicode.script(char) is :han | :hiragana | :katakana))
-    .flat_map(word => stretches_in(word).map(span => copy word[span.start..span.end]))
-}
-
-// Returns where some folded letters have `address_stretch_size` in a row. A Korean syllable folds
-// to several characters, and counts as one.
-fn stretches_in(letters: Str) -> List<Span> {
-  var bounds: List<Size> = [0], stretches = List<Span>()
-  for letter in unicode.graphemes(letters) { bounds.push(bounds[bounds.size - 1] + letter.size) }
-  for i in address_stretch_size..bounds.size {
-    stretches.push(Span { start: bounds[i - address_stretch_size], end: bounds[i] })
-  }
-
-  stretches
-}
-
-// Returns where the text has any of an address's stretches. A word may have thousands of them, so
-// this looks up the text's own.
-pub fn Words.find_stretches(self, stretches: Set<Text>) -> List<Span> {
-  var spans = List<Span>()
-  if stretches.is_empty() { return spans }
-  for Span { start, end } in stretches_in(@letters) {
-    if stretches.has(@letters[start..end]) { add_match(edit spans, @match_at(start, end)) }
   }
 
   spans
