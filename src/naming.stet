@@ -1,5 +1,6 @@
 // Says which stand-ins one record may have, and makes them. They're made from the policy's names, a
 // count and random tags, so nothing of a customer's details can be spelled out in one.
+import ./customer_names
 import ./policy { customer_label, Purpose }
 import ./shapes { Kind }
 import ./stand_ins { Originals, Tag }
@@ -98,7 +99,7 @@ pub fn Namer.add_field(edit self, label: Text, value: Str) {
 pub fn Namer.add_words_of(edit self, label: Text, value: Str) {
   proved require @naming.has_field(label)
 
-  for part in words.parts_of_name(value) { _ = @label_of_letters.get_or_insert(part, label) }
+  for part in customer_names.parts_of(value) { _ = @label_of_letters.get_or_insert(part, label) }
 }
 
 // What isn't exactly a field's value gets a numbered stand-in, so that it's restored as it was

@@ -1,12 +1,13 @@
 // Finds where a text has a request's secrets, however they're written there.
 import unicode
 import ./addresses
+import ./customer_names { JoinedNames, ShortNames }
 import ./links
 import ./pieces
 import ./readings
 import ./shapes { Detail, Kind }
 import ./stand_ins
-import ./words { JoinedNames, Reach, ShortNames, Sought, Words }
+import ./words { Reach, Sought, Words }
 
 // Values and kinds of detail to look for in a text, however they're written there.
 pub type Spellings {
@@ -44,7 +45,7 @@ pub fn Spellings.add_outside(edit self, field: Text, value: Str) {
 // `values` are one record's, which may have a given name and a surname in different fields.
 pub fn Spellings.add_words_of(edit self, values: [Text]) {
   for value in values {
-    for word in words.parts_of_name(value) { @add(word, :whole_words) }
+    for word in customer_names.parts_of(value) { @add(word, :whole_words) }
     @short_names.add(value)
   }
 
@@ -75,8 +76,8 @@ fn Spellings.find_as_written(self, field: Str, text: Str) -> List<pieces.Span> {
 
   if not @plain_values.is_empty() { spans.append(readings.plain(text).find(@plain_values)) }
   spans
-    + words.find_lengthened(@short_names)
-    + words.find_joined(@joined_names)
+    + customer_names.find_lengthened(words, @short_names)
+    + customer_names.find_joined(words, @joined_names)
     + addresses.find_stretches(words, @address_stretches)
 }
 

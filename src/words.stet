@@ -1,7 +1,6 @@
 // Finds a value in a text however it's written there: in another case, without its accents, or
 // with other spaces and punctuation. What it finds is always whole words, because the rest of a
 // word would give away the part that was hidden.
-import bitset { BitSet }
 import text_search
 import unicode
 import ./occurrences { Occurrences }
@@ -9,7 +8,7 @@ import ./pieces { Span }
 import ./readings { is_apostrophe }
 
 // A match of this many bytes of letters is taken to be no accident, wherever it starts and ends.
-const telling_size = 6
+pub const telling_size = 6
 
 // `source` is the word's place in the text, and `folded` is its place in `Words.letters`.
 data Word { source: Span, folded: Span, spaces_before: Size, is_sign: Bool }
@@ -26,10 +25,14 @@ pub type Words {
 // in it, so a request with thousands of short texts and of values needn't search each for each.
 type Sketch = u64
 
+// Any multiplier gives right answers, but a poor one rules out less. This one is odd, so that it
+// loses no bits of the first byte, and over nine, so that pairs of digits spread over the sketch.
+const first_byte_multiplier = 11
+
 fn sketch_of(letters: [u8]) -> Sketch {
   var sketch: Sketch = 0
   for i in 1..letters.size {
-    sketch |= u64(1) << ((Int(letters[i - 1]) * 11 + letters[i]) % 64)
+    sketch |= u64(1) << ((Int(letters[i - 1]) * first_byte_multiplier + letters[i]) % 64)
   }
 
   sketch
@@ -68,6 +71,8 @@ fn kind_of(char: Char) -> CharKind {
   if fold(char).is_empty() { :gap } else { :sign }
 }
 
+pub fn is_gap(char: Char) -> Bool { kind_of(char) is :gap }
+
 pub fn is_mark(char: Char) -> Bool {
   unicode.category(char) is :nonspacing_mark | :spacing_mark | :enclosing_mark
 }
@@ -77,13 +82,13 @@ fn runs_words_together(char: Char) -> Bool {
 }
 
 // Whether this is from a script without spaces, in which one character is a sound and not a word.
-fn is_unspaced_letter(char: Char) -> Bool {
+pub fn is_unspaced_letter(char: Char) -> Bool {
   unicode.script(char) is :hiragana | :katakana | :thai | :lao | :khmer | :myanmar
     or char == 'ー'  // Both kinds of kana use this for a long vowel.
 }
 
 // Returns the plain lower-case letters and digits that a character stands for, if any.
-fn fold(char: Char) -> Text {
+pub fn fold(char: Char) -> Text {
   if char is 'a'..='z' | 'A'..='Z' | '0'..='9' { return "{char.lower_ascii()}" }
   var folded = ""
   if Int(char) < 128 { return folded }
@@ -154,7 +159,10 @@ pub fn has_word_at_each_end(text: Str) -> Bool {
 }
 
 // Returns the folded letters of each word.
-fn Words.each_word(self) -> List<Text> { @words.map(word => copy @letters_of(word)) }
+pub fn Words.each_word(self) -> List<Text> { @words.map(word => copy @letters_of(word)) }
+
+// Returns where each word is in the text.
+pub fn Words.sources(self) -> List<Span> { @words.map(word => word.source) }
 
 // Returns where the text has a word whose folded letters pass the test.
 pub fn Words.find_words(self, test: fn(Str) -> Bool) -> List<Span> {
@@ -174,15 +182,29 @@ pub fn Words.find_pairs(self, test: fn(Str, Str) -> Bool) -> List<Span> {
 }
 
 // Where some letters were found in `Words.letters`, and the words that they begin and end in.
-pub data Match { start: Size, end: Size, first: Word, last: Word }
+pub type Match { start: Size, end: Size, first: Word, last: Word }
 
 pub inline fn Words.match_at(self, start: Size, end: Size) -> Match {
   Match { start, end, first: @words[@word_of_byte[start]], last: @words[@word_of_byte[end - 1]] }
 }
 
+// Whether the text has something between byte `at` of its letters and the one before.
+pub inline fn Words.has_gap_before(self, at: Size) -> Bool {
+  around = @match_at(at - 1, at + 1)
+  around.first.source.end < around.last.source.start
+}
+
+// Returns the letters of a match's words that come before it, and those that come after it.
+pub inline fn Words.letters_around(self, found: Match) -> (Str, Str) {
+  (@letters[found.first.folded.start..found.start], @letters[found.end..found.last.folded.end])
+}
+
 fn Match.fills_words(self) -> Bool { @first.folded.start == @start and @last.folded.end == @end }
 
-fn Match.crosses_space(self) -> Bool { @first.spaces_before != @last.spaces_before }
+// Whether the match is long enough to be no accident, or else is whole words.
+pub fn Match.is_telling(self) -> Bool { @end - @start >= telling_size or @fills_words() }
+
+pub fn Match.crosses_space(self) -> Bool { @first.spaces_before != @last.spaces_before }
 
 // Adds the words of a match, which doesn't end before the last span starts. If they overlap or
 // touch that span they join it, so that a long word with many matches is only hidden once.
@@ -196,7 +218,7 @@ pub inline fn add_match(edit spans: List<Span>, found: Match) {
 }
 
 // Returns the words of each match that passes the test.
-fn Words.find_matches(self, letters: Str, test: fn(Match) -> Bool) -> List<Span> {
+pub fn Words.find_matches(self, letters: Str, test: fn(Match) -> Bool) -> List<Span> {
   var spans = List<Span>()
   if letters.is_empty() { return spans }
   for start in Occurrences(@letters, letters) {
@@ -213,9 +235,7 @@ pub fn Words.may_have(self, sought: Sought) -> Bool { (sought.sketch & ~@sketch)
 // Returns where the text has a value, unless it looks like an accident, as "ed" does in "the door".
 pub fn Words.find(self, sought: Sought) -> List<Span> {
   @find_matches(sought.letters, found => {
-    sought.letters.size >= telling_size
-      or found.fills_words()
-      or (sought.reach is :inside_words and @breaks_like(found.start, sought))
+    found.is_telling() or (sought.reach is :inside_words and @breaks_like(found.start, sought))
   })
 }
 
@@ -227,160 +247,4 @@ fn Words.breaks_like(self, start: Size, sought: Sought) -> Bool {
   }
 
   true
-}
-
-// ## Names
-
-// Where there are no spaces to divide a name, any this many letters of it may be a first name.
-const stretch_size = 3
-
-// Returns the folded letters of each part of a name that's hidden by itself. A word such as
-// "Anne-Marie" is one part, and so is each half of it.
-pub fn parts_of_name(name: Str) -> List<Text> {
-  var parts = List<Text>()
-  for spaced in unicode.words(name) {
-    inner = unicode.split_where(spaced, char => kind_of(char) is :gap).flat_map(parts_of_word)
-    whole = Words(spaced).letters
-    if not inner.is_empty() and not inner.has(whole) { parts.push(whole) }
-    parts.append(inner)
-  }
-
-  parts
-}
-
-// `word` has no spaces or punctuation.
-fn parts_of_word(word: Str) -> List<Text> {
-  found = Words(word)
-  found.each_word().filter(letters => not says_little(letters))
-    + unicode
-      .split_where(found.letters, char => not is_unspaced_letter(char))
-      .flat_map(stretches_of)
-}
-
-// Hiding an initial or one sound would hide it all through the text, and so show what it is.
-fn says_little(letters: Str) -> Bool {
-  match letters.char_list() {
-    [] => true
-    [char] => char.is_digit()
-      or unicode.is_lower(char)
-      or unicode.is_upper(char)
-      or is_unspaced_letter(char)
-    else => false
-  }
-}
-
-// Returns each stretch of a run of unspaced letters, or all of a short run.
-fn stretches_of(run: Str) -> List<Text> {
-  if says_little(run) { return [] }
-  letters = run.char_list().map(char => "{char}")
-  size = min(stretch_size, letters.size)
-  List.filled_by(letters.size - size + 1, at => letters[at..at + size].join(""))
-}
-
-// A shorter word of a name would make too many others with a letter added, as Al does in "pal".
-const min_lengthened_letters = 3
-
-// How many of one name's words have each initial.
-type Initials = Map<Text, Int>
-
-// The words of some names that are too short to be found inside just any word. Each has the
-// initials of every name that it's in, which are shared because a name may have thousands of words.
-pub type ShortNames { initials_by_word: Map<Text, List<Frozen<Initials>>> = Map() }
-
-pub fn ShortNames.new() -> ShortNames { ShortNames {} }
-
-pub fn ShortNames.add(edit self, name: Str) {
-  initials = Frozen.of(initials_of(name))
-  for word in Set.of(parts_of_name(name)) {
-    if word.char_count() >= min_lengthened_letters and word.size < telling_size {
-      @initials_by_word.get_or_insert(word, []).push(initials)
-    }
-  }
-}
-
-// An initial that folds to several letters, as Æ does, may also be written as the first of them.
-fn initials_of(name: Str) -> Initials {
-  var initials = Initials()
-  for word in Words(name).words {
-    var initial = ""
-    first = unicode.nfc(name[word.source.start..word.source.end]).char_list()[0]
-    for letter in fold(first).chars {
-      initial.push_char(letter)
-      initials.increment(initial)
-    }
-  }
-
-  initials
-}
-
-// Returns where a word of a name has just an s after it, as in "Smiths", or just the initial of
-// another of that name's words before it, as in "jsmith".
-pub fn Words.find_lengthened(self, names: ShortNames) -> List<Span> {
-  var spans = List<Span>()
-  for word, namesakes in names.initials_by_word {
-    spans.append(@find_matches(word, found => {
-      // Across a space it's an accident, as "had a" is for Ada Hart.
-      if found.crosses_space() { return false }
-
-      before = @letters[found.first.folded.start..found.start]
-      after = @letters[found.end..found.last.folded.end]
-      if before.is_empty() { return after == "s" }
-
-      own_count = if word.starts_with(before) { 1 } else { 0 }
-      after.is_empty() and namesakes.any(initials => (initials.get(before) else 0) > own_count)
-    }))
-  }
-
-  spans
-}
-
-// The words of some names that are only found inside a longer word if they're joined to another. A
-// name may have thousands of words, so this holds each word once, and not each pair.
-pub type JoinedNames {
-  name_count: Size = 0,
-  names_by_word: Map<Text, BitSet> = Map(),  // Names are numbered as they're added.
-  repeated: Set<Text> = Set(),               // The words that one name has twice.
-}
-
-pub fn JoinedNames.new() -> JoinedNames { JoinedNames {} }
-
-pub fn JoinedNames.add(edit self, name: Str) {
-  for word in parts_of_name(name) {
-    if word.size >= telling_size { continue }
-    if not @names_by_word.get_or_insert(word, BitSet()).add(@name_count) { @repeated.add(word) }
-  }
-
-  @name_count += 1
-}
-
-// Returns where one word of a name runs straight into another, as in "johnsmith".
-pub fn Words.find_joined(self, names: JoinedNames) -> List<Span> {
-  var spans = List<Span>()
-  if names.names_by_word.is_empty() { return spans }
-  for joint in 1..@letters.size {
-    around = @match_at(joint - 1, joint + 1)
-    if around.first.source.end < around.last.source.start { continue }  // Something's between them.
-
-    for start in max(joint + 1 - telling_size, 0)..joint {
-      first = @letters.slice(start, joint) else continue
-      with_first = names.names_by_word.get(first) else continue
-      for end in joint + 1..joint + telling_size {
-        second = @letters.slice(joint, end) else continue
-        with_second = names.names_by_word.get(second) else continue
-        is_of_one_name = if first == second {
-          names.repeated.has(first)
-        } else {
-          with_first.has_any(with_second)
-        }
-
-        if not is_of_one_name { continue }
-
-        found = @match_at(start, end)
-        if found.crosses_space() { continue }
-        if end - start >= telling_size or found.fills_words() { add_match(edit spans, found) }
-      }
-    }
-  }
-
-  spans
 }

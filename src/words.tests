@@ -24,14 +24,13 @@ test "every letter is the same in each of its forms and cases" {
   }
 }
 
-test "every character makes the same words and initials, whether it's composed or decomposed" {
+test "every character makes the same words, whether it's composed or decomposed" {
   for code in 0..0x3_0000 {
     char = Char.of(u32(code)) else continue
     if unicode.nfd("{char}") == "{char}" { continue }
     text = "{char}{char}a{char}1 {char}"
     for other in [unicode.nfd(text), unicode.nfc(text)] {
       expect (text, Words(other).each_word()) == (text, Words(text).each_word())
-      expect (text, initials_of(other)) == (text, initials_of(text))
     }
   }
 }
@@ -93,11 +92,6 @@ test "every match is tried, however the text and the value repeat themselves" (
   expect tried == expected
 }
 
-test "a name's parts are its words and their halves, but not its initials" {
-  expect Set.of(parts_of_name("A.N. Li-Mei O'Neil"))
-    == Set.of(["limei", "li", "mei", "oneil", "neil"])
-}
-
 test "a script without spaces loses only the value" {
   expect found("私は山田太郎です", "山田 太郎") == ["山田太郎"]
 }
@@ -129,34 +123,4 @@ test "the quick test rules out most values that aren't in a short text" {
       .filled_by(1000, n => Sought("SW{n} 1AA", :whole_words))
       .count(it => subject.may_have(it))
     < 100
-}
-
-test "a first name or a surname is found where the name has no spaces" {
-  expect has_part_of("タナカタロウ", "タナカです") and has_part_of("ﾀﾅｶﾀﾛｳ", "タロウです")
-  expect has_part_of("田中さくら", "田中です") and has_part_of("田中さくら", "さくらです")
-  expect has_part_of("リー・アン", "アンです") and has_part_of("สมชายใจดี", "ผมสมชายครับ")
-  expect has_part_of("王小明", "王先生") and has_part_of("이수진", "수진입니다")
-}
-
-fn has_part_of(name: Str, text: Str) -> Bool {
-  parts_of_name(name).any(part => not found(text, part).is_empty())
-}
-
-// A Chinese character or a Korean syllable may be a whole surname, so those are left out.
-test "in any alphabet, a name's word is found, and one of its letters or an initial isn't" {
-  size = each(2, 3, 5)
-  var tried = 0
-  for code in 0..0x2_0000 {
-    char = Char.of(u32(code)) else continue
-    if not unicode.is_letter(char) or unicode.script(char) is :han | :hangul { continue }
-    if Words("{char}").letters.char_count() != 1 { continue }
-
-    word = "{char}".repeat(size)
-    expect has_part_of("Lee {word}", "({word})")
-    expect not has_part_of("Lee {word}", "({char})")
-    if unicode.is_upper(char) { expect not has_part_of("Lee {char}.", "({char})") }
-    tried += 1
-  }
-
-  expect tried > 10_000
 }
