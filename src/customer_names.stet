@@ -5,6 +5,8 @@ import unicode
 import ./pieces { Span }
 import ./words { add_match, is_unspaced_letter, telling_size, Words }
 
+// ## The parts of a name
+
 // Where there are no spaces to divide a name, any this many letters of it may be a first name.
 const first_name_size = 3
 
@@ -51,25 +53,53 @@ fn possible_first_names(run: Str) -> List<Text> {
   List.filled_by(letters.size - size + 1, at => letters[at..at + size].join(""))
 }
 
+// ## Short words inside longer ones
+
+// The words of some customers' names that are too short to be found inside just any word. A name
+// may have thousands of words, so this holds each word once, and not each pair.
+pub type Names {
+  count: Size = 0,  // Names are numbered as they're added, and so are their fields.
+  initials_by_field: List<Initials> = [],
+  short_words: Map<Text, ShortWord> = Map(),
+}
+
+// How many of one field's words have each initial.
+type Initials = Map<Text, Int>
+
+data ShortWord {
+  may_be_lengthened: Bool,
+  names: BitSet = BitSet(),
+  fields: List<Size> = [],
+  is_repeated: Bool = false,  // Whether one name has it twice.
+}
+
 // A shorter word of a name would make too many others with a letter added, as Al does in "pal".
 const min_lengthened_letters = 3
 
-// How many of one name's words have each initial.
-type Initials = Map<Text, Int>
+pub fn Names.new() -> Names { Names {} }
 
-// The words of some names that are too short to be found inside just any word. Each has the
-// initials of every name that it's in, which are shared because a name may have thousands of words.
-pub type ShortNames { initials_by_word: Map<Text, List<Frozen<Initials>>> = Map() }
-
-pub fn ShortNames.new() -> ShortNames { ShortNames {} }
-
-pub fn ShortNames.add(edit self, name: Str) {
-  initials = Frozen.of(initials_of(name))
-  for word in Set.of(parts_of(name)) {
-    if word.char_count() >= min_lengthened_letters and word.size < telling_size {
-      @initials_by_word.get_or_insert(word, []).push(initials)
+// Adds one customer's name, which may have a given name and a surname in different fields. Returns
+// all of its parts, since this doesn't find them by themselves.
+pub fn Names.add(edit self, fields: [Text]) -> List<Text> {
+  var parts = List<Text>()
+  for value in fields {
+    @initials_by_field.push(initials_of(value))
+    for part in parts_of(value) {
+      if part.size < telling_size { @add_to_last_field(part) }
+      parts.push(part)
     }
   }
+
+  @count += 1
+  parts
+}
+
+fn Names.add_to_last_field(edit self, letters: Text) {
+  field = @initials_by_field.size - 1
+  may_be_lengthened = letters.char_count() >= min_lengthened_letters
+  edit word = @short_words.get_or_insert(letters, ShortWord { may_be_lengthened })
+  if not word.names.add(@count) { word.is_repeated = true }
+  if word.fields.last() != field { word.fields.push(field) }
 }
 
 // An initial that folds to several letters, as Æ does, may also be written as the first of them.
@@ -88,71 +118,71 @@ fn initials_of(name: Str) -> Initials {
 }
 
 // Returns where a word of a name has just an s after it, as in "Smiths", or just the initial of
-// another of that name's words before it, as in "jsmith".
-pub fn find_lengthened(text: Words, names: ShortNames) -> List<Span> {
+// another word of its field before it, as in "jsmith".
+pub fn Names.find_lengthened(self, text: Words) -> List<Span> {
   var spans = List<Span>()
-  for word, namesakes in names.initials_by_word {
-    spans.append(text.find_matches(word, found => {
+  for letters, word in @short_words {
+    if not word.may_be_lengthened { continue }
+    spans.append(text.find_matches(letters, found => {
       // Across a space it's an accident, as "had a" is for Ada Hart.
       if found.crosses_space() { return false }
 
       (before, after) = text.letters_around(found)
       if before.is_empty() { return after == "s" }
 
-      own_count = if word.starts_with(before) { 1 } else { 0 }
-      after.is_empty() and namesakes.any(initials => (initials.get(before) else 0) > own_count)
+      own_count = if letters.starts_with(before) { 1 } else { 0 }
+      after.is_empty()
+        and word.fields.any(field => (@initials_by_field[field].get(before) else 0) > own_count)
     }))
   }
 
   spans
 }
 
-// The words of some names that are only found inside a longer word if they're joined to another. A
-// name may have thousands of words, so this holds each word once, and not each pair.
-pub type JoinedNames {
-  name_count: Size = 0,
-  names_by_word: Map<Text, BitSet> = Map(),  // Names are numbered as they're added.
-  repeated: Set<Text> = Set(),               // The words that one name has twice.
-}
-
-pub fn JoinedNames.new() -> JoinedNames { JoinedNames {} }
-
-pub fn JoinedNames.add(edit self, name: Str) {
-  for word in parts_of(name) {
-    if word.size >= telling_size { continue }
-    if not @names_by_word.get_or_insert(word, BitSet()).add(@name_count) { @repeated.add(word) }
-  }
-
-  @name_count += 1
-}
-
 // Returns where one word of a name runs straight into another, as in "johnsmith".
-pub fn find_joined(text: Words, names: JoinedNames) -> List<Span> {
+pub fn Names.find_joined(self, text: Words) -> List<Span> {
   var spans = List<Span>()
-  if names.names_by_word.is_empty() { return spans }
+  if @short_words.is_empty() { return spans }
   for joint in 1..text.letters.size {
     if text.has_gap_before(joint) { continue }
-
-    for start in max(joint + 1 - telling_size, 0)..joint {
-      first = text.letters.slice(start, joint) else continue
-      with_first = names.names_by_word.get(first) else continue
-      for end in joint + 1..joint + telling_size {
-        second = text.letters.slice(joint, end) else continue
-        with_second = names.names_by_word.get(second) else continue
-        is_of_one_name = if first == second {
-          names.repeated.has(first)
-        } else {
-          with_first.has_any(with_second)
-        }
-
-        if not is_of_one_name { continue }
-
-        found = text.match_at(start, end)
-        if found.crosses_space() { continue }
-        if found.is_telling() { add_match(edit spans, found) }
-      }
+    for pair in @pairs_meeting_at(text.letters, joint) {
+      found = text.match_at(pair.start, pair.end)
+      if found.is_telling() and not found.crosses_space() { add_match(edit spans, found) }
     }
   }
 
   spans
+}
+
+// The sizes that a short word may have, in bytes.
+const short_sizes: List<Size> = List.filled_by(telling_size - 1, i => i + 1)
+
+// Returns each two words of one name, where the first ends at `joint` and the second starts there.
+fn Names.pairs_meeting_at(self, letters: Str, joint: Size) -> List<Span> {
+  firsts = short_sizes.filter_map(size => @sighting(letters, joint - size, joint))
+  if firsts.is_empty() { return [] }
+
+  seconds = short_sizes.filter_map(size => @sighting(letters, joint, joint + size))
+  var pairs = List<Span>()
+  for first in firsts {
+    for second in seconds {
+      if first.shares_name_with(second) {
+        pairs.push(Span { start: joint - first.letters.size, end: joint + second.letters.size })
+      }
+    }
+  }
+
+  pairs
+}
+
+// A short word that's among a text's letters.
+data Sighting { letters: Str, word: read ShortWord }
+
+fn Names.sighting(self, text: Str, start: Int, end: Int) -> Sighting? {
+  letters = try text.slice(start, end)
+  Sighting { letters, word: try @short_words.get(letters) }
+}
+
+fn Sighting.shares_name_with(self, other: Sighting) -> Bool {
+  if @letters == other.letters { @word.is_repeated } else { @word.names.has_any(other.word.names) }
 }

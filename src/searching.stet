@@ -1,7 +1,7 @@
 // Finds where a text has a request's secrets, however they're written there.
 import unicode
 import ./addresses
-import ./customer_names { JoinedNames, ShortNames }
+import ./customer_names { Names }
 import ./links
 import ./pieces
 import ./readings
@@ -12,8 +12,7 @@ import ./words { Reach, Sought, Words }
 // Values and kinds of detail to look for in a text, however they're written there.
 pub type Spellings {
   sought: Map<Sought, Text?> = Map(),  // Each has the field that isn't searched for it, if any.
-  short_names: ShortNames = ShortNames(),
-  joined_names: JoinedNames = JoinedNames(),
+  names: Names = Names(),
   address_stretches: Set<Text> = Set(),
   plain_values: List<Text> = [],  // These are looked for in the plain reading of a text.
   pub kinds: List<Kind> = [],
@@ -44,12 +43,7 @@ pub fn Spellings.add_outside(edit self, field: Text, value: Str) {
 
 // `values` are one record's, which may have a given name and a surname in different fields.
 pub fn Spellings.add_words_of(edit self, values: [Text]) {
-  for value in values {
-    for word in customer_names.parts_of(value) { @add(word, :whole_words) }
-    @short_names.add(value)
-  }
-
-  @joined_names.add(values.join(" "))
+  for part in @names.add(values) { @add(part, :whole_words) }
 }
 
 pub fn Spellings.add_parts_of_address(edit self, address: Str) {
@@ -76,8 +70,8 @@ fn Spellings.find_as_written(self, field: Str, text: Str) -> List<pieces.Span> {
 
   if not @plain_values.is_empty() { spans.append(readings.plain(text).find(@plain_values)) }
   spans
-    + customer_names.find_lengthened(words, @short_names)
-    + customer_names.find_joined(words, @joined_names)
+    + @names.find_lengthened(words)
+    + @names.find_joined(words)
     + addresses.find_stretches(words, @address_stretches)
 }
 
