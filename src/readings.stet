@@ -17,9 +17,15 @@ pub fn Reading.add(edit self, read: Str, size: Size) {
   @written_at[@text.size] = at + size
 }
 
+// The same for one ASCII character, with no text to make for it.
+pub fn Reading.add_ascii(edit self, read: u8, size: Size) {
+  @written_at.push(@written_at[@text.size] + size)
+  @text.push(read)
+}
+
 // Returns where some characters of `text` were written.
-pub fn Reading.as_written(self, start: Size, end: Size) -> Span {
-  Span { start: @written_at[start], end: @written_at[end] }
+pub fn Reading.as_written(self, span: Span) -> Span {
+  Span { start: @written_at[span.start], end: @written_at[span.end] }
 }
 
 // Returns where the values' exact bytes and the other spans of `text` were written.
@@ -27,7 +33,7 @@ pub fn Reading.find(self, values: [Text], spans: [Span] = []) -> List<Span> {
   present = values.filter(value => @text.contains(value))  // This is far quicker than `split`.
   pieces.split(@text, @text.size, present, spans)
     .filter(piece => piece.is_hidden)
-    .map(piece => @as_written(piece.start, piece.end))
+    .map(piece => @as_written(Span { start: piece.start, end: piece.end }))
 }
 
 // The last four are letters to Unicode, but look like the others. U+0374 decomposes to U+02B9.

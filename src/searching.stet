@@ -123,7 +123,7 @@ fn details_in(text: Str, kinds: [Kind]) -> List<Detail> {
   details = shapes.find(text, kinds)
   link = links.unescape(text) else return details
   details + shapes.find(link.text, kinds)
-    .map(detail => Detail { ..detail, span: link.as_written(detail.span.start, detail.span.end) })
+    .map(detail => Detail { ..detail, span: link.as_written(detail.span) })
 }
 
 // Whether byte `index` of the text is outside every detail that the search finds.

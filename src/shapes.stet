@@ -3,6 +3,7 @@
 import json { Json }
 import unicode
 import ./pieces { Span }
+import ./readings { Reading }
 import ./words
 
 pub type Kind = phone | card | iban | email
@@ -15,16 +16,17 @@ pub data Detail { kind: Kind, span: Span }
 pub fn find(text: Str, kinds: [Kind]) -> List<Detail> {
   claim every detail in result { kinds.has(detail.kind) }
 
-  outline = Outline(text)
+  outline = outline_of(text)
+  symbols = outline.text.bytes
   var details = List<Detail>()
   for kind in Kind.all {
     if not kinds.has(kind) { continue }
-    for at in 0..outline.symbols.size {
+    for at in 0..symbols.size {
       found = match kind {
-        :phone => phone_at(outline.symbols, at)
-        :card => card_at(outline.symbols, at)
-        :iban => iban_at(outline.symbols, at)
-        :email => email_at(outline.symbols, at)
+        :phone => phone_at(symbols, at)
+        :card => card_at(symbols, at)
+        :iban => iban_at(symbols, at)
+        :email => email_at(symbols, at)
       }
 
       if found is some(span) {
@@ -38,12 +40,6 @@ pub fn find(text: Str, kinds: [Kind]) -> List<Detail> {
 
 // ## Reading characters
 
-// A text with one ASCII symbol for each character, so that a shape is the same in any script.
-type Outline {
-  symbols: List<u8> = [],
-  written_at: List<Size> = [],  // Where each symbol was written, and then where the text ended.
-}
-
 // Letters are in lower case. These stand for the characters that have no symbol of their own.
 const other_letter: u8 = 'L'
 const other_dash: u8 = '~'
@@ -56,22 +52,20 @@ const word_symbols = ascii_set_where(symbol => is_word_symbol(symbol))
 
 fn is_word_symbol(symbol: u8) -> Bool { symbol.is_letter() or symbol.is_digit() }
 
-fn Outline.new(text: Str) -> Outline {
-  var outline = Outline {}
+// Reads each character as one ASCII symbol, so that a shape is the same in any script.
+fn outline_of(text: Str) -> Reading {
+  var outline = Reading()
   for (at, char) in unicode.char_indices(text) {
-    if char == '\n' and text[..at].ends_with("\r") { continue }  // CR LF is one line break.
-    is_accent =
-      words.is_mark(char) and follows(outline.symbols, outline.symbols.size, letter_symbols)
-    outline.symbols.push(if is_accent { other_letter } else { symbol_of(char) })
-    outline.written_at.push(at)
+    if char == '\n' and text[..at].ends_with("\r") {
+      outline.add("", 1)  // CR LF is one line break.
+      continue
+    }
+
+    is_accent = words.is_mark(char) and follows(outline.text, outline.text.size, letter_symbols)
+    outline.add_ascii(if is_accent { other_letter } else { symbol_of(char) }, char.utf8_size())
   }
 
-  outline.written_at.push(text.size)
   outline
-}
-
-fn Outline.as_written(self, span: Span) -> Span {
-  Span { start: @written_at[span.start], end: @written_at[span.end] }
 }
 
 fn symbol_of(char: Char) -> u8 {
