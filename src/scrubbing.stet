@@ -2,7 +2,7 @@
 import ./labelling
 import ./naming { Namer, Naming }
 import ./pieces { Piece }
-import ./searching { details_before, is_outside_details, Spellings }
+import ./searching { Finds, is_outside_details, Spellings }
 import ./shapes { Kind }
 
 // Whether `shown` is the first `size` bytes of `text` with stand-ins in place of some pieces, and
@@ -80,8 +80,8 @@ pub fn scrub(
   claim if is_clean(field, text, size, values, spellings) { result.bytes == text.bytes[..size] }
   claim identical(namer.naming, old namer.naming)
 
-  details = details_before(text, size, spellings.kinds)
-  found = spellings.find_before(field, text, size, values) + details.map(detail => detail.span)
+  Finds { spans, details } = spellings.find_before(field, text, size, values)
+  found = spans + details.map(detail => detail.span)
   cut = pieces.split(
     text,
     size,
@@ -142,5 +142,5 @@ pub fn scrub_whole(
 
 fn has_secret(field: Str, text: Str, values: [Text], spellings: Spellings) -> Bool {
   values.any(value => not value.is_empty() and text.contains(value))
-    or not spellings.find_before(field, text, text.size, values).is_empty()
+    or not spellings.find_before(field, text, text.size, values).spans.is_empty()
 }

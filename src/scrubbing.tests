@@ -63,7 +63,7 @@ test "any character but a letter or a digit can be the break in a tag" {
     char = Char.of(u32(code)) else continue
     if unicode.is_letter(char) or unicode.is_digit(char) or code == 0x345 { continue }
     text = "{pasted[..8]}{char}{pasted[8..]}"
-    spans = spellings.find_before("note", text, text.size, [])
+    spans = spellings.find_before("note", text, text.size, []).spans
     expect (code, spans.any(span => span.start == 0 and span.end >= 8)) == (code, true)
     expect spans.any(span => span.start <= text.size - 8 and span.end == text.size)
   }

@@ -3,7 +3,7 @@ import unicode
 import ./addresses
 import ./customer_names { Names }
 import ./links
-import ./pieces
+import ./pieces { Span }
 import ./readings
 import ./shapes { Detail, Kind }
 import ./stand_ins
@@ -51,16 +51,50 @@ pub fn Spellings.add_parts_of_address(edit self, address: Str) {
   @address_stretches.extend(addresses.stretches_of(address))
 }
 
+// What a search finds. Details are kept apart because they're labelled with their kind.
+pub data Finds { spans: List<Span>, details: List<Detail> }
+
+// Returns what's found in the first `size` bytes, and what starts there and runs on past them.
+pub fn Spellings.find_before(self, field: Str, text: Str, size: Size, values: [Text]) -> Finds {
+  claim every detail in result.details { @kinds.has(detail.kind) }
+  claim every index in 0..size {
+    is_outside_details(text, index, @kinds) or is_in_any(result.details, index)
+  }
+
+  var found = @find_in(field, text[..size], values)
+  if size < text.size {
+    in_whole = @find_in(field, text, values)
+    found.spans.append(in_whole.spans.filter(span => span.start < size))
+    found.details.append(in_whole.details.filter(detail => detail.span.start < size))
+  }
+
+  found
+}
+
 // Searches the text as it's written, and again as a link is read. The second search takes in the
 // exact `values` too, since `scrub` only looks for those as they're written.
-fn Spellings.find_in(self, field: Str, text: Str, values: [Text]) -> List<pieces.Span> {
-  spans = @find_as_written(field, text)
-  link = links.unescape(text) else return spans
-  spans + link.find(values, @find_as_written(field, link.text))
+fn Spellings.find_in(self, field: Str, text: Str, values: [Text]) -> Finds {
+  claim every detail in result.details { @kinds.has(detail.kind) }
+  claim every index: Int {
+    is_outside_details(text, index, @kinds) or is_in_any(result.details, index)
+  }
+
+  found = @find_as_written(field, text)
+  link = links.unescape(text) else return found
+  in_link = @find_as_written(field, link.text)
+  Finds {
+    spans: found.spans + link.find(values, in_link.spans),
+    details: found.details
+      + in_link.details.map(detail => Detail { ..detail, span: link.as_written(detail.span) }),
+  }
+}
+
+fn Spellings.find_as_written(self, field: Str, text: Str) -> Finds {
+  Finds { spans: @find_values(field, text), details: shapes.find(text, @kinds) }
 }
 
 // A tag that's already in a text may be another firm's, so it's found too.
-fn Spellings.find_as_written(self, field: Str, text: Str) -> List<pieces.Span> {
+fn Spellings.find_values(self, field: Str, text: Str) -> List<Span> {
   words = Words(text)
   var spans =
     words.find_words(stand_ins.may_hold_tag) + words.find_pairs(stand_ins.may_hold_broken_tag)
@@ -73,22 +107,6 @@ fn Spellings.find_as_written(self, field: Str, text: Str) -> List<pieces.Span> {
     + @names.find_lengthened(words)
     + @names.find_joined(words)
     + addresses.find_stretches(words, @address_stretches)
-}
-
-// Returns what's found in the first `size` bytes, and what starts there and runs on past them.
-pub fn Spellings.find_before(
-  self,
-  field: Str,
-  text: Str,
-  size: Size,
-  values: [Text],
-) -> List<pieces.Span> {
-  var spans = @find_in(field, text[..size], values)
-  if size < text.size {
-    spans.append(@find_in(field, text, values).filter(span => span.start < size))
-  }
-
-  spans
 }
 
 // Returns whether each of the first `size` bytes is mentioned, and is outside all that's found.
@@ -107,49 +125,32 @@ pub fn Spellings.spared(
 
   var spared = copy mentioned.first_items(size)
   if not spared.has(true) { return [] }
-  for span in @find_before(field, text, size, values) {
+  for span in @find_before(field, text, size, values).spans {
     for index in span.start..min(span.end, size) { spared[index] = false }
   }
 
   spared
 }
 
-// Searches the text as it's written, and again as a link is read.
-fn details_in(text: Str, kinds: [Kind]) -> List<Detail> {
-  claim every detail in result { kinds.has(detail.kind) }
-
-  if kinds.is_empty() { return [] }
-
-  details = shapes.find(text, kinds)
-  link = links.unescape(text) else return details
-  details + shapes.find(link.text, kinds)
-    .map(detail => Detail { ..detail, span: link.as_written(detail.span) })
-}
-
-// Whether byte `index` of the text is outside every detail that the search finds.
+// Whether byte `index` of the text is outside every detail that's found, both as the text is
+// written and as a link is read.
 pub spec fn is_outside_details(text: Str, index: Int, kinds: [Kind]) -> Bool {
-  if details_in(text, kinds) returns details {
-    every detail in details { not detail.span.start <= index < detail.span.end }
-  }
+  (if shapes.find(text, kinds) returns details { not is_in_any(details, index) })
+    and if links.unescape(text) returns unescaped
+        and unescaped is some(link)
+        and shapes.find(link.text, kinds) returns details {
+          every detail in details {
+            if link.as_written(detail.span) returns span { not span.start <= index < span.end }
+          }
+        }
 }
 
-// Returns the details in the first `size` bytes, and those that start there and run on past them.
-pub fn details_before(text: Str, size: Size, kinds: [Kind]) -> List<Detail> {
-  claim every detail in result { kinds.has(detail.kind) }
-  claim every index in 0..size {
-    is_outside_details(text, index, kinds)
-      or any detail in result { detail.span.start <= index < detail.span.end }
-  }
-
-  var details = details_in(text[..size], kinds)
-  if size < text.size {
-    details.append(details_in(text, kinds).filter(detail => detail.span.start < size))
-  }
-
-  details
+spec fn is_in_any(details: [Detail], index: Int) -> Bool {
+  any detail in details { detail.span.start <= index < detail.span.end }
 }
 
 // This is optional so that a claim can use it without knowing that the search returns.
 pub fn Spellings.count_before(self, field: Str, text: Str, size: Size, values: [Text]) -> Size? {
-  @find_before(field, text, size, values).size + details_before(text, size, @kinds).size
+  found = @find_before(field, text, size, values)
+  found.spans.size + found.details.size
 }

@@ -16,6 +16,8 @@ pub data Detail { kind: Kind, span: Span }
 pub fn find(text: Str, kinds: [Kind]) -> List<Detail> {
   claim every detail in result { kinds.has(detail.kind) }
 
+  if kinds.is_empty() { return [] }
+
   outline = outline_of(text)
   symbols = outline.text.bytes
   var details = List<Detail>()
