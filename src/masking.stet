@@ -5,8 +5,8 @@ import ./naming { Namer, Naming }
 import ./phrases { mentioned_bytes, Phrase }
 import ./policy { customer_label, Name, Purpose, Treatment }
 import ./record { Fields, MaskedRecord, Record }
-import ./scrubbing { is_scrubbed }
-import ./searching { Spellings }
+import ./scrubbing { is_scrubbed, scrub }
+import ./searching { Excerpt, Secrets }
 import ./shapes { Kind }
 import ./stand_ins { Originals, Tag }
 
@@ -16,39 +16,6 @@ pub type Fault = repeated_customer | missing_field(Name) | cannot_coarsen(Name)
 // The most characters in a short cut. That's enough for a year or a postcode's start, which are
 // given even if the field is just a replaced value, or begins with what only free text hides.
 const max_start_length = 4
-
-// What's hidden wherever it recurs, in any record of the request.
-data Secrets {
-  replaced: List<Text>,
-  in_any_field: Spellings,  // The replaced values. These are hidden even in a phrase's mention.
-  // Those, parts of addresses, the kinds of detail that are listed, and the values that are
-  // coarsened or removed. A long cut is searched for these too.
-  in_free_text: Spellings,
-}
-
-// Whether these kinds of detail are looked for where they should be, and none is anywhere else.
-spec fn Secrets.detect(self, kinds: [Kind]) -> Bool {
-  @in_any_field.kinds.is_empty() and @in_free_text.kinds == kinds
-}
-
-fn Secrets.in_cut(self, length: Int) -> read Spellings {
-  if length <= max_start_length { @in_any_field } else { @in_free_text }
-}
-
-// A mention is shown as a kept field would be, so a kept field and a short cut have no need of any.
-fn Secrets.scrub(
-  self,
-  field: Str,
-  text: Str,
-  size: Size,
-  spellings: Spellings,
-  mentioned: [Bool],
-  edit namer: Namer,
-) -> Text {
-  proved require every kind in spellings.kinds { namer.naming.kinds.has(kind) }
-
-  scrubbing.scrub(field, text, size, @replaced, spellings, mentioned, @in_any_field, edit namer)
-}
 
 // `records` is for the worker, and `originals` is for restoring its answer.
 pub data Masked { records: List<MaskedRecord>, originals: Originals }
@@ -203,24 +170,24 @@ spec fn readable(record: Record, field: Text, purpose: Purpose) -> Text? {
 }
 
 // Whether no secret is found in `text`, which is what's readable of a field's `value`.
-spec fn Secrets.are_absent(
-  self,
+spec fn has_no_secret(
   field: Text,
   text: Text,
   value: Text,
   treatment: Treatment?,
+  secrets: Secrets,
 ) -> Bool {
-  match treatment {
-    some(:free_text) => scrubbing.is_clean(field, text, text.size, @replaced, @in_free_text)
-    some(:coarsen(:first(length))) => scrubbing.is_clean(
-      field,
-      searched(value, length, text, @replaced),
-      text.size,
-      @replaced,
-      @in_cut(length),
-    )
-    else => scrubbing.is_clean(field, text, text.size, @replaced, @in_any_field)
+  excerpt = match treatment {
+    some(:free_text) => Excerpt { text, size: text.size, search: :as_free_text }
+    some(:coarsen(:first(length))) => Excerpt {
+      text: searched(value, length, text, secrets.replaced),
+      size: text.size,
+      search: if length <= max_start_length { :as_kept } else { :as_long_cut(field) },
+    }
+    else => Excerpt { text, size: text.size, search: :as_kept }
   }
+
+  scrubbing.is_clean(excerpt, secrets)
 }
 
 spec fn passes_on(
@@ -233,7 +200,7 @@ spec fn passes_on(
     and every field: Text {
       if readable(record, field, purpose) is some(text)
           and record.fields.get(field) is some(value)
-          and secrets.are_absent(field, text, value, purpose.get(field)) {
+          and has_no_secret(field, text, value, purpose.get(field), secrets) {
         masked.fields.get(field) == text
       }
     }
@@ -283,59 +250,39 @@ fn repeats_a_customer(records: [Record]) -> Bool {
 
 fn secrets_of(records: [Record], purpose: Purpose, kinds: [Kind]) -> Secrets {
   claim every record in records { has_replaced_values(result.replaced, record, purpose) }
-  claim result.detect(kinds)
+  claim result.kinds == kinds
 
-  replaced = replaced_values(records, purpose)
-  var in_any_field = Spellings()
-  for value in replaced { in_any_field.add_replaced(value) }
-  for record in records {
-    names = values_treated([record], purpose, treatment => treatment is :replace_words)
-    in_any_field.add_words_of(names)
-  }
+  var secrets = Secrets(kinds)
+  for record in records { add_secrets(edit secrets, record, purpose) }
 
-  var in_free_text = in_any_field
-  in_free_text.kinds = kinds
-  for address in values_treated(records, purpose, treatment => treatment is :replace_address) {
-    in_free_text.add_parts_of_address(address)
-  }
-
-  for record in records {
-    for field, value in record.fields {
-      if (purpose.get(field) else :remove) is :coarsen(_) | :remove {
-        in_free_text.add_outside(field, value)
-      }
-    }
-  }
-
-  Secrets { replaced, in_any_field, in_free_text }
+  secrets
 }
 
-// Returns the value of each field whose treatment passes the test.
-fn values_treated(records: [Record], purpose: Purpose, test: fn(Treatment) -> Bool) -> List<Text> {
-  var values = List<Text>()
-  for record in records {
-    for field, value in record.fields {
-      if test(purpose.get(field) else :remove) { values.push(value) }
-    }
-  }
+fn add_secrets(edit secrets: Secrets, record: Record, purpose: Purpose) {
+  claim has_replaced_values(secrets.replaced, record, purpose)
+  claim secrets.replaced.starts_with(old secrets.replaced)
 
-  values
-}
-
-fn replaced_values(records: [Record], purpose: Purpose) -> List<Text> {
-  claim every record in records { has_replaced_values(result, record, purpose) }
-
-  var values = List<Text>()
-  for record in records {
-    values.push(record.customer.trim())
-    for field, value in record.fields {
-      if purpose.get(field) is some(treatment) and treatment.replaces() {
-        values.push(value.trim())
+  secrets.add_replaced(record.customer.trim())
+  var name = List<Text>()
+  for field, value in record.fields {
+    invariant secrets.replaced.has(record.customer.trim())
+    invariant every done, original in record.fields {
+      if not _rest.has(done) and purpose.get(done) is some(listed) and listed.replaces() {
+        secrets.replaced.has(original.trim())
       }
     }
+
+    treatment = purpose.get(field) else :remove
+    if treatment.replaces() { secrets.add_replaced(value.trim()) }
+    match treatment {
+      :replace_words => name.push(value)
+      :replace_address => secrets.add_parts_of_address(value)
+      :coarsen(_) | :remove => secrets.add_coarsened_or_removed(field, value)
+      :replace | :keep | :free_text | :ignore => {}
+    }
   }
 
-  values
+  secrets.add_parts_of_name(name)
 }
 
 // The fields come out in the purpose's order, so the request's order tells a worker nothing.
@@ -346,7 +293,7 @@ fn mask_record(
   phrases: [Phrase],
   edit namer: Namer,
 ) -> MaskedRecord fails Fault {
-  proved require identical(namer.naming.purpose, purpose), secrets.detect(namer.naming.kinds)
+  proved require identical(namer.naming.purpose, purpose), secrets.kinds == namer.naming.kinds
   claim if succeeds {
     is_masking_of(result, record, secrets.replaced, phrases, namer.naming)
   }
@@ -394,7 +341,7 @@ fn mask_record(
       if not _rest.has(name)
           and readable(record, name, purpose) is some(text)
           and record.fields.get(name) is some(given)
-          and secrets.are_absent(name, text, given, purpose.get(name)) {
+          and has_no_secret(name, text, given, purpose.get(name), secrets) {
         fields.get(name) == text
       }
     }
@@ -415,21 +362,21 @@ fn treat(
   phrases: [Phrase],
   edit namer: Namer,
 ) -> Text? fails Fault {
-  proved require namer.naming.purpose.get(field) == treatment, secrets.detect(namer.naming.kinds)
+  proved require namer.naming.purpose.get(field) == treatment, secrets.kinds == namer.naming.kinds
   claim if succeeds {
     is_as_allowed(result, field, value, secrets.replaced, phrases, namer.naming)
   }
 
   claim if succeeds
       and treatment is :keep | :free_text
-      and secrets.are_absent(field, value, value, treatment) {
+      and has_no_secret(field, value, value, treatment, secrets) {
     result == value
   }
 
   claim if succeeds
       and treatment is :coarsen(coarsening)
       and coarsening.apply(value) is some(coarse)
-      and secrets.are_absent(field, coarse, value, treatment) {
+      and has_no_secret(field, coarse, value, treatment, secrets) {
     result == coarse
   }
 
@@ -439,29 +386,27 @@ fn treat(
   match treatment {
     :remove | :ignore => none
     :replace | :replace_words | :replace_address => stand_ins.stand_in(field, namer.naming.tag)
-    :keep => secrets.scrub(field, value, value.size, secrets.in_any_field, [], edit namer)
+    :keep => scrub(Excerpt.whole(value, :as_kept), [], secrets, edit namer)
     :free_text => {
       mentioned = mentioned_bytes(value, phrases)
-      secrets.scrub(field, value, value.size, secrets.in_free_text, mentioned, edit namer)
+      scrub(Excerpt.whole(value, :as_free_text), mentioned, secrets, edit namer)
     }
     :coarsen(coarsening) => {
       coarse = coarsening.apply(value) else fail Fault.cannot_coarsen(field)
-      match coarsening {
-        :first(length) => {
-          // The cut may go through a secret, so all of the field is searched, unless it is one and
-          // may give its start.
-          gives_start = length <= max_start_length and secrets.replaced.has(value.trim())
-          whole: Str = if gives_start { coarse } else { value.trim() }
-          mentioned = if length <= max_start_length {
-            []
-          } else {
-            mentioned_once_trimmed(value, phrases)
-          }
 
-          secrets.scrub(field, whole, coarse.size, secrets.in_cut(length), mentioned, edit namer)
+      // A cut may go through a secret, so all of the field is searched.
+      whole = value.trim()
+      match coarsening {
+        :first(length) if length > max_start_length => {
+          excerpt = Excerpt { text: whole, size: coarse.size, search: :as_long_cut(field) }
+          scrub(excerpt, mentioned_once_trimmed(value, phrases), secrets, edit namer)
         }
-        :band(_) =>
-          scrubbing.scrub_whole(field, coarse, secrets.replaced, secrets.in_any_field, edit namer)
+        :first(_) => {
+          // A field that's just a replaced value may give its start, so only that is searched.
+          text: Str = if secrets.replaced.has(whole) { coarse } else { whole }
+          scrub(Excerpt { text, size: coarse.size, search: :as_kept }, [], secrets, edit namer)
+        }
+        :band(_) => scrubbing.scrub_whole(coarse, secrets, edit namer)
       }
     }
   }

@@ -2,7 +2,7 @@
 import ./labelling
 import ./naming { Namer, Naming }
 import ./pieces { Piece }
-import ./searching { Finds, is_outside_details, Spellings }
+import ./searching { Excerpt, Finds, is_outside_details, Secrets }
 import ./shapes { Kind }
 
 // Whether `shown` is the first `size` bytes of `text` with stand-ins in place of some pieces, and
@@ -48,62 +48,42 @@ spec fn shows(
     }
 }
 
-// Whether none of the text's first `size` bytes is part of a value, and the searches for other
-// spellings and for shapes find nothing there.
-pub spec fn is_clean(
-  field: Str,
-  text: Str,
-  size: Size,
-  values: [Text],
-  spellings: Spellings,
-) -> Bool {
-  (every index in 0..size { not pieces.is_part_of_any(text, index, values) })
-    and spellings.count_before(field, text, size, values) == 0
+// Whether no byte of the excerpt is part of a replaced value, and its search finds nothing there.
+pub spec fn is_clean(excerpt: Excerpt, secrets: Secrets) -> Bool {
+  (every index in 0..excerpt.size {
+    not pieces.is_part_of_any(excerpt.text, index, secrets.replaced)
+  }) and secrets.count_in(excerpt) == 0
 }
 
-// Returns the first `size` bytes of a field's text. It hides each of `values` wherever its exact
-// bytes are, and whatever `spellings` finds. Of that, a byte that's `mentioned` is only hidden if
-// `in_mention` finds it too. The searches see the mentions, so they find no less around them.
-pub fn scrub(
-  field: Str,
-  text: Str,
-  size: Size,
-  values: [Text],
-  spellings: Spellings,
-  mentioned: [Bool],
-  in_mention: Spellings,
-  edit namer: Namer,
-) -> Text {
-  require size <= text.size, text.is_boundary(size)
-  proved require every kind in spellings.kinds { namer.naming.kinds.has(kind) }
-  claim is_scrubbed(result, text, size, values, spellings.kinds, mentioned, namer.naming)
-  claim if is_clean(field, text, size, values, spellings) { result.bytes == text.bytes[..size] }
+// Returns the excerpt with each replaced value hidden wherever its exact bytes are, and whatever
+// its search finds. Of that, a byte that's `mentioned` is only hidden if it would be in a kept
+// field. The searches see the mentions, so they find no less around them.
+pub fn scrub(excerpt: Excerpt, mentioned: [Bool], secrets: Secrets, edit namer: Namer) -> Text {
+  spec values = secrets.replaced
+  spec kinds = secrets.kinds_for(excerpt.search)
+  require excerpt.size <= excerpt.text.size, excerpt.text.is_boundary(excerpt.size)
+  proved require secrets.kinds == namer.naming.kinds
+  claim is_scrubbed(result, excerpt.text, excerpt.size, values, kinds, mentioned, namer.naming)
+  claim if is_clean(excerpt, secrets) { result.bytes == excerpt.text.bytes[..excerpt.size] }
   claim identical(namer.naming, old namer.naming)
 
-  Finds { spans, details } = spellings.find_before(field, text, size, values)
+  Excerpt { text, size, .. } = excerpt
+  Finds { spans, details } = secrets.find(excerpt)
   found = spans + details.map(detail => detail.span)
-  cut = pieces.split(
-    text,
-    size,
-    values,
-    found,
-    in_mention.spared(field, text, size, values, mentioned),
-  )
+  cut = pieces.split(text, size, secrets.replaced, found, secrets.spared(excerpt, mentioned))
   detail_ends = labelling.ends_of(details, size)
   var parts = List<Text>()
   for done, piece in cut {
     invariant parts.size == done
     invariant every i in 0..done {
-      shows(parts[i], cut[i], text, values, spellings.kinds, mentioned, namer.naming)
+      shows(parts[i], cut[i], text, values, kinds, mentioned, namer.naming)
     }
 
-    invariant if is_clean(field, text, size, values, spellings) {
+    invariant if is_clean(excerpt, secrets) {
       parts.join("").bytes == text.bytes[..if done == 0 { 0 } else { cut[done - 1].end }]
     }
 
-    prove if is_clean(field, text, size, values, spellings) {
-      not pieces.is_part_of_any(text, piece.start, values)
-    }
+    prove if is_clean(excerpt, secrets) { not pieces.is_part_of_any(text, piece.start, values) }
 
     part = text[piece.start..piece.end]
     parts.push(
@@ -124,23 +104,17 @@ pub spec fn is_whole_or_hidden(shown: [u8], text: [u8], values: [Text], naming: 
     or (shown == text and every value in values { value.is_empty() or not text.contains(value) })
 }
 
-// Hides all of the text if `scrub` would hide any of it. That suits a text whose parts can be
-// worked out from each other, as "[…]..39" would give away a 30.
-pub fn scrub_whole(
-  field: Str,
-  text: Str,
-  values: [Text],
-  spellings: Spellings,
-  edit namer: Namer,
-) -> Text {
-  claim is_whole_or_hidden(result, text, values, namer.naming)
-  claim if is_clean(field, text, text.size, values, spellings) { result == text }
+// Hides all of the text if a kept field would have any of it hidden. That suits a text whose parts
+// can be worked out from each other, as "[…]..39" would give away a 30.
+pub fn scrub_whole(text: Str, secrets: Secrets, edit namer: Namer) -> Text {
+  claim is_whole_or_hidden(result, text, secrets.replaced, namer.naming)
+  claim if is_clean(Excerpt.whole(text, :as_kept), secrets) { result == text }
   claim identical(namer.naming, old namer.naming)
 
-  if has_secret(field, text, values, spellings) { namer.stand_in_for(text) } else { text }
+  if has_secret(text, secrets) { namer.stand_in_for(text) } else { text }
 }
 
-fn has_secret(field: Str, text: Str, values: [Text], spellings: Spellings) -> Bool {
-  values.any(value => not value.is_empty() and text.contains(value))
-    or not spellings.find_before(field, text, text.size, values).spans.is_empty()
+fn has_secret(text: Str, secrets: Secrets) -> Bool {
+  secrets.replaced.any(value => not value.is_empty() and text.contains(value))
+    or not secrets.find(Excerpt.whole(text, :as_kept)).spans.is_empty()
 }

@@ -13,13 +13,13 @@ fn scrubbed(text: Str) -> Text {
     kinds: [],
   }
 
-  var spellings = Spellings(), namer = Namer(naming)
-  spellings.add_replaced("Ann J Lee")
-  spellings.add_words_of(["Ann J Lee"])
+  var secrets = Secrets([]), namer = Namer(naming)
+  secrets.add_replaced("Ann J Lee")
+  secrets.add_parts_of_name(["Ann J Lee"])
   namer.add_field("name", "Ann J Lee")
   namer.add_words_of("name", "Ann J Lee")
 
-  seen = scrub("note", text, text.size, ["Ann J Lee"], spellings, [], spellings, edit namer)
+  seen = scrub(Excerpt.whole(text, :as_free_text), [], secrets, edit namer)
   expect stand_ins.restore(seen, namer.originals, text.size) == text
   seen.replace("-{request_tag}:", ":").replace(":{tag}", "")
 }
@@ -58,12 +58,12 @@ test "both parts of a tag are hidden, wherever it's broken and by whatever" (pic
 
 // U+0345 is an accent that's a letter in capitals.
 test "any character but a letter or a digit can be the break in a tag" {
-  spellings = Spellings()
+  secrets = Secrets([])
   for code in 0..0x2_0000 {
     char = Char.of(u32(code)) else continue
     if unicode.is_letter(char) or unicode.is_digit(char) or code == 0x345 { continue }
     text = "{pasted[..8]}{char}{pasted[8..]}"
-    spans = spellings.find_before("note", text, text.size, []).spans
+    spans = secrets.find(Excerpt.whole(text, :as_free_text)).spans
     expect (code, spans.any(span => span.start == 0 and span.end >= 8)) == (code, true)
     expect spans.any(span => span.start <= text.size - 8 and span.end == text.size)
   }

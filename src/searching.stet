@@ -7,25 +7,36 @@ import ./pieces { Span }
 import ./readings
 import ./shapes { Detail, Kind }
 import ./stand_ins
-import ./words { Reach, Sought, Words }
+import ./words { Sought, Words }
 
-// Values and kinds of detail to look for in a text, however they're written there.
-pub type Spellings {
-  sought: Map<Sought, Text?> = Map(),  // Each has the field that isn't searched for it, if any.
-  names: Names = Names(),
-  address_stretches: Set<Text> = Set(),
+// ## What's looked for
+
+// What's hidden wherever it recurs, in any record of a request.
+pub type Secrets {
+  // These are looked for in any field, even in a mention of a phrase.
+  pub readonly replaced: List<Text> = [],
+  in_any_field: Set<Sought> = Set(),
   plain_values: List<Text> = [],  // These are looked for in the plain reading of a text.
-  pub kinds: List<Kind> = [],
+  names: Names = Names(),
+
+  // These are only looked for in prose, which is free text or a long cut.
+  in_prose: Map<Sought, Scope> = Map(),
+  address_stretches: Set<Text> = Set(),
+  pub readonly kinds: List<Kind>,
 }
 
-pub fn Spellings.new() -> Spellings { Spellings {} }
+// A long cut would always hide itself if it were searched for its own field's value.
+type Scope = all_prose | all_but_cut_of(Text)
 
-fn Spellings.add(edit self, value: Str, reach: Reach) { @sought[Sought(value, reach)] = none }
+pub fn Secrets.new(kinds: [Kind]) -> Secrets { Secrets { kinds: copy kinds } }
 
 // A replaced value's exact bytes are hidden, and those may go past its words, as in "ʻIolani" or
 // "José Jr.". Then they have to be found with any apostrophes, and composed or decomposed.
-pub fn Spellings.add_replaced(edit self, value: Str) {
-  @add(value, :inside_words)
+pub fn Secrets.add_replaced(edit self, value: Str) {
+  claim @replaced.starts_with(old @replaced) and @replaced.has(value)
+
+  @replaced.push(value)
+  @add_in_any_field(Sought(value, :inside_words))
   if words.has_word_at_each_end(value) { return }
 
   // These only differ if decomposing the whole value puts its accents in another order.
@@ -35,35 +46,71 @@ pub fn Spellings.add_replaced(edit self, value: Str) {
   }
 }
 
-// Adds a value that `field` isn't searched for, unless it's also added for some other reason.
-pub fn Spellings.add_outside(edit self, field: Text, value: Str) {
-  edit exempt = @sought.get_or_insert(Sought(value, :whole_words), field)
-  if exempt != field { exempt = none }
-}
-
 // `values` are one record's, which may have a given name and a surname in different fields.
-pub fn Spellings.add_words_of(edit self, values: [Text]) {
-  for part in @names.add(values) { @add(part, :whole_words) }
+pub fn Secrets.add_parts_of_name(edit self, values: [Text]) {
+  for part in @names.add(values) { @add_in_any_field(Sought(part, :whole_words)) }
 }
 
-pub fn Spellings.add_parts_of_address(edit self, address: Str) {
-  for pair in addresses.pairs_of(address) { @add(pair, :whole_words) }
+pub fn Secrets.add_parts_of_address(edit self, address: Str) {
+  for pair in addresses.pairs_of(address) { @add_in_prose(pair, :all_prose) }
   @address_stretches.extend(addresses.stretches_of(address))
+}
+
+pub fn Secrets.add_coarsened_or_removed(edit self, field: Text, value: Str) {
+  @add_in_prose(value, :all_but_cut_of(field))
+}
+
+fn Secrets.add_in_any_field(edit self, sought: Sought) {
+  @in_prose.swap_remove(sought)  // so that prose isn't searched for it twice
+  @in_any_field.add(sought)
+}
+
+// A value that's added for two different reasons is looked for wherever either would have it.
+fn Secrets.add_in_prose(edit self, value: Str, scope: Scope) {
+  sought = Sought(value, :whole_words)
+  if @in_any_field.has(sought) { return }
+  edit known = @in_prose.get_or_insert(sought, scope)
+  if known != scope { known = :all_prose }
+}
+
+// ## Searching
+
+// Which of the secrets a text is searched for.
+pub type Search =
+  | as_kept  // A kept field, a short cut, a band and a mention aren't prose.
+  | as_free_text
+  | as_long_cut(field: Str)
+
+fn Scope.includes(self, search: Search) -> Bool {
+  not (self is :all_but_cut_of(own) and search is :as_long_cut(field) and field == own)
+}
+
+pub fn Secrets.kinds_for(self, search: Search) -> [Kind] {
+  if search is :as_kept { [] } else { @kinds }
+}
+
+// What's sent of a field, which is the first `size` bytes of `text`, and how it's searched.
+pub data Excerpt { text: Str, size: Size, search: Search }
+
+pub fn Excerpt.whole(text: Str, search: Search) -> Excerpt {
+  Excerpt { text, size: text.size, search }
 }
 
 // What a search finds. Details are kept apart because they're labelled with their kind.
 pub data Finds { spans: List<Span>, details: List<Detail> }
 
-// Returns what's found in the first `size` bytes, and what starts there and runs on past them.
-pub fn Spellings.find_before(self, field: Str, text: Str, size: Size, values: [Text]) -> Finds {
-  claim every detail in result.details { @kinds.has(detail.kind) }
-  claim every index in 0..size {
-    is_outside_details(text, index, @kinds) or is_in_any(result.details, index)
+// Returns what's found in the excerpt, and what starts there and runs on past it.
+pub fn Secrets.find(self, excerpt: Excerpt) -> Finds {
+  spec kinds = @kinds_for(excerpt.search)
+  claim every detail in result.details { kinds.has(detail.kind) }
+  claim every index in 0..excerpt.size {
+    is_outside_details(excerpt.text, index, kinds) or is_in_any(result.details, index)
   }
 
-  var found = @find_in(field, text[..size], values)
+  Excerpt { text, size, search } = excerpt
+  var found = @find_written_or_escaped(text[..size], search)
   if size < text.size {
-    in_whole = @find_in(field, text, values)
+    in_whole = @find_written_or_escaped(text, search)
     found.spans.append(in_whole.spans.filter(span => span.start < size))
     found.details.append(in_whole.details.filter(detail => detail.span.start < size))
   }
@@ -72,65 +119,66 @@ pub fn Spellings.find_before(self, field: Str, text: Str, size: Size, values: [T
 }
 
 // Searches the text as it's written, and again as a link is read. The second search takes in the
-// exact `values` too, since `scrub` only looks for those as they're written.
-fn Spellings.find_in(self, field: Str, text: Str, values: [Text]) -> Finds {
-  claim every detail in result.details { @kinds.has(detail.kind) }
+// replaced values' exact bytes too, since `scrub` only looks for those as they're written.
+fn Secrets.find_written_or_escaped(self, text: Str, search: Search) -> Finds {
+  spec kinds = @kinds_for(search)
+  claim every detail in result.details { kinds.has(detail.kind) }
   claim every index: Int {
-    is_outside_details(text, index, @kinds) or is_in_any(result.details, index)
+    is_outside_details(text, index, kinds) or is_in_any(result.details, index)
   }
 
-  found = @find_as_written(field, text)
+  found = @find_as_written(text, search)
   link = links.unescape(text) else return found
-  in_link = @find_as_written(field, link.text)
+  in_link = @find_as_written(link.text, search)
   Finds {
-    spans: found.spans + link.find(values, in_link.spans),
+    spans: found.spans + link.find(@replaced, in_link.spans),
     details: found.details
       + in_link.details.map(detail => Detail { ..detail, span: link.as_written(detail.span) }),
   }
 }
 
-fn Spellings.find_as_written(self, field: Str, text: Str) -> Finds {
-  Finds { spans: @find_values(field, text), details: shapes.find(text, @kinds) }
+fn Secrets.find_as_written(self, text: Str, search: Search) -> Finds {
+  Finds { spans: @find_values(text, search), details: shapes.find(text, @kinds_for(search)) }
 }
 
 // A tag that's already in a text may be another firm's, so it's found too.
-fn Spellings.find_values(self, field: Str, text: Str) -> List<Span> {
+fn Secrets.find_values(self, text: Str, search: Search) -> List<Span> {
   words = Words(text)
-  var spans =
-    words.find_words(stand_ins.may_hold_tag) + words.find_pairs(stand_ins.may_hold_broken_tag)
-  for value, exempt in @sought {
-    if words.may_have(value) and exempt != field { spans.append(words.find(value)) }
+  var spans = words.find_words(stand_ins.may_hold_tag)
+    + words.find_pairs(stand_ins.may_hold_broken_tag)
+    + @names.find_lengthened(words)
+    + @names.find_joined(words)
+  for sought in @in_any_field {
+    if words.may_have(sought) { spans.append(words.find(sought)) }
   }
 
   if not @plain_values.is_empty() { spans.append(readings.plain(text).find(@plain_values)) }
-  spans
-    + @names.find_lengthened(words)
-    + @names.find_joined(words)
-    + addresses.find_stretches(words, @address_stretches)
+  if search is :as_kept { return spans }
+
+  for sought, scope in @in_prose {
+    if words.may_have(sought) and scope.includes(search) { spans.append(words.find(sought)) }
+  }
+
+  spans + addresses.find_stretches(words, @address_stretches)
 }
 
-// Returns whether each of the first `size` bytes is mentioned, and is outside all that's found.
-pub fn Spellings.spared(
-  self,
-  field: Str,
-  text: Str,
-  size: Size,
-  values: [Text],
-  mentioned: [Bool],
-) -> List<Bool> {
-  claim result.size <= size
+// Returns whether each byte of the excerpt is `mentioned`, and would be readable in a kept field.
+pub fn Secrets.spared(self, excerpt: Excerpt, mentioned: [Bool]) -> List<Bool> {
+  claim result.size <= excerpt.size
   claim every index, is_spared in result {
     if is_spared { mentioned.get(index) == true }
   }
 
-  var spared = copy mentioned.first_items(size)
+  var spared = copy mentioned.first_items(excerpt.size)
   if not spared.has(true) { return [] }
-  for span in @find_before(field, text, size, values).spans {
-    for index in span.start..min(span.end, size) { spared[index] = false }
+  for span in @find(Excerpt { ..excerpt, search: :as_kept }).spans {
+    for index in span.start..min(span.end, excerpt.size) { spared[index] = false }
   }
 
   spared
 }
+
+// ## Terms for claims
 
 // Whether byte `index` of the text is outside every detail that's found, both as the text is
 // written and as a link is read.
@@ -150,7 +198,7 @@ spec fn is_in_any(details: [Detail], index: Int) -> Bool {
 }
 
 // This is optional so that a claim can use it without knowing that the search returns.
-pub fn Spellings.count_before(self, field: Str, text: Str, size: Size, values: [Text]) -> Size? {
-  found = @find_before(field, text, size, values)
+pub fn Secrets.count_in(self, excerpt: Excerpt) -> Size? {
+  found = @find(excerpt)
   found.spans.size + found.details.size
 }

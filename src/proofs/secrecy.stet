@@ -27,7 +27,7 @@ spec fn nothing_recurs(records: [Record], secrets: Secrets, purpose: Purpose) ->
 spec fn is_clean(record: Record, secrets: Secrets, purpose: Purpose) -> Bool {
   every field: Text {
     if readable(record, field, purpose) is some(text) and record.fields.get(field) is some(value) {
-      secrets.are_absent(field, text, value, purpose.get(field))
+      has_no_secret(field, text, value, purpose.get(field), secrets)
     }
   }
 }
