@@ -160,7 +160,7 @@ spec fn searched(value: Text, length: Int, start: Text, values: [Text]) -> Text 
 }
 
 // What the purpose lets a worker read of a field, before any secrets in it are hidden.
-spec fn readable(record: Record, field: Text, purpose: Purpose) -> Text? {
+spec fn allowed_text(record: Record, field: Text, purpose: Purpose) -> Text? {
   value = try record.fields.get(field)
   match try purpose.get(field) {
     :keep | :free_text => value
@@ -169,7 +169,7 @@ spec fn readable(record: Record, field: Text, purpose: Purpose) -> Text? {
   }
 }
 
-// Whether no secret is found in `text`, which is what's readable of a field's `value`.
+// Whether no secret is found in `text`, which is the allowed text of a field's `value`.
 spec fn has_no_secret(
   field: Text,
   text: Text,
@@ -198,7 +198,7 @@ spec fn passes_on(
 ) -> Bool {
   masked.fields.keys() == purpose.keys().filter(field => is_sent(record, field, purpose))
     and every field: Text {
-      if readable(record, field, purpose) is some(text)
+      if allowed_text(record, field, purpose) is some(text)
           and record.fields.get(field) is some(value)
           and has_no_secret(field, text, value, purpose.get(field), secrets) {
         masked.fields.get(field) == text
@@ -339,7 +339,7 @@ fn mask_record(
       .filter(name => is_sent(record, name, purpose))
     invariant every name: Text {
       if not _rest.has(name)
-          and readable(record, name, purpose) is some(text)
+          and allowed_text(record, name, purpose) is some(text)
           and record.fields.get(name) is some(given)
           and has_no_secret(name, text, given, purpose.get(name), secrets) {
         fields.get(name) == text

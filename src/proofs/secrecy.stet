@@ -26,7 +26,8 @@ spec fn nothing_recurs(records: [Record], secrets: Secrets, purpose: Purpose) ->
 
 spec fn is_clean(record: Record, secrets: Secrets, purpose: Purpose) -> Bool {
   every field: Text {
-    if readable(record, field, purpose) is some(text) and record.fields.get(field) is some(value) {
+    if allowed_text(record, field, purpose) is some(text)
+        and record.fields.get(field) is some(value) {
       has_no_secret(field, text, value, purpose.get(field), secrets)
     }
   }
@@ -140,7 +141,7 @@ proof fn masked_alike(
 
   prove first.fields.keys() == second.fields.keys()
   prove every field: Text {
-    readable(one, field, purpose) == readable(other, field, purpose)
+    allowed_text(one, field, purpose) == allowed_text(other, field, purpose)
   }
 
   prove every field: Text { first.fields.get(field) == second.fields.get(field) }
