@@ -20,14 +20,18 @@ pub type Role = client | officer | worker(Service)
 
 // What happens to a field on its way to a worker.
 pub type Treatment =
-  | keep       // It's passed on, apart from any replaced values in it.
-  | free_text  // It's passed on, apart from any replaced, coarsened or removed values.
-  | coarsen(Coarsening)
-  | remove           // It isn't sent, and its value is hidden in free text and long cuts.
-  | ignore           // It isn't sent or looked for, as suits a harmless field.
-  | replace          // It becomes a stand-in.
-  | replace_words    // The same, and each of its words is hidden too, as suits a name.
-  | replace_address  // A stand-in, and any two neighbouring words are hidden where details are.
+  | keep  // It's passed on, apart from any replaced values, words of names and pasted tags in it.
+  // The same, and it also loses coarsened and removed values, parts of addresses and the details
+  // that its purpose detects. A mention of a listed phrase only loses what a kept field would.
+  | free_text
+  | coarsen(Coarsening)  // A cut of over four characters is searched as free text is.
+  | remove               // It isn't sent, and its value is hidden in free text and long cuts.
+  | ignore               // It isn't sent or looked for, as suits a harmless field.
+  | replace              // It becomes a stand-in, and its value is hidden in every field.
+  | replace_words        // The same, and each of its words is hidden too, as suits a name.
+  // As `replace`. Free text and long cuts also lose any two of its neighbouring words, and any five
+  // letters or digits in a row from a word that has Chinese characters or kana.
+  | replace_address
 
 pub fn Treatment.replaces(self) -> Bool { self is :replace | :replace_words | :replace_address }
 
@@ -73,19 +77,13 @@ fn Policy.fault(self, token_owners: [Text]) -> LogLine? {
     if purpose.has(customer_label) { return "the purpose {name} can't list the customer's id" }
   }
 
-  for name, _ in @detect {
-    if not @purposes.has(name) {
-      return "{name} is in detect, but isn't among the policy's purposes"
-    }
-  }
+  @unknown_purpose_in("detect", @detect.keys())
+    else @unknown_purpose_in("readable", @readable.keys())
+}
 
-  for name, _ in @readable {
-    if not @purposes.has(name) {
-      return "{name} is in readable, but isn't among the policy's purposes"
-    }
-  }
-
-  none
+fn Policy.unknown_purpose_in(self, section: Literal, names: [Name]) -> LogLine? {
+  name = try names.first_where(name => not @purposes.has(name))
+  "{name} is in {section}, but isn't among the policy's purposes"
 }
 
 // Returns none if the policy has no worker for that service.

@@ -22,3 +22,12 @@ test "a policy with a slip in it is refused" {
   expect parse(example.replace(`"deliveries": [`, `"refunds": [`)).fault([]) is not none
   expect parse(example.replace(`"note"`, `"customer"`)).fault([]) is not none
 }
+
+test "a purpose that's unknown is named, with the part of the policy that has it" {
+  (known, unknown, section) = each(
+    (`"deliveries": [`, `"refunds": [`, "detect"),
+    (`"complaints": ["0345`, `"refunds": ["0345`, "readable"),
+  )
+  fault = parse(example.replace(known, unknown)).fault([]) else panic("it should be refused")
+  expect "{fault}" == "\"refunds\" is in {section}, but isn't among the policy's purposes"
+}
