@@ -61,13 +61,17 @@ pub type Names {
   count: Size = 0,  // Names are numbered as they're added, and so are their fields.
   initials_by_field: List<Initials> = [],
   short_words: Map<Text, ShortWord> = Map(),
+  short_sizes: List<Size> = [],  // Each size that one of those has, in bytes.
+  // The short words that have `min_lengthened_letters`. Each text is searched for each of these,
+  // and shouldn't have to pass over the thousands of single characters that a Chinese name may
+  // have.
+  lengthenable: Set<Text> = Set(),
 }
 
 // How many of one field's words have each initial.
 type Initials = Map<Text, Int>
 
 data ShortWord {
-  may_be_lengthened: Bool,
   names: BitSet = BitSet(),
   fields: List<Size> = [],
   is_repeated: Bool = false,  // Whether one name has it twice.
@@ -96,10 +100,11 @@ pub fn Names.add(edit self, fields: [Text]) -> List<Text> {
 
 fn Names.add_to_last_field(edit self, letters: Text) {
   field = @initials_by_field.size - 1
-  may_be_lengthened = letters.char_count() >= min_lengthened_letters
-  edit word = @short_words.get_or_insert(letters, ShortWord { may_be_lengthened })
+  edit word = @short_words.get_or_insert(letters, ShortWord {})
   if not word.names.add(@count) { word.is_repeated = true }
   if word.fields.last() != field { word.fields.push(field) }
+  @short_sizes.push_unique(letters.size)
+  if letters.char_count() >= min_lengthened_letters { @lengthenable.add(letters) }
 }
 
 // An initial that folds to several letters, as Æ does, may also be written as the first of them.
@@ -121,22 +126,24 @@ fn initials_of(name: Str) -> Initials {
 // another word of its field before it, as in "jsmith".
 pub fn Names.find_lengthened(self, text: Words) -> List<Span> {
   var spans = List<Span>()
-  for letters, word in @short_words {
-    if not word.may_be_lengthened { continue }
-    spans.append(text.find_matches(letters, found => {
+  for word in @lengthenable {
+    spans.append(text.find_matches(word, found => {
       // Across a space it's an accident, as "had a" is for Ada Hart.
       if found.crosses_space() { return false }
 
       (before, after) = text.letters_around(found)
-      if before.is_empty() { return after == "s" }
-
-      own_count = if letters.starts_with(before) { 1 } else { 0 }
-      after.is_empty()
-        and word.fields.any(field => (@initials_by_field[field].get(before) else 0) > own_count)
+      if before.is_empty() { after == "s" } else { after.is_empty() and @has_initial(word, before) }
     }))
   }
 
   spans
+}
+
+// Whether a field that has the short word also has another word with this initial.
+fn Names.has_initial(self, word: Str, initial: Str) -> Bool {
+  known = @short_words.get(word) else panic("a lengthenable word is a short one")
+  own_count = if word.starts_with(initial) { 1 } else { 0 }
+  known.fields.any(field => (@initials_by_field[field].get(initial) else 0) > own_count)
 }
 
 // Returns where one word of a name runs straight into another, as in "johnsmith".
@@ -154,15 +161,12 @@ pub fn Names.find_joined(self, text: Words) -> List<Span> {
   spans
 }
 
-// The sizes that a short word may have, in bytes.
-const short_sizes: List<Size> = List.filled_by(telling_size - 1, i => i + 1)
-
 // Returns each two words of one name, where the first ends at `joint` and the second starts there.
 fn Names.pairs_meeting_at(self, letters: Str, joint: Size) -> List<Span> {
-  firsts = short_sizes.filter_map(size => @sighting(letters, joint - size, joint))
+  firsts = @short_sizes.filter_map(size => @sighting(letters, joint - size, joint))
   if firsts.is_empty() { return [] }
 
-  seconds = short_sizes.filter_map(size => @sighting(letters, joint, joint + size))
+  seconds = @short_sizes.filter_map(size => @sighting(letters, joint, joint + size))
   var pairs = List<Span>()
   for first in firsts {
     for second in seconds {

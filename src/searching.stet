@@ -153,13 +153,17 @@ fn Secrets.find_values(self, text: Str, search: Search) -> List<Span> {
   }
 
   if not @plain_values.is_empty() { spans.append(readings.plain(text).find(@plain_values)) }
-  if search is :as_kept { return spans }
+  if search is not :as_kept { spans.append(@find_prose_values(words, search)) }
+  spans
+}
 
+fn Secrets.find_prose_values(self, words: Words, search: Search) -> List<Span> {
+  var spans = addresses.find_stretches(words, @address_stretches)
   for sought, scope in @in_prose {
     if words.may_have(sought) and scope.includes(search) { spans.append(words.find(sought)) }
   }
 
-  spans + addresses.find_stretches(words, @address_stretches)
+  spans
 }
 
 // Returns whether each byte of the excerpt is `mentioned`, and would be readable in a kept field.
