@@ -9,6 +9,8 @@ import server/scenarios {
 
 with scenarios
 
+// ## Starting the relay
+
 const policy_json: Str = embed "../policy.example.json"
 const callers = ["shop", "olga", "sortly_1", "sortly_2", "triage_1", "vanco_1"]
 
@@ -26,9 +28,96 @@ fn with_policy(policy_text: Str, scenario: fn()) {
   )
 }
 
+// Signs everyone in, under the example's policy with these treatments for complaints, and with any
+// `more` members at its end.
+fn with_treatments(treatments: Str, more: Str = "", scenario: fn()) {
+  with_policy(policy_with(treatments, more), () => {
+    sign_in_all()
+    scenario()
+  })
+}
+
+fn policy_with(treatments: Str, more: Str) -> Text {
+  example = json.parse(policy_json)
+  purposes = "\{\"complaints\":\{{treatments}\},\"deliveries\":\{\}\}"
+  "\{\"callers\":{example.at("callers").json()},\"purposes\":{purposes}{more}\}"
+}
+
+// Each of these purposes has a name, a long cut and free text.
+const common = `"name":"replace_words","subject":{"coarsen":{"first":30}},"message":"free_text"`
+
+// This one replaces the address only as a whole, and replaces the date of birth.
+const replacing =
+  common + `,"email":"replace","address":"replace","born":"replace","year":{"coarsen":{"first":4}}`
+
+// This one hides parts of the address, but gives the town and the postcode's start.
+const addressing = common
+  + `,"email":"replace","address":"replace_address","order":"keep","town":"keep",`
+  + `"postcode":{"coarsen":{"first":3}}`
+
+// This one hides parts of the address too, and removes the date of birth.
+const removing = common
+  + `,"address":"replace_address","born":"remove","gift":"ignore","product":"keep",`
+  + `"age":{"coarsen":{"band":10}},"postcode":{"coarsen":{"first":3}}`
+
+// This one has a short cut, a second long one and a band.
+const cutting = common
+  + `,"short":{"coarsen":{"first":3}},"title":{"coarsen":{"first":10}},`
+  + `"age":{"coarsen":{"band":10}}`
+
+const detect_all = `,"detect":{"complaints":["phone","card","iban","email"]}`
+
+// ## Customers
+
+type Given = List<(Str, Str)>
+
+const ann: Given = [
+  ("name", "Ann Lee"),
+  ("email", "ann@example.com"),
+  ("age", "34"),
+  ("address", "2 The Mews"),
+  ("postcode", "SW1A 1AA"),
+  ("message", "Ann Lee here. It's broken."),
+]
+
+const johns_address = "12 Acacia Avenue, Leeds LS6 2AB"
+
+const john: Given = [
+  ("name", "John Smith"),
+  ("email", "js85@example.com"),
+  ("address", johns_address),
+  ("born", "1985-04-12"),
+]
+
+const bob_hart: Given = [
+  ("name", "Bob Hart"),
+  ("email", "bob@example.com"),
+  ("address", "9 Elm Road, Leeds"),
+]
+
+const nameless: Given = [("name", ""), ("address", "")]
+
+// Returns a customer's record in JSON, with some fields added or changed.
+fn record(customer: [(Str, Str)], changes: [(Str, Str)] = [], id: Str = "C-1001") -> Text {
+  var fields = Map<Text, Text>()
+  for (field, value) in customer + changes { fields[field] = value }
+  json.object().put("customer", id).put("fields", fields).finish()
+}
+
+// Ann's complaint, as someone else would make it.
+fn complaint_from(name: Str, id: Str) -> Text {
+  record(ann, [("name", name), ("message", "{name} here. It's broken.")], id)
+}
+
+// ## Talking to the relay
+
 // Sends a line on the named connection, and returns what arrives within a second.
 fn send(connection: Str, line: Str) -> Text {
   write_bytes(connection, "{line}\n", 1s).bytes().utf8_lossy().trim_end()
+}
+
+fn receive(connection: Str) -> Text {
+  write_bytes(connection, "", 1s).bytes().utf8_lossy().trim_end()
 }
 
 fn hello(token: Str) -> Text { "\{\"type\":\"hello\",\"token\":\"{token}\"}" }
@@ -38,6 +127,26 @@ fn sign_in(connection: Str) {
   expect send(connection, hello(token_of(connection.cut('/').0))) == `{"type":"welcome"}`
 }
 
+fn sign_in_all() {
+  for caller in callers { sign_in(caller) }
+}
+
+const list_ann = `{"type":"list","customer":"C-1001"}`
+const next = `{"type":"next"}`
+const accepted = `{"type":"accepted"}`
+
+fn ask(firm: Str, records: Str = record(ann)) -> Text {
+  purpose = if firm == "vanco" { "deliveries" } else { "complaints" }
+  "\{\"type\":\"ask\",\"firm\":\"{firm}\",\"purpose\":\"{purpose}\",\"records\":[{records}]}"
+}
+
+// A worker's answer, which is also the line that the client gets.
+fn answer_with_fields(job: Str, fields: [(Text, Text)]) -> Text {
+  json.object().put("type", "answer").put("job", job).put("fields", Map.of_pairs(fields)).finish()
+}
+
+fn answer(job: Str, text: Text) -> Text { answer_with_fields(job, [("reply", text)]) }
+
 fn refusal(code: Str) -> Text { "\{\"type\":\"error\",\"code\":\"{code}\"}" }
 
 fn expect_bad_message(connection: Str, line: Str) {
@@ -45,50 +154,67 @@ fn expect_bad_message(connection: Str, line: Str) {
   expect reply.bytes().starts_with(`{"type":"error","code":"bad_message"`) and reply.is_closed()
 }
 
-const list_ann = `{"type":"list","customer":"C-1001"}`
-
-const next = `{"type":"next"}`
-const accepted = `{"type":"accepted"}`
-
-const ann = `{"customer":"C-1001","fields":{"name":"Ann Lee","email":"ann@example.com","age":"34",`
-  + `"address":"2 The Mews","postcode":"SW1A 1AA","message":"Ann Lee here. It's broken."}}`
-
-fn receive(connection: Str) -> Text {
-  write_bytes(connection, "", 1s).bytes().utf8_lossy().trim_end()
-}
-
-fn ask(firm: Str, records: Str = ann) -> Text {
-  purpose = if firm == "vanco" { "deliveries" } else { "complaints" }
-  "\{\"type\":\"ask\",\"firm\":\"{firm}\",\"purpose\":\"{purpose}\",\"records\":[{records}]}"
-}
-
-// A worker's answer, which is also the line that the client gets.
-fn answer(job: Str, text: Str) -> Text {
-  json.object()
-    .put("type", "answer")
-    .put("job", job)
-    .object("fields", json.object().put("reply", text))
-    .finish()
-}
+// ## Reading a job
 
 // What a worker was sent. `tag` is its first record's.
 data Taken { line: Text, id: Text, tag: Text }
 
 fn parse_job(line: Str) -> Taken {
-  job = json.parse(line)
-  customer = job.at("records").item(0).at("customer").text()
-  tag = customer.trim_prefix("[customer:").trim_suffix("]")
-  Taken { line, id: job.at("job").text(), tag }
+  job = Taken { line, id: json.parse(line).at("job").text(), tag: "" }
+  Taken { ..job, tag: job.tag_of(0) }
 }
 
 // Has a client ask the worker's firm, and the worker take the job. Both have to be signed in.
-fn relay(client: Str, worker: Str, records: Str = ann) -> Taken {
+fn relay(client: Str, worker: Str, records: Str = record(ann)) -> Taken {
   expect send(client, ask(worker.cut('_').0, records)) == ""
   parse_job(send(worker, next))
 }
 
-fn sign_in_all() {
-  for caller in callers { sign_in(caller) }
+// Relays one record from the shop to sortly's first worker.
+fn job_about(customer: [(Str, Str)], changes: [(Str, Str)] = [], id: Str = "C-1001") -> Taken {
+  relay("shop", "sortly_1", record(customer, changes, id))
+}
+
+fn Taken.tag_of(self, at: Size) -> Text {
+  customer = json.parse(@line).at("records").item(at).at("customer").text()
+  customer.trim_prefix("[customer:").trim_suffix("]")
+}
+
+fn Taken.field(self, name: Str, at: Size = 0) -> Text {
+  json.parse(@line).at("records").item(at).at("fields").at(name).text()
+}
+
+// Returns a field with ‹label› for each of its customer's numbered stand-ins, and [label:TAG] for
+// each of the others.
+fn Taken.labelled(self, name: Str, at: Size = 0) -> Text {
+  var text = "", rest = @field(name, at)
+  while rest.cut_text(":{@tag_of(at)}]") is (before, some(after)) {
+    (shown, some(inside)) = before.cut_last('[') else panic("a stand-in has a bracket")
+    (label, number) = inside.cut('-')
+    text.add(if number is none { "{shown}[{label}:TAG]" } else { "{shown}‹{label}›" })
+    rest = copy after
+  }
+
+  text + rest
+}
+
+// Returns what the worker got between two spaces in the message, without a comma or a full stop.
+fn Taken.word(self, index: Size) -> Text {
+  @field("message").split(' ').list()[index].trim_chars(ascii_set(",."))
+}
+
+// Has sortly's worker quote a field in its answer, and checks what the client gets for it.
+fn Taken.expect_restored(self, name: Str, original: Str) {
+  expect send("sortly_1", answer(@id, @field(name))) == accepted
+  expect receive("shop") == answer(@id, original)
+}
+
+// Checks what a worker reads of one more field, and that it's restored as it was written. The name
+// and the address are blank, unless `own` has them.
+fn expect_shown(own: Given, field: Str, text: Str, expected: Str) {
+  job = job_about(nameless, own + [(field, text)])
+  expect job.labelled(field) == expected
+  job.expect_restored(field, text)
 }
 
 // ## Relaying
@@ -119,8 +245,6 @@ test "a worker sees stand-ins, the client gets them restored, and an officer see
   })
 }
 
-fn customer(id: Str, name: Str) -> Text { ann.replace("C-1001", id).replace("Ann Lee", name) }
-
 test "each firm has its own stand-in for a customer, which outlasts a power failure" {
   with_server(() => {
     workers = ["sortly_1", "triage_1", "vanco_1", "sortly_2"]
@@ -145,7 +269,8 @@ test "one firm's stand-in doesn't reach another by being pasted into a request" 
   with_server(() => {
     for caller in ["shop/1", "shop/2", "sortly_1", "triage_1"] { sign_in(caller) }
     first = relay("shop/1", "sortly_1")
-    second = relay("shop/2", "triage_1", ann.replace("broken", "as [name:{first.tag}] said"))
+    message = "Ann Lee here. It's as [name:{first.tag}] said."
+    second = relay("shop/2", "triage_1", record(ann, [("message", message)]))
     expect not second.line.contains(first.tag)
   })
 }
@@ -157,28 +282,21 @@ test "a stand-in from an earlier request, or from one that's still open, isn't r
     expect send("sortly_1", answer(earlier.id, "ok")) == accepted
     expect receive("shop/1") == answer(earlier.id, "ok")
 
-    open = relay("shop/2", "sortly_2", customer("C-1002", "Bo Chan"))
-    own = relay("shop/1", "sortly_1", customer("C-1003", "Cy Diaz"))
+    open = relay("shop/2", "sortly_2", complaint_from("Bo Chan", "C-1002"))
+    own = relay("shop/1", "sortly_1", complaint_from("Cy Diaz", "C-1003"))
     others = "[name:{earlier.tag}] [name:{open.tag}] [address:{own.tag}]"
     expect send("sortly_1", answer(own.id, "{others} [name:{own.tag}]")) == accepted
     expect receive("shop/1") == answer(own.id, "{others} Cy Diaz")
   })
 }
 
-// Ann's record, with a message and one more field, which the purpose doesn't list.
-fn ann_with(message: Str, field: Str, value: Str) -> Text {
-  ann.replace("Ann Lee here. It's broken.", "{message}\",\"{field}\":\"{value}")
-}
-
-// Returns a field of the first record that a worker was sent.
-fn Taken.field(self, name: Str) -> Text {
-  json.parse(@line).at("records").item(0).at("fields").at(name).text()
-}
-
 test "a numbered stand-in from the same customer's other request isn't restored" {
   with_server(() => {
     for caller in ["shop/1", "sortly_1"] { sign_in(caller) }
-    first = relay("shop/1", "sortly_1", ann_with("Ring 07700 900123", "phone", "07700 900123"))
+    first = relay("shop/1", "sortly_1", record(ann, [
+      ("message", "Ring 07700 900123"),
+      ("phone", "07700 900123"),
+    ]))
     quoted = first.field("message")
     if each(true, false) {
       expect send("sortly_1", answer(first.id, quoted)) == accepted
@@ -191,7 +309,10 @@ test "a numbered stand-in from the same customer's other request isn't restored"
     }
 
     for caller in ["shop/2", "sortly_2"] { sign_in(caller) }
-    second = relay("shop/2", "sortly_2", ann_with("I'm at LS6 2AB", "moved_to", "LS6 2AB"))
+    second = relay("shop/2", "sortly_2", record(ann, [
+      ("message", "I'm at LS6 2AB"),
+      ("moved_to", "LS6 2AB"),
+    ]))
     expect second.tag == first.tag
     expect send("sortly_2", answer(second.id, "{quoted}. {second.field("message")}")) == accepted
     expect receive("shop/2") == answer(second.id, "{quoted}. I'm at LS6 2AB")
@@ -202,7 +323,7 @@ test "a field's stand-in is restored to its value in the request being answered"
   with_server(() => {
     for caller in ["shop/1", "shop/2", "sortly_1", "sortly_2"] { sign_in(caller) }
     name = relay("shop/1", "sortly_1").field("name")
-    renamed = relay("shop/2", "sortly_2", customer("C-1001", "Ann Chan"))
+    renamed = relay("shop/2", "sortly_2", complaint_from("Ann Chan", "C-1001"))
     expect send("sortly_2", answer(renamed.id, name)) == accepted
     expect receive("shop/2") == answer(renamed.id, "Ann Chan")
   })
@@ -211,12 +332,18 @@ test "a field's stand-in is restored to its value in the request being answered"
 test "no part of a numbered stand-in links two firms, even if it's pasted into a request" {
   with_server(() => {
     for caller in ["shop/1", "shop/2", "sortly_1", "triage_1"] { sign_in(caller) }
-    first = relay("shop/1", "sortly_1", ann_with("07700 900123", "phone", "07700 900123"))
+    first = relay("shop/1", "sortly_1", record(ann, [
+      ("message", "07700 900123"),
+      ("phone", "07700 900123"),
+    ]))
     pasted = first.field("message")
     request_tag = pasted.trim_prefix("[phone-3-").trim_suffix(":{first.tag}]")
     expect request_tag.size == 16
 
-    second = relay("shop/2", "triage_1", ann_with("{pasted} 07700 900123", "phone", "07700 900123"))
+    second = relay("shop/2", "triage_1", record(ann, [
+      ("message", "{pasted} 07700 900123"),
+      ("phone", "07700 900123"),
+    ]))
     expect not second.line.contains(request_tag) and not second.line.contains(first.tag)
   })
 }
@@ -224,8 +351,8 @@ test "no part of a numbered stand-in links two firms, even if it's pasted into a
 test "a request can be about several customers, and each one's list has only their own record" {
   with_server(() => {
     sign_in_all()
-    job = relay("shop", "vanco_1", "{ann},{customer("C-1002", "Bo Chan")}")
-    bo = json.parse(job.line).at("records").item(1).at("fields").at("name").text()
+    job = relay("shop", "vanco_1", "{record(ann)},{complaint_from("Bo Chan", "C-1002")}")
+    bo = job.field("name", 1)
     expect send("vanco_1", answer(job.id, "{bo}, then [address:{job.tag}]")) == accepted
     expect receive("shop") == answer(job.id, "Bo Chan, then 2 The Mews")
 
@@ -269,11 +396,13 @@ test "no detail is logged or saved, apart from the id and what a worker saw" {
 // Returns all that a worker hears in one job about Ann, without the random id and request's tag.
 // Its answer repeats her email address, which is too much to restore if that's a long one.
 fn heard_about(name: Str, email: Str, address: Str) -> List<Text> {
-  records = ann_with("{name} here, at {address}", "phone", address.upper_ascii())
-    .replace("Ann Lee", name)
-    .replace("ann@example.com", email)
-    .replace("2 The Mews", address)
-  job = relay("shop", "sortly_1", records)
+  job = job_about(ann, [
+    ("name", name),
+    ("email", email),
+    ("address", address),
+    ("message", "{name} here, at {address}"),
+    ("phone", address.upper_ascii()),
+  ])
   request_tag = job.field("message").trim_suffix(":{job.tag}]").last_bytes(16)
   verdict = send("sortly_1", answer(job.id, job.field("email").repeat(1_000)))
   again = send("sortly_1", answer(job.id, ""))
@@ -297,7 +426,8 @@ test "a request that's refused says why, and reaches no worker" {
     expect send("shop", ask("nobody")) == refusal("no_such_service")
     expect send("shop", ask("vanco").replace("deliveries", "complaints"))
       == refusal("no_such_service")
-    expect send("shop", ask("sortly", "{ann},{ann}")) == refusal("repeated_customer")
+    expect send("shop", ask("sortly", "{record(ann)},{record(ann)}"))
+      == refusal("repeated_customer")
     expect send("shop", ask("sortly").replace(`"name"`, `"Name"`))
       == `{"type":"error","code":"missing_field","detail":"name"}`
     expect send("shop", ask("sortly").replace("34", "old"))
@@ -312,135 +442,81 @@ test "a request that's refused says why, and reaches no worker" {
 
 // ## John Smith's complaints
 
-const smith_purpose = `"name":"replace_words","email":"replace","address":"replace",`
-  + `"born":"replace","subject":{"coarsen":{"first":30}},"year":{"coarsen":{"first":4}},`
-  + `"message":"free_text"`
-
-// Signs everyone in, under the example's policy with these treatments for complaints.
-fn with_treatments(treatments: Str, scenario: fn()) { with_rules(treatments, "", scenario) }
-
-// The same, with some more members at the end of the policy.
-fn with_rules(treatments: Str, more: Str, scenario: fn()) {
-  with_policy(policy_with(treatments, more), () => {
-    sign_in_all()
-    scenario()
-  })
-}
-
-fn policy_with(treatments: Str, more: Str) -> Text {
-  example = json.parse(policy_json)
-  purposes = "\{\"complaints\":\{{treatments}\},\"deliveries\":\{\}\}"
-  "\{\"callers\":{example.at("callers").json()},\"purposes\":{purposes}{more}\}"
-}
-
-const smith_address = "12 Acacia Avenue, Leeds LS6 2AB"
-
-// John Smith's record, with some fields added or changed.
-fn smith(changes: [(Str, Str)]) -> Text {
-  var fields: Map<Text, Text> = Map.of_pairs([
-    ("name", "John Smith"),
-    ("email", "js85@example.com"),
-    ("address", smith_address),
-    ("born", "1985-04-12"),
-  ])
-  for (field, value) in changes { fields[field] = value }
-  "\{\"customer\":\"C-1001\",\"fields\":{json.encode(fields)}\}"
-}
-
-// Returns a field of the first record, with • for each of its customer's stand-ins.
-fn Taken.dotted(self, name: Str) -> Text {
-  var text = "", rest = @field(name)
-  while rest.cut_text(":{@tag}]") is (before, some(after)) {
-    text.add("{before.cut_last('[').0}•")
-    rest = copy after
-  }
-
-  text + rest
-}
-
-// Has sortly's worker quote a field in its answer, and checks what the client gets for it.
-fn Taken.expect_restored(self, name: Str, original: Str) {
-  expect send("sortly_1", answer(@id, @field(name))) == accepted
-  expect receive("shop") == answer(@id, original)
-}
-
 test "a long cut of a replaced value gives a stand-in, and a date of birth still gives its year" {
-  with_treatments(smith_purpose, () => {
-    job = relay("shop", "sortly_1", smith([("subject", smith_address), ("year", "1985-04-12")]))
-    expect job.dotted("subject") == "•" and job.dotted("year") == "1985"
+  with_treatments(replacing, () => {
+    job = job_about(john, [("subject", johns_address), ("year", "1985-04-12")])
+    expect job.labelled("subject") == "‹hidden›" and job.labelled("year") == "1985"
     job.expect_restored("subject", "12 Acacia Avenue, Leeds LS6 2A")
   })
 }
 
 test "a date of birth doesn't give five characters" {
-  with_treatments(smith_purpose.replace(`"first":4`, `"first":5`), () => {
-    expect relay("shop", "sortly_1", smith([("year", "1985-04-12")])).dotted("year") == "•"
+  with_treatments(replacing.replace(`"first":4`, `"first":5`), () => {
+    expect job_about(john, [("year", "1985-04-12")]).labelled("year") == "‹hidden›"
   })
 }
 
-// Checks what a worker reads of a message, and that it's restored as it was written.
-fn expect_message(name: Str, message: Str, expected: Str) {
-  job = relay("shop", "sortly_1", smith([("name", name), ("message", message)]))
-  expect job.dotted("message") == expected
-  job.expect_restored("message", message)
-}
-
 test "a value in a link is hidden, and is restored as it was written" {
-  with_treatments(smith_purpose, () => {
-    expect_message(
-      "John Smith",
+  with_treatments(replacing, () => {
+    expect_shown(
+      john,
+      "message",
       "See /stop?to=js85%40example.com&x=1 for 50% off, 100%zz",
-      "See /stop?to=•&x=1 for 50% off, 100%zz",
+      "See /stop?to=‹hidden›&x=1 for 50% off, 100%zz",
     )
-    expect_message("Zoë Hart", "/find?q=Zo%c3%AB%20Hart&p=%FF", "/find?q=•&p=%FF")
+    expect_shown(
+      john + [("name", "Zoë Hart")],
+      "message",
+      "/find?q=Zo%c3%AB%20Hart&p=%FF",
+      "/find?q=‹hidden›&p=%FF",
+    )
   })
 }
 
 test "a word of a name is hidden with an s after it or an initial before it" {
-  with_treatments(smith_purpose, () => {
-    expect_message(
-      "John Smith",
+  with_treatments(replacing, () => {
+    expect_shown(
+      john,
+      "message",
       "The Smiths, login jsmith, a blacksmith",
-      "The •, login •, a blacksmith",
+      "The ‹hidden›, login ‹hidden›, a blacksmith",
     )
-    expect_message("Tim Cole", "Not on time, says tcole", "Not on time, says •")
+    expect_shown(
+      john + [("name", "Tim Cole")],
+      "message",
+      "Not on time, says tcole",
+      "Not on time, says ‹hidden›",
+    )
   })
 }
 
 test "one firm's stand-in doesn't reach another in wrapped mail" {
-  with_treatments(smith_purpose, () => {
+  with_treatments(replacing, () => {
     sign_in("shop/2")
-    tag = relay("shop", "sortly_1", smith([])).tag
+    tag = job_about(john).tag
     message = "You wrote [customer:{tag[..8]}{each("\n", "=\r\n", "\n> ")}{tag[8..]}] to me"
-    second = relay("shop/2", "triage_1", smith([("message", message)]))
+    second = relay("shop/2", "triage_1", record(john, [("message", message)]))
     expect not second.field("message").contains(tag[..8])
     expect not second.field("message").contains(tag[8..])
   })
 }
 
-// An answer with these names and values, which is also the line that the client gets.
-fn answer_with(job: Str, fields: [(Text, Text)]) -> Text {
-  json.object().put("type", "answer").put("job", job).put("fields", Map.of_pairs(fields)).finish()
-}
-
-// Asks about two customers who are both John Smith, and returns the job and the second one's tag.
-fn relay_two_smiths() -> (Taken, Text) {
-  job = relay("shop", "sortly_1", "{smith([])},{smith([]).replace("C-1001", "C-1002")}")
-  second = json.parse(job.line).at("records").item(1).at("customer").text()
-  (job, second.trim_prefix("[customer:").trim_suffix("]"))
+// Asks about two customers who are both John Smith.
+fn relay_two_johns() -> Taken {
+  relay("shop", "sortly_1", "{record(john)},{record(john, id: "C-1002")}")
 }
 
 test "an answer's field names are restored, if their stand-ins are the request's own" {
-  with_treatments(smith_purpose, () => {
+  with_treatments(replacing, () => {
     for caller in ["shop/2", "sortly_2/2"] { sign_in(caller) }
-    other = relay("shop/2", "sortly_2/2", smith([]).replace("C-1001", "C-1003"))
-    (job, second_tag) = relay_two_smiths()
-    expect send("sortly_1", answer_with(job.id, [
+    other = relay("shop/2", "sortly_2/2", record(john, id: "C-1003"))
+    job = relay_two_johns()
+    expect send("sortly_1", answer_with_fields(job.id, [
       ("[customer:{job.tag}]", "stop 2"),
-      ("[customer:{second_tag}]", "stop 1"),
+      ("[customer:{job.tag_of(1)}]", "stop 1"),
       ("[customer:{other.tag}]", "stop 3"),
     ])) == accepted
-    expect receive("shop") == answer_with(job.id, [
+    expect receive("shop") == answer_with_fields(job.id, [
       ("C-1001", "stop 2"),
       ("C-1002", "stop 1"),
       ("[customer:{other.tag}]", "stop 3"),
@@ -449,88 +525,51 @@ test "an answer's field names are restored, if their stand-ins are the request's
 }
 
 test "two field names that come out the same are an error for the client, and not for the worker" {
-  with_treatments(smith_purpose, () => {
-    (job, second_tag) = relay_two_smiths()
-    fields: List<(Text, Text)> = [("[name:{job.tag}]", "stop 2"), ("[name:{second_tag}]", "stop 1")]
-    expect send("sortly_1", answer_with(job.id, fields)) == accepted
+  with_treatments(replacing, () => {
+    job = relay_two_johns()
+    fields: List<(Text, Text)> = [
+      ("[name:{job.tag}]", "stop 2"),
+      ("[name:{job.tag_of(1)}]", "stop 1"),
+    ]
+    expect send("sortly_1", answer_with_fields(job.id, fields)) == accepted
     expect receive("shop") == refusal("repeated_field")
 
-    relay("shop", "sortly_1", smith([])).expect_restored("name", "John Smith")
+    job_about(john).expect_restored("name", "John Smith")
   })
 }
 
 const no_box = "It was not delivered and there was no box"
-
-fn relay_no_box() -> Taken {
-  relay("shop", "sortly_1", smith([("gift", "no"), ("status", "delivered"), ("message", no_box)]))
-}
+const harmless: Given = [("gift", "no"), ("status", "delivered"), ("message", no_box)]
 
 test "an ignored field isn't sent or looked for, and needn't be there" {
-  with_treatments(smith_purpose + `,"gift":"ignore","status":"ignore"`, () => {
-    job = relay_no_box()
+  with_treatments(replacing + `,"gift":"ignore","status":"ignore"`, () => {
+    job = job_about(john, harmless)
     expect job.field("message") == no_box
     expect not job.line.contains("gift") and not job.line.contains("status")
     job.expect_restored("message", no_box)
 
     email = "js85@example.com"
-    second = relay("shop", "sortly_1", smith([("status", email), ("message", "I'm {email}")]))
-    expect second.dotted("message") == "I'm •"
+    second = job_about(john, [("status", email), ("message", "I'm {email}")])
+    expect second.labelled("message") == "I'm [email:TAG]"
   })
 }
 
 test "a removed or unlisted field is looked for, however harmless it is" {
-  with_treatments(smith_purpose + each("", `,"gift":"remove","status":"remove"`), () => {
-    expect relay_no_box().dotted("message") == "It was not • and there was • box"
+  with_treatments(replacing + each("", `,"gift":"remove","status":"remove"`), () => {
+    expect job_about(john, harmless).labelled("message")
+      == "It was not ‹hidden› and there was ‹hidden› box"
   })
 }
 
 // ## Details that Ann Lee writes in her own way
 
-const lee_purpose = `"name":"replace_words","email":"replace","address":"replace_address",`
-  + `"order":"keep","town":"keep","subject":{"coarsen":{"first":30}},`
-  + `"postcode":{"coarsen":{"first":3}},"message":"free_text"`
-
-const detect_all = `,"detect":{"complaints":["phone","card","iban","email"]}`
-
-// Ann Lee's record, with some fields added or changed.
-fn lee(changes: [(Str, Str)]) -> Text {
-  own: List<(Str, Str)> = [
-    ("name", "Ann Lee"),
-    ("email", "ann@example.com"),
-    ("address", "12 Acacia Avenue, Milton Keynes MK9 2AB"),
-  ]
-  var fields = Map<Text, Text>()
-  for (field, value) in own + changes { fields[field] = value }
-  "\{\"customer\":\"C-1001\",\"fields\":{json.encode(fields)}\}"
-}
-
-fn relay_message(message: Str) -> Taken { relay("shop", "sortly_1", lee([("message", message)])) }
-
-// Returns a field of the first record, with ‹label› for each of its customer's numbered stand-ins.
-fn Taken.labelled(self, name: Str) -> Text {
-  var text = "", rest = @field(name)
-  while rest.cut_text(":{@tag}]") is (before, some(after)) {
-    (shown, some(inside)) = before.cut_last('[') else panic("a stand-in has a bracket")
-    (label, number) = inside.cut('-')
-    text.add(if number is none { "{shown}[{label}:TAG]" } else { "{shown}‹{label}›" })
-    rest = copy after
-  }
-
-  text + rest
-}
-
-// Returns what the worker got between two spaces in the message, without a comma or a full stop.
-fn Taken.word(self, index: Size) -> Text {
-  @field("message").split(' ').list()[index].trim_chars(ascii_set(",."))
-}
-
 const ring_me = "Ring +44 (0)7700 900123 or (0113) 496 0000. Card 4111-1111-1111-1111, "
   + "IBAN gb82 west 1234 5698 7654 32."
 
 test "details are hidden by their shape, restored as written, and listed as they were sent" {
-  with_rules(lee_purpose, detect_all, () => {
+  with_treatments(addressing, detect_all, () => {
     since = checkpoint()
-    job = relay_message(ring_me)
+    job = job_about(ann, [("message", ring_me)])
     expect job.labelled("message") == "Ring ‹phone› or ‹phone›. Card ‹card›, IBAN ‹iban›."
     expect job.word(1) != job.word(3)
     job.expect_restored("message", ring_me)
@@ -544,17 +583,17 @@ test "details are hidden by their shape, restored as written, and listed as they
 }
 
 test "what doesn't fit a kind is left" {
-  with_rules(lee_purpose, detect_all, () => {
+  with_treatments(addressing, detect_all, () => {
     message = "Order 551234 of 09/01/2027, 2@4.99, card 4111 1111 1111 1112, parcel JD012345678GB"
-    expect relay_message(message).field("message") == message
+    expect job_about(ann, [("message", message)]).field("message") == message
   })
 }
 
 test "the customer's own email address keeps its stand-in, and any other is labelled as one" {
-  with_rules(lee_purpose, detect_all, () => {
+  with_treatments(addressing, detect_all, () => {
     message =
       "Mail ann@example.com, not lee.family@work.example. See /stop?to=bob%40work.example&x=1"
-    job = relay_message(message)
+    job = job_about(ann, [("message", message)])
     expect job.labelled("message") == "Mail [email:TAG], not ‹email›. See /stop?to=‹email›&x=1"
     expect send("sortly_1", answer(job.id, job.word(5)[9..].trim_suffix("&x=1"))) == accepted
     expect receive("shop") == answer(job.id, "bob%40work.example")
@@ -562,10 +601,10 @@ test "the customer's own email address keeps its stand-in, and any other is labe
 }
 
 test "a detail that recurs has one stand-in, and details that overlap have no kind" {
-  with_rules(lee_purpose, detect_all, () => {
+  with_treatments(addressing, detect_all, () => {
     message = "Paid by 4111 1111 1111 1111 2027, yes 4111 1111 1111 1111. "
       + "Try 07700 900123 0113 496 0000"
-    job = relay_message(message)
+    job = job_about(ann, [("message", message)])
     expect job.labelled("message") == "Paid by ‹card› 2027, yes ‹card›. Try ‹hidden›"
     expect job.word(2) == job.word(5)
     job.expect_restored("message", message)
@@ -573,32 +612,32 @@ test "a detail that recurs has one stand-in, and details that overlap have no ki
 }
 
 test "a detail that a cut goes through is hidden, and one in a kept field isn't" {
-  with_rules(lee_purpose, detect_all, () => {
-    job = relay("shop", "sortly_1", lee([
+  with_treatments(addressing, detect_all, () => {
+    job = job_about(ann, [
       ("subject", "Call me back on my mobile 07700 900123"),
       ("order", "0123456789"),
       ("message", "About 0123456789"),
-    ]))
+    ])
     expect job.labelled("subject") == "Call me back on my mobile ‹phone›"
     expect job.field("order") == "0123456789" and job.labelled("message") == "About ‹phone›"
     job.expect_restored("subject", "Call me back on my mobile 0770")
   })
 }
 
-const bob = `{"customer":"C-1002","fields":{"name":"Bob Hart","email":"bob@example.com",`
-  + `"address":"9 Elm Road, Leeds","message":"Try 12 Acacia Ave"}}`
-
 test "two words of an address are hidden in every record, but not in a kept field or a short cut" {
-  with_rules(lee_purpose, each(detect_all, ""), () => {
+  with_treatments(addressing, each(detect_all, ""), () => {
     message = "Left at 12 ACACIA AVENUE in the rain. The avenue has 12 houses."
-    own = lee([("town", "Milton Keynes"), ("postcode", "MK9 2AB"), ("message", message)])
+    own = record(ann, [
+      ("address", "12 Acacia Avenue, Milton Keynes MK9 2AB"),
+      ("town", "Milton Keynes"),
+      ("postcode", "MK9 2AB"),
+      ("message", message),
+    ])
+    bob = record(bob_hart, [("message", "Try 12 Acacia Ave")], "C-1002")
     job = relay("shop", "sortly_1", "{own},{bob}")
     expect job.field("town") == "Milton Keynes" and job.field("postcode") == "MK9"
-    expect job.dotted("message") == "Left at • in the rain. The avenue has 12 houses."
-
-    second = json.parse(job.line).at("records").item(1).json()
-    bobs = parse_job("\{\"job\":\"{job.id}\",\"records\":[{second}]\}")
-    expect bobs.tag != job.tag and bobs.labelled("message") == "Try ‹hidden› Ave"
+    expect job.labelled("message") == "Left at ‹hidden› in the rain. The avenue has 12 houses."
+    expect job.tag_of(1) != job.tag and job.labelled("message", 1) == "Try ‹hidden› Ave"
     job.expect_restored("message", message)
 
     expect send("shop", ask("sortly", bob.replace(`"address"`, `"street"`)))
@@ -607,10 +646,10 @@ test "two words of an address are hidden in every record, but not in a kept fiel
 }
 
 test "a detail is restored in its own request only" {
-  with_rules(lee_purpose, detect_all, () => {
-    first = relay_message(ring_me)
+  with_treatments(addressing, detect_all, () => {
+    first = job_about(ann, [("message", ring_me)])
     first.expect_restored("message", ring_me)
-    second = relay_message(ring_me)
+    second = job_about(ann, [("message", ring_me)])
     (earlier, own) = (first.word(5), second.word(5))
     expect send("sortly_1", answer(second.id, "{earlier} {own}")) == accepted
     expect receive("shop") == answer(second.id, "{earlier} 4111-1111-1111-1111")
@@ -618,15 +657,17 @@ test "a detail is restored in its own request only" {
 }
 
 test "a purpose loses just the kinds that it lists" {
-  with_rules(lee_purpose, `,"detect":{"complaints":["card"],"deliveries":["phone"]}`, () => {
-    expect relay_message(ring_me).labelled("message")
+  with_treatments(addressing, `,"detect":{"complaints":["card"],"deliveries":["phone"]}`, () => {
+    expect job_about(ann, [("message", ring_me)]).labelled("message")
       == ring_me.replace("4111-1111-1111-1111", "‹card›")
   })
 }
 
 test "a purpose that lists no kind loses nothing by its shape" {
   more = each("", `,"detect":{"complaints":[]}`, `,"detect":{"deliveries":["phone"]}`)
-  with_rules(lee_purpose, more, () => { expect relay_message(ring_me).field("message") == ring_me })
+  with_treatments(addressing, more, () => {
+    expect job_about(ann, [("message", ring_me)]).field("message") == ring_me
+  })
 }
 
 test "the relay doesn't start with an unknown kind or purpose to detect, and says why" {
@@ -641,7 +682,7 @@ test "the relay doesn't start with an unknown kind or purpose to detect, and say
 fn expect_no_start(more: Str, reason: Str) {
   with_server(() => {
     send_sigterm()
-    write_file("policy.json", policy_with(lee_purpose, more))
+    write_file("policy.json", policy_with(addressing, more))
     since = checkpoint()
     start([])
     expect since.exit_codes() == [2] and since.was_logged(reason)
@@ -658,9 +699,9 @@ fn listing(phrases: Str) -> Text { detect_all + `,"readable":{"complaints":[` + 
 const rang_you = "I rang 0345 600 1234 and wrote to HELP@Shop.Example. Ring me on 07700 900123."
 
 test "the shop's phrases are read as they were written, restored, and listed as they were sent" {
-  with_policy(each(copy policy_json, policy_with(lee_purpose, listing(desks))), () => {
+  with_policy(each(copy policy_json, policy_with(addressing, listing(desks))), () => {
     sign_in_all()
-    job = relay_message(rang_you)
+    job = job_about(ann, [("message", rang_you)])
     expect job.labelled("message")
       == "I rang 0345 600 1234 and wrote to HELP@Shop.Example. Ring me on ‹phone›."
     job.expect_restored("message", rang_you)
@@ -675,15 +716,15 @@ test "another spelling of a phrase is hidden, unless it's listed too" {
     ("", "Try ‹phone›, ‹phone› or ‹email›"),
     (`,"03456001234"`, "Try 03456001234, ‹phone› or ‹email›"),
   )
-  with_rules(lee_purpose, listing(desks + more), () => {
-    job = relay_message("Try 03456001234, 0345-600-1234 or help%40shop.example")
+  with_treatments(addressing, listing(desks + more), () => {
+    job = job_about(ann, [("message", "Try 03456001234, 0345-600-1234 or help%40shop.example")])
     expect job.labelled("message") == shown
   })
 }
 
 test "a phrase that a letter or a digit touches isn't a mention" {
-  with_rules(lee_purpose, listing(desks), () => {
-    job = relay_message("Not selfhelp@shop.example, nor 0345 600 12345")
+  with_treatments(addressing, listing(desks), () => {
+    job = job_about(ann, [("message", "Not selfhelp@shop.example, nor 0345 600 12345")])
     expect job.labelled("message") == "Not ‹email›, nor ‹phone›"
   })
 }
@@ -693,8 +734,8 @@ test "a cut shows the start of a mention that it goes through, and doesn't make 
     ("I have twice now rung 0345 600 1234", "I have twice now rung 0345 600"),
     ("I rang you twice 0345 600 12345", "I rang you twice ‹phone›"),
   )
-  with_rules(lee_purpose, listing(desks), () => {
-    expect relay("shop", "sortly_1", lee([("subject", subject)])).labelled("subject") == shown
+  with_treatments(addressing, listing(desks), () => {
+    expect job_about(ann, [("subject", subject)]).labelled("subject") == shown
   })
 }
 
@@ -704,18 +745,18 @@ test "a purpose with no phrases gains nothing from another's" {
     .replace(`"email"]`, `"email"],"deliveries":["phone","card","iban","email"]`)
     .replace(`.example"]`, `.example"]` + own)
   twins =
-    policy_with(lee_purpose, more).replace(`"deliveries":{}`, "\"deliveries\":\{{lee_purpose}\}")
+    policy_with(addressing, more).replace(`"deliveries":{}`, "\"deliveries\":\{{addressing}\}")
   with_policy(twins, () => {
     sign_in_all()
-    expect relay("shop", "vanco_1", lee([("message", rang_you)])).labelled("message")
+    expect relay("shop", "vanco_1", record(ann, [("message", rang_you)])).labelled("message")
       == "I rang ‹phone› and wrote to ‹email›. Ring me on ‹phone›."
   })
 }
 
 test "a customer's replaced value doesn't reach a worker by being one of the shop's phrases" {
-  with_rules(lee_purpose, listing(desks + `,"Ann Lee tote"`), () => {
+  with_treatments(addressing, listing(desks + `,"Ann Lee tote"`), () => {
     (field, text) = (each("message", "subject", "order"), "Ann Lee tote/help@shop.example")
-    job = relay("shop", "sortly_1", lee([("email", "help@shop.example"), (field, text)]))
+    job = job_about(ann, [("email", "help@shop.example"), (field, text)])
     expect job.labelled(field) == "[name:TAG] tote/[email:TAG]"
     job.expect_restored(field, text)
   })
@@ -732,98 +773,92 @@ test "the relay doesn't start with a phrase that's only signs, or for an unknown
 
 // ## Names, addresses and removed values that are written in other ways
 
-const shop_purpose = `"name":"replace_words","address":"replace_address","born":"remove",`
-  + `"gift":"ignore","age":{"coarsen":{"band":10}},"postcode":{"coarsen":{"first":3}},`
-  + `"subject":{"coarsen":{"first":30}},"product":"keep","message":"free_text"`
-
-// A record whose name and address are blank, unless `given` has them.
-fn shopper(given: [(Str, Str)], id: Str = "C-1001") -> Text {
-  var fields: Map<Text, Text> = Map.of_pairs([("name", ""), ("address", "")])
-  for (field, value) in given { fields[field] = value }
-  "\{\"customer\":\"{id}\",\"fields\":{json.encode(fields)}\}"
-}
-
-// Checks what a worker reads of one more field, and that it's restored as it was written.
-fn expect_shown(own: List<(Str, Str)>, field: Str, text: Str, expected: Str) {
-  job = relay("shop", "sortly_1", shopper(own + [(field, text)]))
-  expect job.dotted(field) == expected
-  job.expect_restored(field, text)
-}
-
 test "two words of a name are hidden where they're joined" {
-  with_treatments(shop_purpose, () => {
-    john: List<(Str, Str)> = [("name", "Mr John Paul Smith")]
+  with_treatments(removing, () => {
+    paul: Given = [("name", "Mr John Paul Smith")]
     expect_shown(
-      john,
+      paul,
       "message",
       "Login johnsmith85, or SmithJohn, or johnsmithuk. Not blacksmith.",
-      "Login •85, or •, or •. Not blacksmith.",
+      "Login ‹hidden›85, or ‹hidden›, or ‹hidden›. Not blacksmith.",
     )
-    expect_shown(john, "product", "johnsmith", "•")
-    expect_shown([("name", "Mr Bo Li")], "message", "Ask libo about Libor", "Ask • about Libor")
+    expect_shown(paul, "product", "johnsmith", "‹hidden›")
+    expect_shown(
+      [("name", "Mr Bo Li")],
+      "message",
+      "Ask libo about Libor",
+      "Ask ‹hidden› about Libor",
+    )
   })
 }
 
 test "a word of a name isn't hidden for being joined to another customer's" {
-  with_treatments(shop_purpose, () => {
-    own = shopper([("name", "Ann Lee"), ("message", "LeeAnn and annstone")])
-    job = relay("shop", "sortly_1", "{own},{shopper([("name", "Bob Stone")], "C-1002")}")
-    expect job.dotted("message") == "• and annstone"
+  with_treatments(removing, () => {
+    own = record(nameless, [("name", "Ann Lee"), ("message", "LeeAnn and annstone")])
+    job = relay("shop", "sortly_1", "{own},{record(nameless, [("name", "Bob Stone")], "C-1002")}")
+    expect job.labelled("message") == "‹hidden› and annstone"
     job.expect_restored("message", "LeeAnn and annstone")
   })
 }
 
 test "a long cut hides removed and coarsened values, even one that it goes through" {
-  with_treatments(shop_purpose, () => {
-    own: List<(Str, Str)> = [("postcode", "SW1A 1AA"), ("age", "34"), ("born", "1990-04-12")]
-    expect_shown(own, "subject", "SW1A 1AA, aged 34, 1990-04-12", "•, aged •, •")
-
-    job = relay(
-      "shop",
-      "sortly_1",
-      shopper(own + [("subject", "My date of birth is: 1990-04-12"), ("product", "Size 34")]),
+  with_treatments(removing, () => {
+    own: Given = [("postcode", "SW1A 1AA"), ("age", "34"), ("born", "1990-04-12")]
+    expect_shown(
+      own,
+      "subject",
+      "SW1A 1AA, aged 34, 1990-04-12",
+      "‹hidden›, aged ‹hidden›, ‹hidden›",
     )
+
+    more: Given = [("subject", "My date of birth is: 1990-04-12"), ("product", "Size 34")]
+    job = job_about(nameless, own + more)
     expect job.field("postcode") == "SW1" and job.field("age") == "30..39"
     expect job.field("product") == "Size 34"
-    expect job.dotted("subject") == "My date of birth is: •"
+    expect job.labelled("subject") == "My date of birth is: ‹hidden›"
     job.expect_restored("subject", "My date of birth is: 1990-04-1")
   })
 }
 
 test "a long cut doesn't hide that field's value in any record, or an ignored one" {
-  with_treatments(shop_purpose, () => {
-    own: List<(Str, Str)> = [("subject", "No lid on my kettle"), ("gift", "no")]
-    job = relay("shop", "sortly_1", "{shopper(own)},{shopper(own, "C-1002")}")
+  with_treatments(removing, () => {
+    own: Given = [("subject", "No lid on my kettle"), ("gift", "no")]
+    job = relay("shop", "sortly_1", "{record(nameless, own)},{record(nameless, own, "C-1002")}")
     expect job.line.count(`"subject":"No lid on my kettle"`) == 2
   })
 }
 
 test "a word of a name is hidden beside a letter that looks like an apostrophe" {
   mark = each("\u{2bc}", "\u{2bb}", "\u{2b9}")
-  with_treatments(shop_purpose, () => {
+  with_treatments(removing, () => {
     for field in ["message", "product"] {
-      expect_shown([("name", "Anne Martin")], field, "Le colis d{mark}Anne", "Le colis d{mark}•")
+      expect_shown(
+        [("name", "Anne Martin")],
+        field,
+        "Le colis d{mark}Anne",
+        "Le colis d{mark}‹name›",
+      )
     }
 
-    expect_shown([("name", "Sean O{mark}Brien")], "message", "Brien here", "• here")
+    expect_shown([("name", "Sean O{mark}Brien")], "message", "Brien here", "‹name› here")
   })
 }
 
 test "an address's words are divided at a slash and a semicolon" {
-  with_treatments(shop_purpose, () => {
+  with_treatments(removing, () => {
     expect_shown(
       [("address", "Flat 2/14 Acacia Avenue;Leeds")],
       "message",
       "Try 14 Acacia. It's on Acacia Avenue, near Leeds",
-      "Try •. It's on •, near Leeds",
+      "Try ‹hidden›. It's on ‹hidden›, near Leeds",
     )
   })
 }
 
 test "five characters of a Chinese address are hidden, but not a district, or in a kept field" {
-  with_treatments(shop_purpose, () => {
-    own: List<(Str, Str)> = [("address", "北京市朝阳区建国路88号")]
-    expect_shown(own, "message", "地址：朝阳区建国路88号。朝阳区很远", "地址：•。朝阳区很远")
+  with_treatments(removing, () => {
+    own: Given = [("address", "北京市朝阳区建国路88号")]
+    expect_shown(own, "message", "地址：朝阳区建国路88号。朝阳区很远", "地址：‹hidden›。朝阳区很远")
     expect_shown(own, "product", "朝阳区建国路88号", "朝阳区建国路88号")
   })
 }
@@ -835,10 +870,10 @@ fn in_form(text: Str, is_composed: Bool) -> Text {
 test "a decomposed Korean name hides its syllables and no others, in a text of either form" {
   is_composed = each(true, false)
   (text, shown) = each(
-    ("민수입니다. 김 고객", "•입니다. • 고객"),
+    ("민수입니다. 김 고객", "‹hidden›입니다. ‹name› 고객"),
     ("안녕하세요 배송이 늦어요", "안녕하세요 배송이 늦어요"),
   )
-  with_treatments(shop_purpose, () => {
+  with_treatments(removing, () => {
     name = "\u{1100}\u{1175}\u{11b7}\u{1106}\u{1175}\u{11ab}\u{1109}\u{116e}"
     expect_shown(
       [("name", name)],
@@ -851,59 +886,54 @@ test "a decomposed Korean name hides its syllables and no others, in a text of e
 
 // ## Ids, and values that two fields have
 
-const cutting_purpose = `"name":"replace_words","short":{"coarsen":{"first":3}},`
-  + `"title":{"coarsen":{"first":10}},"subject":{"coarsen":{"first":30}},`
-  + `"age":{"coarsen":{"band":10}},"message":"free_text"`
-
 test "a short cut gives its start only if the field has a replaced value's exact bytes" {
-  (short, shown) = each(("Sean O'Brien", "Sea"), ("Sean O\u{2bc}Brien", "•"))
-  with_treatments(cutting_purpose, () => {
-    job = relay("shop", "sortly_1", shopper([("name", "Sean O'Brien"), ("short", short)]))
-    expect job.dotted("short") == shown
+  (short, shown) = each(("Sean O'Brien", "Sea"), ("Sean O\u{2bc}Brien", "‹hidden›"))
+  with_treatments(cutting, () => {
+    job = job_about(nameless, [("name", "Sean O'Brien"), ("short", short)])
+    expect job.labelled("short") == shown
   })
 }
 
 test "two long cuts of one text hide each other" {
-  with_treatments(cutting_purpose, () => {
+  with_treatments(cutting, () => {
     text = "No lid on my kettle"
-    both = relay("shop", "sortly_1", shopper([("subject", text), ("title", text)]))
-    expect both.dotted("subject") == "•" and both.dotted("title") == "•"
+    both = job_about(nameless, [("subject", text), ("title", text)])
+    expect both.labelled("subject") == "‹hidden›" and both.labelled("title") == "‹hidden›"
     both.expect_restored("subject", text)
     expect_shown([], "subject", text, text)
   })
 }
 
 test "a field that repeats the id gives its band, unless the band has the id in it" {
-  (id, shown) = each(("88123457", "88123450..88123459"), ("88123450", "•"))
-  with_treatments(cutting_purpose, () => {
-    expect relay("shop", "sortly_1", shopper([("age", id)], id)).dotted("age") == shown
+  (id, shown) = each(("88123457", "88123450..88123459"), ("88123450", "‹hidden›"))
+  with_treatments(cutting, () => {
+    expect job_about(nameless, [("age", id)], id).labelled("age") == shown
   })
 }
 
 test "a syllable of a Korean name hides a longer one that begins with it" {
-  with_treatments(cutting_purpose, () => {
-    expect_shown([("name", "최하나")], "message", "학교 감사", "•교 감사")
+  with_treatments(cutting, () => {
+    expect_shown([("name", "최하나")], "message", "학교 감사", "‹hidden›교 감사")
   })
 }
 
 test "ids that differ only in case or spaces are different customers" {
-  with_treatments(cutting_purpose, () => {
+  with_treatments(cutting, () => {
     ids = ["C-2001", "c-2001", " C-2001"]
-    job = relay("shop", "sortly_1", ids.map(id => shopper([], id)).join(","))
-    sent = List.filled_by(3, i => json.parse(job.line).at("records").item(i).at("customer").text())
-    expect Set.of(sent).size == 3
+    job = relay("shop", "sortly_1", ids.map(id => record(nameless, id: id)).join(","))
+    expect Set.of([job.tag, job.tag_of(1), job.tag_of(2)]).size == 3
     for i, id in ids {
       [only, _] = send("olga", list_ann.replace("C-1001", id)).lines() else panic("expected one")
-      expect json.parse(only).at("received").at("customer").text() == sent[i]
+      expect json.parse(only).at("received").at("customer").text() == "[customer:{job.tag_of(i)}]"
     }
   })
 }
 
 test "an id is 1 to 256 bytes" {
   longest = "é".repeat(128)
-  with_treatments(cutting_purpose, () => {
-    relay("shop", "sortly_1", shopper([], longest)).expect_restored("name", "")
-    expect_bad_message("shop", ask("sortly", shopper([], each("{longest}x", ""))))
+  with_treatments(cutting, () => {
+    job_about(nameless, id: longest).expect_restored("name", "")
+    expect_bad_message("shop", ask("sortly", record(nameless, id: each("{longest}x", ""))))
   })
 }
 
@@ -986,7 +1016,7 @@ test "requests that arrive at once share a customer's stand-in, and each gets it
       () => tasks.all(
         () => tasks.map_index(
           3,
-          i => send("shop/{i}", ask("sortly", customer("C-1001", names[i]))),
+          i => send("shop/{i}", ask("sortly", complaint_from(names[i], "C-1001"))),
         ),
         () => tasks.map_index(3, i => {
           job = parse_job(send("sortly_1/{i}", next))
@@ -1048,7 +1078,7 @@ test "a late answer isn't taken for the answer to the client's next request" {
 test "an answer that would be too large is refused, and its worker isn't told" {
   with_server(() => {
     sign_in_all()
-    job = relay("shop", "sortly_1", ann.replace("ann@example.com", "x".repeat(5_000)))
+    job = job_about(ann, [("email", "x".repeat(5_000))])
     expect send("sortly_1", answer(job.id, "[email:{job.tag}]".repeat(1_000))) == accepted
     expect receive("shop") == refusal("answer_too_large")
   })
