@@ -97,6 +97,10 @@ const bob_hart: Given = [
 
 const nameless: Given = [("name", ""), ("address", "")]
 
+// A message with a detail of each kind but an email address.
+const ring_me = "Ring +44 (0)7700 900123 or (0113) 496 0000. Card 4111-1111-1111-1111, "
+  + "IBAN gb82 west 1234 5698 7654 32."
+
 // Returns a customer's record in JSON, with some fields added or changed.
 fn record(customer: [(Str, Str)], changes: [(Str, Str)] = [], id: Str = "C-1001") -> Text {
   var fields = Map<Text, Text>()
@@ -217,16 +221,16 @@ fn expect_shown(own: Given, field: Str, text: Str, expected: Str) {
   job.expect_restored(field, text)
 }
 
-// ## Relaying
+// ## Relaying a request
 
 test "a worker sees stand-ins, the client gets them restored, and an officer sees what was sent" {
   with_server(() => {
     sign_in_all()
     job = relay("shop", "sortly_1")
-    record = `{"customer":"[customer:T]","fields":{"name":"[name:T]","email":"[email:T]",`
+    sent = `{"customer":"[customer:T]","fields":{"name":"[name:T]","email":"[email:T]",`
       + `"age":"30..39","message":"[name:T] here. It's broken."}}`
     expect job.line.replace(job.tag, "T").replace(job.id, "J")
-      == `{"type":"job","job":"J","records":[` + record + "]}"
+      == `{"type":"job","job":"J","records":[` + sent + "]}"
 
     expect send("sortly_1", answer(job.id, "Sorry, [name:{job.tag}]")) == accepted
     expect receive("shop") == answer(job.id, "Sorry, Ann Lee")
@@ -238,12 +242,54 @@ test "a worker sees stand-ins, the client gets them restored, and an officer see
       .replace(job.id, "J")
       .ends_with(
         `"firm":"sortly","purpose":"complaints","worker":"sortly_1","job":"J","received":`
-          + record
+          + sent
           + "}"
       )
     expect end == `{"type":"end","count":1}`
   })
 }
+
+test "a request that's refused says why, and reaches no worker" {
+  with_server(() => {
+    sign_in_all()
+    expect send("shop", ask("nobody")) == refusal("no_such_service")
+    expect send("shop", ask("vanco").replace("deliveries", "complaints"))
+      == refusal("no_such_service")
+    expect send("shop", ask("sortly", "{record(ann)},{record(ann)}"))
+      == refusal("repeated_customer")
+    expect send("shop", ask("sortly").replace(`"name"`, `"Name"`))
+      == `{"type":"error","code":"missing_field","detail":"name"}`
+    expect send("shop", ask("sortly").replace("34", "old"))
+      == `{"type":"error","code":"cannot_coarsen","detail":"age"}`
+    expect_bad_message("shop", ask("sortly", ""))
+
+    expect send("sortly_1", next) == ""
+    wait(30s)
+    expect receive("sortly_1") == `{"type":"no_job"}`
+  })
+}
+
+test "ids that differ only in case or spaces are different customers" {
+  with_treatments(cutting, () => {
+    ids = ["C-2001", "c-2001", " C-2001"]
+    job = relay("shop", "sortly_1", ids.map(id => record(nameless, id: id)).join(","))
+    expect Set.of([job.tag, job.tag_of(1), job.tag_of(2)]).size == 3
+    for i, id in ids {
+      [only, _] = send("olga", list_ann.replace("C-1001", id)).lines() else panic("expected one")
+      expect json.parse(only).at("received").at("customer").text() == "[customer:{job.tag_of(i)}]"
+    }
+  })
+}
+
+test "an id is 1 to 256 bytes" {
+  longest = "é".repeat(128)
+  with_treatments(cutting, () => {
+    job_about(nameless, id: longest).expect_restored("name", "")
+    expect_bad_message("shop", ask("sortly", record(nameless, id: each("{longest}x", ""))))
+  })
+}
+
+// ## Keeping firms' records apart
 
 test "each firm has its own stand-in for a customer, which outlasts a power failure" {
   with_server(() => {
@@ -274,6 +320,38 @@ test "one firm's stand-in doesn't reach another by being pasted into a request" 
     expect not second.line.contains(first.tag)
   })
 }
+
+test "one firm's stand-in doesn't reach another in wrapped mail" {
+  with_treatments(replacing, () => {
+    sign_in("shop/2")
+    tag = job_about(john).tag
+    message = "You wrote [customer:{tag[..8]}{each("\n", "=\r\n", "\n> ")}{tag[8..]}] to me"
+    second = relay("shop/2", "triage_1", record(john, [("message", message)]))
+    expect not second.field("message").contains(tag[..8])
+    expect not second.field("message").contains(tag[8..])
+  })
+}
+
+test "no part of a numbered stand-in links two firms, even if it's pasted into a request" {
+  with_server(() => {
+    for caller in ["shop/1", "shop/2", "sortly_1", "triage_1"] { sign_in(caller) }
+    first = relay("shop/1", "sortly_1", record(ann, [
+      ("message", "07700 900123"),
+      ("phone", "07700 900123"),
+    ]))
+    pasted = first.field("message")
+    request_tag = pasted.trim_prefix("[phone-3-").trim_suffix(":{first.tag}]")
+    expect request_tag.size == 16
+
+    second = relay("shop/2", "triage_1", record(ann, [
+      ("message", "{pasted} 07700 900123"),
+      ("phone", "07700 900123"),
+    ]))
+    expect not second.line.contains(request_tag) and not second.line.contains(first.tag)
+  })
+}
+
+// ## Restoring an answer
 
 test "a stand-in from an earlier request, or from one that's still open, isn't restored" {
   with_server(() => {
@@ -319,6 +397,17 @@ test "a numbered stand-in from the same customer's other request isn't restored"
   })
 }
 
+test "a detail is restored in its own request only" {
+  with_treatments(addressing, detect_all, () => {
+    first = job_about(ann, [("message", ring_me)])
+    first.expect_restored("message", ring_me)
+    second = job_about(ann, [("message", ring_me)])
+    (earlier, own) = (first.word(5), second.word(5))
+    expect send("sortly_1", answer(second.id, "{earlier} {own}")) == accepted
+    expect receive("shop") == answer(second.id, "{earlier} 4111-1111-1111-1111")
+  })
+}
+
 test "a field's stand-in is restored to its value in the request being answered" {
   with_server(() => {
     for caller in ["shop/1", "shop/2", "sortly_1", "sortly_2"] { sign_in(caller) }
@@ -326,178 +415,6 @@ test "a field's stand-in is restored to its value in the request being answered"
     renamed = relay("shop/2", "sortly_2", complaint_from("Ann Chan", "C-1001"))
     expect send("sortly_2", answer(renamed.id, name)) == accepted
     expect receive("shop/2") == answer(renamed.id, "Ann Chan")
-  })
-}
-
-test "no part of a numbered stand-in links two firms, even if it's pasted into a request" {
-  with_server(() => {
-    for caller in ["shop/1", "shop/2", "sortly_1", "triage_1"] { sign_in(caller) }
-    first = relay("shop/1", "sortly_1", record(ann, [
-      ("message", "07700 900123"),
-      ("phone", "07700 900123"),
-    ]))
-    pasted = first.field("message")
-    request_tag = pasted.trim_prefix("[phone-3-").trim_suffix(":{first.tag}]")
-    expect request_tag.size == 16
-
-    second = relay("shop/2", "triage_1", record(ann, [
-      ("message", "{pasted} 07700 900123"),
-      ("phone", "07700 900123"),
-    ]))
-    expect not second.line.contains(request_tag) and not second.line.contains(first.tag)
-  })
-}
-
-test "a request can be about several customers, and each one's list has only their own record" {
-  with_server(() => {
-    sign_in_all()
-    job = relay("shop", "vanco_1", "{record(ann)},{complaint_from("Bo Chan", "C-1002")}")
-    bo = job.field("name", 1)
-    expect send("vanco_1", answer(job.id, "{bo}, then [address:{job.tag}]")) == accepted
-    expect receive("shop") == answer(job.id, "Bo Chan, then 2 The Mews")
-
-    listing = send("olga", list_ann.replace("1001", "1002"))
-    expect listing.contains(bo) and not listing.contains(job.tag)
-  })
-}
-
-test "a long list has every disclosure, in order" {
-  with_server(() => {
-    sign_in_all()
-    ids = List.filled_by(33, i => {
-      worker = if i % 2 == 0 { "sortly_1" } else { "vanco_1" }
-      job = relay("shop", worker)
-      expect send(worker, answer(job.id, "")) == accepted and receive("shop") == answer(job.id, "")
-      job.id
-    })
-
-    listing = send("olga", list_ann)
-    expect listing.lines()[..33].map(line => json.parse(line).at("job").text()) == ids
-    expect listing.lines()[33] == `{"type":"end","count":33}`
-  })
-}
-
-test "no detail is logged or saved, apart from the id and what a worker saw" {
-  with_server(() => {
-    since = checkpoint()
-    sign_in_all()
-    job = relay("shop", "sortly_1")
-    expect send("sortly_1", answer(job.id, "[name:{job.tag}]")) == accepted
-    expect receive("shop") == answer(job.id, "Ann Lee")
-    expect_bad_message("shop", ask("sortly").replace(`"34"`, "34"))
-
-    expect count_writes_containing("It's broken") > 0
-    for detail in ["Ann Lee", "ann@example.com", "The Mews", "SW1A"] {
-      expect count_writes_containing(detail) == 0 and not since.was_logged(detail)
-    }
-  })
-}
-
-// Returns all that a worker hears in one job about Ann, without the random id and request's tag.
-// Its answer repeats her email address, which is too much to restore if that's a long one.
-fn heard_about(name: Str, email: Str, address: Str) -> List<Text> {
-  job = job_about(ann, [
-    ("name", name),
-    ("email", email),
-    ("address", address),
-    ("message", "{name} here, at {address}"),
-    ("phone", address.upper_ascii()),
-  ])
-  request_tag = job.field("message").trim_suffix(":{job.tag}]").last_bytes(16)
-  verdict = send("sortly_1", answer(job.id, job.field("email").repeat(1_000)))
-  again = send("sortly_1", answer(job.id, ""))
-  expect receive("shop") != ""
-  [job.line.replace(job.id, "J").replace(request_tag, "R"), verdict, again, receive("sortly_1")]
-}
-
-test "what a worker hears stays the same when only replaced and removed values change" {
-  with_server(() => {
-    sign_in_all()
-    heard = heard_about("Ann Lee", "ann@example.com", "2 The Mews")
-    expect heard[0].contains("here, at [hidden-3-R:") and heard[1] == accepted
-    expect heard_about("Zoë van der Berg", "", "Flat 9, Mill Lane") == heard
-    expect heard_about("山田", "x".repeat(5_000), "7") == heard
-  })
-}
-
-test "a request that's refused says why, and reaches no worker" {
-  with_server(() => {
-    sign_in_all()
-    expect send("shop", ask("nobody")) == refusal("no_such_service")
-    expect send("shop", ask("vanco").replace("deliveries", "complaints"))
-      == refusal("no_such_service")
-    expect send("shop", ask("sortly", "{record(ann)},{record(ann)}"))
-      == refusal("repeated_customer")
-    expect send("shop", ask("sortly").replace(`"name"`, `"Name"`))
-      == `{"type":"error","code":"missing_field","detail":"name"}`
-    expect send("shop", ask("sortly").replace("34", "old"))
-      == `{"type":"error","code":"cannot_coarsen","detail":"age"}`
-    expect_bad_message("shop", ask("sortly", ""))
-
-    expect send("sortly_1", next) == ""
-    wait(30s)
-    expect receive("sortly_1") == `{"type":"no_job"}`
-  })
-}
-
-// ## John Smith's complaints
-
-test "a long cut of a replaced value gives a stand-in, and a date of birth still gives its year" {
-  with_treatments(replacing, () => {
-    job = job_about(john, [("subject", johns_address), ("year", "1985-04-12")])
-    expect job.labelled("subject") == "‹hidden›" and job.labelled("year") == "1985"
-    job.expect_restored("subject", "12 Acacia Avenue, Leeds LS6 2A")
-  })
-}
-
-test "a date of birth doesn't give five characters" {
-  with_treatments(replacing.replace(`"first":4`, `"first":5`), () => {
-    expect job_about(john, [("year", "1985-04-12")]).labelled("year") == "‹hidden›"
-  })
-}
-
-test "a value in a link is hidden, and is restored as it was written" {
-  with_treatments(replacing, () => {
-    expect_shown(
-      john,
-      "message",
-      "See /stop?to=js85%40example.com&x=1 for 50% off, 100%zz",
-      "See /stop?to=‹hidden›&x=1 for 50% off, 100%zz",
-    )
-    expect_shown(
-      john + [("name", "Zoë Hart")],
-      "message",
-      "/find?q=Zo%c3%AB%20Hart&p=%FF",
-      "/find?q=‹hidden›&p=%FF",
-    )
-  })
-}
-
-test "a word of a name is hidden with an s after it or an initial before it" {
-  with_treatments(replacing, () => {
-    expect_shown(
-      john,
-      "message",
-      "The Smiths, login jsmith, a blacksmith",
-      "The ‹hidden›, login ‹hidden›, a blacksmith",
-    )
-    expect_shown(
-      john + [("name", "Tim Cole")],
-      "message",
-      "Not on time, says tcole",
-      "Not on time, says ‹hidden›",
-    )
-  })
-}
-
-test "one firm's stand-in doesn't reach another in wrapped mail" {
-  with_treatments(replacing, () => {
-    sign_in("shop/2")
-    tag = job_about(john).tag
-    message = "You wrote [customer:{tag[..8]}{each("\n", "=\r\n", "\n> ")}{tag[8..]}] to me"
-    second = relay("shop/2", "triage_1", record(john, [("message", message)]))
-    expect not second.field("message").contains(tag[..8])
-    expect not second.field("message").contains(tag[8..])
   })
 }
 
@@ -538,6 +455,115 @@ test "two field names that come out the same are an error for the client, and no
   })
 }
 
+test "an answer that would be too large is refused, and its worker isn't told" {
+  with_server(() => {
+    sign_in_all()
+    job = job_about(ann, [("email", "x".repeat(5_000))])
+    expect send("sortly_1", answer(job.id, "[email:{job.tag}]".repeat(1_000))) == accepted
+    expect receive("shop") == refusal("answer_too_large")
+  })
+}
+
+// ## The officers' list, and what else is saved
+
+test "a request can be about several customers, and each one's list has only their own record" {
+  with_server(() => {
+    sign_in_all()
+    job = relay("shop", "vanco_1", "{record(ann)},{complaint_from("Bo Chan", "C-1002")}")
+    bo = job.field("name", 1)
+    expect send("vanco_1", answer(job.id, "{bo}, then [address:{job.tag}]")) == accepted
+    expect receive("shop") == answer(job.id, "Bo Chan, then 2 The Mews")
+
+    listing = send("olga", list_ann.replace("1001", "1002"))
+    expect listing.contains(bo) and not listing.contains(job.tag)
+  })
+}
+
+test "a long list has every disclosure, in order" {
+  with_server(() => {
+    sign_in_all()
+    ids = List.filled_by(33, i => {
+      worker = if i % 2 == 0 { "sortly_1" } else { "vanco_1" }
+      job = relay("shop", worker)
+      expect send(worker, answer(job.id, "")) == accepted and receive("shop") == answer(job.id, "")
+      job.id
+    })
+
+    listing = send("olga", list_ann)
+    expect listing.lines()[..33].map(line => json.parse(line).at("job").text()) == ids
+    expect listing.lines()[33] == `{"type":"end","count":33}`
+  })
+}
+
+test "an officer gets an empty list for a customer that no firm has heard of" {
+  with_server(() => {
+    sign_in("olga")
+    expect send("olga", list_ann) == `{"type":"end","count":0}`
+  })
+}
+
+test "no detail is logged or saved, apart from the id and what a worker saw" {
+  with_server(() => {
+    since = checkpoint()
+    sign_in_all()
+    job = relay("shop", "sortly_1")
+    expect send("sortly_1", answer(job.id, "[name:{job.tag}]")) == accepted
+    expect receive("shop") == answer(job.id, "Ann Lee")
+    expect_bad_message("shop", ask("sortly").replace(`"34"`, "34"))
+
+    expect count_writes_containing("It's broken") > 0
+    for detail in ["Ann Lee", "ann@example.com", "The Mews", "SW1A"] {
+      expect count_writes_containing(detail) == 0 and not since.was_logged(detail)
+    }
+  })
+}
+
+// ## Replaced, removed and ignored values
+
+// Returns all that a worker hears in one job about Ann, without the random id and request's tag.
+// Its answer repeats her email address, which is too much to restore if that's a long one.
+fn heard_about(name: Str, email: Str, address: Str) -> List<Text> {
+  job = job_about(ann, [
+    ("name", name),
+    ("email", email),
+    ("address", address),
+    ("message", "{name} here, at {address}"),
+    ("phone", address.upper_ascii()),
+  ])
+  request_tag = job.field("message").trim_suffix(":{job.tag}]").last_bytes(16)
+  verdict = send("sortly_1", answer(job.id, job.field("email").repeat(1_000)))
+  again = send("sortly_1", answer(job.id, ""))
+  expect receive("shop") != ""
+  [job.line.replace(job.id, "J").replace(request_tag, "R"), verdict, again, receive("sortly_1")]
+}
+
+test "what a worker hears stays the same when only replaced and removed values change" {
+  with_server(() => {
+    sign_in_all()
+    heard = heard_about("Ann Lee", "ann@example.com", "2 The Mews")
+    expect heard[0].contains("here, at [hidden-3-R:") and heard[1] == accepted
+    expect heard_about("Zoë van der Berg", "", "Flat 9, Mill Lane") == heard
+    expect heard_about("山田", "x".repeat(5_000), "7") == heard
+  })
+}
+
+test "a value in a link is hidden, and is restored as it was written" {
+  with_treatments(replacing, () => {
+    expect_shown(
+      john,
+      "message",
+      "See /stop?to=js85%40example.com&x=1 for 50% off, 100%zz",
+      "See /stop?to=‹hidden›&x=1 for 50% off, 100%zz",
+    )
+    expect_shown(
+      john + [("name", "Zoë Hart")],
+      "message",
+      "/find?q=Zo%c3%AB%20Hart&p=%FF",
+      "/find?q=‹hidden›&p=%FF",
+    )
+  })
+}
+
 const no_box = "It was not delivered and there was no box"
 const harmless: Given = [("gift", "no"), ("status", "delivered"), ("message", no_box)]
 
@@ -561,10 +587,207 @@ test "a removed or unlisted field is looked for, however harmless it is" {
   })
 }
 
-// ## Details that Ann Lee writes in her own way
+// ## Cuts and bands
 
-const ring_me = "Ring +44 (0)7700 900123 or (0113) 496 0000. Card 4111-1111-1111-1111, "
-  + "IBAN gb82 west 1234 5698 7654 32."
+test "a long cut of a replaced value gives a stand-in, and a date of birth still gives its year" {
+  with_treatments(replacing, () => {
+    job = job_about(john, [("subject", johns_address), ("year", "1985-04-12")])
+    expect job.labelled("subject") == "‹hidden›" and job.labelled("year") == "1985"
+    job.expect_restored("subject", "12 Acacia Avenue, Leeds LS6 2A")
+  })
+}
+
+test "a date of birth doesn't give five characters" {
+  with_treatments(replacing.replace(`"first":4`, `"first":5`), () => {
+    expect job_about(john, [("year", "1985-04-12")]).labelled("year") == "‹hidden›"
+  })
+}
+
+test "a short cut gives its start only if the field has a replaced value's exact bytes" {
+  (short, shown) = each(("Sean O'Brien", "Sea"), ("Sean O\u{2bc}Brien", "‹hidden›"))
+  with_treatments(cutting, () => {
+    job = job_about(nameless, [("name", "Sean O'Brien"), ("short", short)])
+    expect job.labelled("short") == shown
+  })
+}
+
+test "a long cut hides removed and coarsened values, even one that it goes through" {
+  with_treatments(removing, () => {
+    own: Given = [("postcode", "SW1A 1AA"), ("age", "34"), ("born", "1990-04-12")]
+    expect_shown(
+      own,
+      "subject",
+      "SW1A 1AA, aged 34, 1990-04-12",
+      "‹hidden›, aged ‹hidden›, ‹hidden›",
+    )
+
+    more: Given = [("subject", "My date of birth is: 1990-04-12"), ("product", "Size 34")]
+    job = job_about(nameless, own + more)
+    expect job.field("postcode") == "SW1" and job.field("age") == "30..39"
+    expect job.field("product") == "Size 34"
+    expect job.labelled("subject") == "My date of birth is: ‹hidden›"
+    job.expect_restored("subject", "My date of birth is: 1990-04-1")
+  })
+}
+
+test "a long cut doesn't hide that field's value in any record, or an ignored one" {
+  with_treatments(removing, () => {
+    own: Given = [("subject", "No lid on my kettle"), ("gift", "no")]
+    job = relay("shop", "sortly_1", "{record(nameless, own)},{record(nameless, own, "C-1002")}")
+    expect job.line.count(`"subject":"No lid on my kettle"`) == 2
+  })
+}
+
+test "two long cuts of one text hide each other" {
+  with_treatments(cutting, () => {
+    text = "No lid on my kettle"
+    both = job_about(nameless, [("subject", text), ("title", text)])
+    expect both.labelled("subject") == "‹hidden›" and both.labelled("title") == "‹hidden›"
+    both.expect_restored("subject", text)
+    expect_shown([], "subject", text, text)
+  })
+}
+
+test "a field that repeats the id gives its band, unless the band has the id in it" {
+  (id, shown) = each(("88123457", "88123450..88123459"), ("88123450", "‹hidden›"))
+  with_treatments(cutting, () => {
+    expect job_about(nameless, [("age", id)], id).labelled("age") == shown
+  })
+}
+
+// ## Names
+
+test "a word of a name is hidden with an s after it or an initial before it" {
+  with_treatments(replacing, () => {
+    expect_shown(
+      john,
+      "message",
+      "The Smiths, login jsmith, a blacksmith",
+      "The ‹hidden›, login ‹hidden›, a blacksmith",
+    )
+    expect_shown(
+      john + [("name", "Tim Cole")],
+      "message",
+      "Not on time, says tcole",
+      "Not on time, says ‹hidden›",
+    )
+  })
+}
+
+test "two words of a name are hidden where they're joined" {
+  with_treatments(removing, () => {
+    paul: Given = [("name", "Mr John Paul Smith")]
+    expect_shown(
+      paul,
+      "message",
+      "Login johnsmith85, or SmithJohn, or johnsmithuk. Not blacksmith.",
+      "Login ‹hidden›85, or ‹hidden›, or ‹hidden›. Not blacksmith.",
+    )
+    expect_shown(paul, "product", "johnsmith", "‹hidden›")
+    expect_shown(
+      [("name", "Mr Bo Li")],
+      "message",
+      "Ask libo about Libor",
+      "Ask ‹hidden› about Libor",
+    )
+  })
+}
+
+test "a word of a name isn't hidden for being joined to another customer's" {
+  with_treatments(removing, () => {
+    own = record(nameless, [("name", "Ann Lee"), ("message", "LeeAnn and annstone")])
+    job = relay("shop", "sortly_1", "{own},{record(nameless, [("name", "Bob Stone")], "C-1002")}")
+    expect job.labelled("message") == "‹hidden› and annstone"
+    job.expect_restored("message", "LeeAnn and annstone")
+  })
+}
+
+test "a word of a name is hidden beside a letter that looks like an apostrophe" {
+  mark = each("\u{2bc}", "\u{2bb}", "\u{2b9}")
+  with_treatments(removing, () => {
+    for field in ["message", "product"] {
+      expect_shown(
+        [("name", "Anne Martin")],
+        field,
+        "Le colis d{mark}Anne",
+        "Le colis d{mark}‹name›",
+      )
+    }
+
+    expect_shown([("name", "Sean O{mark}Brien")], "message", "Brien here", "‹name› here")
+  })
+}
+
+fn in_form(text: Str, is_composed: Bool) -> Text {
+  if is_composed { unicode.nfc(text) } else { unicode.nfd(text) }
+}
+
+test "a decomposed Korean name hides its syllables and no others, in a text of either form" {
+  is_composed = each(true, false)
+  (text, shown) = each(
+    ("민수입니다. 김 고객", "‹hidden›입니다. ‹name› 고객"),
+    ("안녕하세요 배송이 늦어요", "안녕하세요 배송이 늦어요"),
+  )
+  with_treatments(removing, () => {
+    name = "\u{1100}\u{1175}\u{11b7}\u{1106}\u{1175}\u{11ab}\u{1109}\u{116e}"
+    expect_shown(
+      [("name", name)],
+      "message",
+      in_form(text, is_composed),
+      in_form(shown, is_composed),
+    )
+  })
+}
+
+test "a syllable of a Korean name hides a longer one that begins with it" {
+  with_treatments(cutting, () => {
+    expect_shown([("name", "최하나")], "message", "학교 감사", "‹hidden›교 감사")
+  })
+}
+
+// ## Addresses
+
+test "two words of an address are hidden in every record, but not in a kept field or a short cut" {
+  with_treatments(addressing, each(detect_all, ""), () => {
+    message = "Left at 12 ACACIA AVENUE in the rain. The avenue has 12 houses."
+    own = record(ann, [
+      ("address", "12 Acacia Avenue, Milton Keynes MK9 2AB"),
+      ("town", "Milton Keynes"),
+      ("postcode", "MK9 2AB"),
+      ("message", message),
+    ])
+    bob = record(bob_hart, [("message", "Try 12 Acacia Ave")], "C-1002")
+    job = relay("shop", "sortly_1", "{own},{bob}")
+    expect job.field("town") == "Milton Keynes" and job.field("postcode") == "MK9"
+    expect job.labelled("message") == "Left at ‹hidden› in the rain. The avenue has 12 houses."
+    expect job.tag_of(1) != job.tag and job.labelled("message", 1) == "Try ‹hidden› Ave"
+    job.expect_restored("message", message)
+
+    expect send("shop", ask("sortly", bob.replace(`"address"`, `"street"`)))
+      == `{"type":"error","code":"missing_field","detail":"address"}`
+  })
+}
+
+test "an address's words are divided at a slash and a semicolon" {
+  with_treatments(removing, () => {
+    expect_shown(
+      [("address", "Flat 2/14 Acacia Avenue;Leeds")],
+      "message",
+      "Try 14 Acacia. It's on Acacia Avenue, near Leeds",
+      "Try ‹hidden›. It's on ‹hidden›, near Leeds",
+    )
+  })
+}
+
+test "five characters of a Chinese address are hidden, but not a district, or in a kept field" {
+  with_treatments(removing, () => {
+    own: Given = [("address", "北京市朝阳区建国路88号")]
+    expect_shown(own, "message", "地址：朝阳区建国路88号。朝阳区很远", "地址：‹hidden›。朝阳区很远")
+    expect_shown(own, "product", "朝阳区建国路88号", "朝阳区建国路88号")
+  })
+}
+
+// ## Details that are found by their shape
 
 test "details are hidden by their shape, restored as written, and listed as they were sent" {
   with_treatments(addressing, detect_all, () => {
@@ -624,38 +847,6 @@ test "a detail that a cut goes through is hidden, and one in a kept field isn't"
   })
 }
 
-test "two words of an address are hidden in every record, but not in a kept field or a short cut" {
-  with_treatments(addressing, each(detect_all, ""), () => {
-    message = "Left at 12 ACACIA AVENUE in the rain. The avenue has 12 houses."
-    own = record(ann, [
-      ("address", "12 Acacia Avenue, Milton Keynes MK9 2AB"),
-      ("town", "Milton Keynes"),
-      ("postcode", "MK9 2AB"),
-      ("message", message),
-    ])
-    bob = record(bob_hart, [("message", "Try 12 Acacia Ave")], "C-1002")
-    job = relay("shop", "sortly_1", "{own},{bob}")
-    expect job.field("town") == "Milton Keynes" and job.field("postcode") == "MK9"
-    expect job.labelled("message") == "Left at ‹hidden› in the rain. The avenue has 12 houses."
-    expect job.tag_of(1) != job.tag and job.labelled("message", 1) == "Try ‹hidden› Ave"
-    job.expect_restored("message", message)
-
-    expect send("shop", ask("sortly", bob.replace(`"address"`, `"street"`)))
-      == `{"type":"error","code":"missing_field","detail":"address"}`
-  })
-}
-
-test "a detail is restored in its own request only" {
-  with_treatments(addressing, detect_all, () => {
-    first = job_about(ann, [("message", ring_me)])
-    first.expect_restored("message", ring_me)
-    second = job_about(ann, [("message", ring_me)])
-    (earlier, own) = (first.word(5), second.word(5))
-    expect send("sortly_1", answer(second.id, "{earlier} {own}")) == accepted
-    expect receive("shop") == answer(second.id, "{earlier} 4111-1111-1111-1111")
-  })
-}
-
 test "a purpose loses just the kinds that it lists" {
   with_treatments(addressing, `,"detect":{"complaints":["card"],"deliveries":["phone"]}`, () => {
     expect job_about(ann, [("message", ring_me)]).labelled("message")
@@ -667,25 +858,6 @@ test "a purpose that lists no kind loses nothing by its shape" {
   more = each("", `,"detect":{"complaints":[]}`, `,"detect":{"deliveries":["phone"]}`)
   with_treatments(addressing, more, () => {
     expect job_about(ann, [("message", ring_me)]).field("message") == ring_me
-  })
-}
-
-test "the relay doesn't start with an unknown kind or purpose to detect, and says why" {
-  (more, reason) = each(
-    (`,"detect":{"complaints":["card","fax"]}`, "must be phone, card, iban or email"),
-    (`,"detect":{"refunds":["card"]}`, "refunds"),
-  )
-  expect_no_start(more, reason)
-}
-
-// Checks that the relay won't start with these members at the end of its policy, and says why.
-fn expect_no_start(more: Str, reason: Str) {
-  with_server(() => {
-    send_sigterm()
-    write_file("policy.json", policy_with(addressing, more))
-    since = checkpoint()
-    start([])
-    expect since.exit_codes() == [2] and since.was_logged(reason)
   })
 }
 
@@ -762,182 +934,23 @@ test "a customer's replaced value doesn't reach a worker by being one of the sho
   })
 }
 
-test "the relay doesn't start with a phrase that's only signs, or for an unknown purpose" {
-  (more, reason) = each(
-    (listing(desks + `,"--"`), "must have a letter or a digit"),
-    (listing(`""`), "must have a letter or a digit"),
-    (`,"readable":{"refunds":[]}`, "refunds"),
-  )
-  expect_no_start(more, reason)
-}
-
-// ## Names, addresses and removed values that are written in other ways
-
-test "two words of a name are hidden where they're joined" {
-  with_treatments(removing, () => {
-    paul: Given = [("name", "Mr John Paul Smith")]
-    expect_shown(
-      paul,
-      "message",
-      "Login johnsmith85, or SmithJohn, or johnsmithuk. Not blacksmith.",
-      "Login ‹hidden›85, or ‹hidden›, or ‹hidden›. Not blacksmith.",
-    )
-    expect_shown(paul, "product", "johnsmith", "‹hidden›")
-    expect_shown(
-      [("name", "Mr Bo Li")],
-      "message",
-      "Ask libo about Libor",
-      "Ask ‹hidden› about Libor",
-    )
-  })
-}
-
-test "a word of a name isn't hidden for being joined to another customer's" {
-  with_treatments(removing, () => {
-    own = record(nameless, [("name", "Ann Lee"), ("message", "LeeAnn and annstone")])
-    job = relay("shop", "sortly_1", "{own},{record(nameless, [("name", "Bob Stone")], "C-1002")}")
-    expect job.labelled("message") == "‹hidden› and annstone"
-    job.expect_restored("message", "LeeAnn and annstone")
-  })
-}
-
-test "a long cut hides removed and coarsened values, even one that it goes through" {
-  with_treatments(removing, () => {
-    own: Given = [("postcode", "SW1A 1AA"), ("age", "34"), ("born", "1990-04-12")]
-    expect_shown(
-      own,
-      "subject",
-      "SW1A 1AA, aged 34, 1990-04-12",
-      "‹hidden›, aged ‹hidden›, ‹hidden›",
-    )
-
-    more: Given = [("subject", "My date of birth is: 1990-04-12"), ("product", "Size 34")]
-    job = job_about(nameless, own + more)
-    expect job.field("postcode") == "SW1" and job.field("age") == "30..39"
-    expect job.field("product") == "Size 34"
-    expect job.labelled("subject") == "My date of birth is: ‹hidden›"
-    job.expect_restored("subject", "My date of birth is: 1990-04-1")
-  })
-}
-
-test "a long cut doesn't hide that field's value in any record, or an ignored one" {
-  with_treatments(removing, () => {
-    own: Given = [("subject", "No lid on my kettle"), ("gift", "no")]
-    job = relay("shop", "sortly_1", "{record(nameless, own)},{record(nameless, own, "C-1002")}")
-    expect job.line.count(`"subject":"No lid on my kettle"`) == 2
-  })
-}
-
-test "a word of a name is hidden beside a letter that looks like an apostrophe" {
-  mark = each("\u{2bc}", "\u{2bb}", "\u{2b9}")
-  with_treatments(removing, () => {
-    for field in ["message", "product"] {
-      expect_shown(
-        [("name", "Anne Martin")],
-        field,
-        "Le colis d{mark}Anne",
-        "Le colis d{mark}‹name›",
-      )
-    }
-
-    expect_shown([("name", "Sean O{mark}Brien")], "message", "Brien here", "‹name› here")
-  })
-}
-
-test "an address's words are divided at a slash and a semicolon" {
-  with_treatments(removing, () => {
-    expect_shown(
-      [("address", "Flat 2/14 Acacia Avenue;Leeds")],
-      "message",
-      "Try 14 Acacia. It's on Acacia Avenue, near Leeds",
-      "Try ‹hidden›. It's on ‹hidden›, near Leeds",
-    )
-  })
-}
-
-test "five characters of a Chinese address are hidden, but not a district, or in a kept field" {
-  with_treatments(removing, () => {
-    own: Given = [("address", "北京市朝阳区建国路88号")]
-    expect_shown(own, "message", "地址：朝阳区建国路88号。朝阳区很远", "地址：‹hidden›。朝阳区很远")
-    expect_shown(own, "product", "朝阳区建国路88号", "朝阳区建国路88号")
-  })
-}
-
-fn in_form(text: Str, is_composed: Bool) -> Text {
-  if is_composed { unicode.nfc(text) } else { unicode.nfd(text) }
-}
-
-test "a decomposed Korean name hides its syllables and no others, in a text of either form" {
-  is_composed = each(true, false)
-  (text, shown) = each(
-    ("민수입니다. 김 고객", "‹hidden›입니다. ‹name› 고객"),
-    ("안녕하세요 배송이 늦어요", "안녕하세요 배송이 늦어요"),
-  )
-  with_treatments(removing, () => {
-    name = "\u{1100}\u{1175}\u{11b7}\u{1106}\u{1175}\u{11ab}\u{1109}\u{116e}"
-    expect_shown(
-      [("name", name)],
-      "message",
-      in_form(text, is_composed),
-      in_form(shown, is_composed),
-    )
-  })
-}
-
-// ## Ids, and values that two fields have
-
-test "a short cut gives its start only if the field has a replaced value's exact bytes" {
-  (short, shown) = each(("Sean O'Brien", "Sea"), ("Sean O\u{2bc}Brien", "‹hidden›"))
-  with_treatments(cutting, () => {
-    job = job_about(nameless, [("name", "Sean O'Brien"), ("short", short)])
-    expect job.labelled("short") == shown
-  })
-}
-
-test "two long cuts of one text hide each other" {
-  with_treatments(cutting, () => {
-    text = "No lid on my kettle"
-    both = job_about(nameless, [("subject", text), ("title", text)])
-    expect both.labelled("subject") == "‹hidden›" and both.labelled("title") == "‹hidden›"
-    both.expect_restored("subject", text)
-    expect_shown([], "subject", text, text)
-  })
-}
-
-test "a field that repeats the id gives its band, unless the band has the id in it" {
-  (id, shown) = each(("88123457", "88123450..88123459"), ("88123450", "‹hidden›"))
-  with_treatments(cutting, () => {
-    expect job_about(nameless, [("age", id)], id).labelled("age") == shown
-  })
-}
-
-test "a syllable of a Korean name hides a longer one that begins with it" {
-  with_treatments(cutting, () => {
-    expect_shown([("name", "최하나")], "message", "학교 감사", "‹hidden›교 감사")
-  })
-}
-
-test "ids that differ only in case or spaces are different customers" {
-  with_treatments(cutting, () => {
-    ids = ["C-2001", "c-2001", " C-2001"]
-    job = relay("shop", "sortly_1", ids.map(id => record(nameless, id: id)).join(","))
-    expect Set.of([job.tag, job.tag_of(1), job.tag_of(2)]).size == 3
-    for i, id in ids {
-      [only, _] = send("olga", list_ann.replace("C-1001", id)).lines() else panic("expected one")
-      expect json.parse(only).at("received").at("customer").text() == "[customer:{job.tag_of(i)}]"
-    }
-  })
-}
-
-test "an id is 1 to 256 bytes" {
-  longest = "é".repeat(128)
-  with_treatments(cutting, () => {
-    job_about(nameless, id: longest).expect_restored("name", "")
-    expect_bad_message("shop", ask("sortly", record(nameless, id: each("{longest}x", ""))))
-  })
-}
-
 // ## Who may do what
+
+test "nothing is done for a caller without a token" {
+  with_server(() => {
+    expect_bad_message("stranger", list_ann)
+
+    reply = write_bytes("guesser", "{hello("guess")}\n{list_ann}\n", 1s)
+    expect reply.bytes() == "{refusal("bad_token")}\n" and reply.is_closed()
+  })
+}
+
+test "a line that's too long ends the connection" {
+  with_server(() => {
+    reply = write_bytes("stranger", "{"x".repeat(65_537)}\n", 1s)
+    expect reply.bytes() == "{refusal("too_long")}\n" and reply.is_closed()
+  })
+}
 
 test "no role can use another's commands" {
   with_server(() => {
@@ -968,29 +981,34 @@ test "a worker can't take another firm's job, or answer one that it doesn't hold
   })
 }
 
-// ## Signing in
+// ## Policies that stop the relay from starting
 
-test "an officer gets an empty list for a customer that no firm has heard of" {
+// Checks that the relay won't start with these members at the end of its policy, and says why.
+fn expect_no_start(more: Str, reason: Str) {
   with_server(() => {
-    sign_in("olga")
-    expect send("olga", list_ann) == `{"type":"end","count":0}`
+    send_sigterm()
+    write_file("policy.json", policy_with(addressing, more))
+    since = checkpoint()
+    start([])
+    expect since.exit_codes() == [2] and since.was_logged(reason)
   })
 }
 
-test "nothing is done for a caller without a token" {
-  with_server(() => {
-    expect_bad_message("stranger", list_ann)
-
-    reply = write_bytes("guesser", "{hello("guess")}\n{list_ann}\n", 1s)
-    expect reply.bytes() == "{refusal("bad_token")}\n" and reply.is_closed()
-  })
+test "the relay doesn't start with an unknown kind or purpose to detect, and says why" {
+  (more, reason) = each(
+    (`,"detect":{"complaints":["card","fax"]}`, "must be phone, card, iban or email"),
+    (`,"detect":{"refunds":["card"]}`, "refunds"),
+  )
+  expect_no_start(more, reason)
 }
 
-test "a line that's too long ends the connection" {
-  with_server(() => {
-    reply = write_bytes("stranger", "{"x".repeat(65_537)}\n", 1s)
-    expect reply.bytes() == "{refusal("too_long")}\n" and reply.is_closed()
-  })
+test "the relay doesn't start with a phrase that's only signs, or for an unknown purpose" {
+  (more, reason) = each(
+    (listing(desks + `,"--"`), "must have a letter or a digit"),
+    (listing(`""`), "must have a letter or a digit"),
+    (`,"readable":{"refunds":[]}`, "refunds"),
+  )
+  expect_no_start(more, reason)
 }
 
 test "the relay doesn't start if a token's owner has no role" {
@@ -1072,15 +1090,6 @@ test "a late answer isn't taken for the answer to the client's next request" {
     expect send("shop", ask("sortly")) == ""
     expect send("sortly_1", answer(job.id, "late")) == refusal("too_late")
     expect receive("shop") == ""
-  })
-}
-
-test "an answer that would be too large is refused, and its worker isn't told" {
-  with_server(() => {
-    sign_in_all()
-    job = job_about(ann, [("email", "x".repeat(5_000))])
-    expect send("sortly_1", answer(job.id, "[email:{job.tag}]".repeat(1_000))) == accepted
-    expect receive("shop") == refusal("answer_too_large")
   })
 }
 
