@@ -25,18 +25,54 @@ fn record(customer: Str, fields: [(Str, Str)]) -> Record {
   Record { customer, fields: all }
 }
 
-fn masked(records: [Record]) -> Masked {
-  mask(records, tags[..records.size], request_tag, purpose(), [])
+// What the policy says about one purpose.
+data Rules { purpose: Purpose = purpose(), kinds: List<Kind> = [], phrases: List<Phrase> = [] }
+
+fn masked(records: [Record], rules: Rules = Rules {}) -> Masked {
+  mask(records, tags[..records.size], request_tag, rules.purpose, rules.kinds, rules.phrases)
 }
 
-// Returns what a worker sees of each record, with the tags shortened to B, C and R.
+fn Masked.field(self, name: Str, at: Size = 0) -> Text {
+  @records[at].fields.get(name) else panic("the field was dropped")
+}
+
+fn Masked.restore(self, text: Str) -> Text { stand_ins.restore(text, @originals, 1 << 20) }
+
+fn with_short_tags(text: Str) -> Text {
+  text.replace(tags[0], "B").replace(tags[1], "C").replace(request_tag, "R")
+}
+
+// Returns all that a worker sees of each record, with the tags shortened to B, C and R.
 fn seen(records: [Record]) -> List<Text> {
-  masked(records).records.map(
-    it => json.encode(it.fields)
-      .replace(tags[0], "B")
-      .replace(tags[1], "C")
-      .replace(request_tag, "R")
-  )
+  masked(records).records.map(it => with_short_tags(json.encode(it.fields)))
+}
+
+// Returns what a worker sees of a text in one field, with the tags shortened, and checks that it's
+// restored. Its record has the `own` fields too, and comes before any `others`.
+fn shown(
+  own: [(Str, Str)],
+  field: Str,
+  text: Str,
+  rules: Rules = Rules {},
+  others: [Record] = [],
+) -> Text {
+  result = masked([record("C-1", own + [(field, text)])] + others, rules)
+  sent = if rules.purpose.get(field) is some(:coarsen(cut)) { cut.apply(text) } else { copy text }
+  expect result.restore(result.field(field)) == sent
+  with_short_tags(result.field(field))
+}
+
+// Puts • for each of the first customer's stand-ins in what's shown, whatever its label is.
+fn dotted(text: Str) -> Text {
+  text.split('[')
+    .map(part => if part.cut_text(":B]").1 is some(after) { "•{after}" } else { copy part })
+    .join("")
+}
+
+fn cutting_city(length: Int, kinds: [Kind] = []) -> Rules {
+  var rules = Rules { kinds: copy kinds }
+  rules.purpose["city"] = :coarsen(:first(length))
+  rules
 }
 
 const blanks = `{"name":"[name:B]","address":"[address:B]",`
@@ -130,11 +166,11 @@ test "no replaced value reaches a worker, and what's hidden is restored exactly"
   ])
 
   for (i, field) in [(0, "note"), (1, "parcels")] {
-    shown = result.records[i].fields.get(field) else panic("the field was dropped")
-    for value in values { expect value.is_blank() or not shown.contains(value) }
-    expect not shown.contains(tags[1 - i])
-    expect not stand_ins.has_other_tag(shown, tags[i])  // or the record couldn't be saved
-    expect stand_ins.restore(shown, result.originals, 1 << 20) == text
+    sent = result.field(field, i)
+    for value in values { expect value.is_blank() or not sent.contains(value) }
+    expect not sent.contains(tags[1 - i])
+    expect not stand_ins.has_other_tag(sent, tags[i])  // or the record couldn't be saved
+    expect result.restore(sent) == text
   }
 }
 
@@ -266,24 +302,21 @@ test "a replaced value that the cut goes through is hidden" {
 
 test "wherever a field is cut, nothing of a mention or a pasted tag is left" (picks: List<Scrap>) {
   address = "q{secret_of(picks)}w"
-  mention = each(address, address.upper_ascii(), "ROBINSON", tags[1])
+  written = each(address, address.upper_ascii(), "ROBINSON", tags[1])
   before = ".".repeat(each(0..5))
-  ann = record("C-1", [("address", address), ("city", "{before}{mention}.....")])
-  shown = masked([ann, record("C-2", [("name", "Bo Robinson")])]).records[0].fields.get("city")
-  expect shown is some(text) and text.starts_with("{before}[")
+  bo = record("C-2", [("name", "Bo Robinson")])
+  city = shown([("address", address)], "city", "{before}{written}.....", others: [bo])
+  expect city.starts_with("{before}[")
 }
 
 test "a field that's just a replaced value gives its start only if that's up to four characters" {
   length = each(1..20)
-  var cutting = purpose()
-  cutting["city"] = :coarsen(:first(length))
-  ann = record("C-1", [("address", "Åland Road"), ("city", " Åland Road")])
-  shown = mask([ann], tags[..1], request_tag, cutting, []).records[0].fields.get("city")
-  expect shown == match length {
-    1..=4 => copy ["Å", "Ål", "Åla", "Ålan"][length - 1]
-    5..=9 => "[hidden-3-{request_tag}:{tags[0]}]"
-    else => "[address:{tags[0]}]"
-  }
+  expect shown([("address", "Åland Road")], "city", " Åland Road", cutting_city(length))
+    == match length {
+      1..=4 => ["Å", "Ål", "Åla", "Ålan"][length - 1]
+      5..=9 => "[hidden-3-R:B]"
+      else => "[address:B]"
+    }
 }
 
 // ## Links
@@ -305,13 +338,6 @@ fn in_link(text: Str, ways: [Writing]) -> Text {
   link
 }
 
-// Whether `shown` is just one of the first customer's stand-ins, between two texts.
-fn is_hidden_between(before: Str, shown: Str, after: Str) -> Bool {
-  middle = shown.strip_prefix("{before}[") else return false
-  label = middle.strip_suffix(":{tags[0]}]{after}") else return false
-  not label.contains("]")
-}
-
 // Escapes that spell a character, and others that are stray, cut short or not UTF-8.
 type Litter = Int where 0 <= it < 10
 const litter = ["%", "%2", "%zz", "%FF", "%C3", "%E2%82", "%ED%A0%80", "%c3%a9", "%25", "é"]
@@ -321,27 +347,24 @@ test "whatever is looked for is hidden whichever characters are escaped, and not
   others: List<Writing>,
   picks: List<Litter>,
 ) {
-  mention =
+  sought =
     each("C-1001", "+44 (0) 77", "44-0-77", "🏠%🏠", "Zoë 山田 Hart", "ZOE", "4111 2222", tags[1])
   filler = picks.map(pick => litter[pick]).join("")
-  note = "{filler}?to={in_link(mention, [first] + others)}&at={filler}"
+  note = "{filler}?to={in_link(sought, [first] + others)}&at={filler}"
   result = masked([
     record("C-1001", [("name", "Zoë 山田 Hart"), ("address", "+44 (0) 77"), ("note", note)]),
     record("C-1002", [("address", "🏠%🏠"), ("card", "4111 2222")]),
   ])
 
-  shown = result.records[0].fields.get("note") else panic("the field was dropped")
-  expect is_hidden_between("{filler}?to=", shown, "&at={filler}")
-  expect stand_ins.restore(shown, result.originals, 1 << 20) == note
+  expect dotted(with_short_tags(result.field("note"))) == "{filler}?to=•&at={filler}"
+  expect result.restore(result.field("note")) == note
 }
 
 test "an escaped value is hidden in a kept field, and in one that's cut partway through it" {
   before = ".".repeat(each(0..5))
   link = in_link("Mews", each([:lower_hex], [Writing.plain, :upper_hex]))
   field = each("parcels", "city")
-  ann = record("C-1", [("address", "Mews"), (field, "{before}{link}")])
-  shown = masked([ann]).records[0].fields.get(field) else panic("the field was dropped")
-  expect is_hidden_between(before, shown, "")
+  expect dotted(shown([("address", "Mews")], field, "{before}{link}")) == "{before}•"
 }
 
 test "a value whose start looks like an escape is still found as it's written" {
@@ -359,10 +382,8 @@ test "each word of a name is hidden whole, however it's punctuated there and in 
 ) {
   parts = picks.map(pick => copy syllables[pick]) + ["da"]
   name = "Bo {parts.join(each("-", "'", ""))} Chan"
-  mention = parts.join(each("", "-", "’", "ʼ", " "))
-  ann = record("C-1", [("name", name), ("note", "Ms {mention}.")])
-  shown = masked([ann]).records[0].fields.get("note")
-  expect shown == "Ms [name-3-{request_tag}:{tags[0]}]."
+  written = parts.join(each("", "-", "’", "ʼ", " "))
+  expect shown([("name", name)], "note", "Ms {written}.") == "Ms [name-3-R:B]."
 }
 
 test "a text isn't cut up because it has some of a name's letters" {
@@ -372,18 +393,11 @@ test "a text isn't cut up because it has some of a name's letters" {
     ("マリー・スミス", "スマートフォンのスクリーン"),
     ("Иванов И. В.", "в коробке чашка и ложка"),
   )
-  expect masked([record("C-1", [("name", name), ("note", note)])]).records[0].fields.get("note")
-    == note
+  expect shown([("name", name)], "note", note) == note
 }
 
-// Returns what a worker sees of a field in the first record, when the second is Xavier Young's.
-fn shown_for(name: Str, field: Str, text: Str) -> Text {
-  records = [
-    record("C-1", [("name", name), (field, text)]),
-    record("C-2", [("name", "Xavier Young")]),
-  ]
-  masked(records).records[0].fields.get(field) else panic("the field was dropped")
-}
+// His initials don't go with the words of anyone else's name.
+const xavier = [record("C-2", [("name", "Xavier Young")])]
 
 // Each is under six bytes, as a longer one is hidden inside any word.
 table NameWord | written: Str | initial: Str | letter_count: Int {
@@ -417,12 +431,9 @@ test "a short word of a name is hidden with just an s or another word's initial,
       }
 
       text = "({before}{word.written.trim_suffix(".")}{after})"
-      shown = shown_for(name, "note", text)
-      if word.letter_count >= 3 and has_one_letter {
-        expect is_hidden_between("(", shown, ")")
-      } else {
-        expect shown == text
-      }
+      is_hidden = word.letter_count >= 3 and has_one_letter
+      note = shown([("name", name)], "note", text, others: xavier)
+      expect dotted(note) == if is_hidden { "(•)" } else { text }
     }
   }
 }
@@ -439,25 +450,17 @@ test "a name with one letter added is hidden in any field, however it's punctuat
     ("John Smith", "%6Asmith"),
     ("Ægir Smith", "æsmith"),
   )
-  expect is_hidden_between("", shown_for(name, each("note", "parcels", "city"), text), "")
+  field = each("note", "parcels", "city")
+  expect dotted(shown([("name", name)], field, text, others: xavier)) == "•"
 }
 
 test "a letter that's apart from a name's word, or words that spell one by chance, are left" {
-  expect is_hidden_between("J ", shown_for("John Q Smith", "note", "J Smith's"), "'s")
-  expect is_hidden_between("", shown_for("John Smith", "note", "Smith said"), " said")
-  expect shown_for("Ada Hart", "note", "I had a parcel") == "I had a parcel"
-}
-
-// Returns a field of the first record with • for each stand-in, and checks that it's restored.
-fn dotted(records: [Record], field: Str, purpose: Purpose = purpose()) -> Text {
-  result = mask(records, tags[..records.size], request_tag, purpose, [])
-  shown = result.records[0].fields.get(field) else panic("the field was dropped")
-  given = records[0].fields.get(field) else panic("the field wasn't given")
-  sent = if purpose.get(field) is some(:coarsen(cut)) { cut.apply(given) } else { given }
-  expect stand_ins.restore(shown, result.originals, 1 << 20) == sent
-  shown.split('[')
-    .map(part => if part.cut(']').1 is some(after) { "•{after}" } else { copy part })
-    .join("")
+  (name, text, expected) = each(
+    ("John Q Smith", "J Smith's", "J •'s"),
+    ("John Smith", "Smith said", "• said"),
+    ("Ada Hart", "I had a parcel", "I had a parcel"),
+  )
+  expect dotted(shown([("name", name)], "note", text, others: xavier)) == expected
 }
 
 // `size` is the word's bytes without its accents and punctuation.
@@ -503,18 +506,14 @@ test "a word is hidden just if it's two words of one name, or holds two that com
     expected.add(with_initial)
   }
 
-  var treatments = purpose()
-  treatments["city"] = :coarsen(:first(text.size))
   field = ["note", "parcels", "city"][own.size % 3]
-  records = [
-    record("C-1", [("name", name_of(own)), (field, text)]),
-    record("C-2", [("name", name_of(other))]),
-  ]
-  expect dotted(records, field, treatments) == expected
+  bo = record("C-2", [("name", name_of(other))])
+  expect dotted(shown([("name", name_of(own))], field, text, cutting_city(text.size), [bo]))
+    == expected
 }
 
 test "two words are joined even if one is punctuated, but not if something's between them" {
-  (text, shown) = each(
+  (text, expected) = each(
     ("JohnO'Neil", "•"),
     ("xO'Neiljohnx", "•"),
     ("john.smith, John Smith", "•.•, • •"),
@@ -522,66 +521,56 @@ test "two words are joined even if one is punctuated, but not if something's bet
     ("Jo hnsmith", "Jo hnsmith"),
     ("myjohn王", "•"),
   )
-  expect dotted([record("C-1", [("name", "John O'Neil Smith 王"), ("note", text)])], "note")
-    == shown
+  expect dotted(shown([("name", "John O'Neil Smith 王")], "note", text)) == expected
+}
+
+fn with_surname() -> Rules {
+  var rules = Rules {}
+  rules.purpose["surname"] = :replace_words
+  rules
 }
 
 test "a given name and a surname in different fields are hidden where they're joined" {
-  var treatments = purpose()
-  treatments["surname"] = :replace_words
-  john = record("C-1", [("name", "John"), ("surname", "Smith"), ("note", "I'm johnsmith")])
-  expect dotted([john], "note", treatments) == "I'm •"
+  john: List<(Str, Str)> = [("name", "John"), ("surname", "Smith")]
+  expect dotted(shown(john, "note", "I'm johnsmith", with_surname())) == "I'm •"
 }
 
 test "an initial only goes with the words of its own field" {
-  var treatments = purpose()
-  treatments["surname"] = :replace_words
-  john = record("C-1", [("name", "John"), ("surname", "van Smith"), ("note", "vsmith, jsmith")])
-  expect dotted([john], "note", treatments) == "•, jsmith"
+  john: List<(Str, Str)> = [("name", "John"), ("surname", "van Smith")]
+  expect dotted(shown(john, "note", "vsmith, jsmith", with_surname())) == "•, jsmith"
 }
 
 test "joined words are hidden in a mention, and where a cut goes through them" {
   own: List<(Str, Str)> = [("name", "Ann Lee")]
-  expect with_phrases(["LeeAnn tote"], own, "note", "LeeAnn tote") == "[hidden-3] tote"
-  expect dotted([record("C-1", own + [("city", "a LeeAnn")])], "city") == "a •"
+  expect shown(own, "note", "LeeAnn tote", listing(["LeeAnn tote"])) == "[hidden-3-R:B] tote"
+  expect dotted(shown(own, "city", "a LeeAnn")) == "a •"
 }
 
 // ## Details that are found by their shape
 
-// Returns what a worker sees of the first record, with the tags left out of its stand-ins.
-fn detected(records: [Record], purpose: Purpose = purpose(), phrases: [Phrase] = []) -> Fields {
-  var fields =
-    mask(records, tags[..records.size], request_tag, purpose, Kind.all, phrases).records[0].fields
-  for _, edit text in fields {
-    text = text.replace("-{request_tag}", "").replace(":{tags[0]}", "")
-  }
-
-  fields
-}
-
-fn detected_in_note(fields: [(Str, Str)], note: Str) -> Text? {
-  detected([record("C-1", fields + [("note", note)])]).get("note")
-}
+const detecting = Rules { kinds: copy Kind.all }
 
 test "a replaced value has its field's label in any spelling, even if it has a detail's shape" {
   own: List<(Str, Str)> = [("address", "07700 900123")]
-  expect detected_in_note(own, "07700 900123, (07700) 900-123, +44 7700 900123")
-    == "[address], [address-3], [phone-4]"
+  expect shown(own, "note", "07700 900123, (07700) 900-123, +44 7700 900123", detecting)
+    == "[address:B], [address-3-R:B], [phone-4-R:B]"
 }
 
 test "a detail has its kind's label if it's also a removed value, or just a word of a name" {
-  expect detected_in_note([("card", "4111111111111111")], "4111 1111 1111 1111") == "[card-3]"
-  expect detected_in_note([("name", "Ann bo@a.uk")], "bo@a.uk, Ann") == "[email-3], [name-4]"
+  expect shown([("card", "4111111111111111")], "note", "4111 1111 1111 1111", detecting)
+    == "[card-3-R:B]"
+  expect shown([("name", "Ann bo@a.uk")], "note", "bo@a.uk, Ann", detecting)
+    == "[email-3-R:B], [name-4-R:B]"
 }
 
 test "the label is the first kind that covers all that's hidden" {
-  expect detected_in_note([], "004222222222222") == "[phone-3]"  // It's a card too.
-  expect detected_in_note([], "0004222222222222") == "[card-3]"
-  expect detected_in_note([], "07700900123@sms.example") == "[email-3]"
-  expect detected_in_note([], "GB29 NWBK 6016 1331 9268 19, NL91 ABNA 0417 1643 00")
-    == "[iban-3], [iban-4]"
-  expect detected_in_note([], "+447700900123@sms.example") == "[hidden-3]"
-  expect detected_in_note([("name", "Ann Lee")], "Ann07700900123") == "[hidden-3]"
+  expect shown([], "note", "004222222222222", detecting) == "[phone-3-R:B]"  // It's a card too.
+  expect shown([], "note", "0004222222222222", detecting) == "[card-3-R:B]"
+  expect shown([], "note", "07700900123@sms.example", detecting) == "[email-3-R:B]"
+  expect shown([], "note", "GB29 NWBK 6016 1331 9268 19, NL91 ABNA 0417 1643 00", detecting)
+    == "[iban-3-R:B], [iban-4-R:B]"
+  expect shown([], "note", "+447700900123@sms.example", detecting) == "[hidden-3-R:B]"
+  expect shown([("name", "Ann Lee")], "note", "Ann07700900123", detecting) == "[hidden-3-R:B]"
 }
 
 test "the same text is labelled by what it is in each place" {
@@ -591,9 +580,9 @@ test "the same text is labelled by what it is in each place" {
     ("parcels", "bo@work.example"),
     ("note", "bo@work.example; 07700"),
   ])
-  fields = detected([ann, record("C-2", [("address", "bo@work.example")])])
-  expect fields.get("city") == "[phone-3]" and fields.get("parcels") == "[hidden-4]"
-  expect fields.get("note") == "[email-5]; [hidden-6]"
+  result = masked([ann, record("C-2", [("address", "bo@work.example")])], detecting)
+  expect ["city", "parcels", "note"].map(field => with_short_tags(result.field(field)))
+    == ["[phone-3-R:B]", "[hidden-4-R:B]", "[email-5-R:B]; [hidden-6-R:B]"]
 }
 
 const details = ["(0113) 496 0000", "4111 1111 1111 1111", "NO93 8601 1117 947", "zoë@work.example"]
@@ -604,67 +593,54 @@ test "a detail is hidden wherever a long cut goes through it, whichever characte
 ) {
   kind = each(Kind.all)
   link = in_link(details[Int(kind)], [first] + others)
-  ann = record("C-1", [("city", "?to={link}&x")])
   for length in 5..=4 + link.char_count() {
-    var cutting = purpose()
-    cutting["city"] = :coarsen(:first(length))
-    result = mask([ann], tags[..1], request_tag, cutting, [kind])
-    shown = result.records[0].fields.get("city") else panic("the field was dropped")
-    expect shown == "?to=[{kind.name}-3-{request_tag}:{tags[0]}]"
-    expect stand_ins.restore(shown, result.originals, 1 << 20)
-      == Coarsening.first(length).apply("?to={link}")
+    expect shown([], "city", "?to={link}&x", cutting_city(length, [kind]))
+      == "?to=[{kind.name}-3-R:B]"
   }
 }
 
 test "a cut doesn't make a detail of a longer number's start" {
-  var cutting = purpose()
-  cutting["city"] = :coarsen(:first(16))
-  ann = record("C-1", [("city", "41111111111111111227")])
-  expect detected([ann], cutting).get("city") == "[card-3]"
+  expect shown([], "city", "41111111111111111227", cutting_city(16, Kind.all)) == "[card-3-R:B]"
 }
 
 test "a kept field, a band and a cut to four characters aren't searched for shapes" {
-  var cutting = purpose()
-  cutting["city"] = :coarsen(:first(4))
   text = details[each(0..4)]
   ann = record("C-1", [("age", "4222222222222"), ("city", text), ("parcels", text)])
-  expect mask([ann], tags[..1], request_tag, cutting, Kind.all)
-    == mask([ann], tags[..1], request_tag, cutting, [])
+  expect masked([ann], cutting_city(4, Kind.all)) == masked([ann], cutting_city(4))
 }
 
 // ## Parts of an address
 
-fn address_purpose(cut: Int = 30) -> Purpose {
-  var treatments = purpose()
-  treatments["address"] = :replace_address
-  treatments["city"] = :coarsen(:first(cut))
-  treatments
+// Replaces the address by its parts, and cuts the city.
+fn by_parts(cut: Int = 30, kinds: [Kind] = []) -> Rules {
+  var rules = cutting_city(cut, kinds)
+  rules.purpose["address"] = :replace_address
+  rules
 }
 
 const acacia = "Flat 2, 12 Acacia Avenue, Leeds"
-
-fn near_acacia(field: Str, text: Str, cut: Int = 30) -> Text? {
-  detected([record("C-1", [("address", acacia), (field, text)])], address_purpose(cut)).get(field)
-}
+const at_acacia: List<(Str, Str)> = [("address", acacia)]
 
 test "a whole address is replaced in any field" {
   field = each("parcels", "city", "note")
-  expect near_acacia(field, acacia, 40) == "[address]"
-  expect near_acacia(field, acacia.upper_ascii(), 40) == "[address-3]"
+  expect shown(at_acacia, field, acacia, by_parts(40, Kind.all)) == "[address:B]"
+  expect shown(at_acacia, field, acacia.upper_ascii(), by_parts(40, Kind.all)) == "[address-3-R:B]"
 }
 
 test "two neighbouring words are looked for as a removed value is, and one alone isn't" {
-  field = each("city", "note")
-  expect near_acacia(field, "at 12-acacia, Leeds") == "at [hidden-3], Leeds"
-  expect near_acacia(field, "?q=Acacia%20Avenue&r=Avenue") == "?q=[hidden-3]&r=Avenue"
-  expect near_acacia(field, "the acaciaavenues") == "the [hidden-3]"
-  expect near_acacia(field, "flat 2; flat 27; 12 Avenue") == "[hidden-3]; flat 27; 12 Avenue"
+  (text, expected) = each(
+    ("at 12-acacia, Leeds", "at [hidden-3-R:B], Leeds"),
+    ("?q=Acacia%20Avenue&r=Avenue", "?q=[hidden-3-R:B]&r=Avenue"),
+    ("the acaciaavenues", "the [hidden-3-R:B]"),
+    ("flat 2; flat 27; 12 Avenue", "[hidden-3-R:B]; flat 27; 12 Avenue"),
+  )
+  expect shown(at_acacia, each("city", "note"), text, by_parts(30, Kind.all)) == expected
 }
 
 test "part of an address is hidden where a cut goes through it, unless the cut is a short one" {
   cut = each(1..=9)
-  expect near_acacia("city", "12 Acacia Ave", cut)
-    == if cut <= 4 { copy "12 Acacia"[..cut] } else { "[hidden-3]" }
+  expect shown(at_acacia, "city", "12 Acacia Ave", by_parts(cut, Kind.all))
+    == if cut <= 4 { copy "12 Acacia"[..cut] } else { "[hidden-3-R:B]" }
 }
 
 type Divider = Int where 0 <= it < 10
@@ -679,15 +655,15 @@ test "whatever divides an address, each two neighbouring words are hidden, and n
   for i, first in street_words {
     for j, second in street_words {
       text = "at {first} {second}!"
-      ann = record("C-1", [("address", address), ("note", text)])
-      expect dotted([ann], "note", address_purpose()) == if j == i + 1 { "at •!" } else { text }
+      note = shown([("address", address)], "note", text, by_parts())
+      expect dotted(note) == if j == i + 1 { "at •!" } else { text }
     }
   }
 }
 
 test "two words that only spaces divide are still hidden together, with all that's in them" {
-  ann = record("C-1", [("address", "Apt 2/14 B;C"), ("note", "myapt2/14, or 214bc")])
-  expect dotted([ann], "note", address_purpose()) == "•, or •"
+  note = shown([("address", "Apt 2/14 B;C")], "note", "myapt2/14, or 214bc", by_parts())
+  expect dotted(note) == "•, or •"
 }
 
 // Each is the letters and digits of one word of an address, with no two the same.
@@ -720,23 +696,19 @@ test "five letters or digits in a row of a Chinese or Japanese word are hidden, 
   }
 
   field = if is_cut { "city" } else { "note" }
-  ann = record("C-1", [("address", "中国 {word.join("")}"), (field, "{text}.")])
-  expect dotted([ann], field, address_purpose(text.size)) == "{expected}."
+  address = "中国 {word.join("")}"
+  expect dotted(shown([("address", address)], field, "{text}.", by_parts(text.size)))
+    == "{expected}."
 }
 
-// ## The new searches only add to the old ones
+// ## Looking for more never uncovers anything
 
 // Returns whether each byte of a field is hidden, up to any cut.
 fn hidden_bytes(result: Masked, field: Str) -> List<Bool> {
   var hidden = List<Bool>()
-  shown = result.records[0].fields.get(field) else panic("the field was dropped")
-  for i, part in shown.split('[').list() {
+  for i, part in result.field(field).split('[').list() {
     (inside, after) = part.cut(']')
-    if i > 0 {
-      original = stand_ins.restore("[{inside}]", result.originals, 1 << 20)
-      hidden.grow_by(original.size, true)
-    }
-
+    if i > 0 { hidden.grow_by(result.restore("[{inside}]").size, true) }
     hidden.grow_by((after else inside).size, false)
   }
 
@@ -784,17 +756,14 @@ test "listing a kind or replacing an address by its parts never uncovers what wa
     ("parcels", text),
     ("note", text),
   ])
-  by_parts = address_purpose(1 + Int(cut))
-  var whole = by_parts
-  whole["address"] = :replace
-
-  for (earlier, later, later_kinds) in [
-    (whole, whole, kinds + [added]),
-    (by_parts, by_parts, kinds + [added]),
-    (whole, by_parts, kinds),
+  in_parts = by_parts(1 + Int(cut), kinds)
+  whole = cutting_city(1 + Int(cut), kinds)
+  for (earlier, later) in [
+    (whole, Rules { ..whole, kinds: kinds + [added] }),
+    (in_parts, Rules { ..in_parts, kinds: kinds + [added] }),
+    (whole, in_parts),
   ] {
-    before = mask([ann], tags[..1], request_tag, earlier, kinds)
-    after = mask([ann], tags[..1], request_tag, later, later_kinds)
+    (before, after) = (masked([ann], earlier), masked([ann], later))
     expect hidden_bytes(after, "parcels") == hidden_bytes(before, "parcels")
     for field in ["city", "note"] {
       (was_hidden, is_hidden) = (hidden_bytes(before, field), hidden_bytes(after, field))
@@ -802,8 +771,7 @@ test "listing a kind or replacing an address by its parts never uncovers what wa
       for at, was in was_hidden { expect is_hidden[at] or not was }
     }
 
-    note = after.records[0].fields.get("note") else panic("the field was dropped")
-    expect stand_ins.restore(note, after.originals, 1 << 20) == text
+    expect after.restore(after.field("note")) == text
   }
 }
 
@@ -821,9 +789,9 @@ test "a long cut hides just what free text would, if no record had that field" (
 ) {
   text = "(34 {given.map(it => mentioning(it.value + between)).join("")})"
   start = Coarsening.first(5 + Int(cut)).apply(text) else panic("any text can be cut")
-  var treatments = address_purpose(5 + Int(cut))
-  treatments["postcode"] = :coarsen(:first(3))
-  treatments["street"] = :coarsen(:first(20))
+  var rules = by_parts(5 + Int(cut), kinds)
+  rules.purpose["postcode"] = :coarsen(:first(3))
+  rules.purpose["street"] = :coarsen(:first(20))
 
   var records = [record("C-1", []), record("C-2", [("age", "34")])]
   for it in given {
@@ -831,14 +799,14 @@ test "a long cut hides just what free text would, if no record had that field" (
   }
 
   records[0].fields["city"] = text
-  in_cut = hidden_bytes(mask(records, tags, request_tag, treatments, kinds), "city")
+  in_cut = hidden_bytes(masked(records, rules), "city")
 
   // A cut is searched whole, and again as it's cut.
   for edit it in records { it.fields.retain((field, _) => field != "city") }
   var expected = List.filled(start.size, false)
   for note in [text, start] {
     records[0].fields["note"] = note
-    in_note = hidden_bytes(mask(records, tags, request_tag, treatments, kinds), "note")
+    in_note = hidden_bytes(masked(records, rules), "note")
     for at in 0..start.size { expected[at] = expected[at] or in_note[at] }
   }
 
@@ -849,7 +817,9 @@ test "a cut hides its own value if another field has it too, unless the cut is a
   (cut, field) = (each(4, 5), each("card", "phone", "age"))
   given: List<(Str, Str)> = [("city", "123456"), (field, "123456")]
   ann = record("C-1", if each(true, false) { given } else { given.reversed() })
-  expect dotted([ann], "city", address_purpose(cut)) == if cut == 4 { "1234" } else { "•" }
+  result = masked([ann], by_parts(cut))
+  expect dotted(with_short_tags(result.field("city"))) == if cut == 4 { "1234" } else { "•" }
+  expect result.restore(result.field("city")) == "123456"[..cut]
 }
 
 // ## Different ways to write the same text
@@ -885,14 +855,11 @@ test "what's hidden doesn't depend on which apostrophes a record's value or a te
   field = each("name", "address", "card")
   text = quoted(between + value + between + value.last_items(2) + value.first_items(2))
   for shown_in in ["note", "parcels"] {
-    plain = record("C-1", [(field, quoted(value)), (shown_in, text)])
-    varied = record("C-1", [
-      (field, with_apostrophes(quoted(value), [in_record.0, in_record.1])),
-      (shown_in, with_apostrophes(text, [in_text.0, in_text.1])),
-    ])
-    var shown = dotted([varied], shown_in, address_purpose())
-    for apostrophe in apostrophes { shown = shown.replace(apostrophe, "'") }
-    expect shown == dotted([plain], shown_in, address_purpose())
+    own = with_apostrophes(quoted(value), [in_record.0, in_record.1])
+    written = with_apostrophes(text, [in_text.0, in_text.1])
+    var varied = dotted(shown([(field, own)], shown_in, written, by_parts()))
+    for apostrophe in apostrophes { varied = varied.replace(apostrophe, "'") }
+    expect varied == dotted(shown([(field, quoted(value))], shown_in, text, by_parts()))
   }
 }
 
@@ -914,79 +881,73 @@ test "what's hidden doesn't depend on whether a name or a text is composed" (
   name = composed(name_picks)
   text = composed(between + name_picks + between + name_picks.reversed())
   field = each("note", "parcels")
-  expected = dotted([record("C-1", [("name", name), (field, text)])], field)
+  expected = dotted(shown([("name", name)], field, text))
   for given in [name, unicode.nfd(name)] {
-    expect dotted([record("C-1", [("name", given), (field, text)])], field) == expected
-    expect dotted([record("C-1", [("name", given), (field, unicode.nfd(text))])], field)
-      == unicode.nfd(expected)
+    expect dotted(shown([("name", given)], field, text)) == expected
+    expect dotted(shown([("name", given)], field, unicode.nfd(text))) == unicode.nfd(expected)
   }
 }
 
 test "a name's last sign is hidden in either form, even if decomposing reorders its accents" {
   forms = ["\u{622}\u{64e}\u{644} Jr.", "\u{627}\u{64e}\u{653}\u{644} Jr."]
-  ann = record("C-1", [("name", forms[each(0, 1)]), ("note", forms[each(0, 1)])])
-  expect dotted([ann], "note") == "•"
+  expect dotted(shown([("name", forms[each(0, 1)])], "note", forms[each(0, 1)])) == "•"
 }
 
 // ## The shop's own phrases
 
 const helpline: Phrase = "0345 600 1234"
 
-// Returns what a worker sees of Ann's field, when every kind is detected and `city` is cut to 30.
-fn with_phrases(phrases: List<Phrase>, own: [(Str, Str)], field: Str, text: Str) -> Text? {
-  detected([record("C-1", own + [(field, text)])], address_purpose(), phrases).get(field)
-}
+fn listing(phrases: List<Phrase>) -> Rules { Rules { ..by_parts(30, Kind.all), phrases } }
 
 test "a mention is readable even if it's a removed or coarsened value, or part of an address" {
   own: List<(Str, Str)> = [("address", acacia), ("card", "Kettle Pro"), ("age", "34")]
   phrases: List<Phrase> = ["Kettle Pro 34", "Acacia Avenue"]
-  expect with_phrases(phrases, own, each("note", "city"), "kettle pro 34, Kettle Pro, 34")
-    == "kettle pro 34, [hidden-3], [hidden-4]"
-  expect with_phrases(phrases, own, each("note", "city"), "12 Acacia Avenue")
-    == "[hidden-3]Acacia Avenue"
+  expect shown(own, each("note", "city"), "kettle pro 34, Kettle Pro, 34", listing(phrases))
+    == "kettle pro 34, [hidden-3-R:B], [hidden-4-R:B]"
+  expect shown(own, each("note", "city"), "12 Acacia Avenue", listing(phrases))
+    == "[hidden-3-R:B]Acacia Avenue"
 }
 
 test "the rest of a detail that has a mention in it stays hidden, and has the detail's label" {
-  (text, shown) = each(
-    ("0345 600 1234 56", "0345 600 1234[phone-3]"),
-    ("+44 0345 600 1234", "[phone-3]0345 600 1234"),
-    ("0345 600 1234 0345 600 1234", "0345 600 1234[phone-3]0345 600 1234"),
-    ("ann.help@shop.example.uk", "[email-3]help@shop.example[email-4]"),
+  (text, expected) = each(
+    ("0345 600 1234 56", "0345 600 1234[phone-3-R:B]"),
+    ("+44 0345 600 1234", "[phone-3-R:B]0345 600 1234"),
+    ("0345 600 1234 0345 600 1234", "0345 600 1234[phone-3-R:B]0345 600 1234"),
+    ("ann.help@shop.example.uk", "[email-3-R:B]help@shop.example[email-4-R:B]"),
   )
   phrases: List<Phrase> = [helpline, "help@shop.example"]
-  expect with_phrases(phrases, [("name", each("", " "))], each("note", "city"), text) == shown
+  expect shown([("name", each("", " "))], each("note", "city"), text, listing(phrases)) == expected
 }
 
 test "a mention is found in the whole field, before it's trimmed and cut" {
-  expect with_phrases([helpline], [], "city", " \n I have twice now rung 0345 600 1234")
+  expect shown([], "city", " \n I have twice now rung 0345 600 1234", listing([helpline]))
     == "I have twice now rung 0345 600"
-  expect with_phrases([" 0345 600 1234 "], [], "city", "  0345 600 1234 ") == helpline
+  expect shown([], "city", "  0345 600 1234 ", listing([" 0345 600 1234 "])) == helpline
 }
 
 test "a replaced value or an id is hidden in a mention, however it's spelled" {
   field = each("note", "city", "parcels")
   own: List<(Str, Str)> = [("name", "Ann Lee"), ("address", "help@shop.example")]
   phrases: List<Phrase> = ["help@shop.example", "Ann-Lee tote", "C-1 kettle", "Ann%20Lee bag"]
-  expect with_phrases(phrases, own, field, "help@shop.example") == "[address]"
-  expect with_phrases(phrases, own, field, "HELP@shop.example") == "[address-3]"
-  expect with_phrases(phrases, own, field, "ann-lee tote, C-1 kettle")
-    == "[name-3] tote, [customer] kettle"
-  expect with_phrases(phrases, own, field, "Ann%20Lee bag") == "[hidden-3] bag"
+  expect shown(own, field, "help@shop.example", listing(phrases)) == "[address:B]"
+  expect shown(own, field, "HELP@shop.example", listing(phrases)) == "[address-3-R:B]"
+  expect shown(own, field, "ann-lee tote, C-1 kettle", listing(phrases))
+    == "[name-3-R:B] tote, [customer:B] kettle"
+  expect shown(own, field, "Ann%20Lee bag", listing(phrases)) == "[hidden-3-R:B] bag"
 }
 
 test "a word of a name, another customer's value and a pasted tag are hidden in a mention" {
   field = each("note", "city", "parcels")
   phrases: List<Phrase> = ["Lee Green", "Mews shop", "cccccccc sale"]
-  ann = record("C-1", [("name", "Ann Lee"), (field, "Lee Green, Mews shop")])
   bo = record("C-2", [("address", "Mews")])
-  expect detected([ann, bo], address_purpose(), phrases).get(field)
-    == "[name-3] Green, [hidden-4] shop"
-  expect with_phrases(phrases, [], field, "cccccccc\ncccccccc sale")
-    == "[hidden-3]\n[hidden-3] sale"
+  expect shown([("name", "Ann Lee")], field, "Lee Green, Mews shop", listing(phrases), [bo])
+    == "[name-3-R:B] Green, [hidden-4-R:B] shop"
+  expect shown([], field, "cccccccc\ncccccccc sale", listing(phrases))
+    == "[hidden-3-R:B]\n[hidden-3-R:B] sale"
 }
 
 test "a phrase doesn't uncover a band that has a replaced value in it" {
-  expect with_phrases(["30..39", "34"], [("address", "9")], "age", "34") == "[hidden-3]"
+  expect shown([("address", "9")], "age", "34", listing(["30..39", "34"])) == "[hidden-3-R:B]"
 }
 
 test "listing phrases uncovers just the bytes of their mentions that a kept field would show" (
@@ -1012,13 +973,12 @@ test "listing phrases uncovers just the bytes of their mentions that a kept fiel
     ("parcels", text),
     ("note", text),
   ])
-  treatments = address_purpose(1 + Int(cut))
-  var plain = copy treatments
-  plain["address"] = :replace
-  plain["card"] = :ignore
-  before = mask([ann], tags[..1], request_tag, treatments, kinds)
-  after = mask([ann], tags[..1], request_tag, treatments, kinds, phrases)
-  only_replaced = mask([ann], tags[..1], request_tag, plain, [])
+  rules = by_parts(1 + Int(cut), kinds)
+  var plain = cutting_city(1 + Int(cut))
+  plain.purpose["card"] = :ignore
+  before = masked([ann], rules)
+  after = masked([ann], Rules { ..rules, phrases })
+  only_replaced = masked([ann], plain)
 
   mentioned = mentioned_bytes(text, phrases)
   for (field, as_if_kept) in [("parcels", "parcels"), ("note", "parcels"), ("city", "city")] {
@@ -1030,6 +990,5 @@ test "listing phrases uncovers just the bytes of their mentions that a kept fiel
     })
   }
 
-  note = after.records[0].fields.get("note") else panic("the field was dropped")
-  expect stand_ins.restore(note, after.originals, 1 << 20) == text
+  expect after.restore(after.field("note")) == text
 }
