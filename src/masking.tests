@@ -177,7 +177,7 @@ test "no replaced value reaches a worker, and what's hidden is restored exactly"
 // ## What a worker sees doesn't depend on what's hidden from it
 
 // No letter or sign of a secret is in the texts that are shown, so a secret only recurs where a
-// test mentions it.
+// test repeats it.
 const secret_scraps = ["q", "Q", "w", " ", "!", "ŵ", "7", "山", "🏠", "qq ww", "@", "\n"]
 
 fn secret_of(picks: [Scrap]) -> Text { picks.map(pick => secret_scraps[pick]).join("") }
@@ -210,7 +210,7 @@ test "a value that doesn't recur makes no difference" (
 
 // Each value has a letter of its own at each end, so that no two are the same. The vowel beside it
 // keeps the rest of the value from making a broken tag with the text's next word.
-fn seen_with_mentions(world: World, text: Str) -> List<Text> {
+fn seen_with_repeats(world: World, text: Str) -> List<Text> {
   name = "na{secret_of(world.name)}an"
   address = "ha{secret_of(world.address)}ah"
   card = "ka{secret_of(world.card else [])}ak"
@@ -226,12 +226,12 @@ fn seen_with_mentions(world: World, text: Str) -> List<Text> {
   ])
 }
 
-test "a value that changes wherever it's mentioned makes no difference" (
+test "a value that changes wherever it recurs makes no difference" (
   one: World,
   other: World,
   text: List<Scrap>,
 ) {
-  expect seen_with_mentions(one, text_of(text)) == seen_with_mentions(other, text_of(text))
+  expect seen_with_repeats(one, text_of(text)) == seen_with_repeats(other, text_of(text))
 }
 
 test "both parts of what could be a broken tag are hidden, even if one is a replaced value" {
@@ -300,7 +300,9 @@ test "a replaced value that the cut goes through is hidden" {
   expect seen([ann]) == [blanks + `"city":"a [hidden-3-R:B]"}`]
 }
 
-test "wherever a field is cut, nothing of a mention or a pasted tag is left" (picks: List<Scrap>) {
+test "wherever a field is cut, nothing of a replaced value or a pasted tag is left" (
+  picks: List<Scrap>,
+) {
   address = "q{secret_of(picks)}w"
   written = each(address, address.upper_ascii(), "ROBINSON", tags[1])
   before = ".".repeat(each(0..5))
@@ -715,9 +717,10 @@ fn hidden_bytes(result: Masked, field: Str) -> List<Bool> {
   hidden
 }
 
-type Mention = Int where 0 <= it < 16
+// Scraps of text that run together into details, parts of an address, names and tags.
+type DetailScrap = Int where 0 <= it < 16
 
-const mentions = [
+const detail_scraps = [
   " ",
   "-",
   "+",
@@ -736,22 +739,22 @@ const mentions = [
   "é",
 ]
 
-fn mentioning(picks: [Mention]) -> Text { picks.map(pick => mentions[pick]).join("") }
+fn detail_text(picks: [DetailScrap]) -> Text { picks.map(pick => detail_scraps[pick]).join("") }
 
 test "listing a kind or replacing an address by its parts never uncovers what was hidden" (
-  name: List<Mention>,
-  address: List<Mention>,
-  card: List<Mention>,
-  between: List<Mention>,
+  name: List<DetailScrap>,
+  address: List<DetailScrap>,
+  card: List<DetailScrap>,
+  between: List<DetailScrap>,
   kinds: List<Kind>,
   added: Kind,
   cut: u8,
 ) {
-  text = mentioning(name + between + address + between + card)
+  text = detail_text(name + between + address + between + card)
   ann = record("C-1", [
-    ("name", mentioning(name)),
-    ("address", mentioning(address)),
-    ("card", mentioning(card)),
+    ("name", detail_text(name)),
+    ("address", detail_text(address)),
+    ("card", detail_text(card)),
     ("city", text),
     ("parcels", text),
     ("note", text),
@@ -778,16 +781,16 @@ test "listing a kind or replacing an address by its parts never uncovers what wa
 // ## Long cuts
 
 // Which of two records has which field. `city` is the cut field, and `phone` isn't listed.
-data Given { is_own: Bool, field: GivenField, value: List<Mention> }
+data Given { is_own: Bool, field: GivenField, value: List<DetailScrap> }
 type GivenField = name | address | card | phone | gift | postcode | street | city
 
 test "a long cut hides just what free text would, if no record had that field" (
   given: List<Given>,
-  between: List<Mention>,
+  between: List<DetailScrap>,
   kinds: List<Kind>,
   cut: u8,
 ) {
-  text = "(34 {given.map(it => mentioning(it.value + between)).join("")})"
+  text = "(34 {given.map(it => detail_text(it.value + between)).join("")})"
   start = Coarsening.first(5 + Int(cut)).apply(text) else panic("any text can be cut")
   var rules = by_parts(5 + Int(cut), kinds)
   rules.purpose["postcode"] = :coarsen(:first(3))
@@ -795,7 +798,7 @@ test "a long cut hides just what free text would, if no record had that field" (
 
   var records = [record("C-1", []), record("C-2", [("age", "34")])]
   for it in given {
-    records[if it.is_own { 0 } else { 1 }].fields[it.field.name] = mentioning(it.value)
+    records[if it.is_own { 0 } else { 1 }].fields[it.field.name] = detail_text(it.value)
   }
 
   records[0].fields["city"] = text
@@ -951,24 +954,24 @@ test "a phrase doesn't uncover a band that has a replaced value in it" {
 }
 
 test "listing phrases uncovers just the bytes of their mentions that a kept field would show" (
-  name: List<Mention>,
-  address: List<Mention>,
-  card: List<Mention>,
-  between: List<Mention>,
+  name: List<DetailScrap>,
+  address: List<DetailScrap>,
+  card: List<DetailScrap>,
+  between: List<DetailScrap>,
   places: List<(u8, u8)>,
   kinds: List<Kind>,
   cut: u8,
 ) {
   picks = name + between + address + between + card
-  text = "({mentioning(picks)})"
+  text = "({detail_text(picks)})"
   phrases = places.filter_map(((at, size)) => {
-    Phrase.of(mentioning(picks.last_items(at % 32).first_items(1 + size % 4)))
+    Phrase.of(detail_text(picks.last_items(at % 32).first_items(1 + size % 4)))
   })
 
   ann = record("C-1", [
-    ("name", mentioning(name)),
-    ("address", mentioning(address)),
-    ("card", mentioning(card)),
+    ("name", detail_text(name)),
+    ("address", detail_text(address)),
+    ("card", detail_text(card)),
     ("city", text),
     ("parcels", text),
     ("note", text),

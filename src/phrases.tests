@@ -53,7 +53,7 @@ table Scrap | text: Str | small: Str | is_in_word: Bool {
 
 fn text_of(scraps: [Scrap]) -> Text { scraps.map(scrap => copy scrap.text).join("") }
 
-// A slow model, from the ticket's words.
+// A slow model of a mention, from README.md's section on the shop's own phrases.
 fn is_mention(text: [Scrap], start: Size, phrase: [Scrap]) -> Bool {
   start + phrase.size <= text.size
     and (every i, scrap in phrase { text[start + i].small == scrap.small })

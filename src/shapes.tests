@@ -92,7 +92,7 @@ test "an email address may be in any script, and a long dash ends it" {
   ])
 }
 
-// ## A slow model, from the ticket's words. It only reads ASCII.
+// ## A slow model, from README.md's table of kinds. It only reads ASCII.
 
 fn is_digit_at(text: [u8], at: Int) -> Bool { text.get(at) is some(byte) and byte.is_digit() }
 

@@ -59,8 +59,8 @@ test "any value is found inside a longer word, however its parts are joined, and
   others: List<Part>,
 ) {
   parts = ([first] + others).map(pick => copy value_parts[pick])
-  mention = parts.join(each("-", "", " ", "_")).upper_ascii()
-  longer = more_of(parts[0]) + mention + more_of(parts[parts.size - 1])
+  written = parts.join(each("-", "", " ", "_")).upper_ascii()
+  longer = more_of(parts[0]) + written + more_of(parts[parts.size - 1])
   expect found("go {longer} now", parts.join("-"), :inside_words) == [longer]
 }
 
