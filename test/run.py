@@ -1,10 +1,10 @@
 #!/usr/bin/env python3
 """Runs the built relay on real sockets, with the largest messages, many callers and a kill.
 
-The test runner starts this in an empty folder, and sets PROGRAM and PORT. Without --thorough its
-build is much slower than a real one, so this allows twice the two seconds that masking may take,
-and twice that again where a mention has a text searched once more. For the exact limit in both, set
-MAX_MASKING_SECONDS=2.
+The test runner starts this in an empty folder, and sets PROGRAM and PORT. README.md's "Speed" aims
+to mask a request in two seconds. Without --thorough the runner's build is much slower than a real
+one, so this allows twice that, and twice again where a mention has a text searched once more. For
+the exact limit in both, set MAX_MASKING_SECONDS=2.
 """
 import itertools
 import json
@@ -35,35 +35,33 @@ PHRASES = [
 ]
 assert len(PHRASES) == 100
 
+PURPOSES = {
+    "names": {"name": "replace_words", "note": "free_text"},
+    "longest_label": {LONGEST_FIELD_NAME: "replace", "note": "free_text"},
+    "details": {
+        "address": "replace_address",
+        "note": "free_text",
+        "subject": {"coarsen": {"first": 9000}},
+        "body": {"coarsen": {"first": 30000}},
+    },
+    "phrases": {
+        "name": "replace_words",
+        "address": "replace_address",
+        "note": "free_text",
+        "body": {"coarsen": {"first": 30000}},
+    },
+    "many_cuts": {field: {"coarsen": {"first": 5}} for field in CUT_FIELDS},
+}
+
 POLICY = {
     "callers": {
         "shop": "client",
         "olga": "officer",
-        "worker": {"worker": {"firm": "f", "purpose": "p"}},
-        "wordy": {"worker": {"firm": "f", "purpose": "q"}},
-        "wary": {"worker": {"firm": "f", "purpose": "r"}},
-        "reader": {"worker": {"firm": "f", "purpose": "s"}},
-        "cutter": {"worker": {"firm": "f", "purpose": "t"}},
+        **{f"{name}_worker": {"worker": {"firm": "acme", "purpose": name}} for name in PURPOSES},
     },
-    "purposes": {
-        "p": {"name": "replace_words", "note": "free_text"},
-        "q": {LONGEST_FIELD_NAME: "replace", "note": "free_text"},
-        "r": {
-            "address": "replace_address",
-            "note": "free_text",
-            "subject": {"coarsen": {"first": 9000}},
-            "body": {"coarsen": {"first": 30000}},
-        },
-        "s": {
-            "name": "replace_words",
-            "address": "replace_address",
-            "note": "free_text",
-            "body": {"coarsen": {"first": 30000}},
-        },
-        "t": {field: {"coarsen": {"first": 5}} for field in CUT_FIELDS},
-    },
-    "detect": {purpose: ["phone", "card", "iban", "email"] for purpose in "rs"},
-    "readable": {"s": PHRASES},
+    "purposes": PURPOSES,
+    "detect": {name: ["phone", "card", "iban", "email"] for name in ["details", "phrases"]},
+    "readable": {"phrases": PHRASES},
 }
 
 
@@ -117,15 +115,42 @@ def record(customer, name, note):
     return {"customer": customer, "fields": {"name": name, "note": note}}
 
 
-def ask(records):
-    return {"type": "ask", "firm": "f", "purpose": "p", "records": records}
+def name_in(records):
+    return records[0]["fields"]["name"]
 
 
-def largest(records_for):
+def ask(purpose, records):
+    return {"type": "ask", "firm": "acme", "purpose": purpose, "records": records}
+
+
+class Service:
+    """A client, and a worker for one purpose."""
+
+    def __init__(self, purpose):
+        self.purpose = purpose
+        self.shop, self.worker = Caller("shop"), Caller(f"{purpose}_worker")
+
+    def relay(self, records, answer_for):
+        """Returns the worker's job, and the reply that the client gets for its answer."""
+        self.shop.send(ask(self.purpose, records))
+        return self.worker.answer_next(answer_for), self.shop.receive()
+
+    def relay_in_time(self, title, records, max_seconds, answer_for=lambda seen: {}):
+        """Returns the records that the worker sees, and the fields that the client gets back."""
+        began = time.monotonic()
+        job, reply = self.relay(records, answer_for)
+        seconds = time.monotonic() - began
+        print(f"{title}: {seconds:.2f} s")
+        assert seconds < max_seconds, title
+        assert reply["type"] == "answer", title
+        return job["records"], reply["fields"]
+
+
+def largest(purpose, records_for):
     """Returns the records for the largest n whose request fits in a line."""
 
     def fits(n):
-        return len(encode(ask(records_for(n)))) <= MAX_LINE_SIZE
+        return len(encode(ask(purpose, records_for(n)))) <= MAX_LINE_SIZE
 
     n = 1
     while fits(2 * n):
@@ -186,22 +211,20 @@ LARGE_REQUESTS = {
 
 
 def check_large_requests():
-    shop, worker = Caller("shop"), Caller("worker")
+    service = Service("names")
     for title, records_for in LARGE_REQUESTS.items():
-        records = largest(records_for)
-        name = records[0]["fields"]["name"]
-        began = time.monotonic()
-        shop.send(ask(records))
-        job = worker.answer_next(lambda seen: {"name": seen[0]["fields"]["name"]})
-        assert shop.receive()["fields"] == {"name": name}, title
-        print(f"{title}: {time.monotonic() - began:.2f} s")
-
-        assert len(job["records"]) == len(records), title
+        records = largest("names", records_for)
+        name = name_in(records)
+        sent, answer = service.relay_in_time(
+            title, records, MAX_MASKING_SECONDS, lambda seen: {"name": name_in(seen)}
+        )
+        assert answer == {"name": name}, title
+        assert len(sent) == len(records), title
 
         # A tag is random, so it may have a short name in it by chance.
-        request_tags = set(re.findall(r"-\d+-([a-z]{16}):", json.dumps(job)))
+        request_tags = set(re.findall(r"-\d+-([a-z]{16}):", json.dumps(sent)))
         assert len(request_tags) <= 1, title
-        for seen in job["records"]:
+        for seen in sent:
             outside_tags = seen["fields"]["note"].replace(seen["customer"][-17:], "]")
             for request_tag in request_tags:
                 outside_tags = outside_tags.replace(f"-{request_tag}:", ":")
@@ -241,25 +264,18 @@ LARGE_SEARCHES = {
 
 def check_large_searches():
     """The escape has each text searched twice, and a cut doubles that again."""
-    shop, worker = Caller("shop"), Caller("wary")
+    service = Service("details")
     for (title, search), field in itertools.product(
         LARGE_SEARCHES.items(), ["note", "subject", "body"]
     ):
 
         def records_for(n):
             address, text = search(n)
-            return [{"customer": "C-wary", "fields": {"address": address, field: f"%21;{text}"}}]
+            return [{"customer": "D-0", "fields": {"address": address, field: f"%21;{text}"}}]
 
-        request = {**ask(largest(records_for)), "purpose": "r"}
-        began = time.monotonic()
-        shop.send(request)
-        job = worker.answer_next(lambda seen: {})
-        seconds = time.monotonic() - began
-        print(f"{title}, in {field}: {seconds:.2f} s")
-        assert seconds < MAX_MASKING_SECONDS, title
-        assert shop.receive()["type"] == "answer", title
-
-        shown = job["records"][0]["fields"][field]
+        records = largest("details", records_for)
+        sent, _ = service.relay_in_time(f"{title}, in {field}", records, MAX_MASKING_SECONDS)
+        shown = sent[0]["fields"][field]
         assert re.fullmatch(r"%21;(\[[^]]+\][ ,]?)+", shown), title
 
 
@@ -278,7 +294,7 @@ def check_large_mentions():
         **{title: from_search(search) for title, search in LARGE_SEARCHES.items()},
         "overlapping mentions": lambda n: [record("C-0", "", "1 " * n)],
     }
-    shop, worker = Caller("shop"), Caller("reader")
+    service = Service("phrases")
     for (title, plain_records_for), field in itertools.product(requests.items(), ["note", "body"]):
 
         def records_for(n):
@@ -289,17 +305,12 @@ def check_large_mentions():
                 it["fields"] = {"name": "", "address": "", **it["fields"], field: f"ours%3A;{text}"}
             return records
 
-        records = largest(records_for)
-        began = time.monotonic()
-        shop.send({**ask(records), "purpose": "s"})
-        job = worker.answer_next(lambda seen: {})
-        seconds = time.monotonic() - began
-        print(f"{title}, in {field}, with phrases: {seconds:.2f} s")
-        assert seconds < MAX_MENTION_SECONDS, title
-        assert shop.receive()["type"] == "answer", title
-
-        assert all(seen["fields"][field].startswith("ours%3A;") for seen in job["records"]), title
-        shown = job["records"][0]["fields"][field].removeprefix("ours%3A;")
+        records = largest("phrases", records_for)
+        sent, _ = service.relay_in_time(
+            f"{title}, in {field}, with phrases", records, MAX_MENTION_SECONDS
+        )
+        assert all(seen["fields"][field].startswith("ours%3A;") for seen in sent), title
+        shown = sent[0]["fields"][field].removeprefix("ours%3A;")
         if title == "one long number":
             assert re.fullmatch(r"(0\[phone-[^]]+\])+(0 )?", shown), title
         if title == "overlapping mentions":
@@ -313,53 +324,40 @@ def check_many_cuts():
         fields = [{field: f"{i:04}{field}" for field in CUT_FIELDS + "z"} for i in range(n)]
         return [{"customer": f"T-{i}", "fields": fields[i]} for i in range(n)]
 
-    shop, worker = Caller("shop"), Caller("cutter")
-    records = largest(records_for)
+    records = largest("many_cuts", records_for)
     records[0]["fields"]["a"] = records[-1]["fields"]["z"]
-    began = time.monotonic()
-    shop.send({**ask(records), "purpose": "t"})
-    job = worker.answer_next(lambda seen: {})
-    seconds = time.monotonic() - began
-    print(f"many cuts: {seconds:.2f} s")
-    assert seconds < MAX_MASKING_SECONDS
-    assert shop.receive()["type"] == "answer"
-
-    hidden = [text for seen in job["records"] for text in seen["fields"].values() if "[" in text]
-    assert hidden == [job["records"][0]["fields"]["a"]]
+    sent, _ = Service("many_cuts").relay_in_time("many cuts", records, MAX_MASKING_SECONDS)
+    hidden = [text for seen in sent for text in seen["fields"].values() if "[" in text]
+    assert hidden == [sent[0]["fields"]["a"]]
 
 
 def check_largest_job():
     """Every other byte becomes the longest kind of stand-in, and the list has all of it."""
-    shop, worker = Caller("shop"), Caller("wordy")
     records = largest(
-        lambda n: [{"customer": "C-wordy", "fields": {LONGEST_FIELD_NAME: "x", "note": "X " * n}}]
+        "longest_label",
+        lambda n: [{"customer": "C-label", "fields": {LONGEST_FIELD_NAME: "x", "note": "X " * n}}],
     )
-    shop.send({**ask(records), "purpose": "q"})
-    job = worker.answer_next(lambda seen: {"note": seen[0]["fields"]["note"].split()[0]})
-    assert shop.receive()["fields"] == {"note": "X"}
+    job, reply = Service("longest_label").relay(
+        records, lambda seen: {"note": seen[0]["fields"]["note"].split()[0]}
+    )
+    assert reply["fields"] == {"note": "X"}
     assert len(encode(job)) > 3 << 20
-    assert [line["received"] for line in disclosures_about("C-wordy")] == job["records"]
-
-
-def name_in(records):
-    return records[0]["fields"]["name"]
+    assert [line["received"] for line in disclosures_about("C-label")] == job["records"]
 
 
 def check_largest_answer():
-    shop, worker = Caller("shop"), Caller("worker")
+    service = Service("names")
     name = "\x01" * 4096  # JSON needs six bytes for each of these.
+    records = [record("C-large", name, "")]
     repeats = MAX_RESTORED_SIZE // len(name)
-    shop.send(ask([record("C-large", name, "")]))
-    worker.answer_next(lambda seen: {name_in(seen): name_in(seen) * (repeats - 1)})
-    assert shop.receive()["fields"] == {name: name * (repeats - 1)}
+    _, reply = service.relay(records, lambda seen: {name_in(seen): name_in(seen) * (repeats - 1)})
+    assert reply["fields"] == {name: name * (repeats - 1)}
 
-    shop.send(ask([record("C-large", name, "")]))
-    worker.answer_next(lambda seen: {name_in(seen) * repeats: ""})
-    assert shop.receive()["fields"] == {name * repeats: ""}
+    _, reply = service.relay(records, lambda seen: {name_in(seen) * repeats: ""})
+    assert reply["fields"] == {name * repeats: ""}
 
-    shop.send(ask([record("C-large", name, "")]))
-    worker.answer_next(lambda seen: {"!": name_in(seen) * repeats})
-    assert shop.receive() == {"type": "error", "code": "answer_too_large"}
+    _, reply = service.relay(records, lambda seen: {"!": name_in(seen) * repeats})
+    assert reply == {"type": "error", "code": "answer_too_large"}
 
 
 def check_many_callers(clients=50, workers=10, requests_each=20):
@@ -367,11 +365,11 @@ def check_many_callers(clients=50, workers=10, requests_each=20):
         shop = Caller("shop")
         for n in range(requests_each):
             note = f"It's Ann{i}x{n}, about order {n}"
-            reply = shop.call(ask([record("busy", f"Ann{i}x{n}", note)]))
+            reply = shop.call(ask("names", [record("busy", f"Ann{i}x{n}", note)]))
             assert reply["fields"] == {"note": note}, reply
 
     def run_worker():
-        worker = Caller("worker")
+        worker = Caller("names_worker")
         for _ in range(clients * requests_each // workers):
             job = worker.answer_next(lambda seen: {"note": seen[0]["fields"]["note"]})
             assert "Ann" not in json.dumps(job), job
@@ -388,15 +386,13 @@ def check_many_callers(clients=50, workers=10, requests_each=20):
 
 def check_half_close():
     """A client that closes just its sending side withdraws its request."""
-    leaver, shop, worker = Caller("shop"), Caller("shop"), Caller("worker")
-    leaver.send(ask([record("C-3001", "", "first")]))
+    leaver = Caller("shop")
+    leaver.send(ask("names", [record("C-3001", "", "first")]))
     leaver.socket.shutdown(socket.SHUT_WR)
     assert leaver.lines.read() == b""  # This returns once the relay has closed its side too.
 
-    shop.send(ask([record("C-3002", "", "second")]))
-    job = worker.answer_next(lambda seen: {})
-    assert job["records"][0]["fields"]["note"] == "second"
-    assert shop.receive()["type"] == "answer"
+    job, reply = Service("names").relay([record("C-3002", "", "second")], lambda seen: {})
+    assert job["records"][0]["fields"]["note"] == "second" and reply["type"] == "answer"
     assert disclosures_about("C-3001") == []
 
 
