@@ -1,15 +1,17 @@
 # Stand-ins for outside workers
 
-A relay between a retailer and the outside firms that work for it. The retailer's *clients* send requests about customers. The relay keeps, coarsens, removes or replaces each field, as the firm's purpose says, and hands the result to one of that firm's *workers*. It restores the stand-ins in the worker's answer, and *officers* can list what each firm received about any customer.
+This is a relay between a retailer and the outside firms that work for it, such as one that sorts complaints. It lets those firms do their work while they learn as little as possible about the customers.
 
-## Running it
+The retailer's *clients* send requests about customers. The relay keeps, coarsens, removes or replaces each field, as the firm's *purpose* says, and hands the result to one of that firm's *workers*. A replaced value, such as a name, becomes a *stand-in*, even where it recurs in a message. The relay restores the stand-ins in the worker's answer, and the retailer's privacy *officers* can list what each firm received about any customer.
+
+## Trying it
+You need two terminals. In the first, build and start the relay from the project's folder. It prints `listening on 127.0.0.1:9000`, and keeps that terminal until you stop it with Ctrl-C.
+
     stet build
     export TOKENS=shop:shop-secret-0123456789,sortly_1:sortly-secret-0123456789,olga:olga-secret-0123456789
     tmp/main --listen 127.0.0.1:9000 --policy policy.example.json
 
-`TOKENS` has a `name:token` pair for each caller. Use 16 random bytes for a real token. `--data DIR` is where the relay saves its records (`data` by default), and `--timeout 60s` is how long a request waits for its answer. The policy and the tokens are read at startup. The relay speaks plain TCP, so put a TLS tunnel in front of it for callers on other machines.
-
-This plays all three roles, in bash:
+In the second, paste this into bash. It signs in as a client, a worker and an officer, and relays one complaint.
 
     exec 3<>/dev/tcp/127.0.0.1/9000 4<>/dev/tcp/127.0.0.1/9000 5<>/dev/tcp/127.0.0.1/9000
     hear() { read -r line <&"$1"; echo "$line"; }
@@ -24,10 +26,50 @@ This plays all three roles, in bash:
     hear 3
     echo '{"type":"list","customer":"C-1001"}' >&5; hear 5; hear 5
 
-The client's answer says `Sorry, Ann Lee`. The worker saw this, where TAG is 16 random letters for the customer, and REQ is 16 more for this request:
+The worker sees the record below, where TAG is 16 random letters for the customer, and REQ is 16 more for this request. It answers with the name's stand-in, and the client gets `Sorry, Ann Lee`. The officer's list then shows the same record.
 
     {"customer":"[customer:TAG]","fields":{"name":"[name:TAG]","email":"[email:TAG]","age":"30..39",
      "message":"[name:TAG] here. It broke! Ring [phone-3-REQ:TAG], ask for [name-4-REQ:TAG]."}}
+
+## Running it
+The relay reads these settings, and the policy, when it starts.
+
+| Setting | What it gives |
+|-|-|
+| `--listen HOST:PORT` | The address that all callers connect to |
+| `--policy FILE` | The officers' policy, which is described below |
+| `--data DIR` | The folder for the customers' tags and the officers' list, which is `data` by default |
+| `--timeout 60s` | How long a request waits for its answer, which is 60 seconds by default |
+| `TOKENS` | A `name:token` pair for each caller, with commas between them. Use 16 random bytes for a real token |
+| `DATA_THERE=1` | That the data folder has to hold the relay's records already |
+
+**Set `DATA_THERE=1` after the first start.** Without it, a relay whose data folder is missing makes a new one, with only a warning in its log. The officers then get an empty list for customers whose records were sent. With it, the relay refuses to start.
+
+The relay speaks plain TCP, so put a TLS tunnel in front of it for callers on other machines. Don't move or replace the data folder while it's running, or it will refuse jobs.
+
+| Exit code | Why the relay ended |
+|-|-|
+| 0 | It was stopped by Ctrl-C or SIGTERM |
+| 1 | It failed in some other way than those below, as when its port is in use |
+| 2 | A setting or the policy is wrong, or `DATA_THERE=1` is set and the data isn't there |
+| 3 | Another relay is using the data folder |
+| 4 | The data is damaged |
+| 101, 102 or 143 | It panicked outside a request, ran out of memory, or was stopped during a write, in that order |
+
+## The protocol
+Each message is one line of JSON, and a caller's can be up to 64 KiB. Every field's value is a string. Each command gets its reply before the next is read.
+
+| Who | Sends | Gets |
+|-|-|-|
+| Anyone, first | `{"type":"hello","token":…}` | `{"type":"welcome"}` |
+| A client | `{"type":"ask","firm":…,"purpose":…,"records":[{"customer":…,"fields":{…}},…]}` | `{"type":"answer","job":…,"fields":{…}}`, once a worker has answered |
+| A worker | `{"type":"next"}` | `{"type":"job","job":…,"records":[…]}`, or `{"type":"no_job"}` after 30 s |
+| A worker | `{"type":"answer","job":…,"fields":{…}}` | `{"type":"accepted"}` |
+| An officer | `{"type":"list","customer":…}` | A `{"type":"disclosure","at":…,"firm":…,"purpose":…,"worker":…,"job":…,"received":{…}}` for each record that was handed out, oldest first, and then `{"type":"end","count":…}` |
+
+Stand-ins are restored in the names of an answer's fields, as in their values.
+
+Any command may get `{"type":"error","code":…}` instead, and `RefusalCode` in [src/wire.stet](src/wire.stet) explains each code. The connection ends after `bad_message`, `too_long` and `bad_token`.
 
 ## The policy
 [policy.example.json](policy.example.json) gives each caller a role, and each worker one firm and one purpose. A purpose gives each field a treatment:
@@ -43,16 +85,6 @@ The client's answer says `Sorry, Ann Lee`. The worker saw this, where TAG is 16 
 | `"replace"` | A stand-in. The customer's id is always replaced |
 | `"replace_words"` | A stand-in, and each word of the value is hidden wherever it recurs too. Use it for names |
 | `"replace_address"` | A stand-in, and each two neighbouring words of the value are hidden in free text and in cuts of over 4 characters too. So `12 Acacia Avenue, Leeds` hides "12 Acacia" and "Acacia Avenue", but one word alone stays readable |
-
-A value is found in a text whatever its case, accents, spaces and punctuation, whether either is composed or decomposed (NFC or NFD), and where any of its characters are escaped as in a link, such as `%40` for `@`. The apostrophes `’`, `ʼ` (U+02BC), `ʻ` (U+02BB) and `ʹ` (U+02B9) all count as `'`, in the record and in the text. Other encodings aren't found, such as base64, HTML's `&#64;` or a second layer of escapes. Nor is a value that's misspelled or put another way, as `+44 7700` is for `07700`, unless it's found by its shape. NOTES.md has the finer rules.
-
-A name's word of three letters or more is also hidden with just an `s` after it, or just the initial of another of that name's words before it, as in "the Smiths" and "jsmith". If it's under six bytes long and isn't the whole name, it gets through in a longer word such as "blacksmith", "Smithson" or "jsmiths", unless it's joined to another of the name's words.
-
-Two words of one customer's name are hidden where they're joined, in either order, as in "johnsmith" and "LeeAnn". If they come to six bytes or more without their accents, any longer word that holds them is hidden too, such as "johnsmithuk". If not, they have to be the whole word, so for Bo Li, "libo" is hidden and "Libor" gets through. An initial doesn't count as a word, so "smithj" gets through too.
-
-An address's words are divided at spaces, commas, `;`, `/` and `|`, and at their full-width forms. If a word has Chinese characters or kana, any five of its letters or digits in a row are hidden wherever two neighbouring words are. Four or fewer get through, so `北京市朝阳区建国路88号` hides `建国路88号`, but not the district `朝阳区` or the street `建国路`.
-
-A stand-in that's pasted into a request has its tag hidden, so that it can't reach another firm. Both parts are hidden if the tag is broken in one place, by anything but letters and digits, as in wrapped mail. It isn't found if it's broken in two places, or by a letter or a digit.
 
 **Use long ids, and leave an unknown value blank.** A replaced value is hidden however short it is, even inside longer words. So an id of `7` spoils "iPhone 7", a placeholder of `N/A` spoils "final" and "in a", and a worker that guesses the missing words learns the value.
 
@@ -83,22 +115,26 @@ A helpline or a branch's name is public, and a worker may need it. Beside `"purp
 
 **List whole phrases.** A mention is readable even inside a longer detail, a part of an address, or a coarsened or removed value. So `1111` would show those groups of a customer's card.
 
-## The protocol
-Each message is one line of JSON, and a caller's can be up to 64 KiB. Every field's value is a string. Each command gets its reply before the next is read.
+## What's found, and what gets through
+A value is found in a text whatever its case, accents, spaces and punctuation, whether either is composed or decomposed (NFC or NFD), and where any of its characters are escaped as in a link, such as `%40` for `@`. The apostrophes `’`, `ʼ` (U+02BC), `ʻ` (U+02BB) and `ʹ` (U+02B9) all count as `'`, in the record and in the text. Other encodings aren't found, such as base64, HTML's `&#64;` or a second layer of escapes. Nor is a value that's misspelled or put another way, as `+44 7700` is for `07700`, unless it's found by its shape. NOTES.md has the finer rules.
 
-| Who | Sends | Gets |
-|-|-|-|
-| Anyone, first | `{"type":"hello","token":…}` | `{"type":"welcome"}` |
-| A client | `{"type":"ask","firm":…,"purpose":…,"records":[{"customer":…,"fields":{…}},…]}` | `{"type":"answer","job":…,"fields":{…}}`, once a worker has answered |
-| A worker | `{"type":"next"}` | `{"type":"job","job":…,"records":[…]}`, or `{"type":"no_job"}` after 30 s |
-| A worker | `{"type":"answer","job":…,"fields":{…}}` | `{"type":"accepted"}` |
-| An officer | `{"type":"list","customer":…}` | A `{"type":"disclosure","at":…,"firm":…,"purpose":…,"worker":…,"job":…,"received":{…}}` for each record that was handed out, oldest first, and then `{"type":"end","count":…}` |
+### Names
+A name's word of three letters or more is also hidden with just an `s` after it, or just the initial of another word of its field before it, as in "the Smiths" and "jsmith". If it's under six bytes long without its accents, and isn't the whole name, it gets through in a longer word such as "blacksmith", "Smithson" or "jsmiths", unless it's joined to another of the name's words.
 
-Stand-ins are restored in the names of an answer's fields, as in their values.
+Two words of one customer's name are hidden where they're joined, in either order, as in "johnsmith" and "LeeAnn". If they come to six bytes or more without their accents, any longer word that holds them is hidden too, such as "johnsmithuk". If not, they have to be the whole word, so for Bo Li, "libo" is hidden and "Libor" gets through. An initial doesn't count as a word, so "smithj" gets through too.
 
-Any command may get `{"type":"error","code":…}` instead, and `RefusalCode` in [src/wire.stet](src/wire.stet) explains each code. The connection ends after `bad_message`, `too_long` and `bad_token`.
+### Addresses
+An address's words are divided at spaces, commas, `;`, `/` and `|`, and at their full-width forms. If a word has Chinese characters or kana, any five of its letters or digits in a row are hidden wherever two neighbouring words are. Four or fewer get through, so `北京市朝阳区建国路88号` hides `建国路88号`, but not the district `朝阳区` or the street `建国路`.
 
-## What's proved
+### Pasted stand-ins
+A stand-in that's pasted into a request has its tag hidden, so that it can't reach another firm. Both parts are hidden if the tag is broken in one place, by anything but letters and digits, as in wrapped mail. It isn't found if it's broken in two places, or by a letter or a digit.
+
+## Speed
+The relay aims to mask any request within two seconds, with up to a hundred phrases.
+
+## What's proved, and what's only tested
+A rule that's proved holds for every input, and one that's tested has only been tried on some. The rules in the list below are proved, except where they say otherwise.
+
 **Finding what to hide is mostly only tested.** The proofs find a replaced value or an id when it's written exactly as it was given. Every other search is only tested: for other spellings, escapes, a name's words, parts of an address, coarsened and removed values, pasted stand-ins, details and the shop's phrases.
 
 - **No replaced value gets through as it was given.** A replaced value or an id from any of the request's records is hidden in every field that's sent, even in one of the shop's phrases or where a cut goes through it. There are three exceptions:
@@ -119,6 +155,12 @@ One more rule is checked each time that a job is listed, and the job isn't sent 
 The proofs take the store's library on trust, and say nothing of a request that panics. The rest is only tested. That includes reading and writing JSON, loading the policy, checking a token, which error is sent, a good request getting its answer, timeouts, races, crashes and a full disk.
 
 ## The code
-- **masking.stet** applies a purpose to a request. It uses **scrubbing.stet** for texts, which has **links.stet** undo escapes, **readings.stet** map what's found back to what was written, **words.stet** find other spellings, **shapes.stet** find details by their shape and **pieces.stet** cut out exact values. **phrases.stet** finds the mentions that stay readable. **naming.stet** says which stand-ins a record may have, and **stand_ins.stet** restores an answer. **src/proofs/** has the proofs about hidden values and cut fields, and the lemmas for restoring.
+All of these files are in src/.
+
+- **masking.stet** applies a purpose to a request, and has **scrubbing.stet** put stand-ins in each text. That uses **pieces.stet** to cut out exact values, **labelling.stet** to say what kind of detail a piece is, and **naming.stet** to make the stand-ins. **phrases.stet** finds the mentions that stay readable, and **stand_ins.stet** restores an answer.
+- **searching.stet** holds a request's secrets, and finds them in a text. It uses **words.stet** for other spellings, **customer_names.stet** and **addresses.stet** for their parts, and **shapes.stet** for details. **links.stet** undoes escapes, and **readings.stet** maps what's found back to what was written.
 - **talk.stet** signs a connection in, and **clients.stet**, **workers.stet** and **officers.stet** serve the roles. Clients and workers meet in **board.stet**, which holds only masked jobs.
 - **state.stet** saves the tags and the officers' list. They hold customers' ids and what workers saw, and no other details.
+- **proofs/** has the proofs about hidden values and cut fields, and the lemmas for restoring.
+
+`stet prove` checks the proofs, and `stet test --scripts` runs the tests, including test/run.py, which tries the built relay on real sockets.
