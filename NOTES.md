@@ -1,5 +1,8 @@
 # Notes
 
+## Open question
+- **Should an initial go with the words of a record's other `"replace_words"` fields, as joined words do?** It doesn't. With the given name `John` and the surname `van Smith` in two fields, "johnsmith" is hidden and "jsmith" gets through, though both are hidden if the name is in one field.
+
 ## Rules that must always hold
 ### What a worker sees
 1. A value that's marked for replacement never reaches a worker, even inside free text or a mention of a listed phrase. Cutting a field never shows more than four characters of one. Nor do two words of a customer's name reach a worker joined, within the limit that README.md gives.
@@ -22,10 +25,11 @@
 - Each record has to include every field that its purpose replaces, even if it's blank, since the relay can't hide a name that it wasn't given. Any other field may be left out.
 - A job goes to one worker at most. If that worker leaves or asks for the next job, the client gets `abandoned`, and may ask again.
 - A request is withdrawn when it times out, when its client closes the connection or just its sending side, and when the relay stops. Requests aren't saved.
+- A client that has sent far ahead and then left may still have some requests handed out, since TCP holds its close behind the input that hasn't been read. Four requests of 60 KB are enough for that.
 - A connection that's silent for five minutes between commands is closed. A worker gets as long as `--timeout`, if that's longer.
 
 ### The officers' list
-- A record's stand-ins all have its own customer's tag, so the list for a customer shows just that customer's records.
+- A record's stand-ins all have its own customer's tag, so the list for a customer shows just that customer's records. It leaves out what another customer's record says about them.
 - Nothing leaves the list by itself.
 - The list may show a job that never arrived, if the relay or the connection failed just as it was being sent.
 
@@ -51,8 +55,8 @@
 - A text is searched as it's written, and again with one layer of a link's escapes undone. A `%` that doesn't begin the escapes of a UTF-8 character is ordinary text. A value isn't read partly as a link and partly not, so "12 Acacia" isn't found in `%12%20Acacia`.
 
 ### Names
-- A name's words are hidden whole and in their punctuated parts, as "OBrien" and "Brien" are for O'Brien. An initial or a single digit isn't hidden by itself.
-- Where a word has an `s` after it or an initial before it, the whole word goes, even if it's punctuated, as "O'Neils" is, but not across a space. The initial has to be that of another word in the same field.
+- A name's words are hidden whole and in their punctuated parts, as "OBrien" and "Brien" are for O'Brien. A single digit isn't hidden by itself.
+- Where a word has an `s` after it or an initial before it, the whole word goes, even if it's punctuated, as "O'Neils" is, but not across a space.
 - Two words of a name are joined if nothing is between them. Either may be punctuated, as in "JohnO'Neil", and each part of a punctuated word counts as a word too. A word is only joined to itself if the name has it twice.
 - A record's `"replace_words"` fields are one name where words are joined, since a policy may have a given name and a surname apart. So if one field is someone else's name, a word that joins the two is hidden too.
 - In Thai, Lao, Khmer, Burmese and Japanese kana, which have no spaces, any three letters in a row from a name's word are hidden too.
@@ -65,6 +69,7 @@
 ### Cuts and bands
 - A cut field is searched whole, and again as it's cut. So a value that the cut goes through is hidden, and so is the start of a longer number if the cut makes it fit a kind, or makes it a removed value.
 - Only a field that's exactly a replaced value gives its start to a short cut, which allows a year of birth. The same date written another way gives a stand-in.
+- A field is cut before its stand-ins are put in, so a worker can tell how long a hidden value is from how much else is left.
 - A cut of over four characters hides its own value if another field that's removed or coarsened has it too, in any record. So two such cuts of one text hide each other.
 - A band that has a replaced value in it, as `30..39` has an id of 9, gets one stand-in for all of it, since either end would give away the other. Phrases make no difference to a band.
 

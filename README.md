@@ -43,7 +43,7 @@ The relay reads these settings, and the policy, when it starts.
 | `TOKENS` | A `name:token` pair for each caller, with commas between them. Use 16 random bytes for a real token |
 | `DATA_THERE=1` | That the data folder has to hold the relay's records already |
 
-**Set `DATA_THERE=1` after the first start.** Without it, a relay whose data folder is missing makes a new one, with only a warning in its log. The officers then get an empty list for customers whose records were sent. With it, the relay refuses to start.
+**Set `DATA_THERE=1` after the first start.** Without it, a relay whose data folder is missing makes a new one, with only a warning in its log. The officers then get an empty list for customers whose records were sent. With it, the relay refuses to start if its data is missing.
 
 The relay speaks plain TCP, so put a TLS tunnel in front of it for callers on other machines. Don't move or replace the data folder while it's running, or it will refuse jobs.
 
@@ -102,7 +102,7 @@ A number is one or more whole runs of digits, with up to three spaces, line brea
 
 Details, parts of addresses and coarsened or removed values are looked for in free text, and in fields that are cut to more than four characters. Kept fields, bands and shorter cuts aren't searched for them, so a firm still gets an order number, a town or a postcode's start.
 
-**A shape is only a guess.** A mistyped card or IBAN gets through, and so does a phone number without its `0` or `+`, or one written as `+(44) 7700 900123`, or a card written as `4111+1111+1111+1111`. An order number or a dotted date may be hidden by mistake, as `0123456789` and `09.01.2027 14.30` are.
+**A shape is only a guess.** A mistyped card or IBAN gets through, and so does a phone number without its `0` or `+`, or one written as `+(44) 7700 900123`, or a card written as `4111+1111+1111+1111`. So do `07700/900123`, a Japanese number with the long-vowel mark `ー` for its dashes, a card that's wrapped in quoted mail with `>` before its second half, and an IBAN that has dashes, is spaced in other groups than fours, or comes straight after a Chinese word. Of `r&d@example.com`, the `r&` is left. An order number or a dotted date may be hidden by mistake, as `0123456789` and `09.01.2027 14.30` are.
 
 ### The shop's own phrases
 A helpline or a branch's name is public, and a worker may need it. Beside `"purposes"`, the policy may have `"readable": {"complaints": ["0345 600 1234", "help@shop.example"]}`, which gives any purpose a list of phrases. A worker reads each mention of one as the customer wrote it. A list may be empty. The relay doesn't start if a purpose is unknown, or a phrase has no letter or digit.
@@ -123,6 +123,10 @@ A name's word of three letters or more is also hidden with just an `s` after it,
 
 Two words of one customer's name are hidden where they're joined, in either order, as in "johnsmith" and "LeeAnn". If they come to six bytes or more without their accents, any longer word that holds them is hidden too, such as "johnsmithuk". If not, they have to be the whole word, so for Bo Li, "libo" is hidden and "Libor" gets through. An initial doesn't count as a word, so "smithj" gets through too.
 
+A word of one letter isn't hidden by itself, even if it's the given name, as `Ý` is in Nguyễn Như Ý, or the Thai `ปู`. Nor are initials, such as `AJ` for A.J. Smith. A name in katakana isn't found in hiragana, or the other way round.
+
+Some names hide more than themselves. A Korean syllable also hides the longer ones that begin with it, so 최하나 hides the 학 of 학교, and a worker that guesses the word learns part of the name. Hindi's vowel signs count as accents, so राम hides रोम and रूम.
+
 ### Addresses
 An address's words are divided at spaces, commas, `;`, `/` and `|`, and at their full-width forms. If a word has Chinese characters or kana, any five of its letters or digits in a row are hidden wherever two neighbouring words are. Four or fewer get through, so `北京市朝阳区建国路88号` hides `建国路88号`, but not the district `朝阳区` or the street `建国路`.
 
@@ -130,7 +134,7 @@ An address's words are divided at spaces, commas, `;`, `/` and `|`, and at their
 A stand-in that's pasted into a request has its tag hidden, so that it can't reach another firm. Both parts are hidden if the tag is broken in one place, by anything but letters and digits, as in wrapped mail. It isn't found if it's broken in two places, or by a letter or a digit.
 
 ## Speed
-The relay aims to mask any request within two seconds, with up to a hundred phrases.
+The relay aims to mask any request within two seconds, with up to a hundred phrases. A contrived one can take a few seconds more, such as one with a name of thousands of words and thousands of cut fields.
 
 ## What's proved, and what's only tested
 A rule that's proved holds for every input, and one that's tested has only been tried on some. The rules in the list below are proved, except where they say otherwise.
