@@ -107,6 +107,8 @@ pub fn Secrets.find(self, excerpt: Excerpt) -> Finds {
     is_outside_details(excerpt.text, index, kinds) or is_in_any(result.details, index)
   }
 
+  claim if excerpt.search is :as_kept { result.details.is_empty() }
+
   Excerpt { text, size, search } = excerpt
   var found = @find_written_or_escaped(text[..size], search)
   if size < text.size {
