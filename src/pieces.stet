@@ -83,6 +83,7 @@ pub fn split(
       }
     }
 
+    // Each value so far is hidden wherever it occurs, which is why none leaks.
     invariant every index in 0..mask.size {
       every i in 0..done {
         if is_part_of(text, index, values[i].bytes) { mask[index] }
